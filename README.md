@@ -1,0 +1,3 @@
+# Status updates per customer
+
+An HTTP service that turns engineers' incident posts into a separate account for each customer.
