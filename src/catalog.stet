@@ -1,4 +1,9 @@
 // What administrators record about the systems that are being reported on.
+import error
+import graph
+import json { Json }
+import ./history { History }
+import ./state { State }
 
 const name_bytes = ascii_set("abcdefghijklmnopqrstuvwxyz0123456789-_")
 
@@ -7,4 +12,44 @@ pub type Name = Text
   where 1 <= it.size <= 64 and it.bytes.all(byte => name_bytes.has(byte)),
     "must be 1 to 64 lower-case letters, digits, hyphens or underscores"
 
-pub data Component {}
+pub type Names = List<Name> where not it.is_empty(), "must name a component"
+
+pub type Need = all_of(Names) | one_of(Names)
+pub Need is Json
+
+pub fn Need.names(self) -> [Name] {
+  match self {
+    :all_of(names) | :one_of(names) => names
+  }
+}
+
+pub fn names_in(needs: [Need]) -> List<Name> { needs.flat_map(need => copy need.names()) }
+
+pub type Needs = List<Need> where names_in(it).size <= 100, "can name at most 100 components"
+
+// Adds a component, or replaces its needs from `now` on.
+//
+// A component's first needs also hold for the time before it was recorded, so that an incident can
+// be dated earlier. That can't make a cycle in the past, since they only name older components.
+pub fn put_component(edit state: State, now: Moment, name: Name, needs: Needs) {
+  needed = names_in(needs)
+  for other in needed { check_component(state, other) }
+  if graph.reachable(needed, other => names_in(links_of(state, other).current())).has(name) {
+    fail error.conflict("a component can't need itself, even through others", code: "cycle")
+  }
+
+  if not state.components.update(name, links => links.set(now, needs)) {
+    state.components.insert(name, History { first: needs })
+  }
+}
+
+pub fn check_component(state: State, name: Str) {
+  if not state.components.has(name) {
+    fail error.with_field(error.bad_request("isn't a component", code: "unknown_component"), name)
+  }
+}
+
+// This is for a name that came from the stored data.
+pub fn links_of(state: State, component: Str) -> History<Needs> {
+  state.components.get(component) else panic("components are never removed")
+}

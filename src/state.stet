@@ -2,12 +2,27 @@
 import server/saved_state { Tx }
 import server/store
 import ./access { Role }
-import ./catalog { Component }
+import ./catalog { Needs }
+import ./history { History }
 
-pub type State { pub components: store.Table<Text, Component> = store.Table() }
+pub type State {
+  pub components: store.Table<Text, History<Needs>> = store.Table(),
+  last_tick: Moment = Moment.epoch(),
+}
+
 pub State is store.Tables
 
 pub const database = saved_state.Database<State>.new()
+
+// The service's time, given the machine's. It never goes back, so a clock that's set back can't
+// reopen an incident or put a change before an earlier one.
+pub fn State.now(self, clock: Moment) -> Moment { max(clock, @last_tick) }
+
+// Returns a time for a change, which is later than that of every change before it.
+pub fn State.tick(edit self, clock: Moment) -> Moment {
+  @last_tick = max(clock, @last_tick + 1us)
+  @last_tick
+}
 
 pub State is saved_state.Stored {
   keeps_members = true
@@ -15,12 +30,20 @@ pub State is saved_state.Stored {
   // This runs after every change. If a rule is broken, nothing is saved.
   fn rules(before: State, after: State, edit tx: Tx) {
     // A new table won't compile until it's listed here.
-    State { components } = after
+    State { components, last_tick: _ } = after
 
     is_setup_unchanged = components.all_changes(before.components, (_, _, _) => false)
     tx.guard_rule(
       "only administrators change the setup",
       tx.role >= Role.admin.rank or is_setup_unchanged,
+    )
+
+    // Posting an incident takes time in proportion to the setup. These quotas refuse an
+    // administrator on a quiet day, so that an engineer isn't refused during an outage.
+    tx.guard_rule(
+      "the quota of components",
+      components.size() <= 2_000,
+      message: "There can be at most 2,000 components.",
     )
   }
 }

@@ -11,6 +11,15 @@ fn broken_rule(before: State, role: Role, make_edit: fn(edit State)) -> Text? {
 
 test "only administrators change the setup" {
   role = each(Role.all)
-  broken = broken_rule(State {}, role, state => state.components.put("db", Component {}))
+  broken = broken_rule(State {}, role, state => state.components.put("db", History { first: [] }))
   expect (broken is none) == (role is :admin | :owner)
+}
+
+test "there are at most 2,000 components" {
+  count = each(2_000, 2_001)
+  broken = broken_rule(State {}, :admin, state => {
+    for i in 0..count { state.components.put("c{i}", History { first: [] }) }
+  })
+
+  expect (broken is none) == (count == 2_000)
 }

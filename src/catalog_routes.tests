@@ -1,0 +1,57 @@
+import tasks
+import server/scenarios { anonymous }
+import ./scenes { log_in, refusal, with_server }
+
+with scenarios
+
+const nothing = `{"needs":[]}`
+
+fn needing(name: Str) -> Text { `{"needs":[{"one_of":["NAME"]}]}`.replace("NAME", name) }
+
+test "the first administrator can record a component, and a stranger can't" {
+  with_server(() => {
+    expect log_in("root").put("/components/db", nothing).status() == 200
+    expect anonymous().put("/components/db", nothing).status() == 401
+  })
+}
+
+test "components are listed in pages, with their latest needs" {
+  with_server(() => {
+    root = log_in("root")
+    for name in ["api", "db"] { _ = root.put("/components/{name}", nothing) }
+    _ = root.put("/components/api", needing("db"))
+
+    page = root.get("/components?limit=1")
+    expect page.json_at("items") == `[{"name":"api","needs":[{"one_of":["db"]}]}]`
+    expect root.get("/components?cursor={page.text_at("next")}").body
+      == `{"items":[{"name":"db","needs":[]}],"next":null}`
+  })
+}
+
+test "a bad name, an unknown component, an empty choice and a cycle are refused" {
+  with_server(() => {
+    root = log_in("root")
+    _ = root.put("/components/a", nothing)
+    _ = root.put("/components/b", needing("a"))
+    _ = root.put("/components/c", needing("b"))
+
+    expect root.put("/components/A", nothing).status() == 404
+    expect refusal(root.put("/components/a", needing("z"))) == "400 unknown_component"
+    expect root.put("/components/a", `{"needs":[{"one_of":[]}]}`).status() == 400
+    expect refusal(root.put("/components/a", needing("a"))) == "409 cycle"
+    expect refusal(root.put("/components/a", needing("c"))) == "409 cycle"
+  })
+}
+
+test "two requests at once can't each add half of a cycle" {
+  with_server(() => {
+    root = log_in("root")
+    names = ["a", "b"]
+    for name in names { _ = root.put("/components/{name}", nothing) }
+    statuses = simulate(only: [], () => {
+      tasks.map_index(2, i => root.put("/components/{names[i]}", needing(names[1 - i])).status())
+    })
+
+    expect statuses.sorted() == [200, 409]
+  })
+}
