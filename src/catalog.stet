@@ -53,3 +53,22 @@ pub fn check_component(state: State, name: Str) {
 pub fn links_of(state: State, component: Str) -> History<Needs> {
   state.components.get(component) else panic("components are never removed")
 }
+
+// A product in one region. It's what a customer uses, and it needs components as a component does.
+pub data Offering { product: Name, region: Name }
+pub Offering is Ordered, Json
+
+// Adds an offering, or replaces its needs from `now` on.
+pub fn put_offering(edit state: State, now: Moment, offering: Offering, needs: Needs) {
+  for name in names_in(needs) { check_component(state, name) }
+  if not state.offerings.update(offering, links => links.set(now, needs)) {
+    state.offerings.insert(offering, History { first: needs })
+  }
+}
+
+pub fn check_offering(state: State, offering: Offering) {
+  if not state.offerings.has(offering) {
+    unknown = error.bad_request("isn't a product in that region", code: "unknown_product")
+    fail error.with_field(unknown, "{offering.product}/{offering.region}")
+  }
+}

@@ -55,3 +55,44 @@ test "two requests at once can't each add half of a cycle" {
     expect statuses.sorted() == [200, 409]
   })
 }
+
+const in_eu = `{"product":"mail","region":"eu"}`
+const in_us = `{"product":"mail","region":"us"}`
+
+test "a product has its own needs in each region" {
+  with_server(() => {
+    root = log_in("root")
+    _ = root.put("/components/db", nothing)
+    expect root.put("/products/mail/regions/eu", needing("db")).status() == 200
+    expect root.put("/products/mail/regions/us", nothing).status() == 200
+    expect refusal(root.put("/products/mail/regions/us", needing("z"))) == "400 unknown_component"
+
+    listed = root.get("/products")
+    expect listed.json_at("items.0.needs") == `[{"one_of":["db"]}]`
+    expect listed.json_at("items.1") == `{"product":"mail","region":"us","needs":[]}`
+  })
+}
+
+test "a customer uses products that exist, each once" {
+  with_server(() => {
+    root = log_in("root")
+    _ = root.put("/products/mail/regions/eu", nothing)
+    expect refusal(root.put("/customers/acme", "\{\"uses\":[{in_us}]}")) == "400 unknown_product"
+    expect root.put("/customers/acme", "\{\"uses\":[{in_eu},{in_eu}]}").status() == 200
+    expect root.get("/customers").json_at("items.0.uses") == "[{in_eu}]"
+  })
+}
+
+test "only a new customer can be dated back" {
+  with_server(() => {
+    root = log_in("root")
+    dated = `{"uses":[],"since":"2026-01-01T00:00:00Z"}`
+    expect refusal(root.put("/customers/acme", dated.replace("2026", "2099"))) == "400 in_future"
+    for body in [dated, dated, `{"uses":[]}`] {
+      expect root.put("/customers/acme", body).text_at("since") == "2026-01-01T00:00:00.000Z"
+    }
+
+    earlier = dated.replace("2026", "2025")
+    expect refusal(root.put("/customers/acme", earlier)) == "409 since_is_fixed"
+  })
+}

@@ -33,7 +33,7 @@ pub fn main() {
   http_config = http.Config {
     max_body: 65_536,
     staff_role: Role.admin.rank,
-    logged_params: ["name"],
+    logged_params: ["id", "name", "product", "region"],
   }
 
   // Check the settings first, since opening the data may upgrade it, and that can't be undone.

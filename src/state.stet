@@ -2,11 +2,14 @@
 import server/saved_state { Tx }
 import server/store
 import ./access { Role }
-import ./catalog { Needs }
+import ./catalog { Needs, Offering }
+import ./customers { Customer }
 import ./history { History }
 
 pub type State {
   pub components: store.Table<Text, History<Needs>> = store.Table(),
+  pub offerings: store.Table<Offering, History<Needs>> = store.Table(),
+  pub customers: store.Table<Text, Customer> = store.Table(),
   last_tick: Moment = Moment.epoch(),
 }
 
@@ -30,9 +33,11 @@ pub State is saved_state.Stored {
   // This runs after every change. If a rule is broken, nothing is saved.
   fn rules(before: State, after: State, edit tx: Tx) {
     // A new table won't compile until it's listed here.
-    State { components, last_tick: _ } = after
+    State { components, offerings, customers: _, last_tick: _ } = after
 
     is_setup_unchanged = components.all_changes(before.components, (_, _, _) => false)
+      and offerings.all_changes(before.offerings, (_, _, _) => false)
+      and after.customers.all_changes(before.customers, (_, _, _) => false)
     tx.guard_rule(
       "only administrators change the setup",
       tx.role >= Role.admin.rank or is_setup_unchanged,
@@ -44,6 +49,16 @@ pub State is saved_state.Stored {
       "the quota of components",
       components.size() <= 2_000,
       message: "There can be at most 2,000 components.",
+    )
+    tx.guard_rule(
+      "the quota of offerings",
+      offerings.size() <= 1_000,
+      message: "There can be at most 1,000 pairs of a product and a region.",
+    )
+    tx.guard_rule(
+      "the quota of customers",
+      after.customers.size() <= 10_000,
+      message: "There can be at most 10,000 customers.",
     )
   }
 }

@@ -9,17 +9,33 @@ fn broken_rule(before: State, role: Role, make_edit: fn(edit State)) -> Text? {
   tx.broken_rule.map(broken => "{broken.text()}")
 }
 
+table Setup  | quota: Int {
+  components | 2_000
+  offerings  | 1_000
+  customers  | 10_000
+}
+
+fn add_row(edit state: State, setup: Setup, name: Str) {
+  match setup {
+    :components => state.components.put(name, History { first: [] })
+    :offerings =>
+      state.offerings.put(Offering { product: name, region: "eu" }, History { first: [] })
+    :customers =>
+      state.customers.put(name, Customer { since: Moment.epoch(), uses: History { first: [] } })
+  }
+}
+
 test "only administrators change the setup" {
-  role = each(Role.all)
-  broken = broken_rule(State {}, role, state => state.components.put("db", History { first: [] }))
+  (role, setup) = (each(Role.all), each(Setup.all))
+  broken = broken_rule(State {}, role, state => add_row(edit state, setup, "a"))
   expect (broken is none) == (role is :admin | :owner)
 }
 
-test "there are at most 2,000 components" {
-  count = each(2_000, 2_001)
+test "a quota can be reached, but not passed" {
+  (setup, extra) = (each(Setup.all), each(0, 1))
   broken = broken_rule(State {}, :admin, state => {
-    for i in 0..count { state.components.put("c{i}", History { first: [] }) }
+    for i in 0..setup.quota + extra { add_row(edit state, setup, "n{i}") }
   })
 
-  expect (broken is none) == (count == 2_000)
+  expect (broken is none) == (extra == 0)
 }

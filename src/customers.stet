@@ -1,0 +1,27 @@
+// Which products and regions each customer relies on.
+import error
+import ./catalog { Name, Offering }
+import ./history { History }
+import ./state { State }
+
+pub type Uses = List<Offering> where it.size <= 100, "can have at most 100 entries"
+
+// They use nothing before `since`. Each list is sorted, and has no repeats.
+pub data Customer { since: Moment, uses: History<List<Offering>> }
+
+// Adds a customer, or replaces what they use from `now` on. A new one may be dated back to `since`.
+pub fn put(edit state: State, now: Moment, name: Name, uses: Uses, since: Moment?) -> Customer {
+  for offering in uses { catalog.check_offering(state, offering) }
+  existing = state.customers.get(name)
+  var customer = existing else Customer { since: since else now, uses: History { first: [] } }
+  error.check(customer.since <= now, "`since` can't be in the future", code: "in_future")
+  if since is some(time) and time != customer.since {
+    fail error.conflict("a customer's `since` can't be changed", code: "since_is_fixed")
+  }
+
+  var sorted_uses = uses.sorted()
+  sorted_uses.dedup()
+  customer.uses.set(if existing is none { customer.since } else { now }, sorted_uses)
+  state.customers.put(name, customer)
+  customer
+}
