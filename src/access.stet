@@ -1,4 +1,5 @@
 // Who may do what. Handlers don't test the caller themselves.
+import json { Json }
 import server/http
 import server/verbs
 
@@ -11,6 +12,12 @@ pub table Role | rank: Int {
   engineer     | engineer_rank
   admin        | 2
   owner        | 3
+}
+
+pub Role is Json
+
+pub fn role_with_rank(rank: Int) -> Role {
+  Role.all.first_where(role => role.rank == rank) else panic("only a Role's rank is ever saved")
 }
 
 // main.stet sets the library's staff role to an administrator's rank.

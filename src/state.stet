@@ -10,6 +10,8 @@ pub type State {
   pub components: store.Table<Text, History<Needs>> = store.Table(),
   pub offerings: store.Table<Offering, History<Needs>> = store.Table(),
   pub customers: store.Table<Text, Customer> = store.Table(),
+  // The customer that each user works for, by the user's id. Staff have no row.
+  pub employers: store.Table<Text, Text> = store.Table(),
   last_tick: Moment = Moment.epoch(),
 }
 
@@ -33,11 +35,12 @@ pub State is saved_state.Stored {
   // This runs after every change. If a rule is broken, nothing is saved.
   fn rules(before: State, after: State, edit tx: Tx) {
     // A new table won't compile until it's listed here.
-    State { components, offerings, customers: _, last_tick: _ } = after
+    State { components, offerings, customers: _, employers, last_tick: _ } = after
 
     is_setup_unchanged = components.all_changes(before.components, (_, _, _) => false)
       and offerings.all_changes(before.offerings, (_, _, _) => false)
       and after.customers.all_changes(before.customers, (_, _, _) => false)
+      and employers.all_changes(before.employers, (_, _, _) => false)
     tx.guard_rule(
       "only administrators change the setup",
       tx.role >= Role.admin.rank or is_setup_unchanged,

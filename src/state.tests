@@ -39,3 +39,8 @@ test "a quota can be reached, but not passed" {
 
   expect (broken is none) == (extra == 0)
 }
+
+test "a user can't join a customer by themselves" {
+  expect broken_rule(State {}, :customer, state => state.employers.put("someone", "acme"))
+    == "only administrators change the setup"
+}

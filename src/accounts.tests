@@ -1,0 +1,58 @@
+import server/scenarios
+import ./scenes { refusal, user_form, with_server }
+
+with scenarios
+
+test "each role can do only its own work" {
+  with_server(() => {
+    root = scenes.log_in("root")
+    _ = root.put("/customers/acme", `{"uses":[]}`)
+    users = [
+      scenes.add_user(root, "ann", "customer", "acme"),
+      scenes.add_user(root, "eve", "engineer"),
+      scenes.add_user(root, "ada", "admin"),
+    ]
+
+    expect users.map(user => user.get("/components").status()) == [403, 200, 200]
+    expect users.map(user => user.get("/customers").status()) == [403, 200, 200]
+    expect users.map(user => user.get("/users").status()) == [403, 403, 200]
+    expect users.map(user => user.put("/components/db", `{"needs":[]}`).status()) == [403, 403, 200]
+    expect users.map(user => user.post("/users", user_form("bo", "admin")).status())
+      == [403, 403, 201]
+    expect refusal(users[2].post("/users", user_form("cy", "owner"))) == "403 outranked"
+  })
+}
+
+test "a customer's user needs a customer that exists, and staff have none" {
+  with_server(() => {
+    root = scenes.log_in("root")
+    _ = root.put("/customers/acme", `{"uses":[]}`)
+    expect root.post("/users", user_form("ann", "customer")).status() == 400
+    expect root.post("/users", user_form("ann", "engineer", "acme")).status() == 400
+    expect refusal(root.post("/users", user_form("ann", "customer", "z"))) == "400 unknown_customer"
+    expect root.get("/users").int_at("items.size") == 1
+
+    _ = scenes.add_user(root, "ann", "customer", "acme")
+    expect root.get("/users").text_at("items.1.customer") == "acme"
+  })
+}
+
+test "the owner can remove an administrator, who is then shut out" {
+  with_server(() => {
+    root = scenes.log_in("root")
+    ada = scenes.add_user(root, "ada", "admin")
+    listed = root.get("/users")
+    expect refusal(ada.delete("/users/{listed.text_at("items.0.id")}")) == "403 outranked"
+    expect root.delete("/users/{listed.text_at("items.1.id")}").status() == 204
+    expect ada.get("/users").status() == 401
+  })
+}
+
+test "a new password ends the old sessions" {
+  with_server(() => {
+    eve = scenes.add_user(scenes.log_in("root"), "eve", "engineer")
+    changed = eve.post("/password", `{"password":"eve password","new_password":"only eve knows"}`)
+    expect eve.get("/components").status() == 401
+    expect scenarios.as_user("eve").with_login(changed).get("/components").status() == 200
+  })
+}
