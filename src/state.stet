@@ -5,6 +5,13 @@ import ./access { Role }
 import ./catalog { Needs, Offering }
 import ./customers { Customer }
 import ./history { History }
+import ./incident { Incident }
+
+pub data IncidentIndexes { ends: store.Index<Moment> }
+
+pub IncidentIndexes is store.Indexes<Text, Incident> {
+  fn add_keys(edit self, _id: Text, incident: Incident) { @ends.add(incident.span().until) }
+}
 
 pub type State {
   pub components: store.Table<Text, History<Needs>> = store.Table(),
@@ -12,6 +19,7 @@ pub type State {
   pub customers: store.Table<Text, Customer> = store.Table(),
   // The customer that each user works for, by the user's id. Staff have no row.
   pub employers: store.Table<Text, Text> = store.Table(),
+  pub incidents: store.Table<Text, Incident, store.InMemory, IncidentIndexes> = store.Table(),
   last_tick: Moment = Moment.epoch(),
 }
 
@@ -35,7 +43,7 @@ pub State is saved_state.Stored {
   // This runs after every change. If a rule is broken, nothing is saved.
   fn rules(before: State, after: State, edit tx: Tx) {
     // A new table won't compile until it's listed here.
-    State { components, offerings, customers: _, employers, last_tick: _ } = after
+    State { components, offerings, customers: _, employers, incidents, last_tick: _ } = after
 
     is_setup_unchanged = components.all_changes(before.components, (_, _, _) => false)
       and offerings.all_changes(before.offerings, (_, _, _) => false)
@@ -44,6 +52,11 @@ pub State is saved_state.Stored {
     tx.guard_rule(
       "only administrators change the setup",
       tx.role >= Role.admin.rank or is_setup_unchanged,
+    )
+
+    tx.guard_rule(
+      "only staff change incidents",
+      incidents.all_changes(before.incidents, (_, _, _) => tx.role >= Role.engineer.rank),
     )
 
     // Posting an incident takes time in proportion to the setup. These quotas refuse an

@@ -44,3 +44,13 @@ test "a user can't join a customer by themselves" {
   expect broken_rule(State {}, :customer, state => state.employers.put("someone", "acme"))
     == "only administrators change the setup"
 }
+
+fn outage() -> Incident {
+  Incident(Moment.epoch(), "Outage", "Looking", Map(), Moment.epoch())
+}
+
+test "only staff change incidents" {
+  (role, opened) = (each(Role.all), outage())
+  broken = broken_rule(State {}, role, state => state.incidents.put("1", opened))
+  expect (broken is none) == (role is not :customer)
+}

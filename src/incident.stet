@@ -1,0 +1,99 @@
+// An incident as engineers describe it, and the ways that they can revise it.
+import error
+import ./catalog { Name }
+import ./health { Health }
+import ./history { History }
+import ./spans { Span }
+
+pub type Title = Text where not it.is_blank() and it.size <= 200, "must have 1 to 200 bytes"
+pub type Message = Text where not it.is_blank() and it.size <= 10_000, "must have 1 to 10,000 bytes"
+
+// All of the components that are slow or down. "operational" is refused, because whoever sends it
+// probably thinks that the components that they leave out keep their state.
+pub type Damage = Map<Name, Health>
+  where it.all((_, level) => level is not :operational),
+    "must list only the components that are slow or down"
+
+pub data Incident {
+  title: Title,
+  message: Message,  // That of the latest post.
+  started_at: Moment,
+  resolved_at: Moment? = none,
+  // Only the part inside `span()` counts. So moving the start earlier stretches the first damage,
+  // and moving it later loses nothing that a second correction might need.
+  damage: History<Damage>,
+}
+
+pub fn Incident.new(
+  now: Moment,
+  title: Title,
+  message: Message,
+  damage: Damage,
+  started_at: Moment,
+) -> Incident {
+  check_not_future(started_at, now)
+  Incident { title, message, started_at, damage: History { first: damage } }
+}
+
+pub fn Incident.span(self) -> Span {
+  Span { from: @started_at, until: @resolved_at else spans.latest }
+}
+
+pub type Revision =
+  | message_only
+  | damage(components: Damage, since: Moment)
+  | resolution(Moment)
+  | new_start(Moment)
+
+pub fn Incident.revise(edit self, now: Moment, revision: Revision, message: Message) {
+  claim if fails { identical(self, old self) }
+  claim if old @started_at <= (old self).span().until { @started_at <= @span().until }
+
+  match revision {
+    :message_only => @check_open()
+    :damage(components, since) => {
+      @check_open()
+      @check_during(since, now)
+
+      // What's replaced from the very start was never true, so an earlier start mustn't revive it.
+      if since == @started_at {
+        @damage = History { first: components }
+      } else {
+        @damage.set(since, components)
+      }
+    }
+    :resolution(time) => {
+      @check_open()
+      @check_during(time, now)
+      @resolved_at = time
+    }
+    :new_start(time) => {
+      check_not_future(time, now)
+      if time > @span().until {
+        fail error.conflict("that's after the incident was resolved", code: "after_resolution")
+      }
+
+      @started_at = time
+    }
+  }
+
+  @message = message
+}
+
+fn Incident.check_open(self) {
+  if @resolved_at is not none {
+    fail error.conflict("the incident is already resolved", code: "already_resolved")
+  }
+}
+
+fn Incident.check_during(self, time: Moment, now: Moment) {
+  check_not_future(time, now)
+  if time < @started_at {
+    fail error.conflict("that's before the incident started", code: "before_start")
+  }
+}
+
+// Feeds rely on this: with nothing dated ahead, a customer's status can only change in a write.
+fn check_not_future(time: Moment, now: Moment) {
+  error.check(time <= now, "that time is in the future", code: "in_future")
+}

@@ -1,0 +1,55 @@
+fn minute(n: Int) -> Moment { Moment.from_seconds(60 * n) }
+
+fn db_is(level: Health) -> Damage { Map<Name, Health>.of_pairs([("db", level)]) }
+
+// It started at minute 10, and is revised at minute 60.
+fn revised(revisions: [Revision]) -> Incident {
+  var incident = Incident(minute(60), "Outage", "Looking", db_is(:down), minute(10))
+  for revision in revisions { incident.revise(minute(60), revision, "News") }
+  incident
+}
+
+test "no time can be in the future" {
+  expect Incident(minute(60), "Outage", "Looking", db_is(:down), minute(61)) fails error.Error {
+    status: 400,
+    ..,
+  }
+
+  revision = each(
+    Revision.resolution(minute(61)),
+    Revision.new_start(minute(61)),
+    Revision.damage(db_is(:slow), minute(61)),
+  )
+  expect revised([revision]) fails error.Error { status: 400, .. }
+}
+
+test "an incident can take no time, but can't end before it starts" {
+  expect revised([:resolution(minute(10))]).span().is_empty()
+  expect revised([:resolution(minute(20)), :new_start(minute(20))]).span().is_empty()
+  expect revised([:resolution(minute(9))]) fails error.Error { status: 409, .. }
+  expect revised([:damage(db_is(:slow), minute(9))]) fails error.Error { status: 409, .. }
+  expect revised([:resolution(minute(20)), :new_start(minute(21))]) fails error.Error {
+    status: 409,
+    ..,
+  }
+}
+
+test "a resolved incident can only be corrected" {
+  revision = each(
+    Revision.message_only,
+    Revision.resolution(minute(30)),
+    Revision.damage(db_is(:slow), minute(15)),
+  )
+  expect revised([:resolution(minute(20)), revision]) fails error.Error { status: 409, .. }
+  expect revised([:resolution(minute(20)), :new_start(minute(5))]).started_at == minute(5)
+}
+
+test "a correction can be undone" {
+  eased = Revision.damage(db_is(:slow), minute(20))
+  expect revised([eased, :new_start(minute(30)), :new_start(minute(10))]) == revised([eased])
+}
+
+test "an earlier start doesn't revive damage that was replaced from the start" {
+  incident = revised([:damage(db_is(:slow), minute(10)), :new_start(minute(5))])
+  expect incident.damage.at(minute(5)) == db_is(:slow)
+}

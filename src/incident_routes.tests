@@ -1,0 +1,58 @@
+import tasks
+import server/scenarios
+import ./scenes { add_user, log_in, refusal, with_server }
+
+with scenarios
+
+const outage = `{"title":"Outage","message":"Looking","components":{"db":"down"}}`
+
+fn engineer_with_a_db() -> scenarios.TestClient {
+  root = log_in("root")
+  _ = root.put("/components/db", `{"needs":[]}`)
+  add_user(root, "eve", "engineer")
+}
+
+test "an engineer opens, updates, resolves and corrects an incident" {
+  with_server(() => {
+    eve = engineer_with_a_db()
+    path = "/incidents/{eve.post("/incidents", outage).text_at("id")}"
+    _ = eve.post("{path}/updates", `{"message":"Better","components":{"db":"slow"}}`)
+    _ = eve.post("{path}/updates", `{"message":"No news"}`)
+    _ = eve.post("{path}/resolution", `{"message":"Fixed"}`)
+    _ = eve.post(
+      "{path}/corrections",
+      `{"message":"Earlier","started_at":"2027-03-01T09:00:00+01:00"}`,
+    )
+
+    listed = eve.get("/incidents")
+    expect listed.json_at("items.0.components") == `{"db":"slow"}`
+    expect listed.text_at("items.0.started_at") == "2027-03-01T08:00:00.000Z"
+    expect listed.is_time_near("items.0.resolved_at", 0s)
+  })
+}
+
+test "a post has to name components that exist, as slow or down" {
+  with_server(() => {
+    eve = engineer_with_a_db()
+    expect refusal(eve.post("/incidents", outage.replace("db", "dv"))) == "400 unknown_component"
+    expect eve.post("/incidents", outage.replace("down", "operational")).status() == 400
+    expect eve.post("/incidents/nothing/updates", `{"message":"News"}`).status() == 404
+
+    updates = "/incidents/{eve.post("/incidents", outage).text_at("id")}/updates"
+    expect refusal(eve.post(updates, `{"message":"News","components":{"dv":"slow"}}`))
+      == "400 unknown_component"
+    expect eve.post(updates, `{"message":"News","since":"2027-03-01T09:00:00Z"}`).status() == 400
+  })
+}
+
+test "when two engineers resolve an incident at once, only one succeeds" {
+  with_server(() => {
+    engineers = [engineer_with_a_db(), log_in("root")]
+    path = "/incidents/{engineers[0].post("/incidents", outage).text_at("id")}/resolution"
+    statuses = simulate(only: [], () => {
+      tasks.map_index(2, i => engineers[i].post(path, `{"message":"Fixed"}`).status())
+    })
+
+    expect statuses.sorted() == [200, 409]
+  })
+}
