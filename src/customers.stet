@@ -3,6 +3,7 @@ import error
 import ./catalog { Name, Offering }
 import ./history { History }
 import ./state { State }
+import ./spans { Span }
 
 pub type Uses = List<Offering> where it.size <= 100, "can have at most 100 entries"
 
@@ -24,4 +25,14 @@ pub fn put(edit state: State, now: Moment, name: Name, uses: Uses, since: Moment
   customer.uses.set(if existing is none { customer.since } else { now }, sorted_uses)
   state.customers.put(name, customer)
   customer
+}
+
+// Returns when, within `window`, the customer used each offering.
+pub fn Customer.usage(self, window: Span) -> Map<Offering, List<Span>> {
+  var usage = Map<Offering, List<Span>>()
+  for span in @uses.steady_spans(window) {
+    for offering in @uses.at(span.from) { usage.get_or_insert(offering, []).push(span) }
+  }
+
+  usage
 }

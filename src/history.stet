@@ -1,5 +1,5 @@
 // A value that changes over time, and remembers what it was.
-import ./spans
+import ./spans { Span }
 
 pub data Change<T> { since: Moment, value: T }
 
@@ -25,4 +25,16 @@ pub fn History.next_change(self, after: Moment) -> Moment {
 pub fn History.set<T: Equal>(edit self, since: Moment, take value: T) {
   @changes.retain(change => change.since < since)
   if @current() != value { @changes.push(Change { since, value }) }
+}
+
+// Splits `window` at each change.
+pub fn History.steady_spans(self, window: Span) -> List<Span> {
+  var parts = List<Span>(), from = window.from
+  while from < window.until {
+    until = min(@next_change(from), window.until)
+    parts.push(Span { from, until })
+    from = until
+  }
+
+  parts
 }

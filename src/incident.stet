@@ -39,6 +39,11 @@ pub fn Incident.span(self) -> Span {
   Span { from: @started_at, until: @resolved_at else spans.latest }
 }
 
+// The next time that its damage changes or ends.
+pub fn Incident.next_change(self, after: Moment) -> Moment {
+  min(@damage.next_change(after), @span().until)
+}
+
 pub type Revision =
   | message_only
   | damage(components: Damage, since: Moment)

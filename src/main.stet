@@ -12,6 +12,7 @@ import server/saved_state
 import ./access { Role }
 import ./accounts
 import ./catalog_routes
+import ./customer_routes
 import ./incident_routes
 import ./state { database }
 
@@ -19,6 +20,7 @@ fn add_routes(edit router: http.Router<Text>) {
   accounts.add_routes(edit router)
   catalog_routes.add_routes(edit router)
   incident_routes.add_routes(edit router)
+  customer_routes.add_routes(edit router)
   router.health("/healthz", () => true)
 }
 

@@ -25,3 +25,58 @@ pub fn add_user(admin: TestClient, name: Str, role: Str, customer: Str? = none) 
   expect admin.post("/users", user_form(name, role, customer)).status() == 201
   log_in(name)
 }
+
+// Mail in the EU needs "auth", and one of "db-a" and "db-b". In the US it needs "auth" and "db-us".
+// Ann works for acme, which uses the first, and Bo for bolt, which uses the second. Eve is an
+// engineer.
+pub data World { root: TestClient, eve: TestClient, ann: TestClient, bo: TestClient }
+
+// Scenes begin just after 09:00 on this day.
+pub fn today(time: Str) -> Text { "2027-03-01T{time}:00.000Z" }
+
+pub fn with_world(scene: fn(World)) {
+  with_server(() => {
+    root = log_in("root")
+    for (path, body) in [
+      ("/components/auth", `{"needs":[]}`),
+      ("/components/db-a", `{"needs":[]}`),
+      ("/components/db-b", `{"needs":[]}`),
+      ("/components/db-us", `{"needs":[]}`),
+      ("/components/storage", `{"needs":[{"one_of":["db-a","db-b"]}]}`),
+      ("/products/mail/regions/eu", `{"needs":[{"all_of":["auth","storage"]}]}`),
+      ("/products/mail/regions/us", `{"needs":[{"all_of":["auth","db-us"]}]}`),
+      (
+        "/customers/acme",
+        `{"uses":[{"product":"mail","region":"eu"}],"since":"2027-01-01T00:00:00Z"}`,
+      ),
+      (
+        "/customers/bolt",
+        `{"uses":[{"product":"mail","region":"us"}],"since":"2027-01-01T00:00:00Z"}`,
+      ),
+    ] {
+      expect root.put(path, body).status() == 200
+    }
+
+    scene(World {
+      root,
+      eve: add_user(root, "eve", "engineer"),
+      ann: add_user(root, "ann", "customer", "acme"),
+      bo: add_user(root, "bo", "customer", "bolt"),
+    })
+  })
+}
+
+// Opens an incident, and returns its id.
+pub fn World.open(self, component: Str, level: Str, started: Str) -> Text {
+  form = json.object()
+    .put("title", "Trouble")
+    .put("message", "Looking")
+    .put("started_at", today(started))
+    .object("components", json.object().put(component, level))
+  @eve.post("/incidents", form.finish()).text_at("id")
+}
+
+pub fn World.resolve(self, id: Str, time: Str) {
+  form = json.object().put("message", "Fixed").put("resolved_at", today(time))
+  expect @eve.post("/incidents/{id}/resolution", form.finish()).status() == 200
+}

@@ -1,8 +1,7 @@
 // Stretches of time.
 
-// These stand for "always has been" and "no end yet". No time is outside them.
-pub const earliest = Moment.epoch() - forever
-pub const latest = Moment.epoch() + forever
+// The last time that there is, which stands for "no end yet".
+pub const latest = Moment.checked_from_micros(1 << 59) else panic("that's a Moment's limit")
 
 // It includes `from` and not `until`, and is empty unless `from` comes first.
 pub data Span { from: Moment, until: Moment }
@@ -18,3 +17,6 @@ pub fn Span.overlap(self, other: Span) -> Span {
 
   Span { from: max(@from, other.from), until: min(@until, other.until) }
 }
+
+// The shortest span that covers `time`.
+pub fn instant(time: Moment) -> Span { Span { from: time, until: time + 1us } }

@@ -1,0 +1,36 @@
+import server/scenarios
+import ./scenes { with_world }
+
+with scenarios
+
+test "a customer is down only once no alternative works" {
+  with_world(world => {
+    first = world.open("db-a", "down", "08:00")
+    expect world.ann.get("/customers/acme/status").json_at("products")
+      == `[{"product":"mail","region":"eu","status":"operational","incidents":[]}]`
+
+    second = world.open("db-b", "slow", "08:10")
+    expect world.ann.get("/customers/acme/status").text_at("status") == "slow"
+
+    _ = world.eve.post(
+      "/incidents/{second}/updates",
+      `{"message":"Worse","components":{"db-b":"down"}}`,
+    )
+    reply = world.ann.get("/customers/acme/status")
+    expect reply.text_at("status") == "down"
+    expect reply.json_at("products.0.incidents") == "[\"{first}\",\"{second}\"]"
+    expect world.bo.get("/customers/bolt/status").text_at("status") == "operational"
+
+    _ = world.eve.post("/incidents/{first}/resolution", `{"message":"Fixed"}`)
+    expect world.ann.get("/customers/acme/status").text_at("status") == "operational"
+  })
+}
+
+test "staff can see an account, and another customer can't tell that it exists" {
+  with_world(world => {
+    expect world.eve.get("/customers/acme/status").status() == 200
+    refused = world.bo.get("/customers/acme/status")
+    expect refused.status() == 404
+    expect refused.body == world.bo.get("/customers/nobody/status").body
+  })
+}
