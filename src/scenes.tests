@@ -80,3 +80,8 @@ pub fn World.resolve(self, id: Str, time: Str) {
   form = json.object().put("message", "Fixed").put("resolved_at", today(time))
   expect @eve.post("/incidents/{id}/resolution", form.finish()).status() == 200
 }
+
+pub fn World.correct(self, id: Str, started: Str) {
+  form = json.object().put("message", "Corrected").put("started_at", today(started))
+  expect @eve.post("/incidents/{id}/corrections", form.finish()).status() == 200
+}

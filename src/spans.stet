@@ -20,3 +20,64 @@ pub fn Span.overlap(self, other: Span) -> Span {
 
 // The shortest span that covers `time`.
 pub fn instant(time: Moment) -> Span { Span { from: time, until: time + 1us } }
+
+pub spec fn is_covered(spans: [Span], micro: Int) -> Bool {
+  any span in spans { span.from.micros() <= micro < span.until.micros() }
+}
+
+// Counts the microseconds in `from..until` that at least one of the spans covers.
+pub spec fn count_covered(spans: [Span], from: Int, until: Int) -> Int {
+  decreases until - from
+  claim 0 <= result <= max(until - from, 0)
+
+  if until <= from { return 0 }
+  count_covered(spans, from, until - 1) + if is_covered(spans, until - 1) { 1 } else { 0 }
+}
+
+// Returns how many microseconds of `window` the spans cover. They may overlap, and be in any order.
+pub fn covered_micros(spans: [Span], window: Span) -> Int {
+  require window.from <= window.until
+  claim result == count_covered(spans, window.from.micros(), window.until.micros())
+
+  // However many spans there are, nobody is down for longer than the time that has passed.
+  claim 0 <= result <= window.until.micros() - window.from.micros()
+
+  in_order = spans.sorted_by(span => span.from.micros())
+  (start, end) = (window.from.micros(), window.until.micros())
+  var total = 0, reached = start
+  for done, span in in_order {
+    invariant start <= reached <= end
+    invariant total == count_covered(spans, start, reached)
+    invariant every i in 0..done { min(in_order[i].until.micros(), end) <= reached }
+
+    from = span.from.micros().clamp(reached, end)
+    until = span.until.micros().clamp(from, end)
+    proof gap_adds_nothing(spans, start, reached, from)
+    proof run_adds_its_length(spans, start, from, until)
+    total += until - from
+    reached = until
+  }
+
+  proof gap_adds_nothing(spans, start, reached, end)
+  total
+}
+
+proof fn gap_adds_nothing(spans: [Span], start: Int, from: Int, until: Int) {
+  require start <= from <= until
+  require from == until
+    or every span in spans { span.until.micros() <= from or until <= span.from.micros() }
+  claim count_covered(spans, start, until) == count_covered(spans, start, from)
+  decreases until - from
+
+  if from < until { gap_adds_nothing(spans, start, from, until - 1) }
+}
+
+proof fn run_adds_its_length(spans: [Span], start: Int, from: Int, until: Int) {
+  require start <= from <= until
+  require from == until
+    or any span in spans { span.from.micros() <= from and until <= span.until.micros() }
+  claim count_covered(spans, start, until) == count_covered(spans, start, from) + until - from
+  decreases until - from
+
+  if from < until { run_adds_its_length(spans, start, from, until - 1) }
+}
