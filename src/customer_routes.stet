@@ -4,6 +4,8 @@ import server/http { Request, SignedIn }
 import server/verbs { Verbs }
 import ./access
 import ./downtime { Downtime }
+import ./feed { Feed }
+import ./paging { PageSize }
 import ./spans { Span }
 import ./state { database }
 import ./status { Status }
@@ -11,6 +13,7 @@ import ./status { Status }
 pub fn add_routes(edit router: http.Router<Text>) {
   router.read("GET /customers/:name/status", show_status)
   router.read("GET /customers/:name/downtime", show_downtime)
+  router.read("GET /customers/:name/feed", show_feed)
 }
 
 fn show_status(caller: SignedIn<Text>, request: Request, name: Str) -> Status {
@@ -35,5 +38,13 @@ fn show_downtime(caller: SignedIn<Text>, request: Request, name: Str, period: Pe
     until = min(period.until else spans.latest, state.now(clock))
     from = min(period.from else account.customer.since, until)
     downtime.of(state, account.customer, Span { from, until })
+  })
+}
+
+data Place is http.Query { after: Int = 0, limit: PageSize = 50 }
+
+fn show_feed(caller: SignedIn<Text>, request: Request, name: Str, place: Place) -> Feed {
+  database.read(request, state => {
+    feed.page(state, access.account_for(state, caller, name), place.after, place.limit)
   })
 }

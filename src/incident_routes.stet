@@ -53,7 +53,7 @@ fn open(engineer: Engineer, request: Request, form: Opening) -> Response {
   database.write(request, engineer.caller, (state, tx) => {
     (id, now) = (tx.new_id(), state.tick(tx.now))
     incident = Incident(now, form.title, form.message, form.components, form.started_at else now)
-    posts.open(edit state, id, incident)
+    posts.open(edit state, now, id, incident)
     http.json_of(201, view(id, incident))
   })
 }

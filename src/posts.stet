@@ -1,12 +1,16 @@
 // Saving what engineers post.
 import error
+import ./bulletin { Kind }
 import ./catalog
 import ./incident { Damage, Incident, Message, Revision }
+import ./publish
+import ./spans { Span }
 import ./state { State }
 
-pub fn open(edit state: State, id: Str, incident: Incident) {
+pub fn open(edit state: State, now: Moment, id: Str, incident: Incident) {
   check_damage(state, incident.damage.first)
   state.incidents.insert(id, incident)
+  publish.post(edit state, now, id, :opened, Span { from: incident.started_at, until: now })
 }
 
 pub fn revise(
@@ -18,8 +22,19 @@ pub fn revise(
 ) -> Incident {
   var incident = error.found(state.incidents.get(id))
   if revision is :damage(components, _) { check_damage(state, components) }
+
+  // A resolution or a later start only takes damage away, so it can't reach anyone new.
+  no_time = Span { from: now, until: now }
+  (kind, revised) = match revision {
+    :message_only => (Kind.updated, no_time)
+    :damage(_, since) => (Kind.updated, Span { from: since, until: now })
+    :resolution(_) => (Kind.resolved, no_time)
+    :new_start(time) => (Kind.corrected, Span { from: time, until: incident.started_at })
+  }
+
   incident.revise(now, revision, message)
   state.incidents.put(id, incident)
+  publish.post(edit state, now, id, kind, revised)
   incident
 }
 

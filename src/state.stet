@@ -2,6 +2,7 @@
 import server/saved_state { Tx }
 import server/store
 import ./access { Role }
+import ./bulletin { Bulletin }
 import ./catalog { Needs, Offering }
 import ./customers { Customer }
 import ./history { History }
@@ -20,6 +21,9 @@ pub type State {
   // The customer that each user works for, by the user's id. Staff have no row.
   pub employers: store.Table<Text, Text> = store.Table(),
   pub incidents: store.Table<Text, Incident, store.InMemory, IncidentIndexes> = store.Table(),
+  pub bulletins: store.Table<Int, Bulletin> = store.Table(),
+  // By customer and incident, the number of the bulletin that first showed it to them.
+  pub shown: store.Table<(Text, Text), Int> = store.Table(),
   last_tick: Moment = Moment.epoch(),
 }
 
@@ -43,7 +47,16 @@ pub State is saved_state.Stored {
   // This runs after every change. If a rule is broken, nothing is saved.
   fn rules(before: State, after: State, edit tx: Tx) {
     // A new table won't compile until it's listed here.
-    State { components, offerings, customers: _, employers, incidents, last_tick: _ } = after
+    State {
+      components,
+      offerings,
+      customers: _,
+      employers,
+      incidents,
+      bulletins,
+      shown,
+      last_tick: _,
+    } = after
 
     is_setup_unchanged = components.all_changes(before.components, (_, _, _) => false)
       and offerings.all_changes(before.offerings, (_, _, _) => false)
@@ -58,6 +71,24 @@ pub State is saved_state.Stored {
       "only staff change incidents",
       incidents.all_changes(before.incidents, (_, _, _) => tx.role >= Role.engineer.rank),
     )
+
+    tx.guard_rule(
+      "what customers were shown is never taken back",
+      bulletins.all_old_rows(before.bulletins, _ => false)
+        and shown.all_old_rows(before.shown, _ => false),
+    )
+
+    // Bulletins are numbered by the tick, so these are the ones that this change added.
+    announced = bulletins.all().after(before.last_tick.micros()).values()
+    is_announced = incidents.all_changes(before.incidents, (id, _, changed) => {
+      changed is some(incident) and announced.any(bulletin => {
+        bulletin.incident == id
+          and bulletin.started_at == incident.started_at
+          and bulletin.resolved_at == incident.resolved_at
+      })
+    })
+
+    tx.guard_rule("every change to an incident is announced", is_announced)
 
     // Posting an incident takes time in proportion to the setup. These quotas refuse an
     // administrator on a quiet day, so that an engineer isn't refused during an outage.

@@ -1,5 +1,6 @@
 // These tests break each rule in `State.rules` on purpose. The routes never do, so nothing else
 // would notice if a rule were weakened or removed.
+import ./posts
 
 // Returns the rule that someone in this role would break by making this edit, if any.
 fn broken_rule(before: State, role: Role, make_edit: fn(edit State)) -> Text? {
@@ -45,12 +46,38 @@ test "a user can't join a customer by themselves" {
     == "only administrators change the setup"
 }
 
-fn outage() -> Incident {
-  Incident(Moment.epoch(), "Outage", "Looking", Map(), Moment.epoch())
+fn open_incident(edit state: State) {
+  incident = Incident {
+    title: "Outage",
+    message: "Looking",
+    started_at: Moment.epoch(),
+    damage: History { first: Map() },
+  }
+
+  posts.open(edit state, Moment.epoch(), "1", incident) catch _ { panic("it names no component") }
 }
 
 test "only staff change incidents" {
-  (role, opened) = (each(Role.all), outage())
-  broken = broken_rule(State {}, role, state => state.incidents.put("1", opened))
-  expect (broken is none) == (role is not :customer)
+  role = each(Role.all)
+  expect (broken_rule(State {}, role, open_incident) is none) == (role is not :customer)
+}
+
+test "what customers were shown is never taken back" {
+  var before = State {}
+  open_incident(edit before)
+  before.shown.put(("acme", "1"), 1)
+  rule = "what customers were shown is never taken back"
+  expect broken_rule(before, :owner, state => state.shown.remove(("acme", "1"))) == rule
+  expect broken_rule(before, :owner, state => state.shown.put(("acme", "1"), 2)) == rule
+  expect broken_rule(before, :owner, state => state.bulletins.remove(1)) == rule
+}
+
+test "an incident can't be resolved or removed quietly" {
+  var before = State {}
+  open_incident(edit before)
+  rule = "every change to an incident is announced"
+  expect broken_rule(before, :owner, state => state.incidents.remove("1")) == rule
+  expect broken_rule(before, :owner, state => {
+    _ = state.incidents.update("1", incident => { incident.resolved_at = Moment.epoch() })
+  }) == rule
 }

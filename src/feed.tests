@@ -1,0 +1,58 @@
+import server/scenarios { TestClient }
+import ./scenes { today, with_world }
+
+with scenarios
+
+// Each entry's kind and what it says is affected, as in "opened mail/eu=down".
+fn summary(client: TestClient, customer: Str) -> List<Text> {
+  reply = client.get("/customers/{customer}/feed")
+  sent = json.try_decode<Feed>(reply.body) else panic("that isn't a feed")
+  sent.entries.map(entry => {
+    affected = entry.affected.map(each => " {each.product}/{each.region}={each.status.name}")
+    "{entry.kind.name}{affected.join("")}"
+  })
+}
+
+test "each customer's feed has only their own products" {
+  with_world(world => {
+    id = world.open("db-us", "slow", "08:00")
+    _ = world.eve.post(
+      "/incidents/{id}/updates",
+      `{"message":"Spreading","components":{"auth":"down"}}`,
+    )
+    world.resolve(id, "09:00")
+    expect summary(world.bo, "bolt") == ["opened mail/us=slow", "updated mail/us=down", "resolved"]
+    expect summary(world.ann, "acme") == ["updated mail/eu=down", "resolved"]
+  })
+}
+
+test "nobody hears of a failure that's covered" {
+  with_world(world => {
+    world.resolve(world.open("db-a", "down", "08:00"), "08:30")
+    expect summary(world.ann, "acme") == []
+  })
+}
+
+test "someone whom an incident no longer touches still gets its resolution and correction" {
+  with_world(world => {
+    id = world.open("db-us", "down", "08:00")
+    retraction = `{"message":"False alarm","components":{},"since":"2027-03-01T08:00:00Z"}`
+    _ = world.eve.post("/incidents/{id}/updates", retraction)
+    _ = world.root.put("/customers/bolt", `{"uses":[]}`)
+    world.resolve(id, "08:30")
+    world.correct(id, "08:30")
+    expect summary(world.bo, "bolt") == ["opened mail/us=down", "updated", "resolved", "corrected"]
+    expect world.bo.get("/customers/bolt/feed").text_at("entries.3.started_at") == today("08:30")
+  })
+}
+
+test "a client carries on from the last entry that it saw" {
+  with_world(world => {
+    world.resolve(world.open("auth", "down", "08:00"), "08:30")
+    first = world.ann.get("/customers/acme/feed?limit=1")
+    expect first.text_at("entries.0.kind") == "opened" and first.json_at("has_more") == "true"
+
+    rest = world.ann.get("/customers/acme/feed?limit=1&after={first.int_at("entries.0.id")}")
+    expect rest.text_at("entries.0.kind") == "resolved" and rest.json_at("has_more") == "false"
+  })
+}
