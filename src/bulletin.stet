@@ -7,13 +7,27 @@ import ./health { Health }
 // The offerings that one incident is making slow or down.
 pub type Effects = Map<Offering, Health>
 
-pub type Kind = opened | updated | resolved | corrected
+pub type Kind = opened | updated | resolved | corrected | impact_changed
 pub Kind is Json
+
+pub type Cause =
+  | post(Kind)
+  // Another incident or a changed link altered this incident's effect on these offerings.
+  | knock_on(Set<Offering>)
+  // This customer began or stopped using something that the incident affects.
+  | new_uses(Text)
+
+pub fn Cause.kind(self) -> Kind {
+  match self {
+    :post(kind) => kind
+    :knock_on(_) | :new_uses(_) => :impact_changed
+  }
+}
 
 // The incident's details and effects are as they were at `posted_at`.
 pub data Bulletin {
   incident: Text,
-  kind: Kind,
+  cause: Cause,
   posted_at: Moment,
   title: Text,
   message: Text,

@@ -3,6 +3,7 @@ import error
 import graph
 import json { Json }
 import ./history { History }
+import ./publish
 import ./state { State }
 
 const name_bytes = ascii_set("abcdefghijklmnopqrstuvwxyz0123456789-_")
@@ -38,9 +39,12 @@ pub fn put_component(edit state: State, now: Moment, name: Name, needs: Needs) {
     fail error.conflict("a component can't need itself, even through others", code: "cycle")
   }
 
+  before = copy state
   if not state.components.update(name, links => links.set(now, needs)) {
     state.components.insert(name, History { first: needs })
   }
+
+  publish.after_change(before, edit state, now)
 }
 
 pub fn check_component(state: State, name: Str) {
@@ -61,9 +65,13 @@ pub Offering is Ordered, Json
 // Adds an offering, or replaces its needs from `now` on.
 pub fn put_offering(edit state: State, now: Moment, offering: Offering, needs: Needs) {
   for name in names_in(needs) { check_component(state, name) }
+
+  before = copy state
   if not state.offerings.update(offering, links => links.set(now, needs)) {
     state.offerings.insert(offering, History { first: needs })
   }
+
+  publish.after_change(before, edit state, now)
 }
 
 pub fn check_offering(state: State, offering: Offering) {

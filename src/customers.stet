@@ -3,6 +3,7 @@ import error
 import ./catalog { Name, Offering }
 import ./history { History }
 import ./state { State }
+import ./publish
 import ./spans { Span }
 
 pub type Uses = List<Offering> where it.size <= 100, "can have at most 100 entries"
@@ -22,8 +23,11 @@ pub fn put(edit state: State, now: Moment, name: Name, uses: Uses, since: Moment
 
   var sorted_uses = uses.sorted()
   sorted_uses.dedup()
-  customer.uses.set(if existing is none { customer.since } else { now }, sorted_uses)
+  old_uses = copy customer.uses.current()
+  from = if existing is none { customer.since } else { now }
+  customer.uses.set(from, sorted_uses)
   state.customers.put(name, customer)
+  publish.after_new_uses(edit state, now, name, old_uses, from)
   customer
 }
 

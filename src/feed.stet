@@ -37,12 +37,26 @@ pub fn page(state: State, account: Account, after: Int, limit: Int) -> Feed {
 }
 
 fn includes(state: State, account: Account, number: Int, bulletin: Bulletin) -> Bool {
+  spec first_shown = state.shown.row((account.name, bulletin.incident))
+  spec was_shown = first_shown is some(earlier) and earlier <= number
+
+  // Whoever was shown an incident gets each later post, whether or not it still touches them.
+  claim if was_shown and bulletin.cause is :post(_) { result }
+  claim if result { was_shown }
+
   first = state.shown.get((account.name, bulletin.incident)) else return false
-  first <= number
+  if number <= first { return number == first }
+
+  match bulletin.cause {
+    :post(_) => true
+    :knock_on(changed) =>
+      account.customer.uses.at(bulletin.posted_at).any(used => changed.has(used))
+    :new_uses(name) => name == account.name
+  }
 }
 
 fn entry_for(account: Account, number: Int, bulletin: Bulletin) -> Entry {
-  Bulletin { incident, kind, posted_at, title, message, started_at, resolved_at, effects } =
+  Bulletin { incident, cause, posted_at, title, message, started_at, resolved_at, effects } =
     bulletin
   affected = account.customer.uses.at(posted_at).filter_map(offering => {
     Affected {
@@ -52,5 +66,15 @@ fn entry_for(account: Account, number: Int, bulletin: Bulletin) -> Entry {
     }
   })
 
-  Entry { id: number, incident, kind, posted_at, title, message, started_at, resolved_at, affected }
+  Entry {
+    id: number,
+    incident,
+    kind: cause.kind(),
+    posted_at,
+    title,
+    message,
+    started_at,
+    resolved_at,
+    affected,
+  }
 }

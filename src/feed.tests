@@ -56,3 +56,57 @@ test "a client carries on from the last entry that it saw" {
     expect rest.text_at("entries.0.kind") == "resolved" and rest.json_at("has_more") == "false"
   })
 }
+
+test "a covered failure is shown once its cover fails, and is then followed to its end" {
+  with_world(world => {
+    first = world.open("db-a", "down", "08:00")
+    world.resolve(world.open("db-b", "down", "08:10"), "08:20")
+    world.resolve(first, "08:30")
+    expect summary(world.ann, "acme") == [
+      "opened mail/eu=down",
+      "impact_changed mail/eu=down",
+      "resolved",
+      "impact_changed",
+      "resolved",
+    ]
+    expect world.ann.get("/customers/acme/feed").text_at("entries.4.incident") == first
+  })
+}
+
+test "a correction that makes two old incidents overlap shows both, as resolved" {
+  with_world(world => {
+    world.resolve(world.open("db-a", "down", "08:00"), "08:10")
+    second = world.open("db-b", "down", "08:10")
+    world.resolve(second, "08:30")
+    expect summary(world.ann, "acme") == []
+
+    world.correct(second, "08:05")
+    expect summary(world.ann, "acme") == ["corrected", "impact_changed"]
+    expect world.ann.get("/customers/acme/feed").text_at("entries.1.resolved_at") == today("08:10")
+  })
+}
+
+test "a changed link is news only to the customers whose status it changes" {
+  with_world(world => {
+    _ = world.open("auth", "down", "08:00")
+    _ = world.root.put("/products/mail/regions/us", `{"needs":[{"all_of":["db-us"]}]}`)
+    _ = world.root.put("/components/db-us", `{"needs":[{"all_of":["auth"]}]}`)
+    expect summary(world.bo, "bolt")
+      == ["opened mail/us=down", "impact_changed", "impact_changed mail/us=down"]
+    expect summary(world.ann, "acme") == ["opened mail/eu=down"]
+  })
+}
+
+test "a customer who takes up a product during its outage is told, and so is one who drops it" {
+  with_world(world => {
+    id = world.open("db-us", "down", "08:00")
+    for _ in 0..2 {
+      _ = world.root.put("/customers/acme", `{"uses":[{"product":"mail","region":"us"}]}`)
+    }
+
+    _ = world.root.put("/customers/bolt", `{"uses":[]}`)
+    world.resolve(id, "09:00")
+    expect summary(world.ann, "acme") == ["impact_changed mail/us=down", "resolved"]
+    expect summary(world.bo, "bolt") == ["opened mail/us=down", "impact_changed", "resolved"]
+  })
+}

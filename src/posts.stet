@@ -3,14 +3,16 @@ import error
 import ./bulletin { Kind }
 import ./catalog
 import ./incident { Damage, Incident, Message, Revision }
-import ./publish
+import ./publish { Post }
 import ./spans { Span }
 import ./state { State }
 
 pub fn open(edit state: State, now: Moment, id: Str, incident: Incident) {
   check_damage(state, incident.damage.first)
+  before = copy state
   state.incidents.insert(id, incident)
-  publish.post(edit state, now, id, :opened, Span { from: incident.started_at, until: now })
+  revised = Span { from: incident.started_at, until: now }
+  publish.after_change(before, edit state, now, Post { incident: id, kind: :opened, revised })
 }
 
 pub fn revise(
@@ -33,8 +35,9 @@ pub fn revise(
   }
 
   incident.revise(now, revision, message)
+  before = copy state
   state.incidents.put(id, incident)
-  publish.post(edit state, now, id, kind, revised)
+  publish.after_change(before, edit state, now, Post { incident: id, kind, revised })
   incident
 }
 

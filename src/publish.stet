@@ -1,26 +1,88 @@
 // Saving bulletins, and deciding which customers are shown each incident. This happens in the same
 // change as its cause, so a crash can't leave a post without its bulletin.
-import ./bulletin { Bulletin, Effects, Kind }
+import ./bulletin { Bulletin, Cause, Effects, Kind }
+import ./catalog { Offering }
 import ./customers { Customer }
-import ./impact { Footprint }
+import ./impact { Footprint, Impact }
 import ./spans { Span }
 import ./state { State }
 
-// Call this once the post is saved. `revised` is the past time in which it may have added damage.
-pub fn post(edit state: State, now: Moment, id: Str, kind: Kind, revised: Span) {
-  offerings = state.offerings.all().keys()
-  past = impact.on_offerings(state, offerings, revised).get(id) else Footprint()
-  present = impact.on_offerings(state, offerings, spans.instant(now)).get(id) else Footprint()
+// `revised` is the past time in which the post may have added damage.
+pub data Post { incident: Text, kind: Kind, revised: Span }
 
-  var newcomers = List<Text>()
-  for row in state.customers.all() {
-    if state.shown.has((row.key(), id)) { continue }
-    if touches(past, row.value(), revised) or touches(present, row.value(), spans.instant(now)) {
-      newcomers.push(row.key())
+// Call this after saving a post or changing a link. Either can alter what any incident does, as
+// when the last replica fails and an earlier failure is no longer covered.
+pub fn after_change(before: State, edit state: State, now: Moment, post: Post? = none) {
+  offerings = state.offerings.all().keys()
+  (instant, revised) = (spans.instant(now), post?.revised else Span { from: now, until: now })
+  previous = impact.on_offerings(before, before.offerings.all().keys(), instant)
+  present = impact.on_offerings(state, offerings, instant)
+  past = impact.on_offerings(state, offerings, revised)
+
+  // The post comes first, since it explains the rest.
+  var ids = Set<Text>()
+  if post is some(posted) { _ = ids.add(posted.incident) }
+  ids.extend((previous.keys() + present.keys() + past.keys()).sorted())
+
+  for id in ids {
+    effects = effects_of(present, id)
+    changed = differences(effects_of(previous, id), effects)
+    var newcomers = Set<Text>()
+    if past.get(id) is some(footprint) {
+      find_newcomers(state, id, footprint, revised, edit newcomers)
+    }
+
+    if present.get(id) is some(footprint) and changed.any(offering => effects.has(offering)) {
+      find_newcomers(state, id, footprint, instant, edit newcomers)
+    }
+
+    if post is some(posted) and posted.incident == id {
+      add_bulletin(edit state, now, id, :post(posted.kind), effects, newcomers.keys())
+    } else if not changed.is_empty() or not newcomers.is_empty() {
+      add_bulletin(edit state, now, id, :knock_on(changed), effects, newcomers.keys())
     }
   }
+}
 
-  add_bulletin(edit state, now, id, kind, effects_of(present), newcomers)
+// Call this after saving a customer, who until now used `old_uses`. The change holds from `since`.
+pub fn after_new_uses(
+  edit state: State,
+  now: Moment,
+  name: Str,
+  old_uses: [Offering],
+  since: Moment,
+) {
+  customer = state.customers.get(name) else panic("the customer was just saved")
+  new_uses = customer.uses.current()
+  present = impact.on_offerings(state, Set.of(old_uses + new_uses).keys(), spans.instant(now))
+  suffered =
+    impact.on_customer(state, customer, Span { from: since, until: spans.instant(now).until })
+
+  for id in Set.of((present.keys() + suffered.keys()).sorted()) {
+    effects = effects_of(present, id)
+    if not state.shown.has((name, id)) {
+      if suffered.has(id) {
+        add_bulletin(edit state, now, id, :new_uses(name), effects, [name])
+      }
+    } else if effects.any((offering, _) => old_uses.has(offering) != new_uses.has(offering)) {
+      add_bulletin(edit state, now, id, :new_uses(name), effects, [])
+    }
+  }
+}
+
+// Adds the customers whom the footprint touches, and who haven't been shown the incident.
+fn find_newcomers(
+  state: State,
+  id: Str,
+  footprint: Footprint,
+  window: Span,
+  edit found: Set<Text>,
+) {
+  for row in state.customers.all() {
+    if not state.shown.has((row.key(), id)) and touches(footprint, row.value(), window) {
+      _ = found.add(row.key())
+    }
+  }
 }
 
 // Whether an incident reached something while the customer was using it, within `window`.
@@ -35,11 +97,18 @@ fn touches(footprint: Footprint, customer: Customer, window: Span) -> Bool {
   false
 }
 
-// The footprint has to be of one instant.
-fn effects_of(footprint: Footprint) -> Effects {
+// The impact has to be that of one instant.
+fn effects_of(at_instant: Impact, id: Str) -> Effects {
   var effects = Effects()
-  for offering, stretches in footprint { effects[offering] = stretches[0].level }
+  for offering, stretches in at_instant.get(id) else return effects {
+    effects[offering] = stretches[0].level
+  }
+
   effects
+}
+
+fn differences(a: Effects, b: Effects) -> Set<Offering> {
+  Set.of((a.keys() + b.keys()).filter(offering => a.get(offering) != b.get(offering)))
 }
 
 // `newcomers` are the customers for whom this is the first that they hear of the incident.
@@ -47,7 +116,7 @@ fn add_bulletin(
   edit state: State,
   now: Moment,
   id: Str,
-  kind: Kind,
+  cause: Cause,
   effects: Effects,
   newcomers: [Text],
 ) {
@@ -58,7 +127,7 @@ fn add_bulletin(
   number = state.tick(now).micros()
   state.bulletins.insert(number, Bulletin {
     incident: id,
-    kind,
+    cause,
     posted_at: now,
     title: incident.title,
     message: incident.message,

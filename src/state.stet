@@ -83,6 +83,7 @@ pub State is saved_state.Stored {
     is_announced = incidents.all_changes(before.incidents, (id, _, changed) => {
       changed is some(incident) and announced.any(bulletin => {
         bulletin.incident == id
+          and bulletin.cause is :post(_)
           and bulletin.started_at == incident.started_at
           and bulletin.resolved_at == incident.resolved_at
       })
