@@ -9,11 +9,13 @@ import ./paging { PageSize }
 import ./spans { Span }
 import ./state { database }
 import ./status { Status }
+import ./timeline { Timeline }
 
 pub fn add_routes(edit router: http.Router<Text>) {
   router.read("GET /customers/:name/status", show_status)
   router.read("GET /customers/:name/downtime", show_downtime)
   router.read("GET /customers/:name/feed", show_feed)
+  router.read("GET /customers/:name/incidents/:id", show_timeline)
 }
 
 fn show_status(caller: SignedIn<Text>, request: Request, name: Str) -> Status {
@@ -46,5 +48,12 @@ data Place is http.Query { after: Int = 0, limit: PageSize = 50 }
 fn show_feed(caller: SignedIn<Text>, request: Request, name: Str, place: Place) -> Feed {
   database.read(request, state => {
     feed.page(state, access.account_for(state, caller, name), place.after, place.limit)
+  })
+}
+
+fn show_timeline(caller: SignedIn<Text>, request: Request, name: Str, id: Str) -> Timeline {
+  clock = Clock.now()
+  database.read(request, state => {
+    timeline.of(state, access.account_for(state, caller, name), id, state.now(clock))
   })
 }
