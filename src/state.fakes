@@ -1,0 +1,2 @@
+// For a test that has no store.
+pub fn empty_state() -> State { State {} }
