@@ -110,3 +110,13 @@ test "a customer who takes up a product during its outage is told, and so is one
     expect summary(world.bo, "bolt") == ["opened mail/us=down", "impact_changed", "resolved"]
   })
 }
+
+test "a backdated update reaches someone who used the product then, and has since dropped it" {
+  with_world(world => {
+    id = world.open("db-a", "down", "08:00")
+    _ = world.root.put("/customers/bolt", `{"uses":[]}`)
+    wider = `{"message":"Wider","components":{"db-us":"down"},"since":"2027-03-01T08:30:00Z"}`
+    _ = world.eve.post("/incidents/{id}/updates", wider)
+    expect summary(world.bo, "bolt") == ["updated"]
+  })
+}

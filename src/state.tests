@@ -81,3 +81,11 @@ test "an incident can't be resolved or removed quietly" {
     _ = state.incidents.update("1", incident => { incident.resolved_at = Moment.epoch() })
   }) == rule
 }
+
+test "the service's time doesn't go back with the machine's" {
+  var state = State {}
+  noon = Moment.epoch() + 12h
+  expect state.tick(noon) == noon
+  expect state.now(noon - 1h) == noon
+  expect state.tick(noon - 1h) == noon + 1us
+}
