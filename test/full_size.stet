@@ -1,0 +1,135 @@
+// Runs the built server with every quota full, through outages that reach every customer, and then
+// kills it. It prints how long each part takes.
+//
+// It's given the program's path in PROGRAM, a free port in PORT, and that port's address in URL.
+import error
+import exec
+import json { Json }
+import settings
+import tasks
+import web
+
+const component_count = 2_000
+const product_count = 1_000
+const customer_count = 10_000
+const list_size = 100  // The most that a component can need, or a customer can use.
+const open_incidents = 10
+
+data Offering is Json { product: Text, region: Text }
+type Need = all_of(List<Text>) | one_of(List<Text>)
+data Links is Json { needs: List<Need> }
+data Customer is Json { uses: List<Offering>, since: Moment }
+data Opening is Json { title: Text, message: Text, components: Map<Text, Text>, started_at: Moment }
+
+fn start() -> exec.Child {
+  program = settings.program("PROGRAM") else panic("PROGRAM isn't set")
+  options = exec.Start {
+    output: :pipe,
+    env: [
+      exec.Variable { name: "ADMIN_NAME", value: "root" },
+      exec.Variable { name: "ADMIN_PASSWORD", value: "a long password" },
+    ],
+    overrides: exec.any_environment(),
+  }
+
+  :started(server) = exec.start(program, options) else panic("the server didn't start")
+  if Exec.stream(server, :output)?.next() is none { panic("the server didn't start") }
+  server
+}
+
+// Names are as long as they can be.
+fn name(number: Int) -> Text { number.zero_pad(64) }
+
+fn timed<E>(part: Str, work: fn() fails E) {
+  began = Clock.monotonic()
+  work()
+  Console.print("{part}: {(Clock.monotonic() - began).ms()} ms")
+}
+
+fn put(api: web.Client, path: Url, body: Str) {
+  _ = api.request(path, web.Request { method: "PUT", body: :bytes("application/json", body.bytes) })
+}
+
+// Needs the components just before `end`, so everything depends on component 0.
+fn links_before(end: Int) -> Text {
+  names = List.filled_by(min(end, list_size), i => name(end - 1 - i))
+  need = if end % 2 == 0 { Need.all_of(names) } else { Need.one_of(names) }
+  json.encode(Links { needs: if end == 0 { [] } else { [need] } })
+}
+
+fn set_up(api: web.Client, since: Moment) {
+  timed("components", () => {
+    for i in 0..component_count { put(api, "/components/{name(i)}", links_before(i)) }
+  })
+
+  timed("products", () => {
+    for i in 0..product_count {
+      put(api, "/products/{name(i)}/regions/{name(0)}", links_before(component_count - i))
+    }
+  })
+
+  timed("customers", () => {
+    _ = tasks.map_index(
+      8,
+      first => for i in first..customer_count by 8 {
+        uses = List.filled_by(list_size, n => Offering {
+          product: name((i + n) % product_count),
+          region: name(0),
+        })
+
+        put(api, "/customers/{name(i)}", json.encode(Customer { uses, since }))
+      },
+    )
+  })
+}
+
+fn open(api: web.Client, started_at: Moment) -> Text {
+  // About a full body.
+  components = Map.of_pairs(List.filled_by(700, i => (name(i), Text("down"))))
+  opening = Opening { title: "t".repeat(200), message: "m".repeat(10_000), components, started_at }
+  api.post_json<json.Tree>("/incidents", json.encode(opening)).at("id").text()
+}
+
+fn check(api: web.Client, path: Url, field: Str, expected: Str) {
+  timed("reading {field}", () => {
+    found = api.get_json<json.Tree>(path).at(field).json()
+    if found != expected { fail error.other("{field} is {found}, and not {expected}") }
+  })
+}
+
+fn main() {
+  url = settings.url("URL") else panic("URL isn't set")
+  var api = web.Client { site: web.site(url) }, server = start()
+  login = api.post_json<json.Tree>("/login", `{"name":"root","password":"a long password"}`)
+  api.auth = web.bearer_from_secret(login.at("token").text(), url)
+
+  began = Clock.now().round_down(1m) - 2h
+  set_up(api, began - 24h)
+
+  var ids = List<Text>()
+  for i in 0..open_incidents { timed("opening", () => ids.push(open(api, began + 1m * i))) }
+
+  last = name(customer_count - 1)
+  check(api, "/customers/{last}/status", "status", `"down"`)
+  timed("relinking", () => put(api, "/components/{name(component_count - 1)}", links_before(0)))
+  timed("correcting", () => {
+    form = json.object().put("message", "Earlier").put("started_at", began - 30m)
+    _ = api.post_json<json.Tree>("/incidents/{ids[open_incidents - 1]}/corrections", form.finish())
+  })
+
+  for id in ids {
+    timed("resolving", () => {
+      form = json.object().put("message", "Fixed").put("resolved_at", began + 1h)
+      _ = api.post_json<json.Tree>("/incidents/{id}/resolution", form.finish())
+    })
+  }
+
+  _ = exec.stop(server, :kill, 0s)
+  timed("restarting", () => server = start())
+  check(api, "/customers/{last}/status", "status", `"operational"`)
+  check(api, "/customers/{last}/downtime", "minutes", "90")
+  check(api, "/customers/{last}/incidents/{ids[0]}", "message", `"Fixed"`)
+  check(api, "/customers/{last}/feed?limit={2 * open_incidents}", "has_more", "true")
+  check(api, "/customers/{last}/feed?limit=200", "has_more", "false")
+  if exec.stop(server, :term, 30s) is not :exited(0) { panic("the server didn't stop cleanly") }
+}
