@@ -18,8 +18,13 @@ import ./state { database }
 
 fn add_routes(edit router: http.Router<Text>) {
   accounts.add_routes(edit router)
-  catalog_routes.add_routes(edit router)
-  incident_routes.add_routes(edit router)
+
+  // One post can show many incidents to every customer, which can take more than the usual second.
+  router.with(http.Options { cpu: 20s }, staff => {
+    catalog_routes.add_routes(edit staff)
+    incident_routes.add_routes(edit staff)
+  })
+
   customer_routes.add_routes(edit router)
   router.health("/healthz", () => true)
 }

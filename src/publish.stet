@@ -24,24 +24,50 @@ pub fn after_change(before: State, edit state: State, now: Moment, post: Post? =
   if post is some(posted) { _ = ids.add(posted.incident) }
   ids.extend((previous.keys() + present.keys() + past.keys()).sorted())
 
+  var drafts = List<Draft>()
   for id in ids {
     effects = effects_of(present, id)
     changed = differences(effects_of(previous, id), effects)
-    var newcomers = Set<Text>()
-    if past.get(id) is some(footprint) {
-      find_newcomers(state, id, footprint, revised, edit newcomers)
-    }
+    own_kind = if post is some(posted) and posted.incident == id { some(posted.kind) } else { none }
+    drafts.push(Draft {
+      id,
+      is_news: own_kind is not none or not changed.is_empty(),
+      may_reach_more: past.has(id) or changed.any(offering => effects.has(offering)),
+      cause: if own_kind is some(kind) { :post(kind) } else { :knock_on(changed) },
+      effects,
+    })
+  }
 
-    if present.get(id) is some(footprint) and changed.any(offering => effects.has(offering)) {
-      find_newcomers(state, id, footprint, instant, edit newcomers)
-    }
-
-    if post is some(posted) and posted.incident == id {
-      add_bulletin(edit state, now, id, :post(posted.kind), effects, newcomers.keys())
-    } else if not changed.is_empty() or not newcomers.is_empty() {
-      add_bulletin(edit state, now, id, :knock_on(changed), effects, newcomers.keys())
+  if drafts.any(draft => draft.may_reach_more) {
+    // Reading a customer is the costly part, so this is the outer loop.
+    for row in state.customers.all() {
+      (name, customer) = (row.key(), row.value())
+      for edit draft in drafts {
+        if not draft.may_reach_more or state.shown.has((name, draft.id)) { continue }
+        if touches(past, draft.id, customer, revised)
+            or touches(present, draft.id, customer, instant) {
+          draft.newcomers.push(name)
+        }
+      }
     }
   }
+
+  for draft in drafts {
+    if draft.is_news or not draft.newcomers.is_empty() {
+      add_bulletin(edit state, now, draft.id, draft.cause, draft.effects, draft.newcomers)
+    }
+  }
+}
+
+// A bulletin that's saved if it's news to those who know of the incident, or shows it to anyone
+// new.
+data Draft {
+  id: Text,
+  is_news: Bool,
+  may_reach_more: Bool,
+  cause: Cause,
+  effects: Effects,
+  newcomers: List<Text> = [],
 }
 
 // Call this after saving a customer, who until now used `old_uses`. The change holds from `since`.
@@ -70,23 +96,9 @@ pub fn after_new_uses(
   }
 }
 
-// Adds the customers whom the footprint touches, and who haven't been shown the incident.
-fn find_newcomers(
-  state: State,
-  id: Str,
-  footprint: Footprint,
-  window: Span,
-  edit found: Set<Text>,
-) {
-  for row in state.customers.all() {
-    if not state.shown.has((row.key(), id)) and touches(footprint, row.value(), window) {
-      _ = found.add(row.key())
-    }
-  }
-}
-
 // Whether an incident reached something while the customer was using it, within `window`.
-fn touches(footprint: Footprint, customer: Customer, window: Span) -> Bool {
+fn touches(in_window: Impact, id: Str, customer: Customer, window: Span) -> Bool {
+  footprint = in_window.get(id) else return false
   for used in customer.uses.steady_spans(window) {
     for offering in customer.uses.at(used.from) {
       stretches = footprint.get(offering) else continue

@@ -1,6 +1,6 @@
 // The links behind some offerings as they were at one time, in the form that health.stet works on.
 import graph
-import ./catalog { Name, Need, Needs, Offering }
+import ./catalog { Name, Needs, Offering }
 import ./health { Choice, Health, Network }
 import ./history { History }
 import ./incident { Damage }
@@ -15,29 +15,29 @@ pub type Wiring {
 }
 
 pub fn Wiring.new(state: State, offerings: [Offering], time: Moment) -> Wiring {
-  var until = spans.latest
+  var search = Search { time }
   offering_needs = offerings.map(offering => {
-    state.offerings.read(offering, links => needs_at(links, time, edit until))
+    state.offerings.read(offering, links => search.choices_in(links))
       else panic("offerings are never removed")
   })
 
-  var found = Map<Name, Needs>()
-  _ = graph.reachable(offering_needs.flat_map(needs => catalog.names_in(needs)), name => {
-    needs = state.components.read(name, links => needs_at(links, time, edit until))
-      else panic("components are never removed")
-    found[name] = needs
-    catalog.names_in(needs)
-  })
-
-  components = found.entry_list()
-  var positions = Map<Name, Size>(), nodes = List<List<Choice>>()
-  for index in dependency_order(components) {
-    positions[components[index].key] = nodes.size
-    nodes.push(choices_for(components[index].value, positions))
+  var component_needs = List<List<Choice>>()
+  while component_needs.size < search.names.size {
+    name = copy search.names[component_needs.size]
+    choices = state.components.read(name, links => search.choices_in(links))
+    component_needs.push(choices else panic("components are never removed"))
   }
 
-  for needs in offering_needs { nodes.push(choices_for(needs, positions)) }
-  Wiring { network: Network { needs: nodes }, positions, until }
+  var positions = Map<Name, Size>(), nodes = List<List<Choice>>()
+  var new_numbers = List.filled(component_needs.size, Size(0))
+  for number in dependency_order(component_needs) {
+    positions[search.names[number]] = nodes.size
+    new_numbers[number] = nodes.size
+    nodes.push(renumbered(component_needs[number], new_numbers))
+  }
+
+  for choices in offering_needs { nodes.push(renumbered(choices, new_numbers)) }
+  Wiring { network: Network { needs: nodes }, positions, until: search.until }
 }
 
 // Given the damage of each incident that's under way, returns how badly each one affects each
@@ -62,37 +62,46 @@ fn Wiring.by_node(self, damage: Damage) -> List<Health> {
   levels
 }
 
-// Also brings `until` forward to the time when these needs change.
-fn needs_at(links: History<Needs>, time: Moment, edit until: Moment) -> Needs {
-  until = min(until, links.next_change(time))
-  links.at(time)
+// Numbers components in the order that they're met, and notes when the links that it reads change.
+type Search {
+  time: Moment,
+  until: Moment = spans.latest,
+  names: List<Name> = [],
+  numbers: Map<Name, Size> = Map(),
 }
 
-// Returns the components' indexes, each after those of the components that it needs.
-fn dependency_order(components: [MapEntry<Name, Needs>]) -> List<u32> {
-  var indexes = Map<Name, Size>()
-  for index, component in components { indexes[component.key] = index }
-  links = graph.Graph.of(components, (edges, component) => {
-    for need in component.value {
-      for name in need.names() { edges.add(number_of(name, indexes)) }
-    }
-  })
-
-  links.reverse_toposort() catch _ { panic("cycles are refused when links are recorded") }
-}
-
-fn choices_for(needs: [Need], positions: Map<Name, Size>) -> List<Choice> {
+fn Search.choices_in(edit self, links: History<Needs>) -> List<Choice> {
+  @until = min(@until, links.next_change(@time))
   var choices = List<Choice>()
-  for need in needs {
+  for need in links.at(@time) {
     match need {
-      :all_of(names) => for name in names { choices.push([number_of(name, positions)]) }
-      :one_of(names) => choices.push(names.map(name => number_of(name, positions)))
+      :all_of(names) => for name in names { choices.push([@number_of(name)]) }
+      :one_of(names) => choices.push(names.map(name => @number_of(name)))
     }
   }
 
   choices
 }
 
-fn number_of(name: Name, numbers: Map<Name, Size>) -> Size {
-  numbers.get(name) else panic("a component is numbered before those that need it")
+fn Search.number_of(edit self, name: Name) -> Size {
+  if @numbers.get(name) is some(number) { return number }
+
+  @numbers[name] = @names.size
+  @names.push(name)
+  @names.size - 1
+}
+
+// Returns the components' numbers, each after those of the components that it needs.
+fn dependency_order(component_needs: [List<Choice>]) -> List<u32> {
+  links = graph.Graph.of(component_needs, (edges, choices) => {
+    for choice in choices {
+      for number in choice { edges.add(number) }
+    }
+  })
+
+  links.reverse_toposort() catch _ { panic("cycles are refused when links are recorded") }
+}
+
+fn renumbered(choices: [Choice], new_numbers: [Size]) -> List<Choice> {
+  choices.map(choice => Choice(choice.map(number => new_numbers[number])))
 }

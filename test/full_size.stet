@@ -9,7 +9,7 @@ import settings
 import tasks
 import web
 
-const component_count = 2_000
+const component_count = 1_998  // With "main" and "spare", that's the quota.
 const product_count = 1_000
 const customer_count = 10_000
 const list_size = 100  // The most that a component can need, or a customer can use.
@@ -50,15 +50,17 @@ fn put(api: web.Client, path: Url, body: Str) {
   _ = api.request(path, web.Request { method: "PUT", body: :bytes("application/json", body.bytes) })
 }
 
-// Needs the components just before `end`, so everything depends on component 0.
+// Needs the components just before `end`, so everything depends on component 0. That one needs
+// "main" or "spare".
 fn links_before(end: Int) -> Text {
   names = List.filled_by(min(end, list_size), i => name(end - 1 - i))
   need = if end % 2 == 0 { Need.all_of(names) } else { Need.one_of(names) }
-  json.encode(Links { needs: if end == 0 { [] } else { [need] } })
+  json.encode(Links { needs: if end == 0 { [Need.one_of(["main", "spare"])] } else { [need] } })
 }
 
 fn set_up(api: web.Client, since: Moment) {
   timed("components", () => {
+    for each in ["main", "spare"] { put(api, "/components/{each}", `{"needs":[]}`) }
     for i in 0..component_count { put(api, "/components/{name(i)}", links_before(i)) }
   })
 
@@ -83,11 +85,25 @@ fn set_up(api: web.Client, since: Moment) {
   })
 }
 
-fn open(api: web.Client, started_at: Moment) -> Text {
-  // About a full body.
-  components = Map.of_pairs(List.filled_by(700, i => (name(i), Text("down"))))
+fn open(api: web.Client, started_at: Moment, down: [Text]) -> Text {
+  components = Map.of(down, each => (copy each, Text("down")))
   opening = Opening { title: "t".repeat(200), message: "m".repeat(10_000), components, started_at }
   api.post_json<json.Tree>("/incidents", json.encode(opening)).at("id").text()
+}
+
+fn resolve(api: web.Client, id: Str, time: Moment) {
+  form = json.object().put("message", "Fixed").put("resolved_at", time)
+  _ = api.post_json<json.Tree>("/incidents/{id}/resolution", form.finish())
+}
+
+// The most work for one post: the last alternative fails, and so every customer is shown all of the
+// incidents that it was covering.
+fn uncover_many(api: web.Client, began: Moment) {
+  var ids = List<Text>()
+  for _ in 0..open_incidents { ids.push(open(api, began, ["main"])) }
+  timed("uncovering", () => ids.push(open(api, began, ["spare"])))
+  for id in ids { resolve(api, id, began + 5m) }
+  check(api, "/customers/{name(0)}/downtime", "minutes", "5")
 }
 
 fn check(api: web.Client, path: Url, field: Str, expected: Str) {
@@ -106,8 +122,13 @@ fn main() {
   began = Clock.now().round_down(1m) - 2h
   set_up(api, began - 24h)
 
+  uncover_many(api, began)
+
   var ids = List<Text>()
-  for i in 0..open_incidents { timed("opening", () => ids.push(open(api, began + 1m * i))) }
+  for i in 0..open_incidents {
+    // That's about a full body.
+    timed("opening", () => ids.push(open(api, began + 1m * i, List.filled_by(700, n => name(n)))))
+  }
 
   last = name(customer_count - 1)
   check(api, "/customers/{last}/status", "status", `"down"`)
@@ -117,12 +138,7 @@ fn main() {
     _ = api.post_json<json.Tree>("/incidents/{ids[open_incidents - 1]}/corrections", form.finish())
   })
 
-  for id in ids {
-    timed("resolving", () => {
-      form = json.object().put("message", "Fixed").put("resolved_at", began + 1h)
-      _ = api.post_json<json.Tree>("/incidents/{id}/resolution", form.finish())
-    })
-  }
+  for id in ids { timed("resolving", () => resolve(api, id, began + 1h)) }
 
   _ = exec.stop(server, :kill, 0s)
   timed("restarting", () => server = start())
