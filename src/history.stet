@@ -23,6 +23,13 @@ pub fn History.next_change(self, after: Moment) -> Moment {
 
 // Makes `value` hold from `since` on, in place of any later changes.
 pub fn History.set<T: Equal>(edit self, since: Moment, take value: T) {
+  // The past stays as it was.
+  claim identical(@first, old @first)
+  claim identical(
+    @changes.filter(change => change.since < since),
+    (old @changes).filter(change => change.since < since),
+  )
+
   @changes.retain(change => change.since < since)
   if @current() != value { @changes.push(Change { since, value }) }
 }
