@@ -4,6 +4,8 @@
 - **Does a change to the links, or to what a customer uses, apply to the past?** We assume not. A replica that's added today doesn't erase last month's downtime. So a link that was recorded wrongly can't be mended for the past either.
 - **Is a slow alternative a working one?** We assume so. The customer is told "slow", and slow time isn't downtime.
 - **Should a customer hear of a failure that an alternative fully covers?** We assume not, since it doesn't touch them.
+- **Should an end time be correctable too?** The spec only names start times, so a resolution is final. If the trouble goes on, open a new incident dated from that time.
+- **May administrators choose users' first passwords?** We assume so, as the service sends no mail. An administrator can sign in as someone whom they added, until that person changes their password.
 
 ## Rules that must always hold
 1. I'm never told that I'm down while a working alternative covers the failed component.
@@ -13,3 +15,18 @@
 5. My past downtime changes only when an engineer revises an incident, and then it follows the revision.
 6. No other customer can see my account.
 7. Only engineers and administrators post incidents, and only administrators change links, customers and users.
+
+## Other rules
+- Downtime is measured exactly, and each total is rounded down once, at the end.
+- If two incidents each take out one of two alternatives, the customer is shown both.
+- Everyone who's shown an incident sees the same title and message, so engineers shouldn't name a customer there. The list of components is for staff alone.
+- A customer who's reached partway through an incident gets its entries from then on, and not the earlier ones.
+- An earlier start stretches the incident's first list of components back. A later one leaves out what came before it, and can be undone.
+- A resolved incident can only be corrected. To withdraw one, move its start to its end.
+- The first needs that are recorded for a component or a product also hold for all earlier time.
+- A customer's account begins when they're added, or at the `since` that's given then. It can't be changed later.
+- A link can only name a component that exists, and can't make a cycle.
+- Components, products, customers and incidents are never deleted, since past totals rest on them. To retire a customer, empty their `uses` and remove their users.
+- An administrator can give roles up to their own, and remove only users below it.
+- If the machine's clock is set back, the service's time stays at its last change until the clock catches up.
+- A post that's dated back across thousands of other wide incidents can pass a request's memory limit. It then gets 413 and saves nothing. Move the start back in several corrections instead.
