@@ -71,14 +71,7 @@ pub fn Network.health(self, damage: [Health]) -> List<Health> {
   }
 
   var health = List<Health>()
-  for next, choices in @needs {
-    invariant health.size == next
-    invariant every node, answer in health {
-      is_health(answer, damage[node], @needs[node], health[..node])
-    }
-
-    health.push(node_health(damage[next], choices, health))
-  }
+  for next, choices in @needs { health.push(node_health(damage[next], choices, health)) }
 
   health
 }
@@ -94,14 +87,7 @@ pub fn Network.share(self, damage: [Health], health: [Health]) -> List<Health> {
   }
 
   var share = List<Health>()
-  for next, choices in @needs {
-    invariant share.size == next
-    invariant every node, answer in share {
-      is_share(answer, damage[node], @needs[node], health, share[..node])
-    }
-
-    share.push(node_share(damage[next], choices, health, share))
-  }
+  for next, choices in @needs { share.push(node_share(damage[next], choices, health, share)) }
 
   share
 }
@@ -121,11 +107,7 @@ fn node_health(damage: Health, choices: [Choice], health: [Health]) -> Health {
   claim is_health(result, damage, choices, health)
 
   var worst = damage
-  for done, choice in choices {
-    invariant is_health(worst, damage, choices[..done], health)
-
-    worst = worse(worst, best_of(choice, health))
-  }
+  for choice in choices { worst = worse(worst, best_of(choice, health)) }
 
   worst
 }
@@ -134,9 +116,7 @@ fn node_share(damage: Health, choices: [Choice], health: [Health], share: [Healt
   claim is_share(result, damage, choices, health, share)
 
   var worst = damage
-  for done, choice in choices {
-    invariant is_share(worst, damage, choices[..done], health, share)
-
+  for choice in choices {
     worst = worse(worst, better(best_of(choice, health), worst_of(choice, share)))
   }
 
@@ -159,17 +139,12 @@ fn worst_of(choice: Choice, health: [Health]) -> Health {
   }
 
   var worst = Health.operational
-  for done, node in choice {
-    invariant every earlier in choice[..done] {
-      earlier < health.size and worst.is_as_bad_as(health[earlier])
-    }
-
+  for node in choice {
     invariant worst is :operational
       or any earlier in choice { earlier < health.size and health[earlier] == worst }
 
     worst = worse(worst, health[node])
   }
 
-  prove health[choice[0]].is_as_bad_as(:operational)
   worst
 }

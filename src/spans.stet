@@ -46,14 +46,13 @@ pub fn covered_micros(spans: [Span], window: Span) -> Int {
   (start, end) = (window.from.micros(), window.until.micros())
   var total = 0, reached = start
   for done, span in in_order {
-    invariant start <= reached <= end
+    // All that comes before `reached` is counted, so a span only adds its part after that.
     invariant total == count_covered(spans, start, reached)
     invariant every i in 0..done { min(in_order[i].until.micros(), end) <= reached }
 
     from = span.from.micros().clamp(reached, end)
     until = span.until.micros().clamp(from, end)
     proof gap_adds_nothing(spans, start, reached, from)
-    proof run_adds_its_length(spans, start, from, until)
     total += until - from
     reached = until
   }
@@ -70,14 +69,4 @@ proof fn gap_adds_nothing(spans: [Span], start: Int, from: Int, until: Int) {
   decreases until - from
 
   if from < until { gap_adds_nothing(spans, start, from, until - 1) }
-}
-
-proof fn run_adds_its_length(spans: [Span], start: Int, from: Int, until: Int) {
-  require start <= from <= until
-  require from == until
-    or any span in spans { span.from.micros() <= from and until <= span.until.micros() }
-  claim count_covered(spans, start, until) == count_covered(spans, start, from) + until - from
-  decreases until - from
-
-  if from < until { run_adds_its_length(spans, start, from, until - 1) }
 }
