@@ -26,7 +26,9 @@ pub fn Need.names(self) -> [Name] {
 
 pub fn names_in(needs: [Need]) -> List<Name> { needs.flat_map(need => copy need.names()) }
 
-pub type Needs = List<Need> where names_in(it).size <= 100, "can name at most 100 components"
+// This doesn't call `names_in`, since a proof can't follow a row whose `where` builds a list.
+pub type Needs = List<Need>
+  where it.sum(need => need.names().size) <= 100, "can name at most 100 components"
 
 // Adds a component, or replaces its needs from `now` on.
 //

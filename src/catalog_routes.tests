@@ -1,5 +1,6 @@
 import tasks
 import server/scenarios { anonymous }
+import ./catalog { Need }
 import ./scenes { log_in, refusal, with_server }
 
 with scenarios
@@ -40,6 +41,19 @@ test "a bad name, an unknown component, an empty choice and a cycle are refused"
     expect root.put("/components/a", `{"needs":[{"one_of":[]}]}`).status() == 400
     expect refusal(root.put("/components/a", needing("a"))) == "409 cycle"
     expect refusal(root.put("/components/a", needing("c"))) == "409 cycle"
+  })
+}
+
+test "needs can name 100 components in all, but no more" {
+  with_server(() => {
+    root = log_in("root")
+    _ = root.put("/components/a", nothing)
+    statuses = [40, 41].map(count => {
+      needs = [Need.all_of(List.filled(60, Name("a"))), Need.one_of(List.filled(count, Name("a")))]
+      root.put("/components/b", json.object().put("needs", needs).finish()).status()
+    })
+
+    expect statuses == [200, 400]
   })
 }
 

@@ -3,10 +3,23 @@ import ./spans { Span }
 
 pub data Change<T> { since: Moment, value: T }
 
-// `first` holds for all time before the first change. The changes are in order of time.
+// `first` holds for all time before the first change.
 pub data History<T> { first: T, changes: List<Change<T>> = [] }
 
+// `State.rules` sees that every saved history is.
+pub fn History.is_in_order(self) -> Bool {
+  every i in 1..@changes.size { @changes[i - 1].since < @changes[i].since }
+}
+
 pub fn History.at(self, time: Moment) -> read T {
+  // It's the value of the last change that was made by then, if there is one.
+  claim if every change in @changes { time < change.since } { identical(result, @first) }
+  claim every i, change in @changes {
+    if change.since <= time and every j in i + 1..@changes.size { time < @changes[j].since } {
+      identical(result, change.value)
+    }
+  }
+
   if @changes.last_where(change => change.since <= time) is some(change) { return change.value }
   @first
 }
@@ -16,14 +29,39 @@ pub fn History.current(self) -> read T {
   @first
 }
 
+// Whether the value is the same all through `span`.
+pub spec fn History.is_steady(self, span: Span) -> Bool {
+  every time: Moment {
+    if span.covers(time) { identical(@at(time), @at(span.from)) }
+  }
+}
+
 // Returns `spans.latest` if the value never changes again.
 pub fn History.next_change(self, after: Moment) -> Moment {
-  @changes.first_where(change => change.since > after)?.since else spans.latest
+  claim result > after or after == spans.latest
+  claim @is_steady(Span { from: after, until: result })
+
+  var next = spans.latest
+  for change in @changes {
+    if change.since > after { next = min(next, change.since) }
+  }
+
+  next
 }
 
 // Makes `value` hold from `since` on, in place of any later changes.
 pub fn History.set<T: Equal>(edit self, since: Moment, take value: T) {
+  claim every time: Moment {
+    if time >= since { @at(time) == value }
+  }
+
+  claim if (old self).is_in_order() { @is_in_order() }
+
   // The past stays as it was.
+  claim every time: Moment {
+    if time < since { identical(@at(time), (old self).at(time)) }
+  }
+
   claim identical(@first, old @first)
   claim identical(
     @changes.filter(change => change.since < since),
@@ -36,6 +74,12 @@ pub fn History.set<T: Equal>(edit self, since: Moment, take value: T) {
 
 // Splits `window` at each change.
 pub fn History.steady_spans(self, window: Span) -> List<Span> {
+  claim every time: Moment {
+    window.covers(time) == any part in result { part.covers(time) }
+  }
+
+  claim every part in result { @is_steady(part) }
+
   var parts = List<Span>(), from = window.from
   while from < window.until {
     until = min(@next_change(from), window.until)

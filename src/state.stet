@@ -78,6 +78,51 @@ pub State is saved_state.Stored {
         and shown.all_old_rows(before.shown, _ => false),
     )
 
+    kept_setup = tx.keeps_rule(
+      "components, products and customers are never removed",
+      components.all_changes(before.components, (_, _, links) => links is not none)
+        and offerings.all_changes(before.offerings, (_, _, links) => links is not none)
+        and after.customers.all_changes(before.customers, (_, _, customer) => customer is not none),
+    )
+    proved require kept_setup
+
+    // A clock that's set back doesn't make earlier changes any less past.
+    present = max(tx.now, before.last_tick + 1us)
+    kept_links = tx.keeps_rule(
+      "past links are never rewritten",
+      components.all_changes(before.components, (_, was, now) => keeps_past(was, now, present))
+        and offerings.all_changes(before.offerings, (_, was, now) => keeps_past(was, now, present)),
+    )
+    proved require kept_links
+
+    kept_uses = tx.keeps_rule(
+      "a customer's `since` and past uses are never rewritten",
+      after.customers.all_changes(before.customers, (_, was, now) => {
+        (was is none or now is none or now?.since == was?.since)
+          and keeps_past(was?.uses, now?.uses, present)
+      }),
+    )
+    proved require kept_uses
+
+    kept_order = tx.keeps_rule(
+      "a history's changes are in order of time",
+      components.all_changes(before.components, (_, was, now) => keeps_order(was, now))
+        and offerings.all_changes(before.offerings, (_, was, now) => keeps_order(was, now))
+        and after.customers.all_changes(
+          before.customers,
+          (_, was, now) => keeps_order(was?.uses, now?.uses),
+        )
+        and incidents.all_changes(
+          before.incidents,
+          (_, was, now) => keeps_order(was?.damage, now?.damage),
+        ),
+    )
+    proved require kept_order
+
+    kept_time =
+      tx.keeps_rule("the service's time never goes back", after.last_tick >= before.last_tick)
+    proved require kept_time
+
     // Bulletins are numbered by the tick, so these are the ones that this change added.
     announced = bulletins.all().after(before.last_tick.micros()).values()
     is_announced = incidents.all_changes(before.incidents, (id, _, changed) => {
@@ -109,4 +154,17 @@ pub State is saved_state.Stored {
       message: "There can be at most 10,000 customers.",
     )
   }
+}
+
+// Whether a row's history has the same record of all time before `present`. A new row has no past.
+fn keeps_past<T: Equal + Copy>(was: History<T>?, now: History<T>?, present: Moment) -> Bool {
+  (some(earlier), some(later)) = (was, now) else return true
+  later.first == earlier.first
+    and later.changes.filter(change => change.since < present)
+      == earlier.changes.filter(change => change.since < present)
+}
+
+// A proof starts from any rows at all, so this has to allow for one that was already out of order.
+fn keeps_order<T>(was: History<T>?, now: History<T>?) -> Bool {
+  now?.is_in_order() != false or was?.is_in_order() == false
 }

@@ -1,5 +1,7 @@
 // These tests break each rule in `State.rules` on purpose. The routes never do, so nothing else
 // would notice if a rule were weakened or removed.
+import ./catalog { Need }
+import ./history { Change }
 import ./posts
 
 // Returns the rule that someone in this role would break by making this edit, if any.
@@ -44,6 +46,94 @@ test "a quota can be reached, but not passed" {
 test "a user can't join a customer by themselves" {
   expect broken_rule(State {}, :customer, state => state.employers.put("someone", "acme"))
     == "only administrators change the setup"
+}
+
+test "components, products and customers are never removed" {
+  setup = each(Setup.all)
+  var before = State {}
+  add_row(edit before, setup, "a")
+  broken = broken_rule(before, :owner, state => match setup {
+    :components => state.components.remove("a")
+    :offerings => state.offerings.remove(Offering { product: "a", region: "eu" })
+    :customers => state.customers.remove("a")
+  })
+
+  expect broken == "components, products and customers are never removed"
+}
+
+fn hour(n: Int) -> Moment { Moment.epoch() + 1h * n }
+
+const mail = Offering { product: "mail", region: "eu" }
+
+// Returns a history that starts with `values[0]`, and goes to the other value at each of the hours.
+fn by_turns<T: Copy + Owned>(values: [T], hours: [Int]) -> History<T> {
+  var history = History { first: copy values[0] }
+  for turn, n in hours {
+    history.changes.push(Change { since: hour(n), value: values[1 - turn % 2] })
+  }
+
+  history
+}
+
+fn put_history(edit state: State, setup: Setup, hours: [Int], is_swapped: Bool = false) {
+  var needs: List<Needs> = [[], [Need.all_of(["db"])]], uses: List<List<Offering>> = [[], [mail]]
+  if is_swapped {
+    needs.reverse()
+    uses.reverse()
+  }
+
+  match setup {
+    :components => state.components.put("a", by_turns(needs, hours))
+    :offerings => state.offerings.put(mail, by_turns(needs, hours))
+    :customers =>
+      state.customers.put("a", Customer { since: hour(-9), uses: by_turns(uses, hours) })
+  }
+}
+
+// The machine's clock is at hour 0 in `broken_rule`.
+test "a history can change from now on, but not before now or the last change" {
+  (setup, is_clock_set_back) = (each(Setup.all), each(false, true))
+  var before = State { last_tick: hour(if is_clock_set_back { 1 } else { -2 }) }
+  put_history(edit before, setup, [-3, -2])
+  rule = if setup is :customers {
+    "a customer's `since` and past uses are never rewritten"
+  } else {
+    "past links are never rewritten"
+  }
+
+  for n in -1..=2 {
+    broken = broken_rule(before, :owner, state => put_history(edit state, setup, [-3, -2, n]))
+    is_past = n < if is_clock_set_back { 2 } else { 0 }
+    expect if is_past { broken == rule } else { broken is none }
+  }
+
+  expect broken_rule(before, :owner, state => put_history(edit state, setup, [-3])) == rule
+  expect broken_rule(before, :owner, state => put_history(edit state, setup, [-4, -2])) == rule
+
+  // With no changes, only the first value differs.
+  put_history(edit before, setup, [])
+  expect broken_rule(before, :owner, state => put_history(edit state, setup, [], is_swapped: true))
+    == rule
+}
+
+test "a customer's `since` is never moved" {
+  var before = State {}
+  put_history(edit before, :customers, [-3])
+  moved = hour(each(-10, -8))
+  expect broken_rule(before, :owner, state => {
+    _ = state.customers.update("a", customer => { customer.since = moved })
+  }) == "a customer's `since` and past uses are never rewritten"
+}
+
+test "a history's changes are in order of time" {
+  (setup, second) = (each(Setup.all), each(1, 2))
+  expect broken_rule(State {}, :owner, state => put_history(edit state, setup, [2, second]))
+    == "a history's changes are in order of time"
+}
+
+test "no change puts the service's time back" {
+  expect broken_rule(State { last_tick: hour(1) }, :owner, state => state.last_tick = hour(0))
+    == "the service's time never goes back"
 }
 
 fn open_incident(edit state: State) {
