@@ -13,6 +13,8 @@ pub data Post { incident: Text, kind: Kind, revised: Span }
 // Call this after saving a post or changing a link. Either can alter what any incident does, as
 // when the last replica fails and an earlier failure is no longer covered.
 pub fn after_change(before: State, edit state: State, now: Moment, post: Post? = none) {
+  claim state.extends_feeds(old state)
+
   offerings = state.offerings.all().keys()
   (instant, revised) = (spans.instant(now), post?.revised else Span { from: now, until: now })
   previous = impact.on_offerings(before, before.offerings.all().keys(), instant)
@@ -53,6 +55,8 @@ pub fn after_change(before: State, edit state: State, now: Moment, post: Post? =
   }
 
   for draft in drafts {
+    invariant state.extends_feeds(old state)
+
     if draft.is_news or not draft.newcomers.is_empty() {
       add_bulletin(edit state, now, draft.id, draft.cause, draft.effects, draft.newcomers)
     }
@@ -78,6 +82,8 @@ pub fn after_new_uses(
   old_uses: [Offering],
   since: Moment,
 ) {
+  claim state.extends_feeds(old state)
+
   customer = state.customers.get(name) else panic("the customer was just saved")
   new_uses = customer.uses.current()
   present = impact.on_offerings(state, Set.of(old_uses + new_uses).keys(), spans.instant(now))
@@ -85,6 +91,8 @@ pub fn after_new_uses(
     impact.on_customer(state, customer, Span { from: since, until: spans.instant(now).until })
 
   for id in Set.of((present.keys() + suffered.keys()).sorted()) {
+    invariant state.extends_feeds(old state)
+
     effects = effects_of(present, id)
     if not state.shown.has((name, id)) {
       if suffered.has(id) {
@@ -132,6 +140,8 @@ fn add_bulletin(
   effects: Effects,
   newcomers: [Text],
 ) {
+  claim state.extends_feeds(old state)
+
   incident = state.incidents.get(id) else panic("incidents are never removed")
 
   // Clients keep this number as their place in the feed. A counter would give out the same ones
@@ -148,5 +158,9 @@ fn add_bulletin(
     effects,
   })
 
-  for name in newcomers { state.shown.insert((name, id), number) }
+  for name in newcomers {
+    invariant state.extends_feeds(old state)
+
+    state.shown.insert((name, id), number)
+  }
 }

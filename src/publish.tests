@@ -210,7 +210,7 @@ fn Run.check_status_and_downtime(self, minute: Int, customer: Int, stored: Custo
 
 fn Run.check_feed(edit self, minute: Int, customer: Int, stored: Customer, posted: (Int, Kind)?) {
   seen = copy @feeds[customer]
-  entries = feed.page(@state, access.fake_account("c{customer}", stored), 0, 1_000).entries
+  entries = feed.page(@state, access.fake_account("c{customer}", stored), 0, 200).entries
   expect entries.first_items(seen.size) == seen
 
   for which, modeled in @model.incidents {

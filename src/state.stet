@@ -7,6 +7,7 @@ import ./catalog { Needs, Offering }
 import ./customers { Customer }
 import ./history { History }
 import ./incident { Incident }
+import ./spans
 
 pub data IncidentIndexes { ends: store.Index<Moment> }
 
@@ -37,8 +38,27 @@ pub fn State.now(self, clock: Moment) -> Moment { max(clock, @last_tick) }
 
 // Returns a time for a change, which is later than that of every change before it.
 pub fn State.tick(edit self, clock: Moment) -> Moment {
+  require @last_tick < spans.latest
+  claim result > old @last_tick and result >= clock and result == @last_tick
+
   @last_tick = max(clock, @last_tick + 1us)
   @last_tick
+}
+
+// Whether feeds have only gained entries since `before`, numbered by the ticks in between.
+pub spec fn State.extends_feeds(self, before: State) -> Bool {
+  (earlier, latest) = (before.last_tick.micros(), @last_tick.micros())
+  earlier <= latest
+    and every number: Int {
+      identical(@bulletins.row(number), before.bulletins.row(number))
+        or (before.bulletins.row(number) is none and earlier < number <= latest)
+    }
+    and every key: (Text, Text) {
+      @shown.row(key) == before.shown.row(key)
+        or (before.shown.row(key) is none
+          and @shown.row(key) is some(first)
+          and earlier < first <= latest)
+    }
 }
 
 pub State is saved_state.Stored {
@@ -72,11 +92,24 @@ pub State is saved_state.Stored {
       incidents.all_changes(before.incidents, (_, _, _) => tx.role >= Role.engineer.rank),
     )
 
-    tx.guard_rule(
+    kept_shown = tx.keeps_rule(
       "what customers were shown is never taken back",
       bulletins.all_old_rows(before.bulletins, _ => false)
         and shown.all_old_rows(before.shown, _ => false),
     )
+    proved require kept_shown
+
+    // An entry that came in behind a client's place in its feed would never be fetched.
+    (earlier, latest) = (before.last_tick.micros(), after.last_tick.micros())
+    kept_end = tx.keeps_rule(
+      "a feed only grows at its end",
+      bulletins.all_changes(before.bulletins, (number, _, _) => earlier < number <= latest)
+        and shown.all_changes(
+          before.shown,
+          (_, _, first) => first is some(number) and earlier < number <= latest,
+        ),
+    )
+    proved require kept_end
 
     kept_setup = tx.keeps_rule(
       "components, products and customers are never removed",
@@ -124,7 +157,7 @@ pub State is saved_state.Stored {
     proved require kept_time
 
     // Bulletins are numbered by the tick, so these are the ones that this change added.
-    announced = bulletins.all().after(before.last_tick.micros()).values()
+    announced = bulletins.all().after(earlier).values()
     is_announced = incidents.all_changes(before.incidents, (id, _, changed) => {
       changed is some(incident) and announced.any(bulletin => {
         bulletin.incident == id

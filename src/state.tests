@@ -162,6 +162,26 @@ test "what customers were shown is never taken back" {
   expect broken_rule(before, :owner, state => state.bulletins.remove(1)) == rule
 }
 
+test "a feed only grows at its end" {
+  var before = State {}
+  open_incident(edit before)
+  bulletin = before.bulletins.get(1) else panic("it's the first tick")
+  before.last_tick += 9us
+
+  // The change below takes the tick from 10 to 12.
+  (number, is_bulletin) = (each(10..=13), each(false, true))
+  broken = broken_rule(before, :owner, state => {
+    state.last_tick += 2us
+    if is_bulletin {
+      state.bulletins.put(number, bulletin)
+    } else {
+      state.shown.put(("acme", "1"), number)
+    }
+  })
+
+  expect if number is 11..=12 { broken is none } else { broken == "a feed only grows at its end" }
+}
+
 test "an incident can't be resolved or removed quietly" {
   var before = State {}
   open_incident(edit before)
