@@ -13,7 +13,7 @@
 3. No minute of my downtime is counted twice, however incidents overlap, and none is left out.
 4. Once I've been shown an incident, I get its resolution and every correction.
 5. My past downtime changes only when an engineer revises an incident, and then it follows the revision.
-6. No other customer can see my account.
+6. No other customer can see my account, or work out anything about it from what they're sent.
 7. Only engineers and administrators post incidents, and only administrators change links, customers and users.
 
 ## Other rules
@@ -28,5 +28,5 @@
 - A link can only name a component that exists, and can't make a cycle.
 - Components, products, customers and incidents are never deleted, since past totals rest on them. To retire a customer, empty their `uses` and remove their users.
 - An administrator can give roles up to their own, and remove only users below it.
-- If the machine's clock is set back, the service's time stays at its last change until the clock catches up.
+- If the machine's clock is set back, the service's time stays at its last change until the clock catches up. Only then, or when two changes come in the same millisecond, can a customer tell from a time or an entry's id that something else was saved.
 - A post that's dated back across thousands of other wide incidents can pass a request's memory limit. It then gets 413 and saves nothing. Move the start back in several corrections instead.

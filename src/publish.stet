@@ -59,6 +59,9 @@ pub fn after_change(before: State, edit state: State, now: Moment, post: Post? =
 
     if draft.is_news or not draft.newcomers.is_empty() {
       add_bulletin(edit state, now, draft.id, draft.cause, draft.effects, draft.newcomers)
+    } else {
+      // Use up its number anyway, or the next one would show whether any customer was a newcomer.
+      _ = state.tick(now)
     }
   }
 }

@@ -34,36 +34,33 @@ pub data World { root: TestClient, eve: TestClient, ann: TestClient, bo: TestCli
 // Scenes begin just after 09:00 on this day.
 pub fn today(time: Str) -> Text { "2027-03-01T{time}:00.000Z" }
 
-pub fn with_world(scene: fn(World)) {
-  with_server(() => {
-    root = log_in("root")
-    for (path, body) in [
-      ("/components/auth", `{"needs":[]}`),
-      ("/components/db-a", `{"needs":[]}`),
-      ("/components/db-b", `{"needs":[]}`),
-      ("/components/db-us", `{"needs":[]}`),
-      ("/components/storage", `{"needs":[{"one_of":["db-a","db-b"]}]}`),
-      ("/products/mail/regions/eu", `{"needs":[{"all_of":["auth","storage"]}]}`),
-      ("/products/mail/regions/us", `{"needs":[{"all_of":["auth","db-us"]}]}`),
-      (
-        "/customers/acme",
-        `{"uses":[{"product":"mail","region":"eu"}],"since":"2027-01-01T00:00:00Z"}`,
-      ),
-      (
-        "/customers/bolt",
-        `{"uses":[{"product":"mail","region":"us"}],"since":"2027-01-01T00:00:00Z"}`,
-      ),
-    ] {
-      expect root.put(path, body).status() == 200
-    }
+pub fn with_world(scene: fn(World)) { with_server(() => scene(set_up_world())) }
 
-    scene(World {
-      root,
-      eve: add_user(root, "eve", "engineer"),
-      ann: add_user(root, "ann", "customer", "acme"),
-      bo: add_user(root, "bo", "customer", "bolt"),
-    })
-  })
+pub fn set_up_world(acme_since: Str = "2027-01-01T00:00:00Z") -> World {
+  root = log_in("root")
+  for (path, body) in [
+    ("/components/auth", `{"needs":[]}`),
+    ("/components/db-a", `{"needs":[]}`),
+    ("/components/db-b", `{"needs":[]}`),
+    ("/components/db-us", `{"needs":[]}`),
+    ("/components/storage", `{"needs":[{"one_of":["db-a","db-b"]}]}`),
+    ("/products/mail/regions/eu", `{"needs":[{"all_of":["auth","storage"]}]}`),
+    ("/products/mail/regions/us", `{"needs":[{"all_of":["auth","db-us"]}]}`),
+    ("/customers/acme", `{"uses":[{"product":"mail","region":"eu"}],"since":"SINCE"}`),
+    (
+      "/customers/bolt",
+      `{"uses":[{"product":"mail","region":"us"}],"since":"2027-01-01T00:00:00Z"}`,
+    ),
+  ] {
+    expect root.put(path, body.replace("SINCE", acme_since)).status() == 200
+  }
+
+  World {
+    root,
+    eve: add_user(root, "eve", "engineer"),
+    ann: add_user(root, "ann", "customer", "acme"),
+    bo: add_user(root, "bo", "customer", "bolt"),
+  }
 }
 
 // Opens an incident, and returns its id.
