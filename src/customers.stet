@@ -31,12 +31,57 @@ pub fn put(edit state: State, now: Moment, name: Name, uses: Uses, since: Moment
   customer
 }
 
-// Returns when, within `window`, the customer used each offering.
-pub fn Customer.usage(self, window: Span) -> Map<Offering, List<Span>> {
-  var usage = Map<Offering, List<Span>>()
-  for span in @uses.steady_spans(window) {
-    for offering in @uses.at(span.from) { usage.get_or_insert(offering, []).push(span) }
+pub spec fn Customer.is_using(self, offering: Offering, time: Moment) -> Bool {
+  @since <= time and @uses.at(time).has(offering)
+}
+
+// When each offering was used.
+pub type Usage = Map<Offering, List<Span>>
+
+pub spec fn is_in_use(usage: Usage, offering: Offering, time: Moment) -> Bool {
+  usage.get(offering) is some(used) and any span in used { span.covers(time) }
+}
+
+pub fn Customer.usage(self, window: Span) -> Usage {
+  claim every offering: Offering {
+    every time: Moment {
+      is_in_use(result, offering, time) == (window.covers(time) and @uses.at(time).has(offering))
+    }
+  }
+
+  var usage = Usage()
+  parts = @uses.steady_spans(window)
+  for done, span in parts {
+    invariant every offering: Offering {
+      every time: Moment {
+        is_in_use(usage, offering, time)
+          == (@uses.at(time).has(offering) and any i in 0..done { parts[i].covers(time) })
+      }
+    }
+
+    add_use(edit usage, @uses.at(span.from), span)
   }
 
   usage
+}
+
+fn add_use(edit usage: Usage, offerings: [Offering], span: Span) {
+  claim every offering: Offering {
+    every time: Moment {
+      is_in_use(usage, offering, time)
+        == (is_in_use(old usage, offering, time) or (span.covers(time) and offerings.has(offering)))
+    }
+  }
+
+  for done, used in offerings {
+    invariant every offering: Offering {
+      every time: Moment {
+        is_in_use(usage, offering, time)
+          == (is_in_use(old usage, offering, time)
+            or (span.covers(time) and offerings[..done].has(offering)))
+      }
+    }
+
+    usage.get_or_insert(used, []).push(span)
+  }
 }

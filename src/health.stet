@@ -5,7 +5,11 @@ import json { Json }
 pub type Health = operational | slow | down
 pub Health is Json
 
-pub fn Health.is_as_bad_as(self, level: Health) -> Bool { Int(self) >= Int(level) }
+pub fn Health.is_as_bad_as(self, level: Health) -> Bool {
+  claim result == (self == level or self is :down or level is :operational)
+
+  Int(self) >= Int(level)
+}
 
 pub fn worse(a: Health, b: Health) -> Health {
   if a.is_as_bad_as(b) { a } else { b }
@@ -28,17 +32,17 @@ pub data Network { needs: List<List<Choice>> }
   }
 
 // Whether every alternative is at least as bad as `level`.
-spec fn is_exhausted(choice: Choice, health: [Health], level: Health) -> Bool {
+pub spec fn is_exhausted(choice: Choice, health: [Health], level: Health) -> Bool {
   every node in choice { node < health.size and health[node].is_as_bad_as(level) }
 }
 
-spec fn is_touched(choice: Choice, share: [Health], level: Health) -> Bool {
+pub spec fn is_touched(choice: Choice, share: [Health], level: Health) -> Bool {
   any node in choice { node < share.size and share[node].is_as_bad_as(level) }
 }
 
 // A node is as bad as some level just if it's damaged that badly, or one of its choices has no
 // better alternative.
-spec fn is_health(answer: Health, damage: Health, choices: [Choice], health: [Health]) -> Bool {
+pub spec fn is_health(answer: Health, damage: Health, choices: [Choice], health: [Health]) -> Bool {
   every level: Health {
     answer.is_as_bad_as(level)
       == (damage.is_as_bad_as(level)
@@ -47,7 +51,7 @@ spec fn is_health(answer: Health, damage: Health, choices: [Choice], health: [He
 }
 
 // An incident has a share in that just if it did the damage, or has a share in such a choice.
-spec fn is_share(
+pub spec fn is_share(
   answer: Health,
   damage: Health,
   choices: [Choice],

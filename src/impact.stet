@@ -1,15 +1,20 @@
 // What incidents did to offerings over time. Statuses, totals and feeds all come from this. It's
 // worked out afresh from the incidents and the links, so there's nothing for a correction to miss.
+part proofs/impact
+
 import ./catalog { Offering }
-import ./customers { Customer }
+import ./customers { Customer, Usage }
 import ./health { Health }
 import ./incident { Incident }
+import ./meaning
 import ./spans { Span }
 import ./state { State }
+import ./sweep { Sweep }
 import ./wiring { Wiring }
 
 // A time when an offering was slow or down.
 pub data Stretch { level: Health, span: Span }
+  where level is not :operational and span.from < span.until
 
 // One incident's stretches, in order, for each offering that has any.
 pub type Footprint = Map<Offering, List<Stretch>>
@@ -17,30 +22,67 @@ pub type Footprint = Map<Offering, List<Stretch>>
 // The footprint of each incident that has one, by the incident's id.
 pub type Impact = Map<Text, Footprint>
 
+// One thing that an impact may say: that this incident made this offering at least this bad then.
+pub data Harm { id: Text, offering: Offering, time: Moment, level: Health }
+
+pub spec fn has(impact: Impact, harm: Harm) -> Bool {
+  impact.get(harm.id) is some(footprint)
+    and footprint.get(harm.offering) is some(stretches)
+    and includes(stretches, harm.time, harm.level)
+}
+
+pub spec fn includes(stretches: [Stretch], time: Moment, level: Health) -> Bool {
+  level is not :operational and any stretch in stretches {
+    stretch.span.covers(time) and stretch.level.is_as_bad_as(level)
+  }
+}
+
+pub spec fn is_real(state: State, harm: Harm) -> Bool {
+  meaning.reaches(state, harm.time, harm.id, harm.offering, harm.level)
+}
+
+// Whether the impact has all of the real harm to these offerings in `span`, and nothing else.
+pub spec fn is_exact(impact: Impact, state: State, offerings: [Offering], span: Span) -> Bool {
+  every harm: Harm {
+    has(impact, harm)
+      == (span.covers(harm.time) and offerings.has(harm.offering) and is_real(state, harm))
+  }
+}
+
 // This steps from each time that an incident or a link changes to the next.
 pub fn on_offerings(state: State, offerings: [Offering], window: Span) -> Impact {
-  var impact = Impact(), waiting = incidents_in(state, window), active = List<(Text, Incident)>()
-  waiting.sort_by(((_, incident)) => -incident.started_at.micros())
+  claim is_exact(result, state, offerings, window)
 
-  var time = window.from
-  while time < window.until {
+  var impact = Impact(), sweep = Sweep(state, window)
+  while sweep.time < window.until {
+    invariant sweep.is_valid(state, window)
+    invariant is_exact(impact, state, offerings, Span {
+      from: window.from,
+      until: min(sweep.time, window.until),
+    })
+
     // Skip ahead while nothing is going on, since the links of that time don't matter.
-    if active.is_empty() { time = max(time, (waiting.last() else break).1.started_at) }
+    if sweep.active.is_empty() {
+      spec quiet_from = sweep.time
+      sweep.skip_ahead(proof_only(state), proof_only(window))
+      proof quiet_time_adds_nothing(impact, state, offerings, window, quiet_from, sweep.time)
+      if sweep.time >= window.until { break }
+    }
 
-    wiring = Wiring(state, offerings, time)
+    wiring = Wiring(state, offerings, sweep.time)
     wired_until = min(wiring.until, window.until)
-    while time < wired_until {
-      while waiting.last() is some((_, next)) and next.started_at <= time {
-        active.push(waiting.remove(waiting.size - 1))
-      }
+    while sweep.time < wired_until {
+      invariant sweep.is_valid(state, window) and wiring.from <= sweep.time
+      invariant is_exact(impact, state, offerings, Span {
+        from: window.from,
+        until: min(sweep.time, window.until),
+      })
 
-      var until =
-        min(wired_until, waiting.last().map(((_, next)) => next.started_at) else spans.latest)
-      for (_, incident) in active { until = min(until, incident.next_change(time)) }
-
-      add_effects(edit impact, wiring, offerings, active, Span { from: time, until })
-      time = until
-      active.retain(((_, incident)) => incident.span().covers(time))
+      span = sweep.steady_span(wired_until, proof_only(state), proof_only(window))
+      spec earlier = impact
+      add_effects(edit impact, proof_only(state), wiring, offerings, sweep.active, span)
+      proof spans_join(earlier, impact, state, offerings, window.from, span)
+      sweep.move_to(span.until, proof_only(state), proof_only(window))
     }
   }
 
@@ -49,54 +91,220 @@ pub fn on_offerings(state: State, offerings: [Offering], window: Span) -> Impact
 
 // The same for one customer, counting each offering only while they used it.
 pub fn on_customer(state: State, customer: Customer, window: Span) -> Impact {
+  claim every harm: Harm {
+    has(result, harm)
+      == (window.covers(harm.time)
+        and customer.is_using(harm.offering, harm.time)
+        and is_real(state, harm))
+  }
+
   usage = customer.usage(window)
   as_customer = window.overlap(Span { from: customer.since, until: spans.latest })
+  while_used(on_offerings(state, usage.keys(), as_customer), usage)
+}
+
+// Cuts each offering's stretches down to the spans when it was used.
+fn while_used(whole: Impact, usage: Usage) -> Impact {
+  claim every harm: Harm {
+    has(result, harm) == (has(whole, harm) and customers.is_in_use(usage, harm.offering, harm.time))
+  }
+
   var impact = Impact()
-  for id, footprint in on_offerings(state, usage.keys(), as_customer) {
-    for offering, stretches in footprint {
-      for used in usage.get(offering) else panic("only these offerings were asked about") {
-        for stretch in stretches {
-          add(edit impact, id, offering, stretch.level, stretch.span.overlap(used))
-        }
-      }
+  for id, footprint in whole {
+    invariant every harm: Harm {
+      has(impact, harm)
+        == (not _rest.has(harm.id)
+          and has(whole, harm)
+          and customers.is_in_use(usage, harm.offering, harm.time))
     }
+
+    add_footprint(edit impact, id, footprint, usage)
   }
 
   impact
 }
 
-fn incidents_in(state: State, window: Span) -> List<(Text, Incident)> {
-  var found = state.incidents.all_by(it => it.ends).after(window.from).to_list()
-  found.retain(((_, incident)) => not incident.span().overlap(window).is_empty())
-  found
+fn add_footprint(edit impact: Impact, id: Text, footprint: Footprint, usage: Usage) {
+  claim every harm: Harm {
+    has(impact, harm)
+      == (has(old impact, harm)
+        or (harm.id == id
+          and footprint.get(harm.offering) is some(stretches)
+          and includes(stretches, harm.time, harm.level)
+          and customers.is_in_use(usage, harm.offering, harm.time)))
+  }
+
+  for offering, stretches in footprint {
+    invariant every harm: Harm {
+      has(impact, harm)
+        == (has(old impact, harm)
+          or (not _rest.has(harm.offering)
+            and harm.id == id
+            and footprint.get(harm.offering) is some(found)
+            and includes(found, harm.time, harm.level)
+            and customers.is_in_use(usage, harm.offering, harm.time)))
+    }
+
+    used = usage.get(offering) else panic("only these offerings were asked about")
+    add_overlaps(edit impact, id, offering, stretches, used)
+  }
 }
 
-// Nothing may change during `span`.
+fn add_overlaps(
+  edit impact: Impact,
+  id: Text,
+  offering: Offering,
+  stretches: [Stretch],
+  used: [Span],
+) {
+  claim every harm: Harm {
+    has(impact, harm)
+      == (has(old impact, harm)
+        or (harm.id == id
+          and harm.offering == offering
+          and includes(stretches, harm.time, harm.level)
+          and any span in used { span.covers(harm.time) }))
+  }
+
+  for done, span in used {
+    invariant every harm: Harm {
+      has(impact, harm)
+        == (has(old impact, harm)
+          or (harm.id == id
+            and harm.offering == offering
+            and includes(stretches, harm.time, harm.level)
+            and any earlier in used[..done] { earlier.covers(harm.time) }))
+    }
+
+    spec before = impact
+    for at, stretch in stretches {
+      invariant every harm: Harm {
+        has(impact, harm)
+          == (has(before, harm)
+            or (harm.id == id
+              and harm.offering == offering
+              and includes(stretches[..at], harm.time, harm.level)
+              and span.covers(harm.time)))
+      }
+
+      add(edit impact, id, offering, stretch.level, stretch.span.overlap(span))
+    }
+  }
+}
+
 fn add_effects(
   edit impact: Impact,
+  state: ProofOnly<State>,
   wiring: Wiring,
   offerings: [Offering],
   active: [(Text, Incident)],
   span: Span,
 ) {
+  proved require wiring.is_from(state, offerings)
+    and wiring.from <= span.from
+    and span.until <= wiring.until
+  proved require meaning.are_steady(state, active, span)
+  claim adds_exactly(old impact, impact, state, offerings, span)
+
+  prove every harm: Harm {
+    if span.covers(harm.time) and is_real(state, harm) {
+      any each in active { each.0 == harm.id }
+    }
+  } by {
+    meaning.only_under_way(state, harm.time, harm.id, harm.offering, harm.level)
+  }
+
   if active.is_empty() { return }
 
-  effects = wiring.effects(active.map(((_, incident)) => copy incident.damage.at(span.from)))
-  for which, levels in effects {
-    for index, level in levels {
-      add(edit impact, active[which].0, offerings[index], level, span)
+  for which, levels in wiring.effects(active, span, state, proof_only(offerings)) {
+    invariant every harm: Harm {
+      has(impact, harm)
+        == (has(old impact, harm)
+          or (span.covers(harm.time)
+            and offerings.has(harm.offering)
+            and is_real(state, harm)
+            and any i in 0..which { active[i].0 == harm.id }))
     }
+
+    add_levels(edit impact, state, active[which].0, offerings, levels, span)
   }
 }
 
-// Adds a stretch after the others, or makes the last one longer.
-fn add(edit impact: Impact, id: Str, offering: Offering, level: Health, span: Span) {
+fn add_levels(
+  edit impact: Impact,
+  state: ProofOnly<State>,
+  id: Text,
+  offerings: [Offering],
+  levels: [Health],
+  span: Span,
+) {
+  proved require levels.size == offerings.size and every index in 0..offerings.size {
+    every time: Moment {
+      if span.covers(time) {
+        meaning.is_effect(state, time, id, offerings[index], levels[index])
+      }
+    }
+  }
+
+  claim every harm: Harm {
+    has(impact, harm)
+      == (has(old impact, harm)
+        or (span.covers(harm.time)
+          and offerings.has(harm.offering)
+          and is_real(state, harm)
+          and harm.id == id))
+  }
+
+  for index, level in levels {
+    invariant every harm: Harm {
+      has(impact, harm)
+        == (has(old impact, harm)
+          or (span.covers(harm.time)
+            and offerings[..index].has(harm.offering)
+            and is_real(state, harm)
+            and harm.id == id))
+    }
+
+    add(edit impact, id, offerings[index], level, span)
+  }
+}
+
+fn add(edit impact: Impact, id: Text, offering: Offering, level: Health, span: Span) {
+  claim every harm: Harm {
+    has(impact, harm)
+      == (has(old impact, harm)
+        or (harm.id == id
+          and harm.offering == offering
+          and span.covers(harm.time)
+          and harm.level is not :operational
+          and level.is_as_bad_as(harm.level)))
+  }
+
   if level is :operational or span.is_empty() { return }
 
-  edit stretches = impact.get_or_insert(id, Footprint()).get_or_insert(offering, [])
-  if edit stretches.last() is some(last) and last.level == level and last.span.until == span.from {
-    last.span.until = span.until
+  extend(edit impact.get_or_insert(id, Footprint()).get_or_insert(offering, []), Stretch {
+    level,
+    span,
+  })
+}
+
+// Adds a stretch after the others, or makes the last one longer.
+fn extend(edit stretches: List<Stretch>, next: Stretch) {
+  claim every time: Moment {
+    every level: Health {
+      includes(stretches, time, level)
+        == (includes(old stretches, time, level)
+          or (level is not :operational
+            and next.span.covers(time)
+            and next.level.is_as_bad_as(level)))
+    }
+  }
+
+  if edit stretches.last() is some(last)
+      and last.level == next.level
+      and last.span.until == next.span.from {
+    last.span.until = next.span.until
   } else {
-    stretches.push(Stretch { level, span })
+    stretches.push(next)
   }
 }

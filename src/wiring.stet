@@ -1,65 +1,238 @@
 // The links behind some offerings as they were at one time, in the form that health.stet works on.
+part proofs/wiring
+
 import graph
-import ./catalog { Name, Needs, Offering }
+import ./catalog { Name, Need, Needs, Offering }
 import ./health { Choice, Health, Network }
 import ./history { History }
-import ./incident { Damage }
-import ./spans
+import ./incident { Damage, Incident }
+import ./meaning
+import ./spans { Span }
 import ./state { State }
 
 // The network's nodes are the components that the offerings depend on, and then the offerings.
 pub type Wiring {
   network: Network,
   positions: Map<Name, Size>,
+  first_offering: Size,
+  pub readonly from: Moment,
   pub readonly until: Moment,  // When one of these links next changes.
 }
 
 pub fn Wiring.new(state: State, offerings: [Offering], time: Moment) -> Wiring {
-  var search = Search { time }
-  offering_needs = offerings.map(offering => {
-    state.offerings.read(offering, links => search.choices_in(links))
-      else panic("offerings are never removed")
-  })
+  claim result.from == time and result.is_from(state, offerings)
+
+  var search = Search { time }, offering_needs = List<List<Choice>>()
+  for done, offering in offerings {
+    invariant search.time == time and offering_needs.size == done
+    invariant every i in 0..done {
+      search.has_read(offering_needs[i], state.offerings.row(offerings[i]))
+    }
+
+    choices = state.offerings.read(offering, links => search.choices_in(links))
+    offering_needs.push(choices else panic("offerings are never removed"))
+  }
 
   var component_needs = List<List<Choice>>()
   while component_needs.size < search.names.size {
+    invariant search.time == time and component_needs.size <= search.names.size
+    invariant every i in 0..offerings.size {
+      search.has_read(offering_needs[i], state.offerings.row(offerings[i]))
+    }
+
+    invariant every i in 0..component_needs.size {
+      search.has_read(component_needs[i], state.components.row(search.names[i]))
+    }
+
     name = copy search.names[component_needs.size]
     choices = state.components.read(name, links => search.choices_in(links))
     component_needs.push(choices else panic("components are never removed"))
   }
 
-  var positions = Map<Name, Size>(), nodes = List<List<Choice>>()
-  var new_numbers = List.filled(component_needs.size, Size(0))
-  for number in dependency_order(component_needs) {
-    positions[search.names[number]] = nodes.size
-    new_numbers[number] = nodes.size
+  order = dependency_order(component_needs)
+  (positions, new_numbers) = search.places_in(order)
+  var nodes = List<List<Choice>>()
+  for done, number in order {
+    invariant nodes.size == done
+    invariant every i in 0..done {
+      is_renumbered(nodes[i], component_needs[order[i]], new_numbers)
+    }
+
     nodes.push(renumbered(component_needs[number], new_numbers))
   }
 
-  for choices in offering_needs { nodes.push(renumbered(choices, new_numbers)) }
-  Wiring { network: Network { needs: nodes }, positions, until: search.until }
-}
+  for done, choices in offering_needs {
+    invariant nodes.size == order.size + done
+    invariant every i in 0..order.size {
+      is_renumbered(nodes[i], component_needs[order[i]], new_numbers)
+    }
 
-// Given the damage of each incident that's under way, returns how badly each one affects each
-// offering, in the order that those were given.
-pub fn Wiring.effects(self, damages: [Damage]) -> List<List<Health>> {
-  by_incident = damages.map(damage => @by_node(damage))
-  var combined = List.filled(@network.needs.size, Health.operational)
-  for levels in by_incident {
-    for node, level in levels { combined[node] = health.worse(combined[node], level) }
+    invariant every i in 0..done {
+      is_renumbered(nodes[order.size + i], offering_needs[i], new_numbers)
+    }
+
+    nodes.push(renumbered(choices, new_numbers))
   }
 
+  prove every i, offering in offerings {
+    is_read(nodes[order.size + i], state.offerings.row(offering), positions, time, search.until)
+  } by {
+    renumbering_keeps_names(
+      search,
+      positions,
+      new_numbers,
+      offering_needs[i],
+      nodes[order.size + i],
+      state.offerings.row(offering),
+    )
+  }
+
+  prove every name, node in positions {
+    node < order.size
+      and is_read(nodes[node], state.components.row(name), positions, time, search.until)
+  } by {
+    renumbering_keeps_names(
+      search,
+      positions,
+      new_numbers,
+      component_needs[order[node]],
+      nodes[node],
+      state.components.row(name),
+    )
+  }
+
+  Wiring {
+    network: Network { needs: nodes },
+    positions,
+    first_offering: order.size,
+    from: time,
+    until: search.until,
+  }
+}
+
+// Returns how badly each of the incidents affects each offering, in the order that those were
+// given. The state and the offerings are the ones that this was made from.
+pub fn Wiring.effects(
+  self,
+  active: [(Text, Incident)],
+  span: Span,
+  state: ProofOnly<State>,
+  offerings: ProofOnly<List<Offering>>,
+) -> List<List<Health>> {
+  proved require @is_from(state, offerings) and @from <= span.from and span.until <= @until
+  proved require meaning.are_steady(state, active, span)
+  claim result.size == active.size
+  claim every levels in result { levels.size == offerings.size }
+  claim every which in 0..active.size {
+    every index in 0..offerings.size {
+      every time: Moment {
+        if span.covers(time) {
+          meaning.is_effect(state, time, active[which].0, offerings[index], result[which][index])
+        }
+      }
+    }
+  }
+
+  by_incident = active.map(((_, incident)) => @by_node(incident.damage.at(span.from)))
+  combined = worst_by_node(by_incident, @network.needs.size)
   overall = @network.health(combined)
-  by_incident.map(levels => copy @network.share(levels, overall)[@positions.size..])
+  var effects = List<List<Health>>()
+  for which, levels in by_incident {
+    invariant effects.size == which
+    invariant every earlier in effects { earlier.size == offerings.size }
+    invariant every earlier in 0..which {
+      every index in 0..offerings.size {
+        every time: Moment {
+          if span.covers(time) {
+            meaning.is_effect(
+              state,
+              time,
+              active[earlier].0,
+              offerings[index],
+              effects[earlier][index],
+            )
+          }
+        }
+      }
+    }
+
+    share = @network.share(levels, overall)
+    prove every index in 0..offerings.size {
+      every time: Moment {
+        if span.covers(time) {
+          meaning.is_effect(
+            state,
+            time,
+            active[which].0,
+            offerings[index],
+            share[@first_offering + index],
+          )
+        }
+      }
+    } by {
+      links_hold(self, state, offerings, time)
+      damage_holds(self, state, active, span, time, by_incident, combined, which)
+      offering_is_right(
+        self,
+        Spread {
+          state,
+          time,
+          id: active[which].0,
+          all_damage: combined,
+          overall,
+          damage: levels,
+          share,
+        },
+        offerings,
+        index,
+      )
+    }
+
+    effects.push(copy share[@first_offering..])
+  }
+
+  effects
 }
 
 fn Wiring.by_node(self, damage: Damage) -> List<Health> {
+  claim if @has_own_places() { @is_by_node(result, damage) }
+
   var levels = List.filled(@network.needs.size, Health.operational)
   for name, level in damage {
+    invariant levels.size == @network.needs.size
+    invariant if @has_own_places() {
+      (every other, node in @positions {
+        levels[node]
+          == if _rest.has(other) { :operational } else { damage.get(other) else :operational }
+      }) and every node in @first_offering..levels.size { levels[node] is :operational }
+    }
+
     if @positions.get(name) is some(node) { levels[node] = level }
   }
 
   levels
+}
+
+fn worst_by_node(by_incident: [List<Health>], node_count: Size) -> List<Health> {
+  claim result.size == node_count and is_worst(result, by_incident)
+
+  var worst = List.filled(node_count, Health.operational)
+  for done, levels in by_incident {
+    invariant worst.size == node_count and is_worst(worst, by_incident[..done])
+
+    spec before = worst
+    for node, level in levels {
+      invariant worst.size == node_count
+      invariant every other in 0..node_count {
+        worst[other]
+          == if other < node { health.worse(before[other], levels[other]) } else { before[other] }
+      }
+
+      worst[node] = health.worse(worst[node], level)
+    }
+  }
+
+  worst
 }
 
 // Numbers components in the order that they're met, and notes when the links that it reads change.
@@ -69,21 +242,53 @@ type Search {
   names: List<Name> = [],
   numbers: Map<Name, Size> = Map(),
 }
+  claim every number, name in @names { @numbers.get(name) == some(number) }
+  claim every name, number in @numbers { number < @names.size and @names[number] == name }
 
 fn Search.choices_in(edit self, links: History<Needs>) -> List<Choice> {
+  claim @follows(old self) and @has_read(result, links)
+
   @until = min(@until, links.next_change(@time))
   var choices = List<Choice>()
-  for need in links.at(@time) {
-    match need {
-      :all_of(names) => for name in names { choices.push([@number_of(name)]) }
-      :one_of(names) => choices.push(names.map(name => @number_of(name)))
-    }
+  needs = links.at(@time)
+  for done, need in needs {
+    invariant @follows(old self) and @until <= links.next_change(@time)
+    invariant stand_for(choices, meaning.groups_in(needs[..done]), @numbers)
+
+    prove meaning.groups_in(needs[..done + 1])
+      == meaning.groups_in(needs[..done]) + meaning.groups_for(need)
+    choices.append(@choices_for(need))
   }
 
   choices
 }
 
+fn Search.choices_for(edit self, need: Need) -> List<Choice> {
+  claim @follows(old self) and stand_for(result, meaning.groups_for(need), @numbers)
+
+  numbers = @numbers_of(need.names())
+  match need {
+    :all_of(_) => numbers.map(number => Choice([number]))
+    :one_of(_) => [numbers]
+  }
+}
+
+fn Search.numbers_of(edit self, names: [Name]) -> List<Size> {
+  claim @follows(old self) and stands_for(result, names, @numbers)
+
+  var found = List<Size>()
+  for done, name in names {
+    invariant @follows(old self) and stands_for(found, names[..done], @numbers)
+
+    found.push(@number_of(name))
+  }
+
+  found
+}
+
 fn Search.number_of(edit self, name: Name) -> Size {
+  claim @follows(old self) and @numbers.get(name) == some(result)
+
   if @numbers.get(name) is some(number) { return number }
 
   @numbers[name] = @names.size
@@ -91,8 +296,31 @@ fn Search.number_of(edit self, name: Name) -> Size {
   @names.size - 1
 }
 
-// Returns the components' numbers, each after those of the components that it needs.
+// Returns each component's place in `order`, both by its name and by its number.
+fn Search.places_in(self, order: [u32]) -> (Map<Name, Size>, List<Size>) {
+  proved require is_arrangement(order, @names.size)
+  claim result.1.size == @names.size
+  claim every number, name in @names { result.0.get(name) == some(result.1[number]) }
+  claim every name, place in result.0 { place < order.size and @names[order[place]] == name }
+
+  var by_name = Map<Name, Size>(), by_number = List.filled(@names.size, Size(0))
+  for done, number in order {
+    invariant by_number.size == @names.size
+    invariant every i in 0..done { by_name.get(@names[order[i]]) == some(by_number[order[i]]) }
+    invariant every name, place in by_name { place < order.size and @names[order[place]] == name }
+
+    by_name[@names[number]] = done
+    by_number[number] = done
+  }
+
+  (by_name, by_number)
+}
+
+// Returns the components' numbers, each after those of the components that it needs. A Network
+// checks that as it's made.
 fn dependency_order(component_needs: [List<Choice>]) -> List<u32> {
+  claim is_arrangement(result, component_needs.size)
+
   links = graph.Graph.of(component_needs, (edges, choices) => {
     for choice in choices {
       for number in choice { edges.add(number) }
@@ -103,5 +331,7 @@ fn dependency_order(component_needs: [List<Choice>]) -> List<u32> {
 }
 
 fn renumbered(choices: [Choice], new_numbers: [Size]) -> List<Choice> {
+  claim is_renumbered(result, choices, new_numbers)
+
   choices.map(choice => Choice(choice.map(number => new_numbers[number])))
 }

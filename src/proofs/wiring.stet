@@ -1,0 +1,336 @@
+// Why a Wiring's numbers give the answers that meaning.stet defines by name.
+part of wiring
+
+// Whether the choice is the group, with a number in place of each name.
+spec fn stands_for(choice: [Size], group: [Name], numbers: Map<Name, Size>) -> Bool {
+  choice.size == group.size
+    and every k in 0..group.size { numbers.get(group[k]) == some(choice[k]) }
+}
+
+spec fn stand_for(choices: [Choice], groups: [[Name]], numbers: Map<Name, Size>) -> Bool {
+  choices.size == groups.size
+    and every j in 0..groups.size { stands_for(choices[j], groups[j], numbers) }
+}
+
+// Whether the choices are what the links say at `time`, and those don't change before `until`.
+spec fn is_read(
+  choices: [Choice],
+  row: History<Needs>?,
+  numbers: Map<Name, Size>,
+  time: Moment,
+  until: Moment,
+) -> Bool {
+  row is some(links)
+    and until <= links.next_change(time)
+    and stand_for(choices, meaning.groups_in(links.at(time)), numbers)
+}
+
+// Whether this is the network that the recorded links describe, from `@from` up to `@until`.
+pub spec fn Wiring.is_from(self, state: State, offerings: [Offering]) -> Bool {
+  @first_offering + offerings.size == @network.needs.size
+    and (every name, node in @positions {
+      node < @first_offering
+        and is_read(@network.needs[node], state.components.row(name), @positions, @from, @until)
+    })
+    and (every name, node in @positions {
+      every other, place in @positions { place != node or other == name }
+    })
+    and every i, offering in offerings {
+      is_read(
+        @network.needs[@first_offering + i],
+        state.offerings.row(offering),
+        @positions,
+        @from,
+        @until,
+      )
+    }
+}
+
+spec fn Search.has_read(self, choices: [Choice], row: History<Needs>?) -> Bool {
+  is_read(choices, row, @numbers, @time, @until)
+}
+
+// Whether this is `earlier`, after reading some more links.
+spec fn Search.follows(self, earlier: Search) -> Bool {
+  @time == earlier.time
+    and @until <= earlier.until
+    and earlier.names.is_prefix_of(@names)
+    and every name: Name {
+      if earlier.numbers.get(name) is some(number) { @numbers.get(name) == some(number) }
+    }
+}
+
+// Whether `order` has the numbers below `count`, and no others.
+spec fn is_arrangement(order: [u32], count: Int) -> Bool {
+  (every number in order { number < count }) and every number in 0..count {
+    any other in order { other == number }
+  }
+}
+
+spec fn is_renumbered(moved: [Choice], choices: [Choice], new_numbers: [Size]) -> Bool {
+  moved.size == choices.size and every j in 0..choices.size {
+    moved[j].size == choices[j].size
+      and every k in 0..choices[j].size { new_numbers.get(choices[j][k]) == some(moved[j][k]) }
+  }
+}
+
+proof fn renumbering_keeps_names(
+  search: Search,
+  positions: Map<Name, Size>,
+  new_numbers: [Size],
+  choices: [Choice],
+  moved: [Choice],
+  row: History<Needs>?,
+) {
+  require search.has_read(choices, row), is_renumbered(moved, choices, new_numbers)
+  require new_numbers.size == search.names.size
+  require every number, name in search.names { positions.get(name) == some(new_numbers[number]) }
+  claim is_read(moved, row, positions, search.time, search.until)
+}
+
+spec fn Wiring.has_own_places(self) -> Bool {
+  @first_offering <= @network.needs.size
+    and (every _, node in @positions { node < @first_offering })
+    and (every name, node in @positions {
+      every other, place in @positions { place != node or other == name }
+    })
+}
+
+spec fn Wiring.is_by_node(self, levels: [Health], damage: Damage) -> Bool {
+  levels.size == @network.needs.size
+    and (every name, node in @positions {
+      node < levels.size and levels[node] == (damage.get(name) else :operational)
+    })
+    and every node in @first_offering..levels.size { levels[node] is :operational }
+}
+
+spec fn is_worst(worst: [Health], lists: [List<Health>]) -> Bool {
+  every node in 0..worst.size {
+    every level: Health {
+      worst[node].is_as_bad_as(level)
+        == (level is :operational
+          or any levels in lists { node < levels.size and levels[node].is_as_bad_as(level) })
+    }
+  }
+}
+
+// What's worked out for one incident at one time, by node.
+data Spread {
+  state: State,
+  time: Moment,
+  id: Text,
+  all_damage: List<Health>,
+  overall: List<Health>,
+  damage: List<Health>,
+  share: List<Health>,
+}
+
+spec fn Wiring.has_links(self, state: State, time: Moment) -> Bool {
+  every name, node in @positions {
+    node < @network.needs.size
+      and stand_for(@network.needs[node], meaning.component_groups(state, time, name), @positions)
+  }
+}
+
+spec fn Wiring.has_damage(
+  self,
+  state: State,
+  time: Moment,
+  id: Text,
+  all_damage: [Health],
+  damage: [Health],
+) -> Bool {
+  damage.size == @network.needs.size
+    and all_damage.size == damage.size
+    and (every node in @first_offering..damage.size { damage[node] is :operational })
+    and every name, node in @positions {
+      node < damage.size and every level: Health {
+        if level is not :operational {
+          damage[node].is_as_bad_as(level) == meaning.damages(state, time, id, name, level)
+            and all_damage[node].is_as_bad_as(level)
+              == any other: Text { meaning.damages(state, time, other, name, level) }
+        }
+      }
+    }
+}
+
+spec fn Wiring.has_spread(self, spread: Spread) -> Bool {
+  @has_links(spread.state, spread.time)
+    and @has_damage(spread.state, spread.time, spread.id, spread.all_damage, spread.damage)
+    and spread.overall.size == @network.needs.size
+    and spread.share.size == @network.needs.size
+    and (every node, answer in spread.overall {
+      health.is_health(
+        answer,
+        spread.all_damage[node],
+        @network.needs[node],
+        spread.overall[..node],
+      )
+    })
+    and every node, answer in spread.share {
+      health.is_share(
+        answer,
+        spread.damage[node],
+        @network.needs[node],
+        spread.overall,
+        spread.share[..node],
+      )
+    }
+}
+
+proof fn links_hold(wiring: Wiring, state: State, offerings: [Offering], time: Moment) {
+  require wiring.is_from(state, offerings), wiring.from <= time < wiring.until
+  claim wiring.has_links(state, time)
+  claim every i, offering in offerings {
+    stand_for(
+      wiring.network.needs[wiring.first_offering + i],
+      meaning.offering_groups(state, time, offering),
+      wiring.positions,
+    )
+  }
+}
+
+proof fn damage_holds(
+  wiring: Wiring,
+  state: State,
+  active: [(Text, Incident)],
+  span: Span,
+  time: Moment,
+  by_incident: [List<Health>],
+  combined: [Health],
+  which: Size,
+) {
+  require meaning.are_steady(state, active, span), span.covers(time), which < active.size
+  require by_incident.size == active.size,
+    combined.size == wiring.network.needs.size,
+    is_worst(combined, by_incident)
+  require every i in 0..active.size {
+    wiring.is_by_node(by_incident[i], active[i].1.damage.at(span.from))
+  }
+
+  claim wiring.has_damage(state, time, active[which].0, combined, by_incident[which])
+}
+
+spec fn member_agrees(
+  spread: Spread,
+  other: Size,
+  name: Name,
+  node: Size,
+  level: Health,
+  depth: Int,
+) -> Bool {
+  other < node
+    and other < spread.overall.size
+    and other < spread.share.size
+    and spread.overall[other].is_as_bad_as(level)
+      == meaning.is_bad(spread.state, spread.time, name, level, depth)
+    and spread.share[other].is_as_bad_as(level)
+      == meaning.has_part(spread.state, spread.time, spread.id, name, level, depth)
+}
+
+spec fn agrees(
+  spread: Spread,
+  choice: Choice,
+  group: [Name],
+  node: Size,
+  level: Health,
+  depth: Int,
+) -> Bool {
+  0 < node < spread.overall.size
+    and node < spread.share.size
+    and health.is_exhausted(choice, spread.overall[..node], level)
+      == health.is_exhausted(choice, spread.overall, level)
+    and health.is_exhausted(choice, spread.overall, level) == (every name in group {
+      meaning.is_bad(spread.state, spread.time, name, level, depth)
+    })
+    and health.is_touched(choice, spread.share[..node], level) == any name in group {
+      meaning.has_part(spread.state, spread.time, spread.id, name, level, depth)
+    }
+}
+
+proof fn group_agrees(
+  spread: Spread,
+  choice: Choice,
+  group: [Name],
+  node: Size,
+  level: Health,
+  depth: Int,
+) {
+  require choice.size == group.size, node < spread.overall.size, node < spread.share.size
+  require every k in 0..group.size {
+    member_agrees(spread, choice[k], group[k], node, level, depth)
+  }
+
+  claim agrees(spread, choice, group, node, level, depth)
+}
+
+proof fn component_is_right(
+  wiring: Wiring,
+  spread: Spread,
+  name: Name,
+  node: Size,
+  level: Health,
+  depth: Int,
+) {
+  require wiring.has_spread(spread), wiring.positions.get(name) == some(node)
+  require level is not :operational, node <= depth
+  claim spread.overall[node].is_as_bad_as(level)
+    == meaning.is_bad(spread.state, spread.time, name, level, depth)
+  claim spread.share[node].is_as_bad_as(level)
+    == meaning.has_part(spread.state, spread.time, spread.id, name, level, depth)
+  decreases node
+
+  groups = meaning.component_groups(spread.state, spread.time, name)
+  choices = wiring.network.needs[node]
+  prove every j in 0..groups.size {
+    agrees(spread, choices[j], groups[j], node, level, depth - 1)
+  } by {
+    prove every k in 0..groups[j].size {
+      member_agrees(spread, choices[j][k], groups[j][k], node, level, depth - 1)
+    } by {
+      component_is_right(wiring, spread, groups[j][k], choices[j][k], level, depth - 1)
+    }
+
+    group_agrees(spread, choices[j], groups[j], node, level, depth - 1)
+  }
+}
+
+proof fn offering_is_right(wiring: Wiring, spread: Spread, offerings: [Offering], index: Size) {
+  require wiring.has_spread(spread),
+    index < offerings.size,
+    wiring.first_offering + index < wiring.network.needs.size
+  require stand_for(
+    wiring.network.needs[wiring.first_offering + index],
+    meaning.offering_groups(spread.state, spread.time, offerings[index]),
+    wiring.positions,
+  )
+  claim meaning.is_effect(
+    spread.state,
+    spread.time,
+    spread.id,
+    offerings[index],
+    spread.share[wiring.first_offering + index],
+  )
+
+  node = wiring.first_offering + index
+  groups = meaning.offering_groups(spread.state, spread.time, offerings[index])
+  choices = wiring.network.needs[node]
+  prove every level: Health {
+    if level is not :operational {
+      spread.share[node].is_as_bad_as(level)
+        == meaning.reaches(spread.state, spread.time, spread.id, offerings[index], level)
+    }
+  } by {
+    prove every j in 0..groups.size {
+      agrees(spread, choices[j], groups[j], node, level, meaning.far)
+    } by {
+      prove every k in 0..groups[j].size {
+        member_agrees(spread, choices[j][k], groups[j][k], node, level, meaning.far)
+      } by {
+        component_is_right(wiring, spread, groups[j][k], choices[j][k], level, meaning.far)
+      }
+
+      group_agrees(spread, choices[j], groups[j], node, level, meaning.far)
+    }
+  }
+}
