@@ -1,7 +1,11 @@
 // How long a customer was down.
+part proofs/downtime
+
 import json { Json }
+import ./catalog { Offering }
 import ./customers { Customer }
-import ./impact
+import ./impact { Harm, Impact, Stretch }
+import ./meaning
 import ./spans { Span }
 import ./state { State }
 
@@ -17,18 +21,106 @@ pub data Downtime is Json {
   products: List<ProductDowntime>,
 }
 
+// Whether the offering was down while the customer was using it.
+spec fn is_down(state: State, customer: Customer, offering: Offering, time: Moment) -> Bool {
+  customer.is_using(offering, time) and meaning.is_affected(state, time, offering, :down)
+}
+
+// Counts the microseconds in `from..until` when that was so of `only`, or if it's none, of any
+// offering.
+spec fn micros_down(
+  state: State,
+  customer: Customer,
+  only: Offering?,
+  from: Int,
+  until: Int,
+) -> Int {
+  decreases until - from
+  claim 0 <= result <= max(until - from, 0)
+
+  if until <= from { return 0 }
+  micros_down(state, customer, only, from, until - 1)
+    + if counts(state, customer, only, until - 1) { 1 } else { 0 }
+}
+
+spec fn counts(state: State, customer: Customer, only: Offering?, micro: Int) -> Bool {
+  any time: Moment {
+    time.micros() == micro and any offering: Offering {
+      (only is none or only == some(offering)) and is_down(state, customer, offering, time)
+    }
+  }
+}
+
+spec fn seconds_down(state: State, customer: Customer, only: Offering?, window: Span) -> Int {
+  micros_down(state, customer, only, window.from.micros(), window.until.micros()) / 1_000_000
+}
+
+spec fn is_total(total: ProductDowntime, state: State, customer: Customer, window: Span) -> Bool {
+  any offering: Offering {
+    total.product == offering.product
+      and total.region == offering.region
+      and total.seconds == seconds_down(state, customer, offering, window)
+      and total.minutes == total.seconds / 60
+  }
+}
+
 // `window` mustn't go past now, or an open incident would count time that hasn't come.
 pub fn of(state: State, customer: Customer, window: Span) -> Downtime {
-  suffered = impact.on_customer(state, customer, window)
-  var products = List<ProductDowntime>(), all_outages = List<Span>()
-  for offering in customer.usage(window).keys().sorted() {
-    var outages = List<Span>()
-    for _, footprint in suffered {
-      for stretch in footprint.get(offering) else continue {
-        if stretch.level is :down { outages.push(stretch.span) }
+  require window.from <= window.until
+
+  // Each moment when something of the customer's was down counts once, and no other moment does.
+  claim result.seconds == seconds_down(state, customer, none, window)
+  claim result.minutes == result.seconds / 60
+  claim result.from == window.from and result.until == window.until
+
+  // So it is for each product, and none that they used is left out.
+  claim every total in result.products { is_total(total, state, customer, window) }
+  claim every offering: Offering {
+    if any time: Moment { window.covers(time) and customer.is_using(offering, time) } {
+      any total in result.products {
+        total.product == offering.product and total.region == offering.region
       }
     }
+  }
 
+  suffered = impact.on_customer(state, customer, window)
+  offerings = customer.usage(window).keys().sorted()
+  prove every offering: Offering {
+    every time: Moment {
+      if window.covers(time) and customer.is_using(offering, time) { offerings.has(offering) }
+    }
+  }
+
+  var products = List<ProductDowntime>(), all_outages = List<Span>()
+  for done, offering in offerings {
+    invariant products.size == done
+    invariant every i in 0..done {
+      products[i].product == offerings[i].product
+        and products[i].region == offerings[i].region
+        and is_total(products[i], state, customer, window)
+    }
+
+    invariant every time: Moment {
+      covers(all_outages, time)
+        == (window.covers(time)
+          and any i in 0..done { is_down(state, customer, offerings[i], time) })
+    }
+
+    outages = outages_of(suffered, offering)
+    prove every time: Moment {
+      covers(outages, time) == (window.covers(time) and is_down(state, customer, offering, time))
+    } by {
+      prove every id: Text {
+        impact.has(suffered, Harm { id, offering, time, level: :down })
+          == (window.covers(time)
+            and customer.is_using(offering, time)
+            and meaning.reaches(state, time, id, offering, :down))
+      }
+
+      meaning.harm_has_a_cause(state, time, offering, :down)
+    }
+
+    proof outages_add_up(outages, state, customer, offering, window, window.until.micros())
     seconds = whole_seconds(outages, window)
     products.push(ProductDowntime {
       product: offering.product,
@@ -40,8 +132,39 @@ pub fn of(state: State, customer: Customer, window: Span) -> Downtime {
     all_outages.append(outages)
   }
 
+  proof outages_add_up(all_outages, state, customer, none, window, window.until.micros())
   seconds = whole_seconds(all_outages, window)
   Downtime { from: window.from, until: window.until, minutes: seconds / 60, seconds, products }
+}
+
+// Returns when any incident had the offering down. The spans may overlap.
+fn outages_of(suffered: Impact, offering: Offering) -> List<Span> {
+  claim every time: Moment {
+    covers(result, time) == any id: Text {
+      impact.has(suffered, Harm { id, offering, time, level: :down })
+    }
+  }
+
+  var outages = List<Span>()
+  for _, footprint in suffered {
+    invariant every time: Moment {
+      covers(outages, time) == any id: Text {
+        not _rest.has(id) and impact.has(suffered, Harm { id, offering, time, level: :down })
+      }
+    }
+
+    outages.append(spans_down(footprint.get(offering) else continue))
+  }
+
+  outages
+}
+
+fn spans_down(stretches: [Stretch]) -> List<Span> {
+  claim every time: Moment {
+    covers(result, time) == impact.includes(stretches, time, :down)
+  }
+
+  stretches.filter_map(stretch => if stretch.level is :down { stretch.span } else { none })
 }
 
 fn whole_seconds(outages: [Span], window: Span) -> Int {

@@ -1,0 +1,34 @@
+// Why adding up the outages counts the moments that the customer was down.
+part of downtime
+
+spec fn covers(outages: [Span], time: Moment) -> Bool {
+  any outage in outages { outage.covers(time) }
+}
+
+proof fn outages_add_up(
+  outages: [Span],
+  state: State,
+  customer: Customer,
+  only: Offering?,
+  window: Span,
+  until: Int,
+) {
+  require until <= window.until.micros()
+  require every time: Moment {
+    covers(outages, time)
+      == (window.covers(time) and any offering: Offering {
+        (only is none or only == some(offering)) and is_down(state, customer, offering, time)
+      })
+  }
+
+  claim spans.count_covered(outages, window.from.micros(), until)
+    == micros_down(state, customer, only, window.from.micros(), until)
+  decreases until - window.from.micros()
+
+  if window.from.micros() < until {
+    outages_add_up(outages, state, customer, only, window, until - 1)
+    time = Moment.checked_from_micros(until - 1) else return
+    prove spans.is_covered(outages, until - 1) == covers(outages, time)
+    prove counts(state, customer, only, until - 1) == covers(outages, time)
+  }
+}
