@@ -1,75 +1,105 @@
 // This runs random histories on the real state and on a model, and compares all that customers see
-// after each step. The model has a row for every minute, and calls none of the real code.
+// after each step. The model cuts time into slots of uneven length, and has a row for every one.
+// It calls none of the real code.
 import error
 import random { Rng }
-import ./access
+import ./access { Account }
 import ./catalog { Name, Need }
 import ./downtime
 import ./feed { Entry }
 import ./health { Health }
 import ./incident { Damage, Incident, Revision }
+import ./paging { PageSize }
 import ./posts
 import ./state { empty_state }
 import ./status
+import ./timeline
 
-const component_count = 4
-const node_count = 7  // The nodes after the components are products.
+const component_count = 5
+const node_count = 9  // The nodes after the components are two products, each in two regions.
 const customer_count = 3
-const first_minute = 5
-const minute_count = 30
+const first_slot = 5
+const slot_count = 30
+const slot_lengths = [1us, 1us, 1us, 400ms, 999_999us, 1s, 59s, 1m, 1m + 1us, 7h]
 const down = 2  // A level is 0 if operational, and 1 if slow.
 
 data ModelNeed { is_one_enough: Bool, components: List<Int> }
 
-// `levels` is by minute, and then by node.
-data ModelIncident { start: Int, end: Int, levels: List<List<Int>> }
+// `levels` is by slot, and then by node.
+data ModelIncident { start: Int, end: Int, levels: List<List<Int>>, message: Text }
 
 data Model {
-  needs: List<List<List<ModelNeed>>>,  // By minute and node.
-  uses: List<List<List<Int>>>,         // By minute and customer.
+  times: List<Moment>,                 // When each slot begins, and when the last one ends.
+  needs: List<List<List<ModelNeed>>>,  // By slot and node.
+  uses: List<List<List<Int>>>,         // By slot and customer.
   incidents: List<ModelIncident> = [],
+  // How many of each have been recorded so far.
+  components: Int = 0,
+  offerings: Int = 0,
   customers: Int = 0,
 }
 
-fn ModelIncident.level(self, minute: Int, node: Int) -> Int {
-  if @start <= minute < @end { @levels[minute][node] } else { 0 }
+fn ModelIncident.level(self, slot: Int, node: Int) -> Int {
+  if @start <= slot < @end { @levels[slot][node] } else { 0 }
 }
 
-fn Model.is_bad(self, minute: Int, node: Int, level: Int) -> Bool {
-  @incidents.any(each => each.level(minute, node) >= level)
-    or @needs[minute][node].any(need => @is_unmet(minute, need, level))
+fn Model.is_bad(self, slot: Int, node: Int, level: Int) -> Bool {
+  @incidents.any(each => each.level(slot, node) >= level)
+    or @needs[slot][node].any(need => @is_unmet(slot, need, level))
 }
 
-fn Model.is_unmet(self, minute: Int, need: ModelNeed, level: Int) -> Bool {
-  working = need.components.count(other => not @is_bad(minute, other, level))
+fn Model.is_unmet(self, slot: Int, need: ModelNeed, level: Int) -> Bool {
+  working = need.components.count(other => not @is_bad(slot, other, level))
   if need.is_one_enough { working == 0 } else { working < need.components.size }
 }
 
 // Whether a chain of unmet needs leads from the node to something that the incident names.
-fn Model.is_to_blame(self, which: Int, minute: Int, node: Int, level: Int) -> Bool {
-  @incidents[which].level(minute, node) >= level or @needs[minute][node].any(need => {
-    @is_unmet(minute, need, level)
-      and need.components.any(other => @is_to_blame(which, minute, other, level))
+fn Model.is_to_blame(self, which: Int, slot: Int, node: Int, level: Int) -> Bool {
+  @incidents[which].level(slot, node) >= level or @needs[slot][node].any(need => {
+    need.components.any(other => @is_to_blame(which, slot, other, level))
+      and @is_unmet(slot, need, level)
   })
 }
 
-fn Model.affected(self, which: Int, minute: Int, customer: Int) -> List<(Text, Int)> {
-  @uses[minute][customer].filter_map(node => {
-    level = [1, down].count(each => @is_to_blame(which, minute, node, each))
-    if level > 0 { ("n{node}", Int(level)) } else { none }
+// How badly the incident affects a customer through one offering.
+fn Model.effect(self, which: Int, slot: Int, customer: Int, node: Int) -> Int {
+  if not @uses[slot][customer].has(node) or not @is_to_blame(which, slot, node, 1) { return 0 }
+  if @is_to_blame(which, slot, node, down) { down } else { 1 }
+}
+
+fn Model.affected(self, which: Int, slot: Int, customer: Int) -> List<(Text, Int)> {
+  @uses[slot][customer].filter_map(node => {
+    level = @effect(which, slot, customer, node)
+    if level > 0 { (label_of(node), level) } else { none }
   })
 }
 
-fn Model.leads_to(self, minute: Int, node: Int, goal: Int) -> Bool {
+// The start, offering, level and end of each run of slots in which the effect stays the same.
+fn Model.phases(self, which: Int, now: Int, customer: Int) -> List<(Moment, Text, Int, Moment?)> {
+  var phases = List<(Moment, Text, Int, Moment?)>()
+  for node in component_count..node_count {
+    levels = List.filled_by(now + 1, slot => @effect(which, slot, customer, node))
+    for from, level in levels {
+      if level == 0 or (from > 0 and levels[from - 1] == level) { continue }
+      length = levels[from..].find_where(later => later != level)
+      phases.push((@times[from], label_of(node), level, length.map(slots => @times[from + slots])))
+    }
+  }
+
+  phases.sorted_by(phase => phase.0)
+}
+
+fn Model.leads_to(self, slot: Int, node: Int, goal: Int) -> Bool {
   node == goal
-    or @needs[minute][node].any(
-      need => need.components.any(other => @leads_to(minute, other, goal))
-    )
+    or @needs[slot][node].any(need => need.components.any(other => @leads_to(slot, other, goal)))
 }
 
-fn time_of(minute: Int) -> Moment { Moment.from_seconds(60 * minute) }
+fn offering_of(node: Int) -> Offering {
+  index = node - component_count
+  Offering { product: "p{index / 2}", region: "r{index % 2}" }
+}
 
-fn offering_of(node: Int) -> Offering { Offering { product: "n{node}", region: "eu" } }
+fn label_of(node: Int) -> Text { "{offering_of(node).product}/{offering_of(node).region}" }
 
 fn damage_of(levels: [Int]) -> Damage {
   var damage = Map<Name, Health>()
@@ -87,187 +117,288 @@ type Run {
   feeds: List<List<Entry>> = List.filled(customer_count, List<Entry>()),  // As they were last read.
 }
 
-fn Run.relink(edit self, minute: Int, node: Int) {
+fn Run.between(edit self, first: Int, last: Int) -> Int { first + @rng.below(last - first + 1) }
+
+fn Run.draw_needs(edit self, count: Int) -> List<ModelNeed> {
   var needs = List<ModelNeed>()
-  for _ in 0..@rng.below(2) + (if node < component_count { 0 } else { 1 }) {
-    components = [@rng.below(component_count), @rng.below(component_count)]
-    needs.push(ModelNeed {
-      is_one_enough: @rng.below(3) > 0,
-      components: components.map(n => Int(n)),
-    })
+  for _ in 0..count {
+    var need = ModelNeed { is_one_enough: @rng.below(3) > 0, components: [] }
+    for _ in 0..[1, 2, 2, 2, 3][@rng.below(5)] {
+      need.components.push(@rng.below(@model.components))
+    }
+
+    needs.push(need)
   }
 
-  sent = needs.map(need => {
+  needs
+}
+
+fn real_needs(needs: [ModelNeed]) -> List<Need> {
+  needs.map(need => {
     names = need.components.map(other => Name.of("n{other}") else panic("it's a name"))
     if need.is_one_enough { Need.one_of(names) } else { Need.all_of(names) }
   })
+}
 
-  now = time_of(minute)
-  if node >= component_count {
-    catalog.put_offering(edit @state, now, offering_of(node), sent)
-  } else if needs.any(need => need.components.any(other => @model.leads_to(minute, other, node))) {
-    expect catalog.put_component(edit @state, now, "n{node}", sent) fails error.Error {
+// This adds the component if it's the next one.
+fn Run.put_component(edit self, slot: Int, node: Int) {
+  needs = @draw_needs(if @model.components == 0 { 0 } else { [0, 0, 1, 1, 2][@rng.below(5)] })
+  now = @model.times[slot]
+  if needs.any(need => need.components.any(other => @model.leads_to(slot, other, node))) {
+    expect catalog.put_component(edit @state, now, "n{node}", real_needs(needs)) fails error.Error {
       status: 409,
       ..,
     }
 
     return
-  } else {
-    catalog.put_component(edit @state, now, "n{node}", sent)
   }
 
-  for later in minute..minute_count { @model.needs[later][node] = needs }
+  catalog.put_component(edit @state, now, "n{node}", real_needs(needs))
+  is_new = node == @model.components
+  for later in (if is_new { 0 } else { slot })..slot_count { @model.needs[later][node] = needs }
+  if is_new { @model.components += 1 }
 }
 
-fn Run.put_customer(edit self, minute: Int) {
+// This adds the offering if it's the next one.
+fn Run.put_offering(edit self, slot: Int, index: Int) {
+  needs = @draw_needs([0, 1, 1, 1, 1, 2, 2][@rng.below(7)])
+  (node, is_new) = (component_count + index, index == @model.offerings)
+  catalog.put_offering(edit @state, @model.times[slot], offering_of(node), real_needs(needs))
+  for later in (if is_new { 0 } else { slot })..slot_count { @model.needs[later][node] = needs }
+  if is_new { @model.offerings += 1 }
+}
+
+fn Run.put_customer(edit self, slot: Int) {
   customer = min(@rng.below(customer_count), @model.customers)
   is_new = customer == @model.customers
-  from = if is_new { @between(1, minute) } else { minute }
+  from = if is_new { @between(1, slot) } else { slot }
   var nodes = List<Int>()
-  for node in component_count..node_count {
-    if @rng.below(2) == 0 { nodes.push(node) }
+  for index in 0..@model.offerings {
+    if @rng.below(2) == 0 { nodes.push(component_count + index) }
   }
 
-  since = if is_new { some(time_of(from)) } else { none }
-  _ = customers.put(edit @state, time_of(minute), "c{customer}", nodes.map(offering_of), since)
-  for later in from..minute_count { @model.uses[later][customer] = nodes }
+  var sent = nodes.map(offering_of)
+  @rng.shuffle(edit sent)
+  since = if is_new { some(@model.times[from]) } else { none }
+  _ = customers.put(edit @state, @model.times[slot], "c{customer}", sent, since)
+  for later in from..slot_count { @model.uses[later][customer] = nodes }
   if is_new { @model.customers += 1 }
 }
 
-fn Run.between(edit self, first: Int, last: Int) -> Int { first + @rng.below(last - first + 1) }
-
 // Returns the incident that was posted about, and the kind of post.
-fn Run.post(edit self, minute: Int) -> (Int, Kind) {
+fn Run.post(edit self, slot: Int) -> (Int, Kind) {
   var levels = List.filled(node_count, 0)
   for _ in 0..2 {
-    levels[@rng.below(component_count)] = [0, 1, down, down][@rng.below(4)]
+    levels[@rng.below(@model.components)] = [0, 1, down, down][@rng.below(4)]
   }
 
-  (now, which) = (time_of(minute), @rng.below(@model.incidents.size + 1))
+  (times, message) = (copy @model.times, "News {slot}")
+  (now, which) = (times[slot], @rng.below(@model.incidents.size + 1))
   if which == @model.incidents.size {
-    start = @between(minute - 4, minute)
+    start = @between(slot - 4, slot)
     @model.incidents.push(ModelIncident {
       start,
-      end: minute_count,
-      levels: List.filled(minute_count, levels),
+      end: slot_count,
+      levels: List.filled(slot_count, levels),
+      message,
     })
 
-    posts.open(
-      edit @state,
-      now,
-      "{which}",
-      Incident(now, "Trouble", "Looking", damage_of(levels), time_of(start)),
-    )
+    incident = Incident(now, "Trouble {which}", message, damage_of(levels), times[start])
+    posts.open(edit @state, now, "{which}", incident)
     return (which, :opened)
   }
 
-  var revised = copy @model.incidents[which]
-  during = @between(revised.start, minute)
-  (kind, revision) = match if revised.end <= minute { 0 } else { @rng.below(4) } {
-    0 => {
-      revised.start = @between(1, min(revised.end, minute))
-      (Kind.corrected, Revision.new_start(time_of(revised.start)))
+  var revised = ModelIncident { ..@model.incidents[which], message }
+  during = @between(revised.start, slot)
+  (kind, revision) = match if revised.end <= slot { 0 } else { @rng.below(7) } {
+    0 | 1 => {
+      revised.start = @between(1, min(revised.end, slot))
+      (Kind.corrected, Revision.new_start(times[revised.start]))
     }
-    1 => {
+    2 | 3 => {
       revised.end = during
-      (Kind.resolved, Revision.resolution(time_of(during)))
+      (Kind.resolved, Revision.resolution(times[during]))
     }
-    2 => {
+    4 | 5 => {
       from = if during == revised.start { 0 } else { during }
-      for later in from..minute_count { revised.levels[later] = levels }
-      (Kind.updated, Revision.damage(damage_of(levels), time_of(during)))
+      for later in from..slot_count { revised.levels[later] = levels }
+      (Kind.updated, Revision.damage(damage_of(levels), times[during]))
     }
     else => (Kind.updated, Revision.message_only)
   }
 
   @model.incidents[which] = revised
-  _ = posts.revise(edit @state, now, "{which}", revision, "News")
+  _ = posts.revise(edit @state, now, "{which}", revision, message)
   (which, kind)
 }
 
-fn Run.check_status_and_downtime(self, minute: Int, customer: Int, stored: Customer) {
-  shown = status.of(@state, stored, time_of(minute))
-  levels = @model.uses[minute][customer].map(
-    node => Int([1, down].count(level => @model.is_bad(minute, node, level)))
-  )
-  expect shown.products.map(product => Int(product.status)) == levels
-  expect Int(shown.status) == (levels.max() else 0)
+fn Run.check_status(self, slot: Int, customer: Int, account: Account) {
+  shown = status.of(@state, account.customer, @model.times[slot])
+  expected = @model.uses[slot][customer].map(node => {
+    level = Int([1, down].count(each => @model.is_bad(slot, node, each)))
+    var causes = List<Text>()
+    for which in 0..@model.incidents.size {
+      if @model.effect(which, slot, customer, node) > 0 { causes.push("{which}") }
+    }
 
-  var total = 0, by_product = Map<Text, Int>()
-  for past in 0..minute {
-    nodes = @model.uses[past][customer].filter(node => @model.is_bad(past, node, down))
-    if not nodes.is_empty() { total += 1 }
-    for node in nodes { by_product.increment("n{node}") }
-  }
+    (label_of(node), level, causes.sorted())
+  })
 
-  counted = downtime.of(@state, stored, Span { from: time_of(0), until: time_of(minute) })
-  expect counted.seconds == 60 * total and counted.minutes == total
-  expect Map.of(
-    counted.products.filter(each => each.seconds > 0),
-    each => (each.product, each.minutes),
-  ) == by_product
+  expect shown.products.map(
+    each => ("{each.product}/{each.region}", Int(each.status), copy each.incidents)
+  ) == expected
+  expect Int(shown.status) == (expected.map(each => each.1).max() else 0)
 }
 
-fn Run.check_feed(edit self, minute: Int, customer: Int, stored: Customer, posted: (Int, Kind)?) {
-  seen = copy @feeds[customer]
-  entries = feed.page(@state, access.fake_account("c{customer}", stored), 0, 200).entries
-  expect entries.first_items(seen.size) == seen
+// Returns a time up to the start of `last_slot`, which is often at or just after a slot's start.
+fn Run.draw_time(edit self, last_slot: Int) -> Moment {
+  offset = [0us, 0us, 1us, 500ms, 30s][@rng.below(5)]
+  min(@model.times[@between(0, last_slot)] + offset, @model.times[last_slot])
+}
 
-  for which, modeled in @model.incidents {
-    affected = @model.affected(which, minute, customer)
-    post_kind = if posted is some((about, kind)) and about == which { some(kind) } else { none }
-    is_due = if seen.last_where(entry => entry.incident == "{which}") is some(last) {
-      post_kind is not none or affected_in(last) != affected
-    } else {
-      List
-        .filled_by(minute + 1, past => @model.affected(which, past, customer))
-        .any(each => not each.is_empty())
+fn Run.check_downtime(self, period: Span, customer: Int, account: Account) {
+  var total = 0, by_offering = Map<Text, Int>()
+  for slot in 0..slot_count {
+    (from, until) =
+      (max(@model.times[slot], period.from), min(@model.times[slot + 1], period.until))
+    if until <= from { continue }
+
+    var is_any_down = false
+    for node in @model.uses[slot][customer] {
+      is_down = @model.is_bad(slot, node, down)
+      by_offering.get_or_insert(label_of(node), 0) += if is_down {
+        (until - from).micros()
+      } else {
+        0
+      }
+
+      is_any_down = is_any_down or is_down
     }
 
-    added = entries[seen.size..].filter(entry => entry.incident == "{which}")
-    expect added.size == if is_due { 1 } else { 0 }
-    for entry in added {
-      expect entry.kind == (post_kind else :impact_changed) and affected_in(entry) == affected
-      expect entry.started_at == time_of(modeled.start)
-      expect (entry.resolved_at else time_of(minute_count)) == time_of(modeled.end)
-    }
+    if is_any_down { total += (until - from).micros() }
   }
 
-  @feeds[customer] = entries
+  counted = downtime.of(@state, account.customer, period)
+  expect (counted.seconds, counted.minutes) == (total / 1_000_000, total / 60_000_000)
+  expect counted.products.map(each => ("{each.product}/{each.region}", each.seconds, each.minutes))
+    == by_offering
+      .map((label, micros) => (copy label, micros / 1_000_000, micros / 60_000_000))
+      .sorted()
+}
+
+// Reads on from the last entry that was seen, in small pages.
+fn Run.new_entries(edit self, seen: [Entry], account: Account) -> List<Entry> {
+  var added = List<Entry>(), after = seen.last()?.id else 0
+  loop {
+    limit = PageSize(@between(1, 2))
+    page = feed.page(@state, account, after, limit)
+    expect added.is_empty() or not page.entries.is_empty()
+    added.extend(page.entries)
+    if not page.has_more { return added }
+    after = added.last()?.id else panic("a page that has more is full")
+  }
+}
+
+fn Run.check_feed(edit self, slot: Int, customer: Int, account: Account, posted: (Int, Kind)?) {
+  seen = copy @feeds[customer]
+  added = @new_entries(seen, account)
+  @feeds[customer] = feed.page(@state, account, 0, 200).entries
+  expect @feeds[customer] == seen + added
+
+  for which, modeled in @model.incidents {
+    affected = @model.affected(which, slot, customer)
+    post_kind = if posted is some((about, kind)) and about == which { some(kind) } else { none }
+    phases = @model.phases(which, slot, customer)
+    last = seen.last_where(entry => entry.incident == "{which}")
+    is_due = if last is some(entry) {
+      post_kind is not none or affected_in(entry) != affected
+    } else {
+      not phases.is_empty()
+    }
+
+    resolved_at = if modeled.end < slot_count { some(@model.times[modeled.end]) } else { none }
+    details = ("Trouble {which}", copy modeled.message, @model.times[modeled.start], resolved_at)
+    about_it = added.filter(entry => entry.incident == "{which}")
+    expect about_it.size == if is_due { 1 } else { 0 }
+    for entry in about_it {
+      expect entry.kind == (post_kind else :impact_changed) and affected_in(entry) == affected
+      expect (entry.title, entry.message, entry.started_at, entry.resolved_at) == details
+      expect entry.posted_at == @model.times[slot]
+    }
+
+    now = @model.times[slot]
+    if last is none and not is_due {
+      expect timeline.of(@state, account, "{which}", now) fails error.Error { status: 404, .. }
+      continue
+    }
+
+    // Phases that start together may come in any order.
+    course = timeline.of(@state, account, "{which}", now)
+    sent = course.affected.map(
+      each => (each.from, "{each.product}/{each.region}", Int(each.status), each.until)
+    )
+    expect sent.map(each => each.0).is_sorted()
+    expect sent.sorted_by(each => (each.0, each.1[..])) == phases
+    expect (course.title, course.message, course.started_at, course.resolved_at) == details
+  }
 }
 
 fn affected_in(entry: Entry) -> List<(Text, Int)> {
-  entry.affected.map(each => (each.product, Int(each.status)))
+  entry.affected.map(each => ("{each.product}/{each.region}", Int(each.status)))
 }
 
-test "statuses, totals and feeds agree with a minute-by-minute model" (seed: u64) {
+fn Run.new(seed: u64) -> Run {
+  var rng = random.new(seed), times: List<Moment> = [Moment.from_seconds(1_800_000_000) + 123_456us]
+  for slot in 0..slot_count {
+    times.push(times[slot] + slot_lengths[rng.below(slot_lengths.size)])
+  }
+
   model = Model {
-    needs: List.filled(minute_count, List.filled(node_count, List<ModelNeed>())),
-    uses: List.filled(minute_count, List.filled(customer_count, List<Int>())),
+    times,
+    needs: List.filled(slot_count, List.filled(node_count, List<ModelNeed>())),
+    uses: List.filled(slot_count, List.filled(customer_count, List<Int>())),
   }
 
-  var run = Run { rng: random.new(seed), model }
-  for node in 0..component_count {
-    catalog.put_component(edit run.state, time_of(0), "n{node}", [])
-  }
+  Run { rng, model }
+}
 
-  for node in 0..node_count { run.relink(0, node) }
+fn compare_one_history(seed: u64) {
+  // The last component and the last offering are left for later, when incidents have a past.
+  var run = Run(seed)
+  for node in 0..component_count - 1 { run.put_component(0, node) }
+  for index in 0..node_count - component_count - 1 { run.put_offering(0, index) }
 
-  for minute in first_minute..minute_count {
+  for slot in first_slot..slot_count {
     var posted: (Int, Kind)? = none
-    match if minute == first_minute { 0 } else { run.rng.below(6) } {
-      0 => run.put_customer(minute)
-      1 => {
-        node = run.rng.below(node_count)
-        run.relink(minute, node)
-      }
-      else => posted = run.post(minute)
+    match if slot == first_slot { 0 } else { run.rng.below(10) } {
+      0 | 1 => run.put_customer(slot)
+      2 => run.put_component(slot, min(run.rng.below(component_count), run.model.components))
+      3 => run.put_offering(slot, run.rng.below(node_count - component_count))
+      else => posted = run.post(slot)
     }
 
     for customer in 0..run.model.customers {
       stored = run.state.customers.get("c{customer}") else panic("it was added")
-      run.check_status_and_downtime(minute, customer, stored)
-      run.check_feed(minute, customer, stored, posted)
+      account = access.fake_account("c{customer}", stored)
+      run.check_status(slot, customer, account)
+      run.check_feed(slot, customer, account, posted)
+
+      (one, other) = (run.draw_time(slot), run.draw_time(slot))
+      run.check_downtime(Span { from: min(one, other), until: max(one, other) }, customer, account)
+      run.check_downtime(
+        Span { from: run.model.times[0], until: run.model.times[slot] },
+        customer,
+        account,
+      )
     }
   }
+}
+
+// A quick run gives a slow test only a few generated inputs, but makes every choice of an `each`.
+test "all that customers see agrees with the model, in 1,500 fixed histories" {
+  compare_one_history(u64(each(0..1_500)))
+}
+
+test "all that customers see agrees with the model, in new histories" (seed: u64) {
+  compare_one_history(seed)
 }
