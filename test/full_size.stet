@@ -1,13 +1,10 @@
 // Runs the built server with every quota full, through outages that reach every customer, and then
 // kills it. It prints how long each part takes.
-//
-// It's given the program's path in PROGRAM, a free port in PORT, and that port's address in URL.
-import error
 import exec
-import json { Json }
-import settings
+import json
 import tasks
 import web
+import ./harness { Customer, Links, Need, Offering, Opening, check, put, resolve, start, timed }
 
 const component_count = 1_998  // With "main" and "spare", that's the quota.
 const product_count = 1_000
@@ -15,40 +12,8 @@ const customer_count = 10_000
 const list_size = 100  // The most that a component can need, or a customer can use.
 const open_incidents = 10
 
-data Offering is Json { product: Text, region: Text }
-type Need = all_of(List<Text>) | one_of(List<Text>)
-data Links is Json { needs: List<Need> }
-data Customer is Json { uses: List<Offering>, since: Moment }
-data Opening is Json { title: Text, message: Text, components: Map<Text, Text>, started_at: Moment }
-
-fn start() -> exec.Child {
-  program = settings.program("PROGRAM") else panic("PROGRAM isn't set")
-  options = exec.Start {
-    output: :pipe,
-    env: [
-      exec.Variable { name: "ADMIN_NAME", value: "root" },
-      exec.Variable { name: "ADMIN_PASSWORD", value: "a long password" },
-    ],
-    overrides: exec.any_environment(),
-  }
-
-  :started(server) = exec.start(program, options) else panic("the server didn't start")
-  if Exec.stream(server, :output)?.next() is none { panic("the server didn't start") }
-  server
-}
-
 // Names are as long as they can be.
 fn name(number: Int) -> Text { number.zero_pad(64) }
-
-fn timed<E>(part: Str, work: fn() fails E) {
-  began = Clock.monotonic()
-  work()
-  Console.print("{part}: {(Clock.monotonic() - began).ms()} ms")
-}
-
-fn put(api: web.Client, path: Url, body: Str) {
-  _ = api.request(path, web.Request { method: "PUT", body: :bytes("application/json", body.bytes) })
-}
 
 // Needs the components just before `end`, so everything depends on component 0. That one needs
 // "main" or "spare".
@@ -91,11 +56,6 @@ fn open(api: web.Client, started_at: Moment, down: [Text]) -> Text {
   api.post_json<json.Tree>("/incidents", json.encode(opening)).at("id").text()
 }
 
-fn resolve(api: web.Client, id: Str, time: Moment) {
-  form = json.object().put("message", "Fixed").put("resolved_at", time)
-  _ = api.post_json<json.Tree>("/incidents/{id}/resolution", form.finish())
-}
-
 // The most work for one post: the last alternative fails, and so every customer is shown all of the
 // incidents that it was covering.
 fn uncover_many(api: web.Client, began: Moment) {
@@ -106,18 +66,9 @@ fn uncover_many(api: web.Client, began: Moment) {
   check(api, "/customers/{name(0)}/downtime", "minutes", "5")
 }
 
-fn check(api: web.Client, path: Url, field: Str, expected: Str) {
-  timed("reading {field}", () => {
-    found = api.get_json<json.Tree>(path).at(field).json()
-    if found != expected { fail error.other("{field} is {found}, and not {expected}") }
-  })
-}
-
 fn main() {
-  url = settings.url("URL") else panic("URL isn't set")
-  var api = web.Client { site: web.site(url) }, server = start()
-  login = api.post_json<json.Tree>("/login", `{"name":"root","password":"a long password"}`)
-  api.auth = web.bearer_from_secret(login.at("token").text(), url)
+  var server = start()
+  api = harness.log_in()
 
   began = Clock.now().round_down(1m) - 2h
   set_up(api, began - 24h)

@@ -1,0 +1,65 @@
+// What the scripts share. Each is given the program's path in PROGRAM, a free port in PORT, and
+// that port's address in URL.
+import error
+import exec
+import json { Json }
+import settings
+import web
+
+pub data Offering is Json { product: Text, region: Text }
+pub type Need = all_of(List<Text>) | one_of(List<Text>)
+pub data Links is Json { needs: List<Need> }
+pub data Customer is Json { uses: List<Offering>, since: Moment }
+
+pub data Opening is Json {
+  title: Text,
+  message: Text,
+  components: Map<Text, Text>,
+  started_at: Moment,
+}
+
+pub fn start() -> exec.Child {
+  program = settings.program("PROGRAM") else panic("PROGRAM isn't set")
+  options = exec.Start {
+    output: :pipe,
+    env: [
+      exec.Variable { name: "ADMIN_NAME", value: "root" },
+      exec.Variable { name: "ADMIN_PASSWORD", value: "a long password" },
+    ],
+    overrides: exec.any_environment(),
+  }
+
+  :started(server) = exec.start(program, options) else panic("the server didn't start")
+  if Exec.stream(server, :output)?.next() is none { panic("the server didn't start") }
+  server
+}
+
+pub fn timed<E>(part: Str, work: fn() fails E) {
+  began = Clock.monotonic()
+  work()
+  Console.print("{part}: {(Clock.monotonic() - began).ms()} ms")
+}
+
+pub fn put(api: web.Client, path: Url, body: Str) {
+  _ = api.request(path, web.Request { method: "PUT", body: :bytes("application/json", body.bytes) })
+}
+
+pub fn resolve(api: web.Client, id: Str, time: Moment) {
+  form = json.object().put("message", "Fixed").put("resolved_at", time)
+  _ = api.post_json<json.Tree>("/incidents/{id}/resolution", form.finish())
+}
+
+pub fn check(api: web.Client, path: Url, field: Str, expected: Str) {
+  timed("reading {field}", () => {
+    found = api.get_json<json.Tree>(path).at(field).json()
+    if found != expected { fail error.other("{field} is {found}, and not {expected}") }
+  })
+}
+
+pub fn log_in() -> web.Client {
+  url = settings.url("URL") else panic("URL isn't set")
+  var api = web.Client { site: web.site(url) }
+  login = api.post_json<json.Tree>("/login", `{"name":"root","password":"a long password"}`)
+  api.auth = web.bearer_from_secret(login.at("token").text(), url)
+  api
+}
