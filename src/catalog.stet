@@ -41,7 +41,7 @@ pub fn put_component(edit state: State, now: Moment, name: Name, needs: Needs) {
     fail error.conflict("a component can't need itself, even through others", code: "cycle")
   }
 
-  before = copy state
+  before = state.records()
   if not state.components.update(name, links => links.set(now, needs)) {
     state.components.insert(name, History { first: needs })
   }
@@ -68,7 +68,7 @@ pub Offering is Ordered, Json
 pub fn put_offering(edit state: State, now: Moment, offering: Offering, needs: Needs) {
   for name in names_in(needs) { check_component(state, name) }
 
-  before = copy state
+  before = state.records()
   if not state.offerings.update(offering, links => links.set(now, needs)) {
     state.offerings.insert(offering, History { first: needs })
   }

@@ -7,7 +7,7 @@ import ./downtime { Downtime }
 import ./feed { Feed }
 import ./paging { PageSize }
 import ./spans { Span }
-import ./state { database }
+import ./state { State, database }
 import ./status { Status }
 import ./timeline { Timeline }
 
@@ -20,12 +20,10 @@ pub fn add_routes(edit router: http.Router<Text>) {
 
 fn show_status(caller: SignedIn<Text>, request: Request, name: Str) -> Status {
   clock = Clock.now()
-  database.read(request, state => {
-    status.of(state, access.account_for(state, caller, name).customer, state.now(clock))
-  })
+  database.read(request, state => status_for(state, caller, name, clock))
 }
 
-data Period is http.Query { from: Moment? = none, until: Moment? = none }
+pub data Period is http.Query { from: Moment? = none, until: Moment? = none }
 
 fn show_downtime(caller: SignedIn<Text>, request: Request, name: Str, period: Period) -> Downtime {
   if period.from is some(from) and period.until is some(until) {
@@ -33,27 +31,53 @@ fn show_downtime(caller: SignedIn<Text>, request: Request, name: Str, period: Pe
   }
 
   clock = Clock.now()
-  database.read(request, state => {
-    account = access.account_for(state, caller, name)
-
-    // A period such as "this month" is counted up to now.
-    until = min(period.until else spans.latest, state.now(clock))
-    from = min(period.from else account.customer.since, until)
-    downtime.of(state, account.customer, Span { from, until })
-  })
+  database.read(request, state => downtime_for(state, caller, name, period, clock))
 }
 
-data Place is http.Query { after: Int = 0, limit: PageSize = 50 }
+pub data Place is http.Query { after: Int = 0, limit: PageSize = 50 }
 
 fn show_feed(caller: SignedIn<Text>, request: Request, name: Str, place: Place) -> Feed {
-  database.read(request, state => {
-    feed.page(state, access.account_for(state, caller, name), place.after, place.limit)
-  })
+  database.read(request, state => feed_for(state, caller, name, place))
 }
 
 fn show_timeline(caller: SignedIn<Text>, request: Request, name: Str, id: Str) -> Timeline {
   clock = Clock.now()
-  database.read(request, state => {
-    timeline.of(state, access.account_for(state, caller, name), id, state.now(clock))
-  })
+  database.read(request, state => timeline_for(state, caller, name, id, clock))
+}
+
+// privacy.stet proves that these replies don't depend on another customer's account. So whatever
+// reads the stored data goes here, and not in a handler.
+
+pub fn status_for(state: State, caller: SignedIn<Text>, name: Str, clock: Moment) -> Status {
+  account = access.account_for(state, caller, name)
+  status.of(state.records(), account.customer, state.now(clock))
+}
+
+pub fn downtime_for(
+  state: State,
+  caller: SignedIn<Text>,
+  name: Str,
+  period: Period,
+  clock: Moment,
+) -> Downtime {
+  account = access.account_for(state, caller, name)
+
+  // A period such as "this month" is counted up to now.
+  until = min(period.until else spans.latest, state.now(clock))
+  from = min(period.from else account.customer.since, until)
+  downtime.of(state.records(), account.customer, Span { from, until })
+}
+
+pub fn feed_for(state: State, caller: SignedIn<Text>, name: Str, place: Place) -> Feed {
+  feed.page(state, access.account_for(state, caller, name), place.after, place.limit)
+}
+
+pub fn timeline_for(
+  state: State,
+  caller: SignedIn<Text>,
+  name: Str,
+  id: Str,
+  clock: Moment,
+) -> Timeline {
+  timeline.of(state, access.account_for(state, caller, name), id, state.now(clock))
 }

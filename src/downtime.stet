@@ -7,7 +7,7 @@ import ./customers { Customer }
 import ./impact { Harm, Impact, Stretch }
 import ./meaning
 import ./spans { Span }
-import ./state { State }
+import ./state { Records }
 
 pub data ProductDowntime { product: Text, region: Text, minutes: Int, seconds: Int }
 
@@ -22,14 +22,14 @@ pub data Downtime is Json {
 }
 
 // Whether the offering was down while the customer was using it.
-spec fn is_down(state: State, customer: Customer, offering: Offering, time: Moment) -> Bool {
-  customer.is_using(offering, time) and meaning.is_affected(state, time, offering, :down)
+spec fn is_down(records: Records, customer: Customer, offering: Offering, time: Moment) -> Bool {
+  customer.is_using(offering, time) and meaning.is_affected(records, time, offering, :down)
 }
 
 // Counts the microseconds in `from..until` when that was so of `only`, or if it's none, of any
 // offering.
 spec fn micros_down(
-  state: State,
+  records: Records,
   customer: Customer,
   only: Offering?,
   from: Int,
@@ -39,42 +39,47 @@ spec fn micros_down(
   claim 0 <= result <= max(until - from, 0)
 
   if until <= from { return 0 }
-  micros_down(state, customer, only, from, until - 1)
-    + if counts(state, customer, only, until - 1) { 1 } else { 0 }
+  micros_down(records, customer, only, from, until - 1)
+    + if counts(records, customer, only, until - 1) { 1 } else { 0 }
 }
 
-spec fn counts(state: State, customer: Customer, only: Offering?, micro: Int) -> Bool {
+spec fn counts(records: Records, customer: Customer, only: Offering?, micro: Int) -> Bool {
   any time: Moment {
     time.micros() == micro and any offering: Offering {
-      (only is none or only == some(offering)) and is_down(state, customer, offering, time)
+      (only is none or only == some(offering)) and is_down(records, customer, offering, time)
     }
   }
 }
 
-spec fn seconds_down(state: State, customer: Customer, only: Offering?, window: Span) -> Int {
-  micros_down(state, customer, only, window.from.micros(), window.until.micros()) / 1_000_000
+spec fn seconds_down(records: Records, customer: Customer, only: Offering?, window: Span) -> Int {
+  micros_down(records, customer, only, window.from.micros(), window.until.micros()) / 1_000_000
 }
 
-spec fn is_total(total: ProductDowntime, state: State, customer: Customer, window: Span) -> Bool {
+spec fn is_total(
+  total: ProductDowntime,
+  records: Records,
+  customer: Customer,
+  window: Span,
+) -> Bool {
   any offering: Offering {
     total.product == offering.product
       and total.region == offering.region
-      and total.seconds == seconds_down(state, customer, offering, window)
+      and total.seconds == seconds_down(records, customer, offering, window)
       and total.minutes == total.seconds / 60
   }
 }
 
 // `window` mustn't go past now, or an open incident would count time that hasn't come.
-pub fn of(state: State, customer: Customer, window: Span) -> Downtime {
+pub fn of(records: Records, customer: Customer, window: Span) -> Downtime {
   require window.from <= window.until
 
   // Each moment when something of the customer's was down counts once, and no other moment does.
-  claim result.seconds == seconds_down(state, customer, none, window)
+  claim result.seconds == seconds_down(records, customer, none, window)
   claim result.minutes == result.seconds / 60
   claim result.from == window.from and result.until == window.until
 
   // So it is for each product, and none that they used is left out.
-  claim every total in result.products { is_total(total, state, customer, window) }
+  claim every total in result.products { is_total(total, records, customer, window) }
   claim every offering: Offering {
     if any time: Moment { window.covers(time) and customer.is_using(offering, time) } {
       any total in result.products {
@@ -83,7 +88,7 @@ pub fn of(state: State, customer: Customer, window: Span) -> Downtime {
     }
   }
 
-  suffered = impact.on_customer(state, customer, window)
+  suffered = impact.on_customer(records, customer, window)
   offerings = customer.usage(window).keys().sorted()
   prove every offering: Offering {
     every time: Moment {
@@ -97,30 +102,30 @@ pub fn of(state: State, customer: Customer, window: Span) -> Downtime {
     invariant every i in 0..done {
       products[i].product == offerings[i].product
         and products[i].region == offerings[i].region
-        and is_total(products[i], state, customer, window)
+        and is_total(products[i], records, customer, window)
     }
 
     invariant every time: Moment {
       covers(all_outages, time)
         == (window.covers(time)
-          and any i in 0..done { is_down(state, customer, offerings[i], time) })
+          and any i in 0..done { is_down(records, customer, offerings[i], time) })
     }
 
     outages = outages_of(suffered, offering)
     prove every time: Moment {
-      covers(outages, time) == (window.covers(time) and is_down(state, customer, offering, time))
+      covers(outages, time) == (window.covers(time) and is_down(records, customer, offering, time))
     } by {
       prove every id: Text {
         impact.has(suffered, Harm { id, offering, time, level: :down })
           == (window.covers(time)
             and customer.is_using(offering, time)
-            and meaning.reaches(state, time, id, offering, :down))
+            and meaning.reaches(records, time, id, offering, :down))
       }
 
-      meaning.harm_has_a_cause(state, time, offering, :down)
+      meaning.harm_has_a_cause(records, time, offering, :down)
     }
 
-    proof outages_add_up(outages, state, customer, offering, window, window.until.micros())
+    proof outages_add_up(outages, records, customer, offering, window, window.until.micros())
     seconds = whole_seconds(outages, window)
     products.push(ProductDowntime {
       product: offering.product,
@@ -132,7 +137,7 @@ pub fn of(state: State, customer: Customer, window: Span) -> Downtime {
     all_outages.append(outages)
   }
 
-  proof outages_add_up(all_outages, state, customer, none, window, window.until.micros())
+  proof outages_add_up(all_outages, records, customer, none, window, window.until.micros())
   seconds = whole_seconds(all_outages, window)
   Downtime { from: window.from, until: window.until, minutes: seconds / 60, seconds, products }
 }

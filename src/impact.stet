@@ -8,7 +8,7 @@ import ./health { Health }
 import ./incident { Incident }
 import ./meaning
 import ./spans { Span }
-import ./state { State }
+import ./state { Records }
 import ./sweep { Sweep }
 import ./wiring { Wiring }
 
@@ -37,26 +37,26 @@ pub spec fn includes(stretches: [Stretch], time: Moment, level: Health) -> Bool 
   }
 }
 
-pub spec fn is_real(state: State, harm: Harm) -> Bool {
-  meaning.reaches(state, harm.time, harm.id, harm.offering, harm.level)
+pub spec fn is_real(records: Records, harm: Harm) -> Bool {
+  meaning.reaches(records, harm.time, harm.id, harm.offering, harm.level)
 }
 
 // Whether the impact has all of the real harm to these offerings in `span`, and nothing else.
-pub spec fn is_exact(impact: Impact, state: State, offerings: [Offering], span: Span) -> Bool {
+pub spec fn is_exact(impact: Impact, records: Records, offerings: [Offering], span: Span) -> Bool {
   every harm: Harm {
     has(impact, harm)
-      == (span.covers(harm.time) and offerings.has(harm.offering) and is_real(state, harm))
+      == (span.covers(harm.time) and offerings.has(harm.offering) and is_real(records, harm))
   }
 }
 
 // This steps from each time that an incident or a link changes to the next.
-pub fn on_offerings(state: State, offerings: [Offering], window: Span) -> Impact {
-  claim is_exact(result, state, offerings, window)
+pub fn on_offerings(records: Records, offerings: [Offering], window: Span) -> Impact {
+  claim is_exact(result, records, offerings, window)
 
-  var impact = Impact(), sweep = Sweep(state, window)
+  var impact = Impact(), sweep = Sweep(records, window)
   while sweep.time < window.until {
-    invariant sweep.is_valid(state, window)
-    invariant is_exact(impact, state, offerings, Span {
+    invariant sweep.is_valid(records, window)
+    invariant is_exact(impact, records, offerings, Span {
       from: window.from,
       until: min(sweep.time, window.until),
     })
@@ -64,25 +64,25 @@ pub fn on_offerings(state: State, offerings: [Offering], window: Span) -> Impact
     // Skip ahead while nothing is going on, since the links of that time don't matter.
     if sweep.active.is_empty() {
       spec quiet_from = sweep.time
-      sweep.skip_ahead(proof_only(state), proof_only(window))
-      proof quiet_time_adds_nothing(impact, state, offerings, window, quiet_from, sweep.time)
+      sweep.skip_ahead(proof_only(records), proof_only(window))
+      proof quiet_time_adds_nothing(impact, records, offerings, window, quiet_from, sweep.time)
       if sweep.time >= window.until { break }
     }
 
-    wiring = Wiring(state, offerings, sweep.time)
+    wiring = Wiring(records, offerings, sweep.time)
     wired_until = min(wiring.until, window.until)
     while sweep.time < wired_until {
-      invariant sweep.is_valid(state, window) and wiring.from <= sweep.time
-      invariant is_exact(impact, state, offerings, Span {
+      invariant sweep.is_valid(records, window) and wiring.from <= sweep.time
+      invariant is_exact(impact, records, offerings, Span {
         from: window.from,
         until: min(sweep.time, window.until),
       })
 
-      span = sweep.steady_span(wired_until, proof_only(state), proof_only(window))
+      span = sweep.steady_span(wired_until, proof_only(records), proof_only(window))
       spec earlier = impact
-      add_effects(edit impact, proof_only(state), wiring, offerings, sweep.active, span)
-      proof spans_join(earlier, impact, state, offerings, window.from, span)
-      sweep.move_to(span.until, proof_only(state), proof_only(window))
+      add_effects(edit impact, proof_only(records), wiring, offerings, sweep.active, span)
+      proof spans_join(earlier, impact, records, offerings, window.from, span)
+      sweep.move_to(span.until, proof_only(records), proof_only(window))
     }
   }
 
@@ -90,17 +90,17 @@ pub fn on_offerings(state: State, offerings: [Offering], window: Span) -> Impact
 }
 
 // The same for one customer, counting each offering only while they used it.
-pub fn on_customer(state: State, customer: Customer, window: Span) -> Impact {
+pub fn on_customer(records: Records, customer: Customer, window: Span) -> Impact {
   claim every harm: Harm {
     has(result, harm)
       == (window.covers(harm.time)
         and customer.is_using(harm.offering, harm.time)
-        and is_real(state, harm))
+        and is_real(records, harm))
   }
 
   usage = customer.usage(window)
   as_customer = window.overlap(Span { from: customer.since, until: spans.latest })
-  while_used(on_offerings(state, usage.keys(), as_customer), usage)
+  while_used(on_offerings(records, usage.keys(), as_customer), usage)
 }
 
 // Cuts each offering's stretches down to the spans when it was used.
@@ -194,45 +194,45 @@ fn add_overlaps(
 
 fn add_effects(
   edit impact: Impact,
-  state: ProofOnly<State>,
+  records: ProofOnly<Records>,
   wiring: Wiring,
   offerings: [Offering],
   active: [(Text, Incident)],
   span: Span,
 ) {
-  proved require wiring.is_from(state, offerings)
+  proved require wiring.is_from(records, offerings)
     and wiring.from <= span.from
     and span.until <= wiring.until
-  proved require meaning.are_steady(state, active, span)
-  claim adds_exactly(old impact, impact, state, offerings, span)
+  proved require meaning.are_steady(records, active, span)
+  claim adds_exactly(old impact, impact, records, offerings, span)
 
   prove every harm: Harm {
-    if span.covers(harm.time) and is_real(state, harm) {
+    if span.covers(harm.time) and is_real(records, harm) {
       any each in active { each.0 == harm.id }
     }
   } by {
-    meaning.only_under_way(state, harm.time, harm.id, harm.offering, harm.level)
+    meaning.only_under_way(records, harm.time, harm.id, harm.offering, harm.level)
   }
 
   if active.is_empty() { return }
 
-  for which, levels in wiring.effects(active, span, state, proof_only(offerings)) {
+  for which, levels in wiring.effects(active, span, records, proof_only(offerings)) {
     invariant every harm: Harm {
       has(impact, harm)
         == (has(old impact, harm)
           or (span.covers(harm.time)
             and offerings.has(harm.offering)
-            and is_real(state, harm)
+            and is_real(records, harm)
             and any i in 0..which { active[i].0 == harm.id }))
     }
 
-    add_levels(edit impact, state, active[which].0, offerings, levels, span)
+    add_levels(edit impact, records, active[which].0, offerings, levels, span)
   }
 }
 
 fn add_levels(
   edit impact: Impact,
-  state: ProofOnly<State>,
+  records: ProofOnly<Records>,
   id: Text,
   offerings: [Offering],
   levels: [Health],
@@ -241,7 +241,7 @@ fn add_levels(
   proved require levels.size == offerings.size and every index in 0..offerings.size {
     every time: Moment {
       if span.covers(time) {
-        meaning.is_effect(state, time, id, offerings[index], levels[index])
+        meaning.is_effect(records, time, id, offerings[index], levels[index])
       }
     }
   }
@@ -251,7 +251,7 @@ fn add_levels(
       == (has(old impact, harm)
         or (span.covers(harm.time)
           and offerings.has(harm.offering)
-          and is_real(state, harm)
+          and is_real(records, harm)
           and harm.id == id))
   }
 
@@ -261,7 +261,7 @@ fn add_levels(
         == (has(old impact, harm)
           or (span.covers(harm.time)
             and offerings[..index].has(harm.offering)
-            and is_real(state, harm)
+            and is_real(records, harm)
             and harm.id == id))
     }
 

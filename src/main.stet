@@ -14,6 +14,7 @@ import ./accounts
 import ./catalog_routes
 import ./customer_routes
 import ./incident_routes
+import ./privacy
 import ./state { database }
 
 fn add_routes(edit router: http.Router<Text>) {

@@ -6,7 +6,7 @@ import ./catalog { Name, Need, Offering }
 import ./health { Health }
 import ./incident { Damage, Incident }
 import ./spans { Span }
-import ./state { State }
+import ./state { Records }
 
 // The groups of components that some needs ask for. Any one member of a group is enough.
 pub spec fn groups_in(needs: [Need]) -> [[Name]] {
@@ -22,12 +22,12 @@ pub spec fn groups_for(need: Need) -> [[Name]] {
   }
 }
 
-pub spec fn component_groups(state: State, time: Moment, name: Name) -> [[Name]] {
-  if state.components.row(name) is some(links) { groups_in(links.at(time)) } else { [] }
+pub spec fn component_groups(records: Records, time: Moment, name: Name) -> [[Name]] {
+  if records.components.row(name) is some(links) { groups_in(links.at(time)) } else { [] }
 }
 
-pub spec fn offering_groups(state: State, time: Moment, offering: Offering) -> [[Name]] {
-  if state.offerings.row(offering) is some(links) { groups_in(links.at(time)) } else { [] }
+pub spec fn offering_groups(records: Records, time: Moment, offering: Offering) -> [[Name]] {
+  if records.offerings.row(offering) is some(links) { groups_in(links.at(time)) } else { [] }
 }
 
 pub spec fn is_under_way(incident: Incident, time: Moment) -> Bool {
@@ -39,8 +39,8 @@ pub spec fn lists(damage: Damage, name: Name, level: Health) -> Bool {
 }
 
 // Whether the incident says that the component itself was at least as bad as `level`.
-pub spec fn damages(state: State, time: Moment, id: Text, name: Name, level: Health) -> Bool {
-  state.incidents.row(id) is some(incident)
+pub spec fn damages(records: Records, time: Moment, id: Text, name: Name, level: Health) -> Bool {
+  records.incidents.row(id) is some(incident)
     and is_under_way(incident, time)
     and lists(incident.damage.at(time), name, level)
 }
@@ -50,18 +50,18 @@ pub spec fn damages(state: State, time: Moment, id: Text, name: Name, level: Hea
 pub const far = 1 << 56
 
 // A component is that bad if an incident says so, or if every member of one of its groups is.
-pub spec fn is_bad(state: State, time: Moment, name: Name, level: Health, depth: Int) -> Bool {
+pub spec fn is_bad(records: Records, time: Moment, name: Name, level: Health, depth: Int) -> Bool {
   decreases depth
 
-  (any id: Text { damages(state, time, id, name, level) })
-    or (depth > 0 and any group in component_groups(state, time, name) {
-      every other in group { is_bad(state, time, other, level, depth - 1) }
+  (any id: Text { damages(records, time, id, name, level) })
+    or (depth > 0 and any group in component_groups(records, time, name) {
+      every other in group { is_bad(records, time, other, level, depth - 1) }
     })
 }
 
 // An incident has a part in that if it says so, or has a part in a member of such a group.
 pub spec fn has_part(
-  state: State,
+  records: Records,
   time: Moment,
   id: Text,
   name: Name,
@@ -70,60 +70,60 @@ pub spec fn has_part(
 ) -> Bool {
   decreases depth
 
-  damages(state, time, id, name, level)
-    or (depth > 0 and any group in component_groups(state, time, name) {
-      (every other in group { is_bad(state, time, other, level, depth - 1) })
-        and any other in group { has_part(state, time, id, other, level, depth - 1) }
+  damages(records, time, id, name, level)
+    or (depth > 0 and any group in component_groups(records, time, name) {
+      (every other in group { is_bad(records, time, other, level, depth - 1) })
+        and any other in group { has_part(records, time, id, other, level, depth - 1) }
     })
 }
 
 // Whether an offering is slow or worse, or down. Nothing is "operational or worse" here.
-pub spec fn is_affected(state: State, time: Moment, offering: Offering, level: Health) -> Bool {
+pub spec fn is_affected(records: Records, time: Moment, offering: Offering, level: Health) -> Bool {
   opaque
-  level is not :operational and any group in offering_groups(state, time, offering) {
-    every name in group { is_bad(state, time, name, level, far) }
+  level is not :operational and any group in offering_groups(records, time, offering) {
+    every name in group { is_bad(records, time, name, level, far) }
   }
 }
 
 // Whether one incident has a part in that.
 pub spec fn reaches(
-  state: State,
+  records: Records,
   time: Moment,
   id: Text,
   offering: Offering,
   level: Health,
 ) -> Bool {
   opaque
-  level is not :operational and any group in offering_groups(state, time, offering) {
-    (every name in group { is_bad(state, time, name, level, far) })
-      and any name in group { has_part(state, time, id, name, level, far) }
+  level is not :operational and any group in offering_groups(records, time, offering) {
+    (every name in group { is_bad(records, time, name, level, far) })
+      and any name in group { has_part(records, time, id, name, level, far) }
   }
 }
 
 // Whether `effect` is exactly how badly the incident affects the offering.
 pub spec fn is_effect(
-  state: State,
+  records: Records,
   time: Moment,
   id: Text,
   offering: Offering,
   effect: Health,
 ) -> Bool {
   every level: Health {
-    reaches(state, time, id, offering, level)
+    reaches(records, time, id, offering, level)
       == (level is not :operational and effect.is_as_bad_as(level))
   }
 }
 
 // Whether these are all of the incidents that are under way in `span`, and none changes during it.
-pub spec fn are_steady(state: State, active: [(Text, Incident)], span: Span) -> Bool {
+pub spec fn are_steady(records: Records, active: [(Text, Incident)], span: Span) -> Bool {
   (every (id, incident) in active {
-    identical(state.incidents.row(id), some(incident))
+    identical(records.incidents.row(id), some(incident))
       and incident.started_at <= span.from
       and span.until <= (incident.resolved_at else spans.latest)
       and incident.damage.is_steady(span)
   })
     and every id: Text {
-      if state.incidents.row(id) is some(incident)
+      if records.incidents.row(id) is some(incident)
           and not incident.span().overlap(span).is_empty() {
         any each in active { each.0 == id }
       }

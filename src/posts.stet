@@ -9,7 +9,7 @@ import ./state { State }
 
 pub fn open(edit state: State, now: Moment, id: Str, incident: Incident) {
   check_damage(state, incident.damage.first)
-  before = copy state
+  before = state.records()
   state.incidents.insert(id, incident)
   revised = Span { from: incident.started_at, until: now }
   publish.after_change(before, edit state, now, Post { incident: id, kind: :opened, revised })
@@ -35,7 +35,7 @@ pub fn revise(
   }
 
   incident.revise(now, revision, message)
-  before = copy state
+  before = state.records()
   state.incidents.put(id, incident)
   publish.after_change(before, edit state, now, Post { incident: id, kind, revised })
   incident

@@ -5,21 +5,21 @@ import ./catalog { Offering }
 import ./customers { Customer }
 import ./impact { Footprint, Impact }
 import ./spans { Span }
-import ./state { State }
+import ./state { Records, State }
 
 // `revised` is the past time in which the post may have added damage.
 pub data Post { incident: Text, kind: Kind, revised: Span }
 
 // Call this after saving a post or changing a link. Either can alter what any incident does, as
 // when the last replica fails and an earlier failure is no longer covered.
-pub fn after_change(before: State, edit state: State, now: Moment, post: Post? = none) {
+pub fn after_change(before: Records, edit state: State, now: Moment, post: Post? = none) {
   claim state.extends_feeds(old state)
 
   offerings = state.offerings.all().keys()
   (instant, revised) = (spans.instant(now), post?.revised else Span { from: now, until: now })
   previous = impact.on_offerings(before, before.offerings.all().keys(), instant)
-  present = impact.on_offerings(state, offerings, instant)
-  past = impact.on_offerings(state, offerings, revised)
+  present = impact.on_offerings(state.records(), offerings, instant)
+  past = impact.on_offerings(state.records(), offerings, revised)
 
   // The post comes first, since it explains the rest.
   var ids = Set<Text>()
@@ -89,9 +89,12 @@ pub fn after_new_uses(
 
   customer = state.customers.get(name) else panic("the customer was just saved")
   new_uses = customer.uses.current()
-  present = impact.on_offerings(state, Set.of(old_uses + new_uses).keys(), spans.instant(now))
-  suffered =
-    impact.on_customer(state, customer, Span { from: since, until: spans.instant(now).until })
+  present =
+    impact.on_offerings(state.records(), Set.of(old_uses + new_uses).keys(), spans.instant(now))
+  suffered = impact.on_customer(state.records(), customer, Span {
+    from: since,
+    until: spans.instant(now).until,
+  })
 
   for id in Set.of((present.keys() + suffered.keys()).sorted()) {
     invariant state.extends_feeds(old state)

@@ -233,7 +233,7 @@ fn Run.post(edit self, slot: Int) -> (Int, Kind) {
 }
 
 fn Run.check_status(self, slot: Int, customer: Int, account: Account) {
-  shown = status.of(@state, account.customer, @model.times[slot])
+  shown = status.of(@state.records(), account.customer, @model.times[slot])
   expected = @model.uses[slot][customer].map(node => {
     level = Int([1, down].count(each => @model.is_bad(slot, node, each)))
     var causes = List<Text>()
@@ -278,7 +278,7 @@ fn Run.check_downtime(self, period: Span, customer: Int, account: Account) {
     if is_any_down { total += (until - from).micros() }
   }
 
-  counted = downtime.of(@state, account.customer, period)
+  counted = downtime.of(@state.records(), account.customer, period)
   expect (counted.seconds, counted.minutes) == (total / 1_000_000, total / 60_000_000)
   expect counted.products.map(each => ("{each.product}/{each.region}", each.seconds, each.minutes))
     == by_offering

@@ -30,6 +30,19 @@ pub type State {
 
 pub State is store.Tables
 
+// All that an incident's impact depends on. It has no customer's account in it, so code that's
+// only given this can't leak one.
+pub data Records {
+  components: store.Table<Text, History<Needs>>,
+  offerings: store.Table<Offering, History<Needs>>,
+  incidents: store.Table<Text, Incident, store.InMemory, IncidentIndexes>,
+}
+
+// A copy of a table shares its rows, so this is cheap.
+pub fn State.records(self) -> Records {
+  Records { components: copy @components, offerings: copy @offerings, incidents: copy @incidents }
+}
+
 pub const database = saved_state.Database<State>.new()
 
 // The service's time, given the machine's. It never goes back, so a clock that's set back can't

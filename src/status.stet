@@ -6,20 +6,20 @@ import ./health { Health }
 import ./impact { Harm, Impact, Stretch }
 import ./meaning
 import ./spans
-import ./state { State }
+import ./state { Records }
 
 pub data ProductStatus { product: Text, region: Text, status: Health, incidents: List<Text> }
 
 // `status` is that of the worst product.
 pub data Status is Json { status: Health, products: List<ProductStatus> }
 
-pub fn of(state: State, customer: Customer, now: Moment) -> Status {
+pub fn of(records: Records, customer: Customer, now: Moment) -> Status {
   require now < spans.latest
   spec used = customer.uses.at(now)
 
   claim result.products.size == used.size
   claim if customer.since <= now {
-    every i, offering in used { is_true(result.products[i], state, now, offering) }
+    every i, offering in used { is_true(result.products[i], records, now, offering) }
   }
 
   claim every level: Health {
@@ -30,20 +30,20 @@ pub fn of(state: State, customer: Customer, now: Moment) -> Status {
 
   // Nobody is told that they're down while each need of each product has a member that isn't.
   claim if customer.since <= now and every offering in used {
-    every group in meaning.offering_groups(state, now, offering) {
-      any name in group { not meaning.is_bad(state, now, name, :down, meaning.far) }
+    every group in meaning.offering_groups(records, now, offering) {
+      any name in group { not meaning.is_bad(records, now, name, :down, meaning.far) }
     }
   } {
     result.status is not :down
   }
 
-  current = impact.on_customer(state, customer, spans.instant(now))
+  current = impact.on_customer(records, customer, spans.instant(now))
   var overall = Status { status: :operational, products: [] }
   offerings = customer.uses.at(now)
   for done, offering in offerings {
     invariant overall.products.size == done
     invariant if customer.since <= now {
-      every i in 0..done { is_true(overall.products[i], state, now, offerings[i]) }
+      every i in 0..done { is_true(overall.products[i], records, now, offerings[i]) }
     }
 
     invariant every level: Health {
@@ -53,16 +53,16 @@ pub fn of(state: State, customer: Customer, now: Moment) -> Status {
     }
 
     product = product_status(current, offering, now)
-    prove if customer.since <= now { is_true(product, state, now, offering) } by {
+    prove if customer.since <= now { is_true(product, records, now, offering) } by {
       prove every id: Text {
         every level: Health {
           impact.has(current, Harm { id, offering, time: now, level })
-            == meaning.reaches(state, now, id, offering, level)
+            == meaning.reaches(records, now, id, offering, level)
         }
       }
 
-      meaning.harm_has_a_cause(state, now, offering, :slow)
-      meaning.harm_has_a_cause(state, now, offering, :down)
+      meaning.harm_has_a_cause(records, now, offering, :slow)
+      meaning.harm_has_a_cause(records, now, offering, :down)
     }
 
     overall.status = health.worse(overall.status, product.status)
@@ -73,13 +73,13 @@ pub fn of(state: State, customer: Customer, now: Moment) -> Status {
 }
 
 // Whether this says just how the offering is at `now`, and names just the incidents that reach it.
-spec fn is_true(said: ProductStatus, state: State, now: Moment, offering: Offering) -> Bool {
+spec fn is_true(said: ProductStatus, records: Records, now: Moment, offering: Offering) -> Bool {
   said.product == offering.product
     and said.region == offering.region
-    and (said.status is :down) == meaning.is_affected(state, now, offering, :down)
-    and (said.status is not :operational) == meaning.is_affected(state, now, offering, :slow)
+    and (said.status is :down) == meaning.is_affected(records, now, offering, :down)
+    and (said.status is not :operational) == meaning.is_affected(records, now, offering, :slow)
     and every id: Text {
-      said.incidents.has(id) == meaning.reaches(state, now, id, offering, :slow)
+      said.incidents.has(id) == meaning.reaches(records, now, id, offering, :slow)
     }
 }
 

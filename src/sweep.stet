@@ -1,9 +1,9 @@
-// Steps through a window of time, keeping track of which incidents are under way. The `state` and
+// Steps through a window of time, keeping track of which incidents are under way. The `records` and
 // `window` that its methods take are the ones that it was made from.
 import ./incident { Incident }
 import ./meaning
 import ./spans { Span }
-import ./state { State }
+import ./state { Records }
 
 // The incidents of some window that aren't over by `time`. The next to start is the last in
 // `waiting`.
@@ -13,48 +13,48 @@ pub type Sweep {
   waiting: List<(Text, Incident)>,
 }
 
-pub spec fn Sweep.is_valid(self, state: State, window: Span) -> Bool {
+pub spec fn Sweep.is_valid(self, records: Records, window: Span) -> Bool {
   window.from <= @time
     and (every (id, incident) in @active {
-      identical(state.incidents.row(id), some(incident)) and incident.span().covers(@time)
+      identical(records.incidents.row(id), some(incident)) and incident.span().covers(@time)
     })
     and (every (id, incident) in @waiting {
-      identical(state.incidents.row(id), some(incident))
+      identical(records.incidents.row(id), some(incident))
         and max(@time, incident.started_at) < incident.span().until
     })
     and (every j in 0..@waiting.size {
       every i in 0..j { @waiting[j].1.started_at <= @waiting[i].1.started_at }
     })
     and every id: Text {
-      if state.incidents.row(id) is some(incident)
+      if records.incidents.row(id) is some(incident)
           and not incident.span().overlap(Span { from: @time, until: window.until }).is_empty() {
         (any each in @active { each.0 == id }) or any each in @waiting { each.0 == id }
       }
     }
 }
 
-pub fn Sweep.new(state: State, window: Span) -> Sweep {
-  claim result.time == window.from and result.is_valid(state, window)
+pub fn Sweep.new(records: Records, window: Span) -> Sweep {
+  claim result.time == window.from and result.is_valid(records, window)
 
-  var waiting = incidents_in(state, window)
+  var waiting = incidents_in(records, window)
   waiting.sort_by(((_, incident)) => -incident.started_at.micros())
   Sweep { time: window.from, waiting }
 }
 
-fn incidents_in(state: State, window: Span) -> List<(Text, Incident)> {
+fn incidents_in(records: Records, window: Span) -> List<(Text, Incident)> {
   claim every (id, incident) in result {
-    identical(state.incidents.row(id), some(incident))
+    identical(records.incidents.row(id), some(incident))
       and not incident.span().overlap(window).is_empty()
   }
 
   claim every id: Text {
-    if state.incidents.row(id) is some(incident)
+    if records.incidents.row(id) is some(incident)
         and not incident.span().overlap(window).is_empty() {
       any each in result { each.0 == id }
     }
   }
 
-  var found = state.incidents.all_by(it => it.ends).after(window.from).to_list()
+  var found = records.incidents.all_by(it => it.ends).after(window.from).to_list()
   found.retain(((_, incident)) => not incident.span().overlap(window).is_empty())
   found
 }
@@ -63,10 +63,10 @@ pub fn Sweep.next_start(self) -> Moment {
   if @waiting.last() is some((_, next)) { next.started_at } else { spans.latest }
 }
 
-pub fn Sweep.skip_ahead(edit self, state: ProofOnly<State>, window: ProofOnly<Span>) {
-  proved require @is_valid(state, window) and @active.is_empty()
-  claim @is_valid(state, window) and @time >= old @time
-  claim meaning.are_steady(state, [], Span { from: old @time, until: min(@time, window.until) })
+pub fn Sweep.skip_ahead(edit self, records: ProofOnly<Records>, window: ProofOnly<Span>) {
+  proved require @is_valid(records, window) and @active.is_empty()
+  claim @is_valid(records, window) and @time >= old @time
+  claim meaning.are_steady(records, [], Span { from: old @time, until: min(@time, window.until) })
 
   @time = max(@time, @next_start())
 }
@@ -75,16 +75,16 @@ pub fn Sweep.skip_ahead(edit self, state: ProofOnly<State>, window: ProofOnly<Sp
 pub fn Sweep.steady_span(
   edit self,
   limit: Moment,
-  state: ProofOnly<State>,
+  records: ProofOnly<Records>,
   window: ProofOnly<Span>,
 ) -> Span {
-  proved require @is_valid(state, window) and @time < limit <= window.until
-  claim @is_valid(state, window) and @time == old @time
+  proved require @is_valid(records, window) and @time < limit <= window.until
+  claim @is_valid(records, window) and @time == old @time
   claim result.from == @time and @time < result.until <= min(limit, @next_start())
-  claim meaning.are_steady(state, @active, result)
+  claim meaning.are_steady(records, @active, result)
 
   while @next_start() <= @time {
-    invariant @is_valid(state, window) and @time == old @time
+    invariant @is_valid(records, window) and @time == old @time
 
     @active.push(@waiting.remove(@waiting.size - 1))
   }
@@ -100,9 +100,14 @@ pub fn Sweep.steady_span(
   Span { from: @time, until }
 }
 
-pub fn Sweep.move_to(edit self, time: Moment, state: ProofOnly<State>, window: ProofOnly<Span>) {
-  proved require @is_valid(state, window) and @time <= time <= @next_start()
-  claim @is_valid(state, window) and @time == time
+pub fn Sweep.move_to(
+  edit self,
+  time: Moment,
+  records: ProofOnly<Records>,
+  window: ProofOnly<Span>,
+) {
+  proved require @is_valid(records, window) and @time <= time <= @next_start()
+  claim @is_valid(records, window) and @time == time
 
   @time = time
   @active.retain(((_, incident)) => incident.span().covers(time))

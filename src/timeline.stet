@@ -2,10 +2,11 @@
 import error
 import json { Json }
 import ./access { Account }
+import ./customers { Customer }
 import ./health { Health }
 import ./impact { Footprint }
 import ./spans { Span }
-import ./state { State }
+import ./state { Records, State }
 
 // `until` is none while it's still going on.
 pub data Phase { product: Text, region: Text, status: Health, from: Moment, until: Moment? }
@@ -26,13 +27,17 @@ pub Timeline is Json { writes_null = true }
 pub fn of(state: State, account: Account, id: Str, now: Moment) -> Timeline {
   if not state.shown.has((account.name, id)) { fail error.not_found() }
 
-  incident = state.incidents.get(id) else panic("incidents are never removed")
+  course_of(state.records(), account.customer, id, now)
+}
+
+fn course_of(records: Records, customer: Customer, id: Str, now: Moment) -> Timeline {
+  incident = records.incidents.get(id) else panic("incidents are never removed")
   so_far = Span {
     from: incident.started_at,
     until: incident.resolved_at else spans.instant(now).until,
   }
 
-  footprint = impact.on_customer(state, account.customer, so_far).get(id) else Footprint()
+  footprint = impact.on_customer(records, customer, so_far).get(id) else Footprint()
   var affected = List<Phase>()
   for offering, stretches in footprint {
     for stretch in stretches {

@@ -8,7 +8,7 @@ import ./history { History }
 import ./incident { Damage, Incident }
 import ./meaning
 import ./spans { Span }
-import ./state { State }
+import ./state { Records }
 
 // The network's nodes are the components that the offerings depend on, and then the offerings.
 pub type Wiring {
@@ -19,17 +19,17 @@ pub type Wiring {
   pub readonly until: Moment,  // When one of these links next changes.
 }
 
-pub fn Wiring.new(state: State, offerings: [Offering], time: Moment) -> Wiring {
-  claim result.from == time and result.is_from(state, offerings)
+pub fn Wiring.new(records: Records, offerings: [Offering], time: Moment) -> Wiring {
+  claim result.from == time and result.is_from(records, offerings)
 
   var search = Search { time }, offering_needs = List<List<Choice>>()
   for done, offering in offerings {
     invariant search.time == time and offering_needs.size == done
     invariant every i in 0..done {
-      search.has_read(offering_needs[i], state.offerings.row(offerings[i]))
+      search.has_read(offering_needs[i], records.offerings.row(offerings[i]))
     }
 
-    choices = state.offerings.read(offering, links => search.choices_in(links))
+    choices = records.offerings.read(offering, links => search.choices_in(links))
     offering_needs.push(choices else panic("offerings are never removed"))
   }
 
@@ -37,15 +37,15 @@ pub fn Wiring.new(state: State, offerings: [Offering], time: Moment) -> Wiring {
   while component_needs.size < search.names.size {
     invariant search.time == time and component_needs.size <= search.names.size
     invariant every i in 0..offerings.size {
-      search.has_read(offering_needs[i], state.offerings.row(offerings[i]))
+      search.has_read(offering_needs[i], records.offerings.row(offerings[i]))
     }
 
     invariant every i in 0..component_needs.size {
-      search.has_read(component_needs[i], state.components.row(search.names[i]))
+      search.has_read(component_needs[i], records.components.row(search.names[i]))
     }
 
     name = copy search.names[component_needs.size]
-    choices = state.components.read(name, links => search.choices_in(links))
+    choices = records.components.read(name, links => search.choices_in(links))
     component_needs.push(choices else panic("components are never removed"))
   }
 
@@ -75,7 +75,7 @@ pub fn Wiring.new(state: State, offerings: [Offering], time: Moment) -> Wiring {
   }
 
   prove every i, offering in offerings {
-    is_read(nodes[order.size + i], state.offerings.row(offering), positions, time, search.until)
+    is_read(nodes[order.size + i], records.offerings.row(offering), positions, time, search.until)
   } by {
     renumbering_keeps_names(
       search,
@@ -83,13 +83,13 @@ pub fn Wiring.new(state: State, offerings: [Offering], time: Moment) -> Wiring {
       new_numbers,
       offering_needs[i],
       nodes[order.size + i],
-      state.offerings.row(offering),
+      records.offerings.row(offering),
     )
   }
 
   prove every name, node in positions {
     node < order.size
-      and is_read(nodes[node], state.components.row(name), positions, time, search.until)
+      and is_read(nodes[node], records.components.row(name), positions, time, search.until)
   } by {
     renumbering_keeps_names(
       search,
@@ -97,7 +97,7 @@ pub fn Wiring.new(state: State, offerings: [Offering], time: Moment) -> Wiring {
       new_numbers,
       component_needs[order[node]],
       nodes[node],
-      state.components.row(name),
+      records.components.row(name),
     )
   }
 
@@ -111,23 +111,23 @@ pub fn Wiring.new(state: State, offerings: [Offering], time: Moment) -> Wiring {
 }
 
 // Returns how badly each of the incidents affects each offering, in the order that those were
-// given. The state and the offerings are the ones that this was made from.
+// given. The records and the offerings are the ones that this was made from.
 pub fn Wiring.effects(
   self,
   active: [(Text, Incident)],
   span: Span,
-  state: ProofOnly<State>,
+  records: ProofOnly<Records>,
   offerings: ProofOnly<List<Offering>>,
 ) -> List<List<Health>> {
-  proved require @is_from(state, offerings) and @from <= span.from and span.until <= @until
-  proved require meaning.are_steady(state, active, span)
+  proved require @is_from(records, offerings) and @from <= span.from and span.until <= @until
+  proved require meaning.are_steady(records, active, span)
   claim result.size == active.size
   claim every levels in result { levels.size == offerings.size }
   claim every which in 0..active.size {
     every index in 0..offerings.size {
       every time: Moment {
         if span.covers(time) {
-          meaning.is_effect(state, time, active[which].0, offerings[index], result[which][index])
+          meaning.is_effect(records, time, active[which].0, offerings[index], result[which][index])
         }
       }
     }
@@ -145,7 +145,7 @@ pub fn Wiring.effects(
         every time: Moment {
           if span.covers(time) {
             meaning.is_effect(
-              state,
+              records,
               time,
               active[earlier].0,
               offerings[index],
@@ -161,7 +161,7 @@ pub fn Wiring.effects(
       every time: Moment {
         if span.covers(time) {
           meaning.is_effect(
-            state,
+            records,
             time,
             active[which].0,
             offerings[index],
@@ -170,12 +170,12 @@ pub fn Wiring.effects(
         }
       }
     } by {
-      links_hold(self, state, offerings, time)
-      damage_holds(self, state, active, span, time, by_incident, combined, which)
+      links_hold(self, records, offerings, time)
+      damage_holds(self, records, active, span, time, by_incident, combined, which)
       offering_is_right(
         self,
         Spread {
-          state,
+          records,
           time,
           id: active[which].0,
           all_damage: combined,

@@ -7,7 +7,7 @@ spec fn covers(outages: [Span], time: Moment) -> Bool {
 
 proof fn outages_add_up(
   outages: [Span],
-  state: State,
+  records: Records,
   customer: Customer,
   only: Offering?,
   window: Span,
@@ -17,18 +17,18 @@ proof fn outages_add_up(
   require every time: Moment {
     covers(outages, time)
       == (window.covers(time) and any offering: Offering {
-        (only is none or only == some(offering)) and is_down(state, customer, offering, time)
+        (only is none or only == some(offering)) and is_down(records, customer, offering, time)
       })
   }
 
   claim spans.count_covered(outages, window.from.micros(), until)
-    == micros_down(state, customer, only, window.from.micros(), until)
+    == micros_down(records, customer, only, window.from.micros(), until)
   decreases until - window.from.micros()
 
   if window.from.micros() < until {
-    outages_add_up(outages, state, customer, only, window, until - 1)
+    outages_add_up(outages, records, customer, only, window, until - 1)
     time = Moment.checked_from_micros(until - 1) else return
     prove spans.is_covered(outages, until - 1) == covers(outages, time)
-    prove counts(state, customer, only, until - 1) == covers(outages, time)
+    prove counts(records, customer, only, until - 1) == covers(outages, time)
   }
 }

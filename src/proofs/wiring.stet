@@ -26,11 +26,11 @@ spec fn is_read(
 }
 
 // Whether this is the network that the recorded links describe, from `@from` up to `@until`.
-pub spec fn Wiring.is_from(self, state: State, offerings: [Offering]) -> Bool {
+pub spec fn Wiring.is_from(self, records: Records, offerings: [Offering]) -> Bool {
   @first_offering + offerings.size == @network.needs.size
     and (every name, node in @positions {
       node < @first_offering
-        and is_read(@network.needs[node], state.components.row(name), @positions, @from, @until)
+        and is_read(@network.needs[node], records.components.row(name), @positions, @from, @until)
     })
     and (every name, node in @positions {
       every other, place in @positions { place != node or other == name }
@@ -38,7 +38,7 @@ pub spec fn Wiring.is_from(self, state: State, offerings: [Offering]) -> Bool {
     and every i, offering in offerings {
       is_read(
         @network.needs[@first_offering + i],
-        state.offerings.row(offering),
+        records.offerings.row(offering),
         @positions,
         @from,
         @until,
@@ -116,7 +116,7 @@ spec fn is_worst(worst: [Health], lists: [List<Health>]) -> Bool {
 
 // What's worked out for one incident at one time, by node.
 data Spread {
-  state: State,
+  records: Records,
   time: Moment,
   id: Text,
   all_damage: List<Health>,
@@ -125,16 +125,16 @@ data Spread {
   share: List<Health>,
 }
 
-spec fn Wiring.has_links(self, state: State, time: Moment) -> Bool {
+spec fn Wiring.has_links(self, records: Records, time: Moment) -> Bool {
   every name, node in @positions {
     node < @network.needs.size
-      and stand_for(@network.needs[node], meaning.component_groups(state, time, name), @positions)
+      and stand_for(@network.needs[node], meaning.component_groups(records, time, name), @positions)
   }
 }
 
 spec fn Wiring.has_damage(
   self,
-  state: State,
+  records: Records,
   time: Moment,
   id: Text,
   all_damage: [Health],
@@ -146,17 +146,17 @@ spec fn Wiring.has_damage(
     and every name, node in @positions {
       node < damage.size and every level: Health {
         if level is not :operational {
-          damage[node].is_as_bad_as(level) == meaning.damages(state, time, id, name, level)
+          damage[node].is_as_bad_as(level) == meaning.damages(records, time, id, name, level)
             and all_damage[node].is_as_bad_as(level)
-              == any other: Text { meaning.damages(state, time, other, name, level) }
+              == any other: Text { meaning.damages(records, time, other, name, level) }
         }
       }
     }
 }
 
 spec fn Wiring.has_spread(self, spread: Spread) -> Bool {
-  @has_links(spread.state, spread.time)
-    and @has_damage(spread.state, spread.time, spread.id, spread.all_damage, spread.damage)
+  @has_links(spread.records, spread.time)
+    and @has_damage(spread.records, spread.time, spread.id, spread.all_damage, spread.damage)
     and spread.overall.size == @network.needs.size
     and spread.share.size == @network.needs.size
     and (every node, answer in spread.overall {
@@ -178,13 +178,13 @@ spec fn Wiring.has_spread(self, spread: Spread) -> Bool {
     }
 }
 
-proof fn links_hold(wiring: Wiring, state: State, offerings: [Offering], time: Moment) {
-  require wiring.is_from(state, offerings), wiring.from <= time < wiring.until
-  claim wiring.has_links(state, time)
+proof fn links_hold(wiring: Wiring, records: Records, offerings: [Offering], time: Moment) {
+  require wiring.is_from(records, offerings), wiring.from <= time < wiring.until
+  claim wiring.has_links(records, time)
   claim every i, offering in offerings {
     stand_for(
       wiring.network.needs[wiring.first_offering + i],
-      meaning.offering_groups(state, time, offering),
+      meaning.offering_groups(records, time, offering),
       wiring.positions,
     )
   }
@@ -192,7 +192,7 @@ proof fn links_hold(wiring: Wiring, state: State, offerings: [Offering], time: M
 
 proof fn damage_holds(
   wiring: Wiring,
-  state: State,
+  records: Records,
   active: [(Text, Incident)],
   span: Span,
   time: Moment,
@@ -200,7 +200,7 @@ proof fn damage_holds(
   combined: [Health],
   which: Size,
 ) {
-  require meaning.are_steady(state, active, span), span.covers(time), which < active.size
+  require meaning.are_steady(records, active, span), span.covers(time), which < active.size
   require by_incident.size == active.size,
     combined.size == wiring.network.needs.size,
     is_worst(combined, by_incident)
@@ -208,7 +208,7 @@ proof fn damage_holds(
     wiring.is_by_node(by_incident[i], active[i].1.damage.at(span.from))
   }
 
-  claim wiring.has_damage(state, time, active[which].0, combined, by_incident[which])
+  claim wiring.has_damage(records, time, active[which].0, combined, by_incident[which])
 }
 
 spec fn member_agrees(
@@ -223,9 +223,9 @@ spec fn member_agrees(
     and other < spread.overall.size
     and other < spread.share.size
     and spread.overall[other].is_as_bad_as(level)
-      == meaning.is_bad(spread.state, spread.time, name, level, depth)
+      == meaning.is_bad(spread.records, spread.time, name, level, depth)
     and spread.share[other].is_as_bad_as(level)
-      == meaning.has_part(spread.state, spread.time, spread.id, name, level, depth)
+      == meaning.has_part(spread.records, spread.time, spread.id, name, level, depth)
 }
 
 spec fn agrees(
@@ -241,10 +241,10 @@ spec fn agrees(
     and health.is_exhausted(choice, spread.overall[..node], level)
       == health.is_exhausted(choice, spread.overall, level)
     and health.is_exhausted(choice, spread.overall, level) == (every name in group {
-      meaning.is_bad(spread.state, spread.time, name, level, depth)
+      meaning.is_bad(spread.records, spread.time, name, level, depth)
     })
     and health.is_touched(choice, spread.share[..node], level) == any name in group {
-      meaning.has_part(spread.state, spread.time, spread.id, name, level, depth)
+      meaning.has_part(spread.records, spread.time, spread.id, name, level, depth)
     }
 }
 
@@ -275,12 +275,12 @@ proof fn component_is_right(
   require wiring.has_spread(spread), wiring.positions.get(name) == some(node)
   require level is not :operational, node <= depth
   claim spread.overall[node].is_as_bad_as(level)
-    == meaning.is_bad(spread.state, spread.time, name, level, depth)
+    == meaning.is_bad(spread.records, spread.time, name, level, depth)
   claim spread.share[node].is_as_bad_as(level)
-    == meaning.has_part(spread.state, spread.time, spread.id, name, level, depth)
+    == meaning.has_part(spread.records, spread.time, spread.id, name, level, depth)
   decreases node
 
-  groups = meaning.component_groups(spread.state, spread.time, name)
+  groups = meaning.component_groups(spread.records, spread.time, name)
   choices = wiring.network.needs[node]
   prove every j in 0..groups.size {
     agrees(spread, choices[j], groups[j], node, level, depth - 1)
@@ -301,11 +301,11 @@ proof fn offering_is_right(wiring: Wiring, spread: Spread, offerings: [Offering]
     wiring.first_offering + index < wiring.network.needs.size
   require stand_for(
     wiring.network.needs[wiring.first_offering + index],
-    meaning.offering_groups(spread.state, spread.time, offerings[index]),
+    meaning.offering_groups(spread.records, spread.time, offerings[index]),
     wiring.positions,
   )
   claim meaning.is_effect(
-    spread.state,
+    spread.records,
     spread.time,
     spread.id,
     offerings[index],
@@ -313,12 +313,12 @@ proof fn offering_is_right(wiring: Wiring, spread: Spread, offerings: [Offering]
   )
 
   node = wiring.first_offering + index
-  groups = meaning.offering_groups(spread.state, spread.time, offerings[index])
+  groups = meaning.offering_groups(spread.records, spread.time, offerings[index])
   choices = wiring.network.needs[node]
   prove every level: Health {
     if level is not :operational {
       spread.share[node].is_as_bad_as(level)
-        == meaning.reaches(spread.state, spread.time, spread.id, offerings[index], level)
+        == meaning.reaches(spread.records, spread.time, spread.id, offerings[index], level)
     }
   } by {
     prove every j in 0..groups.size {
