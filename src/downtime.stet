@@ -99,11 +99,6 @@ pub fn of(records: Records, customer: Customer, window: Span) -> Downtime {
   var products = List<ProductDowntime>(), all_outages = List<Span>()
   for done, offering in offerings {
     invariant products.size == done
-    invariant every i in 0..done {
-      products[i].product == offerings[i].product
-        and products[i].region == offerings[i].region
-        and is_total(products[i], records, customer, window)
-    }
 
     invariant every time: Moment {
       covers(all_outages, time)
@@ -115,13 +110,6 @@ pub fn of(records: Records, customer: Customer, window: Span) -> Downtime {
     prove every time: Moment {
       covers(outages, time) == (window.covers(time) and is_down(records, customer, offering, time))
     } by {
-      prove every id: Text {
-        impact.has(suffered, Harm { id, offering, time, level: :down })
-          == (window.covers(time)
-            and customer.is_using(offering, time)
-            and meaning.reaches(records, time, id, offering, :down))
-      }
-
       meaning.harm_has_a_cause(records, time, offering, :down)
     }
 

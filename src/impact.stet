@@ -55,6 +55,7 @@ pub fn on_offerings(records: Records, offerings: [Offering], window: Span) -> Im
 
   var impact = Impact(), sweep = Sweep(records, window)
   while sweep.time < window.until {
+    // All of the harm before the sweep's time has been added, and none after it.
     invariant sweep.is_valid(records, window)
     invariant is_exact(impact, records, offerings, Span {
       from: window.from,
@@ -73,15 +74,9 @@ pub fn on_offerings(records: Records, offerings: [Offering], window: Span) -> Im
     wired_until = min(wiring.until, window.until)
     while sweep.time < wired_until {
       invariant sweep.is_valid(records, window) and wiring.from <= sweep.time
-      invariant is_exact(impact, records, offerings, Span {
-        from: window.from,
-        until: min(sweep.time, window.until),
-      })
 
       span = sweep.steady_span(wired_until, proof_only(records), proof_only(window))
-      spec earlier = impact
       add_effects(edit impact, proof_only(records), wiring, offerings, sweep.active, span)
-      proof spans_join(earlier, impact, records, offerings, window.from, span)
       sweep.move_to(span.until, proof_only(records), proof_only(window))
     }
   }
@@ -166,16 +161,7 @@ fn add_overlaps(
           and any span in used { span.covers(harm.time) }))
   }
 
-  for done, span in used {
-    invariant every harm: Harm {
-      has(impact, harm)
-        == (has(old impact, harm)
-          or (harm.id == id
-            and harm.offering == offering
-            and includes(stretches, harm.time, harm.level)
-            and any earlier in used[..done] { earlier.covers(harm.time) }))
-    }
-
+  for span in used {
     spec before = impact
     for at, stretch in stretches {
       invariant every harm: Harm {
@@ -255,18 +241,7 @@ fn add_levels(
           and harm.id == id))
   }
 
-  for index, level in levels {
-    invariant every harm: Harm {
-      has(impact, harm)
-        == (has(old impact, harm)
-          or (span.covers(harm.time)
-            and offerings[..index].has(harm.offering)
-            and is_real(records, harm)
-            and harm.id == id))
-    }
-
-    add(edit impact, id, offerings[index], level, span)
-  }
+  for index, level in levels { add(edit impact, id, offerings[index], level, span) }
 }
 
 fn add(edit impact: Impact, id: Text, offering: Offering, level: Health, span: Span) {

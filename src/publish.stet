@@ -55,8 +55,6 @@ pub fn after_change(before: Records, edit state: State, now: Moment, post: Post?
   }
 
   for draft in drafts {
-    invariant state.extends_feeds(old state)
-
     if draft.is_news or not draft.newcomers.is_empty() {
       add_bulletin(edit state, now, draft.id, draft.cause, draft.effects, draft.newcomers)
     } else {
@@ -97,8 +95,6 @@ pub fn after_new_uses(
   })
 
   for id in Set.of((present.keys() + suffered.keys()).sorted()) {
-    invariant state.extends_feeds(old state)
-
     effects = effects_of(present, id)
     if not state.shown.has((name, id)) {
       if suffered.has(id) {
@@ -164,9 +160,5 @@ fn add_bulletin(
     effects,
   })
 
-  for name in newcomers {
-    invariant state.extends_feeds(old state)
-
-    state.shown.insert((name, id), number)
-  }
+  for name in newcomers { state.shown.insert((name, id), number) }
 }

@@ -40,18 +40,7 @@ pub fn of(records: Records, customer: Customer, now: Moment) -> Status {
   current = impact.on_customer(records, customer, spans.instant(now))
   var overall = Status { status: :operational, products: [] }
   offerings = customer.uses.at(now)
-  for done, offering in offerings {
-    invariant overall.products.size == done
-    invariant if customer.since <= now {
-      every i in 0..done { is_true(overall.products[i], records, now, offerings[i]) }
-    }
-
-    invariant every level: Health {
-      overall.status.is_as_bad_as(level)
-        == (level is :operational
-          or any product in overall.products { product.status.is_as_bad_as(level) })
-    }
-
+  for offering in offerings {
     product = product_status(current, offering, now)
     prove if customer.since <= now { is_true(product, records, now, offering) } by {
       prove every id: Text {
@@ -101,7 +90,6 @@ fn product_status(current: Impact, offering: Offering, now: Moment) -> ProductSt
         and impact.has(current, Harm { id: other, offering, time: now, level: :down })
     }
 
-    invariant (status is :operational) == incidents.is_empty()
     invariant every other: Text {
       incidents.has(other)
         == (not _rest.has(other)

@@ -83,15 +83,10 @@ pub fn Sweep.steady_span(
   claim result.from == @time and @time < result.until <= min(limit, @next_start())
   claim meaning.are_steady(records, @active, result)
 
-  while @next_start() <= @time {
-    invariant @is_valid(records, window) and @time == old @time
-
-    @active.push(@waiting.remove(@waiting.size - 1))
-  }
+  while @next_start() <= @time { @active.push(@waiting.remove(@waiting.size - 1)) }
 
   var until = min(limit, @next_start())
   for done, (_, incident) in @active {
-    invariant @time < until <= min(limit, @next_start())
     invariant every i in 0..done { until <= @active[i].1.next_change(@time) }
 
     until = min(until, incident.next_change(@time))

@@ -139,22 +139,6 @@ pub fn Wiring.effects(
   var effects = List<List<Health>>()
   for which, levels in by_incident {
     invariant effects.size == which
-    invariant every earlier in effects { earlier.size == offerings.size }
-    invariant every earlier in 0..which {
-      every index in 0..offerings.size {
-        every time: Moment {
-          if span.covers(time) {
-            meaning.is_effect(
-              records,
-              time,
-              active[earlier].0,
-              offerings[index],
-              effects[earlier][index],
-            )
-          }
-        }
-      }
-    }
 
     share = @network.share(levels, overall)
     prove every index in 0..offerings.size {
@@ -199,7 +183,6 @@ fn Wiring.by_node(self, damage: Damage) -> List<Health> {
 
   var levels = List.filled(@network.needs.size, Health.operational)
   for name, level in damage {
-    invariant levels.size == @network.needs.size
     invariant if @has_own_places() {
       (every other, node in @positions {
         levels[node]
@@ -217,19 +200,8 @@ fn worst_by_node(by_incident: [List<Health>], node_count: Size) -> List<Health> 
   claim result.size == node_count and is_worst(result, by_incident)
 
   var worst = List.filled(node_count, Health.operational)
-  for done, levels in by_incident {
-    invariant worst.size == node_count and is_worst(worst, by_incident[..done])
-
-    spec before = worst
-    for node, level in levels {
-      invariant worst.size == node_count
-      invariant every other in 0..node_count {
-        worst[other]
-          == if other < node { health.worse(before[other], levels[other]) } else { before[other] }
-      }
-
-      worst[node] = health.worse(worst[node], level)
-    }
+  for levels in by_incident {
+    for node, level in levels { worst[node] = health.worse(worst[node], level) }
   }
 
   worst
@@ -252,11 +224,8 @@ fn Search.choices_in(edit self, links: History<Needs>) -> List<Choice> {
   var choices = List<Choice>()
   needs = links.at(@time)
   for done, need in needs {
-    invariant @follows(old self) and @until <= links.next_change(@time)
     invariant stand_for(choices, meaning.groups_in(needs[..done]), @numbers)
 
-    prove meaning.groups_in(needs[..done + 1])
-      == meaning.groups_in(needs[..done]) + meaning.groups_for(need)
     choices.append(@choices_for(need))
   }
 
@@ -277,11 +246,7 @@ fn Search.numbers_of(edit self, names: [Name]) -> List<Size> {
   claim @follows(old self) and stands_for(result, names, @numbers)
 
   var found = List<Size>()
-  for done, name in names {
-    invariant @follows(old self) and stands_for(found, names[..done], @numbers)
-
-    found.push(@number_of(name))
-  }
+  for name in names { found.push(@number_of(name)) }
 
   found
 }
@@ -305,9 +270,7 @@ fn Search.places_in(self, order: [u32]) -> (Map<Name, Size>, List<Size>) {
 
   var by_name = Map<Name, Size>(), by_number = List.filled(@names.size, Size(0))
   for done, number in order {
-    invariant by_number.size == @names.size
     invariant every i in 0..done { by_name.get(@names[order[i]]) == some(by_number[order[i]]) }
-    invariant every name, place in by_name { place < order.size and @names[order[place]] == name }
 
     by_name[@names[number]] = done
     by_number[number] = done

@@ -29,6 +29,5 @@ proof fn outages_add_up(
     outages_add_up(outages, records, customer, only, window, until - 1)
     time = Moment.checked_from_micros(until - 1) else return
     prove spans.is_covered(outages, until - 1) == covers(outages, time)
-    prove counts(records, customer, only, until - 1) == covers(outages, time)
   }
 }

@@ -15,20 +15,6 @@ spec fn adds_exactly(
   }
 }
 
-proof fn spans_join(
-  earlier: Impact,
-  impact: Impact,
-  records: Records,
-  offerings: [Offering],
-  from: Moment,
-  span: Span,
-) {
-  require from <= span.from <= span.until
-  require is_exact(earlier, records, offerings, Span { from, until: span.from })
-  require adds_exactly(earlier, impact, records, offerings, span)
-  claim is_exact(impact, records, offerings, Span { from, until: span.until })
-}
-
 proof fn quiet_time_adds_nothing(
   impact: Impact,
   records: Records,

@@ -69,10 +69,6 @@ proof fn damage_has_a_cause(records: Records, time: Moment, name: Name, level: H
 
   decreases depth
 
-  prove every id: Text {
-    if damages(records, time, id, name, level) { has_part(records, time, id, name, level, depth) }
-  }
-
   if depth > 0 {
     prove every other: Name {
       if is_bad(records, time, other, level, depth - 1) {

@@ -178,6 +178,7 @@ spec fn Wiring.has_spread(self, spread: Spread) -> Bool {
     }
 }
 
+// The links that were read at `wiring.from` are still those of any time before `wiring.until`.
 proof fn links_hold(wiring: Wiring, records: Records, offerings: [Offering], time: Moment) {
   require wiring.is_from(records, offerings), wiring.from <= time < wiring.until
   claim wiring.has_links(records, time)
@@ -190,6 +191,7 @@ proof fn links_hold(wiring: Wiring, records: Records, offerings: [Offering], tim
   }
 }
 
+// Likewise, the damage at the start of a steady span is that of any time in it.
 proof fn damage_holds(
   wiring: Wiring,
   records: Records,
@@ -211,6 +213,7 @@ proof fn damage_holds(
   claim wiring.has_damage(records, time, active[which].0, combined, by_incident[which])
 }
 
+// Whether the numbers and the names say the same of one alternative that `node` needs.
 spec fn member_agrees(
   spread: Spread,
   other: Size,
@@ -228,6 +231,7 @@ spec fn member_agrees(
       == meaning.has_part(spread.records, spread.time, spread.id, name, level, depth)
 }
 
+// The same for a whole group of alternatives.
 spec fn agrees(
   spread: Spread,
   choice: Choice,
@@ -264,6 +268,8 @@ proof fn group_agrees(
   claim agrees(spread, choice, group, node, level, depth)
 }
 
+// This goes by induction on the node, since all that it needs comes before it. So no chain of links
+// from it is longer than its number, and any greater depth gives the same answer.
 proof fn component_is_right(
   wiring: Wiring,
   spread: Spread,
@@ -329,8 +335,6 @@ proof fn offering_is_right(wiring: Wiring, spread: Spread, offerings: [Offering]
       } by {
         component_is_right(wiring, spread, groups[j][k], choices[j][k], level, meaning.far)
       }
-
-      group_agrees(spread, choices[j], groups[j], node, level, meaning.far)
     }
   }
 }
