@@ -28,5 +28,5 @@
 - A link can only name a component that exists, and can't make a cycle.
 - Components, products, customers and incidents are never deleted, since past totals rest on them. To retire a customer, empty their `uses` and remove their users.
 - An administrator can give roles up to their own, and remove only users below it.
-- If the machine's clock is set back, the service's time stays at its last change until the clock catches up. Only then, or when two changes come in the same millisecond, can a customer tell from a time or an entry's id that something else was saved.
+- If the machine's clock is set back, the service's time stays at its last change until the clock catches up. Only then, or when two changes come in the same millisecond, can a time or an entry's id show a customer that another account was changed.
 - A post that's dated back across thousands of other wide incidents can pass a request's memory limit. It then gets 413 and saves nothing. Open the incident with a recent start, and move that back in several corrections instead. An update can't be split like that, so post its damage as a new incident.

@@ -69,14 +69,21 @@ Names have up to 64 lower-case letters, digits, hyphens and underscores. There c
 
 ## What's proved, and what isn't
 
-NOTES.md lists the rules. These parts of them are proved:
-- Given the links and the damage at one instant, a thing is slow or down exactly when it's damaged itself, or one of its needs has no better alternative. No incident is said to take down something that it doesn't name while each of that thing's needs has a working alternative.
-- Given the stretches when a customer was down, their total counts each moment of them exactly once, however they overlap.
-- The test for what belongs in a feed accepts every later post of an incident that the customer was shown, and nothing of one that they weren't.
-- A change to links, or to what a customer uses, leaves the saved changes from before its own time as they were. Which time it's given is only tested.
-- The lookup of an account succeeds just for staff and for that customer's own users. That each route uses it is only tested.
-- No revision makes an incident end before it starts.
+NOTES.md numbers the rules. src/meaning.stet defines when a product is slow or down, from the recorded links and incidents, and is the part to read before you trust the proofs.
 
-These are checked on every change, which isn't saved if it breaks one: who may change what, the quotas, that each change to an incident is announced, and that no announcement is edited or taken back.
+### Proved
+- **Status (rule 1).** For a customer whose account has begun, each product is given as slow or down exactly when the records say so at that instant, with exactly the incidents that have a part in it. The overall status is that of the worst product. Nobody is told that they're down while every need of their products has a working alternative.
+- **Downtime (rule 3).** A total counts each moment of its period at which a product was down while the customer used it, once, and no other moment. So does each product's total, and no product that they used is left out. Choosing the period from the request and the clock is only tested.
+- **Feeds (rule 4).** A page has the saved entries that are for the customer, each once and in order, with their incident, kind, text and times as they were saved. It leaves none out, except after the end of a full page that says there are more. Those entries include the one that first showed an incident and every later post of it, and nothing of an incident that wasn't shown. No route edits or removes an entry, or adds one behind a place that a client may have reached. An entry's `affected`, and which later `impact_changed` entries a customer gets, are only tested.
+- **The past (rule 5).** No route removes a component, a product or a customer, moves a `since`, puts a history's changes out of order, or changes what links or uses say about the past. The past here is the time before the machine's clock, and all up to the last change. That past totals then stay the same, and follow a revision as it was posted, is only tested. No revision makes an incident end before it starts.
+- **Privacy (rule 6).** The lookup of an account succeeds just for staff and for that customer's own users. A customer's status, downtime, feed and timelines, and the refusals of those, stay the same when another customer's saved account or users are added, changed or removed. Except for the feed, they also stay the same whatever that customer has been shown. This compares the rows at one moment, so it leaves out what a change to that account does to later entries and to the service's time. It doesn't cover how long a reply takes, or the other routes.
 
-The rest is only tested. That includes finding the links and the damage that held at each time, turning them into a customer's stretches, deciding who is first shown an incident, and paging a feed. Statuses, totals and feeds are compared with a minute-by-minute model on random histories. The server is also tested with races, crashes, disk faults, generated requests and full quotas.
+Each proof is about calls that return, so none rules out a panic or a request's limits. They assume that the store and the libraries do as they say. That a handler passes on the real caller, and sends what was worked out as JSON, is only tested.
+
+### Checked as it runs
+A change isn't saved if it breaks one of these: who may change what (rule 7), the quotas, and that each change to an incident is announced. The proved rules about routes are checked too. That components are put in an order with no cycle is checked each time that links are read.
+
+### Only tested
+- **Who is first shown an incident (rule 2),** and the phases of a timeline. Every test run compares statuses, totals, feeds and timelines with a model on 1,500 fixed random histories, as well as some new ones.
+- **That no route leaks another customer's account.** One scene is played in two worlds that differ in whether that customer exists, or in their products, `since` or users, and an outsider has to be sent the same bytes in both.
+- **The whole server,** with races, crashes, disk faults and generated requests. Scripts run the built program with every quota full, and with 5,000 past incidents.

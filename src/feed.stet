@@ -95,6 +95,12 @@ fn includes(state: State, account: Account, number: Int, bulletin: Bulletin) -> 
   claim if was_shown and bulletin.cause is :post(_) { result }
   claim if result { was_shown }
 
+  // They get the bulletin that first showed it to them, and no other about someone else's products.
+  claim if first_shown == some(number) { result }
+  claim if bulletin.cause is :new_uses(name) and name != account.name and result {
+    first_shown == some(number)
+  }
+
   first = state.shown.get((account.name, bulletin.incident)) else return false
   if number <= first { return number == first }
 

@@ -162,6 +162,16 @@ test "what customers were shown is never taken back" {
   expect broken_rule(before, :owner, state => state.bulletins.remove(1)) == rule
 }
 
+test "an incident's damage is in order of time" {
+  var before = State {}
+  open_incident(edit before)
+  expect broken_rule(before, :owner, state => {
+    _ = state.incidents.update("1", incident => {
+      incident.damage = by_turns([copy incident.damage.first, copy incident.damage.first], [2, 1])
+    })
+  }) == "a history's changes are in order of time"
+}
+
 test "a feed only grows at its end" {
   var before = State {}
   open_incident(edit before)
