@@ -1,3 +1,4 @@
+import json
 import tasks
 import server/scenarios
 import ./scenes { add_user, log_in, refusal, with_server }
@@ -54,5 +55,21 @@ test "when two engineers resolve an incident at once, only one succeeds" {
     })
 
     expect statuses.sorted() == [200, 409]
+  })
+}
+
+test "an incident can start at the time on the engineer's clock, to the microsecond" {
+  with_server(() => {
+    eve = engineer_with_a_db()
+
+    // Only some of these arrive in the millisecond that they're sent.
+    for _ in 0..10 {
+      form = json.object()
+        .put("title", "Outage")
+        .put("message", "Looking")
+        .put("started_at", Clock.now())
+        .object("components", json.object().put("db", "down"))
+      expect eve.post("/incidents", form.finish()).status() == 201
+    }
   })
 }
