@@ -79,7 +79,7 @@ fn list_customers(_: Engineer, request: Request, wanted: Wanted) -> Page<Custome
 
 fn put_customer(admin: Admin, request: Request, name: Name, form: CustomerForm) -> Response {
   database.write(request, admin, (state, tx) => {
-    now = state.tick(tx.now)
+    now = state.tick_for(tx.now, form.since)
     customer = customers.put(edit state, now, name, form.uses, form.since)
     http.json_of(200, customer_view(name, customer))
   })

@@ -51,7 +51,7 @@ data Opening is Json {
 
 fn open(engineer: Engineer, request: Request, form: Opening) -> Response {
   database.write(request, engineer.caller, (state, tx) => {
-    (id, now) = (tx.new_id(), state.tick(tx.now))
+    (id, now) = (tx.new_id(), state.tick_for(tx.now, form.started_at))
     incident = Incident(now, form.title, form.message, form.components, form.started_at else now)
     posts.open(edit state, now, id, incident)
     http.json_of(201, view(id, incident))
@@ -62,8 +62,8 @@ data Update is Json { message: Message, components: Damage? = none, since: Momen
 
 fn update(engineer: Engineer, request: Request, id: Str, form: Update) -> Response {
   error.check(form.since is none or form.components is not none, "`since` needs `components`")
-  revise(engineer, request, id, form.message, now => match form.components {
-    some(components) => :damage(components, form.since else now)
+  revise(engineer, request, id, form.message, form.since, time => match form.components {
+    some(components) => :damage(components, time)
     none => :message_only
   })
 }
@@ -71,25 +71,27 @@ fn update(engineer: Engineer, request: Request, id: Str, form: Update) -> Respon
 data Resolution is Json { message: Message, resolved_at: Moment? = none }
 
 fn resolve(engineer: Engineer, request: Request, id: Str, form: Resolution) -> Response {
-  revise(engineer, request, id, form.message, now => :resolution(form.resolved_at else now))
+  revise(engineer, request, id, form.message, form.resolved_at, time => :resolution(time))
 }
 
 data Correction is Json { message: Message, started_at: Moment }
 
 fn correct(engineer: Engineer, request: Request, id: Str, form: Correction) -> Response {
-  revise(engineer, request, id, form.message, _ => :new_start(form.started_at))
+  revise(engineer, request, id, form.message, form.started_at, time => :new_start(time))
 }
 
-// `revision_at` is given the time of the change.
+// `revision_at` is given the time that was stated, or else that of the change.
 fn revise(
   engineer: Engineer,
   request: Request,
   id: Str,
   message: Message,
+  stated: Moment?,
   revision_at: pure fn(Moment) -> Revision,
 ) -> Response {
   database.write(request, engineer.caller, (state, tx) => {
-    now = state.tick(tx.now)
-    http.json_of(200, view(id, posts.revise(edit state, now, id, revision_at(now), message)))
+    now = state.tick_for(tx.now, stated)
+    revision = revision_at(stated else now)
+    http.json_of(200, view(id, posts.revise(edit state, now, id, revision, message)))
   })
 }

@@ -58,6 +58,12 @@ pub fn State.tick(edit self, clock: Moment) -> Moment {
   @last_tick
 }
 
+// The same for a change that states a time. The store cuts `clock` to whole milliseconds, so a time
+// that's later in the same one may have come already.
+pub fn State.tick_for(edit self, clock: Moment, stated: Moment?) -> Moment {
+  @tick(if stated is some(time) and clock < time < clock + 1ms { time } else { clock })
+}
+
 // Whether feeds have only gained entries since `before`, numbered by the ticks in between.
 pub spec fn State.extends_feeds(self, before: State) -> Bool {
   (earlier, latest) = (before.last_tick.micros(), @last_tick.micros())
