@@ -1,3 +1,4 @@
+import time
 import server/scenarios { TestClient }
 import ./scenes { today, with_world }
 
@@ -118,5 +119,19 @@ test "a backdated update reaches someone who used the product then, and has sinc
     wider = `{"message":"Wider","components":{"db-us":"down"},"since":"2027-03-01T08:30:00Z"}`
     _ = world.eve.post("/incidents/{id}/updates", wider)
     expect summary(world.bo, "bolt") == ["updated"]
+  })
+}
+
+test "a start before the year 0 can't put an unreadable time in a feed" {
+  with_world(world => {
+    id = world.open("auth", "down", "08:00")
+    slip = `{"message":"Earlier","started_at":"0000-01-01T00:00:00+01:00"}`
+    _ = world.eve.post("/incidents/{id}/corrections", slip)
+    world.correct(id, "07:00")
+
+    feed = world.ann.get("/customers/acme/feed")
+    for i in 0..feed.int_at("entries.size") {
+      expect time.parse(feed.text_at("entries.{i}.started_at")) is not none
+    }
   })
 }
