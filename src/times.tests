@@ -1,5 +1,6 @@
-// What has to hold of every time that staff can send.
+// What has to hold of every time that a request can state.
 import json
+import time
 import server/scenarios { Reply }
 import ./scenes { World, with_world }
 
@@ -15,8 +16,8 @@ table Field  | key: Str {
 }
 
 // `subject` is an open incident's id, which also serves as a new customer's name.
-fn send(world: World, field: Field, subject: Str, time: Str) -> Reply {
-  form = json.object().put(field.key, time)
+fn send(world: World, field: Field, subject: Str, text: Str) -> Reply {
+  form = json.object().put(field.key, text)
   if field is :customer {
     return world.root.put("/customers/{subject}", form.put("uses", List<Text>()).finish())
   }
@@ -46,6 +47,46 @@ test "a time is taken as soon as it has come, and not before" {
       reply = send(world, field, subject, now)
       expect reply.status() is 200 | 201
       expect field is :update or reply.text_at(field.key) == now
+    }
+  })
+}
+
+// The first and the last time that can be written, in each direction from UTC, and a longer year.
+const extremes: List<Text> = [
+  "0000-01-01T00:00:00+23:59",
+  "0000-01-01T00:00:00+00:01",
+  "0000-01-01T00:00:00Z",
+  "0000-01-01T00:00:00-23:59",
+  "9999-12-31T23:59:59+23:59",
+  "9999-12-31T23:59:59-23:59",
+  "-002027-03-01T08:00:00Z",
+]
+
+fn expect_readable(reply: Reply) {
+  for text in reply.body.split('"') {
+    if text.ends_with("Z") and text.contains(":") { expect time.parse(text) is not none }
+  }
+}
+
+test "whatever time is stated, only RFC 3339 is sent" {
+  text = each(extremes)
+  with_world(world => {
+    for field in Field.all {
+      expect_readable(send(world, field, world.open("auth", "down", "08:00"), text))
+    }
+
+    expect_readable(world.ann.get("/customers/acme/feed"))
+    for end in ["from", "until"] {
+      expect_readable(world.ann.get("/customers/acme/downtime?{end}={text.replace("+", "%2B")}"))
+    }
+  })
+}
+
+test "the first time that RFC 3339 can write is taken" {
+  with_world(world => {
+    subject = world.open("auth", "down", "08:00")
+    for field in [Field.opening, :correction, :update, :resolution, :customer] {
+      expect send(world, field, subject, "0000-01-01T00:00:00Z").status() is 200 | 201
     }
   })
 }
