@@ -7,6 +7,7 @@ import ./access { Admin, Engineer }
 import ./catalog { Name, Needs, Offering }
 import ./customers { Customer, Uses }
 import ./paging { Page, Wanted }
+import ./spans { Stated }
 import ./state { database }
 
 pub fn add_routes(edit router: http.Router<Text>) {
@@ -63,7 +64,7 @@ fn put_offering(
   })
 }
 
-data CustomerForm is Json { uses: Uses, since: Moment? = none }
+data CustomerForm is Json { uses: Uses, since: Stated? = none }
 data CustomerView is Json { name: Text, since: Moment, uses: List<Offering> }
 
 fn customer_view(name: Str, customer: Customer) -> CustomerView {

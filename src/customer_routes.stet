@@ -6,7 +6,7 @@ import ./access
 import ./downtime { Downtime }
 import ./feed { Feed }
 import ./paging { PageSize }
-import ./spans { Span }
+import ./spans { Span, Stated }
 import ./state { State, database }
 import ./status { Status }
 import ./timeline { Timeline }
@@ -23,7 +23,7 @@ fn show_status(caller: SignedIn<Text>, request: Request, name: Str) -> Status {
   database.read(request, state => status_for(state, caller, name, clock))
 }
 
-pub data Period is http.Query { from: Moment? = none, until: Moment? = none }
+pub data Period is http.Query { from: Stated? = none, until: Stated? = none }
 
 fn show_downtime(caller: SignedIn<Text>, request: Request, name: Str, period: Period) -> Downtime {
   if period.from is some(from) and period.until is some(until) {

@@ -7,6 +7,7 @@ import ./access { Engineer }
 import ./incident { Damage, Incident, Message, Revision, Title }
 import ./paging { Page, Wanted }
 import ./posts
+import ./spans { Stated }
 import ./state { database }
 
 pub fn add_routes(edit router: http.Router<Text>) {
@@ -46,7 +47,7 @@ data Opening is Json {
   title: Title,
   message: Message,
   components: Damage,
-  started_at: Moment? = none,
+  started_at: Stated? = none,
 }
 
 fn open(engineer: Engineer, request: Request, form: Opening) -> Response {
@@ -58,7 +59,7 @@ fn open(engineer: Engineer, request: Request, form: Opening) -> Response {
   })
 }
 
-data Update is Json { message: Message, components: Damage? = none, since: Moment? = none }
+data Update is Json { message: Message, components: Damage? = none, since: Stated? = none }
 
 fn update(engineer: Engineer, request: Request, id: Str, form: Update) -> Response {
   error.check(form.since is none or form.components is not none, "`since` needs `components`")
@@ -68,13 +69,13 @@ fn update(engineer: Engineer, request: Request, id: Str, form: Update) -> Respon
   })
 }
 
-data Resolution is Json { message: Message, resolved_at: Moment? = none }
+data Resolution is Json { message: Message, resolved_at: Stated? = none }
 
 fn resolve(engineer: Engineer, request: Request, id: Str, form: Resolution) -> Response {
   revise(engineer, request, id, form.message, form.resolved_at, time => :resolution(time))
 }
 
-data Correction is Json { message: Message, started_at: Moment }
+data Correction is Json { message: Message, started_at: Stated }
 
 fn correct(engineer: Engineer, request: Request, id: Str, form: Correction) -> Response {
   revise(engineer, request, id, form.message, form.started_at, time => :new_start(time))

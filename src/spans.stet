@@ -3,6 +3,12 @@
 // The last time that there is, which stands for "no end yet".
 pub const latest = Moment.checked_from_micros(1 << 59) else panic("that's a Moment's limit")
 
+const year_zero = Moment.from_seconds(-62_167_219_200)
+
+// A time in a request. An earlier one couldn't be sent back as RFC 3339, and a time that's ahead is
+// never sent back.
+pub type Stated = Moment where it >= year_zero, "can't be before the year 0"
+
 // It includes `from` and not `until`, and is empty unless `from` comes first.
 pub data Span { from: Moment, until: Moment }
 
