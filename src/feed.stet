@@ -59,7 +59,8 @@ pub fn page(state: State, account: Account, after: Int, limit: PageSize) -> Feed
       }
     }
 
-    if not includes(state, account, row.key(), row.value()) { continue }
+    // Most bulletins may be for others, so this doesn't copy them.
+    if not row.read(bulletin => includes(state, account, row.key(), bulletin)) { continue }
     if entries.size == limit { return Feed { entries, has_more: true } }
     entries.push(entry_for(account, row.key(), row.value()))
   }
