@@ -1,5 +1,5 @@
-// Runs the built server with thousands of past incidents, and dates one more back across them all.
-// That's too much for one correction, so this checks the way round it that NOTES.md gives.
+// Runs the built server with thousands of past incidents, and then makes each kind of request that
+// can reach back across them all.
 import error
 import exec
 import json
@@ -7,8 +7,7 @@ import web
 import ./harness { Customer, Links, Need, Offering, Opening, check, put, resolve, timed }
 
 const product_count = 300
-const incident_count = 5_000
-const correction_count = 5
+const incident_count = 8_000
 const spacing = 2m  // Each old incident lasts for the first minute of that.
 
 // Every product needs "main" or "spare", and acme uses as many of them as a customer can.
@@ -16,9 +15,12 @@ fn set_up(api: web.Client, since: Moment) {
   for each in ["main", "spare"] { put(api, "/components/{each}", `{"needs":[]}`) }
   links = json.encode(Links { needs: [Need.one_of(["main", "spare"])] })
   for i in 0..product_count { put(api, "/products/p{i}/regions/eu", links) }
+  add_customer(api, "acme", since)
+}
 
+fn add_customer(api: web.Client, name: Str, since: Moment) {
   uses = List.filled_by(100, i => Offering { product: "p{i}", region: "eu" })
-  put(api, "/customers/acme", json.encode(Customer { uses, since }))
+  put(api, "/customers/{name}", json.encode(Customer { uses, since }))
 }
 
 fn open(api: web.Client, down: Str, started_at: Moment) -> Text {
@@ -27,21 +29,27 @@ fn open(api: web.Client, down: Str, started_at: Moment) -> Text {
   api.post_json<json.Tree>("/incidents", json.encode(opening)).at("id").text()
 }
 
-// Returns the reply's status.
-fn correct(api: web.Client, id: Str, started_at: Moment) -> Int {
-  body = json.object().put("message", "Earlier").put("started_at", started_at).finish()
-  request = web.Request { method: "POST", body: :bytes("application/json", body.bytes) }
-  api.send("/incidents/{id}/corrections", request).status() else panic("the server didn't reply")
+fn correct(api: web.Client, id: Str, started_at: Moment) {
+  form = json.object().put("message", "Earlier").put("started_at", started_at)
+  _ = api.post_json<json.Tree>("/incidents/{id}/corrections", form.finish())
+}
+
+fn update(api: web.Client, id: Str, down: Str, since: Moment) {
+  form = json.object()
+    .put("message", "Wider")
+    .put("since", since)
+    .object("components", json.object().put(down, "down"))
+  _ = api.post_json<json.Tree>("/incidents/{id}/updates", form.finish())
 }
 
 fn expect_number(what: Str, found: Int, expected: Int) {
   if found != expected { fail error.other("{what} is {found}, and not {expected}") }
 }
 
-fn count_entries(api: web.Client) -> Int {
+fn count_entries(api: web.Client, name: Str) -> Int {
   var count = 0, after = 0
   loop {
-    page = api.get_json<json.Tree>("/customers/acme/feed?limit=200&after={after}")
+    page = api.get_json<json.Tree>("/customers/{name}/feed?limit=200&after={after}")
     for entry in page.at("entries").items() { (count, after) = (count + 1, entry.at("id").int()) }
     if not page.at("has_more").bool() { return count }
   }
@@ -61,22 +69,29 @@ fn main() {
     }
   })
 
-  // The refused correction saves nothing.
   id = open(api, "spare", end)
-  timed("one correction", () => expect_number("its status", correct(api, id, began), 413))
   check(api, "/customers/acme/downtime", "minutes", "0")
-  expect_number("the feed's size", count_entries(api), 0)
+  expect_number("the feed's size", count_entries(api, "acme"), 0)
 
-  // Each smaller one has an entry of its own, and one for each old incident that it uncovers.
-  for done in 1..=correction_count {
-    uncovered = incident_count * done / correction_count
-    timed("a smaller correction", () => {
-      expect_number("its status", correct(api, id, end - spacing * uncovered), 200)
-    })
-
+  // Each correction has an entry of its own, and one for each old incident that it uncovers.
+  for done, uncovered in [incident_count / 8, incident_count] {
+    timed("a correction", () => correct(api, id, end - spacing * uncovered))
     check(api, "/customers/acme/downtime", "minutes", "{uncovered}")
-    expect_number("the feed's size", count_entries(api), uncovered + done)
+    expect_number("the feed's size", count_entries(api, "acme"), uncovered + done + 1)
   }
+
+  timed("a customer who's dated back", () => add_customer(api, "bolt", began))
+  expect_number("their feed's size", count_entries(api, "bolt"), incident_count + 1)
+
+  // This one turns out to have had "main" down all along.
+  other = open(api, "spare", began)
+  timed("an update that's dated back", () => update(api, other, "main", began))
+  resolve(api, other, end)
+  check(api, "/customers/bolt/downtime", "minutes", "{2 * incident_count}")
+  timed("its timeline", () => {
+    phases = api.get_json<json.Tree>("/customers/bolt/incidents/{other}").at("affected").items()
+    expect_number("the count of phases", phases.count(), 100)
+  })
 
   if exec.stop(server, :term, 30s) is not :exited(0) { panic("the server didn't stop cleanly") }
 }
