@@ -3,11 +3,15 @@ import tasks
 import ./access
 import ./catalog { Name, Need, Offering }
 import ./customers
+import ./downtime
 import ./feed
 import ./health { Health }
+import ./history { History }
 import ./incident { Damage, Incident }
 import ./posts
+import ./spans { Span }
 import ./state { State, empty_state }
+import ./timeline
 
 const began = Moment.from_seconds(1_800_000_000)
 
@@ -48,4 +52,71 @@ test "a feed doesn't copy the bulletins that it passes over" {
     () => feed.page(state, account(state, "idle"), 0, 50),
   )
   expect page.entries.is_empty()
+}
+
+// Saves one incident for each minute from `began`, which lasts for the first half of it. Nobody is
+// shown them, so they should reach no customer.
+fn add_old_incidents(edit state: State, count: Int, component: Name) {
+  for i in 0..count {
+    started_at = began + 1m * i
+    state.incidents.insert("old-{i}", Incident {
+      title: "Trouble",
+      message: "Fixed",
+      started_at,
+      resolved_at: started_at + 30s,
+      damage: History { first: down(component) },
+    })
+  }
+}
+
+// Each request that can reach back in time. Add a case for each new one.
+type Reach = opening | update | correction | new_customer | total | course
+
+const old_count = 2_000
+
+fn reach_back(edit state: State, reach: Reach, now: Moment) {
+  match reach {
+    :opening => open(edit state, now, "long", "spare", began)
+    :update => _ = posts.revise(edit state, now, "long", :damage(down("spare"), began), "Wider")
+    :correction => _ = posts.revise(edit state, now, "long", :new_start(began), "Earlier")
+    :new_customer => {
+      _ = customers.put(edit state, now, "late", List.filled_by(100, product), began)
+      expect state.shown.count_under("late") == old_count + 1
+    }
+    :total => {
+      window = Span { from: began, until: now }
+      total = downtime.of(state.records(), account(state, "acme").customer, window)
+      expect total.seconds == 30 * old_count
+    }
+    :course => {
+      phases = timeline.of(state, account(state, "acme"), "both", now).affected
+      expect phases.size == 100 and phases.all(phase => phase.from == began and phase.until is none)
+    }
+  }
+
+  expect state.shown.count_under("acme") == old_count + 1
+}
+
+// All that the old incidents did to the products would take several times this limit.
+test "no request holds all of a long history's impact at once" {
+  set_time_limit(120s)
+  reach = each(Reach.all)
+  var before = set_up(100)
+  add_old_incidents(edit before, old_count, "main")
+  now = began + 1m * old_count
+  match reach {
+    :opening => {}
+    :update => posts.open(edit before, now, "long", Incident(now, "Odd", "Looking", Map(), began))
+    :correction => open(edit before, now, "long", "spare", now)
+    :new_customer | :total => open(edit before, now, "long", "spare", began)
+    :course => {
+      both = Map<Name, Health>.of_pairs([("main", :down), ("spare", :down)])
+      posts.open(edit before, now, "both", Incident(now, "Outage", "Looking", both, began))
+    }
+  }
+
+  tasks.isolated(limits: tasks.Limits { memory: 24 << 20 }, () => {
+    var state = copy before
+    reach_back(edit state, reach, now + 1s)
+  })
 }
