@@ -68,8 +68,43 @@ pub fn History.set<T: Equal>(edit self, since: Moment, take value: T) {
     (old @changes).filter(change => change.since < since),
   )
 
+  claim every time: Moment {
+    if time <= since {
+      identical(
+        @changes.filter(change => change.since < time),
+        (old @changes).filter(change => change.since < time),
+      )
+    }
+  } by {
+    agree_earlier(@changes, old @changes, since, time)
+  }
+
   @changes.retain(change => change.since < since)
   if @current() != value { @changes.push(Change { since, value }) }
+}
+
+// Two lists of changes that agree before one time also agree before any earlier one.
+proof fn agree_earlier<T>(a: [Change<T>], b: [Change<T>], later: Moment, earlier: Moment) {
+  require earlier <= later
+  require identical(
+    a.filter(change => change.since < later),
+    b.filter(change => change.since < later),
+  )
+  claim identical(
+    a.filter(change => change.since < earlier),
+    b.filter(change => change.since < earlier),
+  )
+
+  filter_twice(a, later, earlier)
+  filter_twice(b, later, earlier)
+}
+
+proof fn filter_twice<T>(changes: [Change<T>], later: Moment, earlier: Moment) {
+  require earlier <= later
+  claim identical(
+    changes.filter(change => change.since < later).filter(change => change.since < earlier),
+    changes.filter(change => change.since < earlier),
+  )
 }
 
 // Splits `window` at each change.
