@@ -8,6 +8,7 @@ import ./impact { Harm, Impact, Stretch }
 import ./meaning
 import ./spans { Span }
 import ./state { Records }
+import ./sweep
 
 pub data ProductDowntime { product: Text, region: Text, minutes: Int, seconds: Int }
 
@@ -88,7 +89,6 @@ pub fn of(records: Records, customer: Customer, window: Span) -> Downtime {
     }
   }
 
-  suffered = impact.on_customer(records, customer, window)
   offerings = customer.usage(window).keys().sorted()
   prove every offering: Offering {
     every time: Moment {
@@ -96,38 +96,110 @@ pub fn of(records: Records, customer: Customer, window: Span) -> Downtime {
     }
   }
 
-  var products = List<ProductDowntime>(), all_outages = List<Span>()
-  for done, offering in offerings {
-    invariant products.size == done
+  var total = Tally { overall: 0, by_offering: List.filled(offerings.size, 0) }
+  spec var reached = window.from
+  parts = sweep.parts(records, window)
+  for done, part in parts {
+    invariant reached == if done == 0 { window.from } else { parts[done - 1].until }
+    invariant is_tally(total, records, customer, offerings, Span {
+      from: window.from,
+      until: reached,
+    })
 
-    invariant every time: Moment {
-      covers(all_outages, time)
-        == (window.covers(time)
-          and any i in 0..done { is_down(records, customer, offerings[i], time) })
-    }
-
-    outages = outages_of(suffered, offering)
-    prove every time: Moment {
-      covers(outages, time) == (window.covers(time) and is_down(records, customer, offering, time))
+    more = tally_of(records, customer, offerings, part)
+    prove every only: Offering? {
+      micros_down(records, customer, only, window.from.micros(), part.until.micros())
+        == micros_down(records, customer, only, window.from.micros(), part.from.micros())
+          + micros_down(records, customer, only, part.from.micros(), part.until.micros())
     } by {
-      meaning.harm_has_a_cause(records, time, offering, :down)
+      parts_add_up(
+        records,
+        customer,
+        only,
+        window.from.micros(),
+        part.from.micros(),
+        part.until.micros(),
+      )
     }
 
-    proof outages_add_up(outages, records, customer, offering, window, window.until.micros())
-    seconds = whole_seconds(outages, window)
+    total = total.plus(more)
+    spec reached = part.until
+  }
+
+  var products = List<ProductDowntime>()
+  for i, offering in offerings {
+    seconds = total.by_offering[i] / 1_000_000
     products.push(ProductDowntime {
       product: offering.product,
       region: offering.region,
       minutes: seconds / 60,
       seconds,
     })
+  }
 
+  seconds = total.overall / 1_000_000
+  Downtime { from: window.from, until: window.until, minutes: seconds / 60, seconds, products }
+}
+
+// Microseconds of downtime, in all and for each of some offerings.
+data Tally { overall: Int, by_offering: List<Int> }
+
+fn Tally.plus(self, other: Tally) -> Tally {
+  Tally {
+    overall: @overall + other.overall,
+    by_offering: List.filled_by(@by_offering.size, i => @by_offering[i] + other.by_offering[i]),
+  }
+}
+
+spec fn is_tally(
+  tally: Tally,
+  records: Records,
+  customer: Customer,
+  offerings: [Offering],
+  span: Span,
+) -> Bool {
+  (from, until) = (span.from.micros(), span.until.micros())
+  tally.overall == micros_down(records, customer, none, from, until)
+    and tally.by_offering.size == offerings.size
+    and every i, offering in offerings {
+      tally.by_offering[i] == micros_down(records, customer, offering, from, until)
+    }
+}
+
+fn tally_of(records: Records, customer: Customer, offerings: [Offering], span: Span) -> Tally {
+  require span.from <= span.until
+  proved require every offering: Offering {
+    every time: Moment {
+      if span.covers(time) and customer.is_using(offering, time) { offerings.has(offering) }
+    }
+  }
+
+  claim is_tally(result, records, customer, offerings, span)
+
+  suffered = impact.on_customer(records, customer, span)
+  var by_offering = List<Int>(), all_outages = List<Span>()
+  for done, offering in offerings {
+    invariant by_offering.size == done
+    invariant every time: Moment {
+      covers(all_outages, time)
+        == (span.covers(time)
+          and any i in 0..done { is_down(records, customer, offerings[i], time) })
+    }
+
+    outages = outages_of(suffered, offering)
+    prove every time: Moment {
+      covers(outages, time) == (span.covers(time) and is_down(records, customer, offering, time))
+    } by {
+      meaning.harm_has_a_cause(records, time, offering, :down)
+    }
+
+    proof outages_add_up(outages, records, customer, offering, span, span.until.micros())
+    by_offering.push(spans.covered_micros(outages, span))
     all_outages.append(outages)
   }
 
-  proof outages_add_up(all_outages, records, customer, none, window, window.until.micros())
-  seconds = whole_seconds(all_outages, window)
-  Downtime { from: window.from, until: window.until, minutes: seconds / 60, seconds, products }
+  proof outages_add_up(all_outages, records, customer, none, span, span.until.micros())
+  Tally { overall: spans.covered_micros(all_outages, span), by_offering }
 }
 
 // Returns when any incident had the offering down. The spans may overlap.
@@ -158,8 +230,4 @@ fn spans_down(stretches: [Stretch]) -> List<Span> {
   }
 
   stretches.filter_map(stretch => if stretch.level is :down { stretch.span } else { none })
-}
-
-fn whole_seconds(outages: [Span], window: Span) -> Int {
-  spans.covered_micros(outages, window) / 1_000_000
 }

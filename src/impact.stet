@@ -49,7 +49,8 @@ pub spec fn is_exact(impact: Impact, records: Records, offerings: [Offering], sp
   }
 }
 
-// This steps from each time that an incident or a link changes to the next.
+// This steps from each time that an incident or a link changes to the next. If the window may be
+// long, call it for each of `sweep.parts`.
 pub fn on_offerings(records: Records, offerings: [Offering], window: Span) -> Impact {
   claim is_exact(result, records, offerings, window)
 
@@ -96,6 +97,18 @@ pub fn on_customer(records: Records, customer: Customer, window: Span) -> Impact
   usage = customer.usage(window)
   as_customer = window.overlap(Span { from: customer.since, until: spans.latest })
   while_used(on_offerings(records, usage.keys(), as_customer), usage)
+}
+
+// One incident's footprint on a customer, in a window of any length.
+pub fn of_incident(records: Records, customer: Customer, id: Str, window: Span) -> Footprint {
+  var footprint = Footprint()
+  for part in sweep.parts(records, window) {
+    for offering, stretches in on_customer(records, customer, part).get(id) else continue {
+      for stretch in stretches { extend(edit footprint.get_or_insert(offering, []), stretch) }
+    }
+  }
+
+  footprint
 }
 
 // Cuts each offering's stretches down to the spans when it was used.

@@ -6,6 +6,7 @@ import ./customers { Customer }
 import ./impact { Footprint, Impact }
 import ./spans { Span }
 import ./state { Records, State }
+import ./sweep
 
 // `revised` is the past time in which the post may have added damage.
 pub data Post { incident: Text, kind: Kind, revised: Span }
@@ -15,48 +16,38 @@ pub data Post { incident: Text, kind: Kind, revised: Span }
 pub fn after_change(before: Records, edit state: State, now: Moment, post: Post? = none) {
   claim state.extends_feeds(old state)
 
-  offerings = state.offerings.all().keys()
-  (instant, revised) = (spans.instant(now), post?.revised else Span { from: now, until: now })
+  (records, offerings, instant) =
+    (state.records(), state.offerings.all().keys(), spans.instant(now))
   previous = impact.on_offerings(before, before.offerings.all().keys(), instant)
-  present = impact.on_offerings(state.records(), offerings, instant)
-  past = impact.on_offerings(state.records(), offerings, revised)
+  present = impact.on_offerings(records, offerings, instant)
+
+  var newcomers = Newcomers()
+  spreading = present.filter_map((id, footprint) => {
+    is_wider = footprint.any((offering, _) => previous.get(id)?.has(offering) != true)
+    if is_wider { copy id } else { none }
+  })
+
+  add_newcomers(edit newcomers, state, spreading, present, instant)
 
   // The post comes first, since it explains the rest.
   var ids = Set<Text>()
-  if post is some(posted) { _ = ids.add(posted.incident) }
-  ids.extend((previous.keys() + present.keys() + past.keys()).sorted())
-
-  var drafts = List<Draft>()
-  for id in ids {
-    effects = effects_of(present, id)
-    changed = differences(effects_of(previous, id), effects)
-    own_kind = if post is some(posted) and posted.incident == id { some(posted.kind) } else { none }
-    drafts.push(Draft {
-      id,
-      is_news: own_kind is not none or not changed.is_empty(),
-      may_reach_more: past.has(id) or changed.any(offering => effects.has(offering)),
-      cause: if own_kind is some(kind) { :post(kind) } else { :knock_on(changed) },
-      effects,
-    })
-  }
-
-  if drafts.any(draft => draft.may_reach_more) {
-    // Reading a customer is the costly part, so this is the outer loop.
-    for row in state.customers.all() {
-      (name, customer) = (row.key(), row.value())
-      for edit draft in drafts {
-        if not draft.may_reach_more or state.shown.has((name, draft.id)) { continue }
-        if touches(past, draft.id, customer, revised)
-            or touches(present, draft.id, customer, instant) {
-          draft.newcomers.push(name)
-        }
-      }
+  if post is some(posted) {
+    _ = ids.add(posted.incident)
+    for part in sweep.parts(records, posted.revised) {
+      past = impact.on_offerings(records, offerings, part)
+      add_newcomers(edit newcomers, state, past.keys(), past, part)
     }
   }
 
-  for draft in drafts {
-    if draft.is_news or not draft.newcomers.is_empty() {
-      add_bulletin(edit state, now, draft.id, draft.cause, draft.effects, draft.newcomers)
+  ids.extend((previous.keys() + present.keys() + newcomers.keys()).sorted())
+  for id in ids {
+    effects = effects_of(present, id)
+    changed = differences(effects_of(previous, id), effects)
+    first_told = newcomers.get(id)?.keys() else []
+    if post is some(posted) and posted.incident == id {
+      add_bulletin(edit state, now, id, :post(posted.kind), effects, first_told)
+    } else if not changed.is_empty() or not first_told.is_empty() {
+      add_bulletin(edit state, now, id, :knock_on(changed), effects, first_told)
     } else {
       // Use up its number anyway, or the next one would show whether any customer was a newcomer.
       _ = state.tick(now)
@@ -64,15 +55,30 @@ pub fn after_change(before: Records, edit state: State, now: Moment, post: Post?
   }
 }
 
-// A bulletin that's saved if it's news to those who know of the incident, or shows it to anyone
-// new.
-data Draft {
-  id: Text,
-  is_news: Bool,
-  may_reach_more: Bool,
-  cause: Cause,
-  effects: Effects,
-  newcomers: List<Text> = [],
+// For each incident that may have reached someone new, the customers who are yet to be shown it.
+type Newcomers = Map<Text, Set<Text>>
+
+// Adds those whom these incidents touched in `window`, which is the time that the impact is for.
+fn add_newcomers(
+  edit newcomers: Newcomers,
+  state: State,
+  ids: [Text],
+  in_window: Impact,
+  window: Span,
+) {
+  if ids.is_empty() { return }
+
+  // Which incidents get a key mustn't depend on any customer, since each uses up a number.
+  for id in ids { _ = newcomers.get_or_insert(id, Set()) }
+
+  for row in state.customers.all() {
+    name = row.key()
+    reached = row.read(customer => {
+      ids.filter(id => not state.shown.has((name, id)) and touches(in_window, id, customer, window))
+    })
+
+    for id in reached { _ = newcomers.get_or_insert(id, Set()).add(name) }
+  }
 }
 
 // Call this after saving a customer, who until now used `old_uses`. The change holds from `since`.
@@ -89,10 +95,10 @@ pub fn after_new_uses(
   new_uses = customer.uses.current()
   present =
     impact.on_offerings(state.records(), Set.of(old_uses + new_uses).keys(), spans.instant(now))
-  suffered = impact.on_customer(state.records(), customer, Span {
-    from: since,
-    until: spans.instant(now).until,
-  })
+  var suffered = Set<Text>()
+  for part in sweep.parts(state.records(), Span { from: since, until: spans.instant(now).until }) {
+    suffered.extend(impact.on_customer(state.records(), customer, part).keys())
+  }
 
   for id in Set.of((present.keys() + suffered.keys()).sorted()) {
     effects = effects_of(present, id)

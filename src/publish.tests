@@ -8,6 +8,7 @@ import ./catalog { Name, Need }
 import ./downtime
 import ./feed { Entry }
 import ./health { Health }
+import ./history { History }
 import ./incident { Damage, Incident, Revision }
 import ./paging { PageSize }
 import ./posts
@@ -362,9 +363,25 @@ fn Run.new(seed: u64) -> Run {
   Run { rng, model }
 }
 
-fn compare_one_history(seed: u64) {
-  // The last component and the last offering are left for later, when incidents have a past.
+// Saves enough withdrawn incidents at one time that a window is cut into parts there.
+fn Run.add_cut(edit self) {
+  time = @draw_time(slot_count)
+  for _ in 0..sweep.ends_per_part {
+    @state.incidents.insert("withdrawn-{@state.incidents.size()}", Incident {
+      title: "Nothing",
+      message: "Withdrawn",
+      started_at: time,
+      resolved_at: time,
+      damage: History { first: Map() },
+    })
+  }
+}
+
+fn compare_one_history(seed: u64, cuts: Int = 0) {
   var run = Run(seed)
+  for _ in 0..cuts { run.add_cut() }
+
+  // The last component and the last offering are left for later, when incidents have a past.
   for node in 0..component_count - 1 { run.put_component(0, node) }
   for index in 0..node_count - component_count - 1 { run.put_offering(0, index) }
 
@@ -397,6 +414,10 @@ fn compare_one_history(seed: u64) {
 // A quick run gives a slow test only a few generated inputs, but makes every choice of an `each`.
 test "all that customers see agrees with the model, in 1,500 fixed histories" {
   compare_one_history(u64(each(0..1_500)))
+}
+
+test "all that customers see agrees with the model, in 100 histories that are cut into parts" {
+  compare_one_history(u64(each(1_500..1_600)), cuts: 8)
 }
 
 test "all that customers see agrees with the model, in new histories" (seed: u64) {

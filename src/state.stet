@@ -7,12 +7,20 @@ import ./catalog { Needs, Offering }
 import ./customers { Customer }
 import ./history { History }
 import ./incident { Incident }
-import ./spans
+import ./spans { Span }
 
-pub data IncidentIndexes { ends: store.Index<Moment> }
+// Few incidents last longer than this, apart from those that are still open.
+pub const usual_length = 24h
+
+// `long_ends` has just those few, so a search of one time needn't read all that came after it.
+pub data IncidentIndexes { ends: store.Index<Moment>, long_ends: store.Index<Moment> }
 
 pub IncidentIndexes is store.Indexes<Text, Incident> {
-  fn add_keys(edit self, _id: Text, incident: Incident) { @ends.add(incident.span().until) }
+  fn add_keys(edit self, _id: Text, incident: Incident) {
+    Span { from, until } = incident.span()
+    @ends.add(until)
+    if until > from + usual_length { @long_ends.add(until) }
+  }
 }
 
 pub type State {
@@ -61,6 +69,9 @@ pub fn State.tick(edit self, clock: Moment) -> Moment {
 // The same for a change that states a time. The store cuts `clock` to whole milliseconds, so a time
 // that's later in the same one may have come already.
 pub fn State.tick_for(edit self, clock: Moment, stated: Moment?) -> Moment {
+  require @last_tick < spans.latest
+  claim result > old @last_tick and result >= clock and result == @last_tick
+
   @tick(if stated is some(time) and clock < time < clock + 1ms { time } else { clock })
 }
 

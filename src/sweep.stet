@@ -3,7 +3,7 @@
 import ./incident { Incident }
 import ./meaning
 import ./spans { Span }
-import ./state { Records }
+import ./state { Records, usual_length }
 
 // The incidents of some window that aren't over by `time`. The next to start is the last in
 // `waiting`.
@@ -54,8 +54,55 @@ fn incidents_in(records: Records, window: Span) -> List<(Text, Incident)> {
     }
   }
 
-  var found = records.incidents.all_by(it => it.ends).after(window.from).to_list()
+  // Only a long incident can start in the window and end after `reach`.
+  reach = window.until + usual_length
+  var found = records.incidents.all_by(it => it.ends).after(window.from).through(reach).to_list()
+  later = records.incidents.all_by(it => it.long_ends).after(reach).to_list()
+  prove every id: Text {
+    if records.incidents.row(id) is some(incident)
+        and window.from < incident.span().until <= reach {
+      any each in found { each.0 == id }
+    }
+  }
+
+  prove every id: Text {
+    if records.incidents.row(id) is some(incident)
+        and incident.started_at < window.until
+        and reach < incident.span().until {
+      any each in later { each.0 == id }
+    }
+  }
+
+  found.append(later)
   found.retain(((_, incident)) => not incident.span().overlap(window).is_empty())
+  found
+}
+
+pub const ends_per_part = 100
+
+// Cuts a window into parts that each have few incidents. An impact has an entry for every pair of
+// an incident and an offering, so that of a long history has to be worked out a part at a time.
+pub fn parts(records: Records, window: Span) -> List<Span> {
+  claim every i, part in result {
+    part.from == (if i == 0 { window.from } else { result[i - 1].until })
+      and window.from <= part.from < part.until <= window.until
+  }
+
+  claim (result.last()?.until else window.from) == max(window.from, window.until)
+
+  var found = List<Span>(), from = window.from, ends = 0
+  for row in records.incidents.all_by(it => it.ends).after(window.from) {
+    until = row.walk_key()
+    if until >= window.until { break }
+
+    ends += 1
+    if ends >= ends_per_part and until > from {
+      found.push(Span { from, until })
+      (from, ends) = (until, 0)
+    }
+  }
+
+  if from < window.until { found.push(Span { from, until: window.until }) }
   found
 }
 

@@ -4,7 +4,7 @@ import json { Json }
 import ./access { Account }
 import ./customers { Customer }
 import ./health { Health }
-import ./impact { Footprint }
+import ./impact
 import ./spans { Span }
 import ./state { Records, State }
 
@@ -37,9 +37,8 @@ fn course_of(records: Records, customer: Customer, id: Str, now: Moment) -> Time
     until: incident.resolved_at else spans.instant(now).until,
   }
 
-  footprint = impact.on_customer(records, customer, so_far).get(id) else Footprint()
   var affected = List<Phase>()
-  for offering, stretches in footprint {
+  for offering, stretches in impact.of_incident(records, customer, id, so_far) {
     for stretch in stretches {
       affected.push(Phase {
         product: offering.product,

@@ -31,3 +31,21 @@ proof fn outages_add_up(
     prove spans.is_covered(outages, until - 1) == covers(outages, time)
   }
 }
+
+// Cutting a window in two loses no downtime, and counts none twice.
+proof fn parts_add_up(
+  records: Records,
+  customer: Customer,
+  only: Offering?,
+  from: Int,
+  cut: Int,
+  until: Int,
+) {
+  require from <= cut <= until
+  claim micros_down(records, customer, only, from, until)
+    == micros_down(records, customer, only, from, cut)
+      + micros_down(records, customer, only, cut, until)
+  decreases until - cut
+
+  if cut < until { parts_add_up(records, customer, only, from, cut, until - 1) }
+}
