@@ -120,3 +120,26 @@ test "no request holds all of a long history's impact at once" {
     reach_back(edit state, reach, now + 1s)
   })
 }
+
+// Looking at each old incident for each customer would take several times this limit.
+test "a post isn't held up by old incidents that it has nothing to do with" {
+  set_time_limit(120s)
+  var before = set_up(100)
+  for name in ["old", "new"] {
+    catalog.put_component(edit before, began, name, [])
+    unused = Offering { product: name, region: "eu" }
+    catalog.put_offering(edit before, began, unused, [Need.all_of([name])])
+  }
+
+  customer = account(before, "acme").customer
+  for i in 0..1_000 { before.customers.insert("c{i}", customer) }
+  add_old_incidents(edit before, old_count, "old")
+  now = began + 1m * old_count
+  open(edit before, now, "long", "new", now)
+
+  tasks.isolated(limits: tasks.Limits { cpu: :total(500ms) }, () => {
+    var state = copy before
+    _ = posts.revise(edit state, now, "long", :new_start(began), "Earlier")
+    expect state.shown.size() == 0
+  })
+}
