@@ -69,16 +69,34 @@ fn add_old_incidents(edit state: State, count: Int, component: Name) {
   }
 }
 
-// Each request that can reach back in time. Add a case for each new one.
-type Reach = opening | update | correction | new_customer | total | course
+// Each post that can add damage to the past. Add a case for each new one.
+type Backdating = opening | update | correction
+
+// Posts that "long" has had the component down since `began`. `prepare` comes first.
+fn Backdating.post(self, edit state: State, now: Moment, component: Name) {
+  match self {
+    :opening => open(edit state, now, "long", component, began)
+    :update => _ = posts.revise(edit state, now, "long", :damage(down(component), began), "Wider")
+    :correction => _ = posts.revise(edit state, now, "long", :new_start(began), "Earlier")
+  }
+}
+
+fn Backdating.prepare(self, edit state: State, now: Moment, component: Name) {
+  match self {
+    :opening => {}
+    :update => posts.open(edit state, now, "long", Incident(now, "Odd", "Looking", Map(), began))
+    :correction => open(edit state, now, "long", component, now)
+  }
+}
+
+// Each request that can reach back in time.
+type Reach = post(Backdating) | new_customer | total | course
 
 const old_count = 2_000
 
 fn reach_back(edit state: State, reach: Reach, now: Moment) {
   match reach {
-    :opening => open(edit state, now, "long", "spare", began)
-    :update => _ = posts.revise(edit state, now, "long", :damage(down("spare"), began), "Wider")
-    :correction => _ = posts.revise(edit state, now, "long", :new_start(began), "Earlier")
+    :post(backdating) => backdating.post(edit state, now, "spare")
     :new_customer => {
       _ = customers.put(edit state, now, "late", List.filled_by(100, product), began)
       expect state.shown.count_under("late") == old_count + 1
@@ -100,14 +118,12 @@ fn reach_back(edit state: State, reach: Reach, now: Moment) {
 // All that the old incidents did to the products would take several times this limit.
 test "no request holds all of a long history's impact at once" {
   set_time_limit(120s)
-  reach = each(Reach.all)
+  reach = each(Backdating.all.map(one => Reach.post(one)) + [:new_customer, :total, :course])
   var before = set_up(100)
   add_old_incidents(edit before, old_count, "main")
   now = began + 1m * old_count
   match reach {
-    :opening => {}
-    :update => posts.open(edit before, now, "long", Incident(now, "Odd", "Looking", Map(), began))
-    :correction => open(edit before, now, "long", "spare", now)
+    :post(backdating) => backdating.prepare(edit before, now, "spare")
     :new_customer | :total => open(edit before, now, "long", "spare", began)
     :course => {
       both = Map<Name, Health>.of_pairs([("main", :down), ("spare", :down)])
@@ -135,11 +151,12 @@ test "a post isn't held up by old incidents that it has nothing to do with" {
   for i in 0..1_000 { before.customers.insert("c{i}", customer) }
   add_old_incidents(edit before, old_count, "old")
   now = began + 1m * old_count
-  open(edit before, now, "long", "new", now)
+  backdating = each(Backdating.all)
+  backdating.prepare(edit before, now, "new")
 
   tasks.isolated(limits: tasks.Limits { cpu: :total(500ms) }, () => {
     var state = copy before
-    _ = posts.revise(edit state, now, "long", :new_start(began), "Earlier")
+    backdating.post(edit state, now + 1s, "new")
     expect state.shown.size() == 0
   })
 }
