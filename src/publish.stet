@@ -35,7 +35,14 @@ pub fn after_change(before: Records, edit state: State, now: Moment, post: Post?
     _ = ids.add(posted.incident)
     for part in sweep.parts(records, posted.revised) {
       past = impact.on_offerings(records, offerings, part)
-      add_newcomers(edit newcomers, state, past.keys(), past, part)
+
+      // The post can only have uncovered an incident on an offering that it reaches itself.
+      own = past.get(posted.incident) else continue
+      related = past.filter_map((id, footprint) => {
+        if footprint.any((offering, _) => own.has(offering)) { copy id } else { none }
+      })
+
+      add_newcomers(edit newcomers, state, related, past, part)
     }
   }
 
