@@ -8,3 +8,5 @@ limits src/main.stet
   may edit ($DATA or data) including $MORE_DATA
   // It would leave a change out of the proofs of `State.rules`.
   nobody may use saved_state.Tx.skip_proof
+  // `State.rules` can't see users' roles, and this would let any route change them.
+  nobody may use members.allowed_by_app

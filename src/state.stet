@@ -117,9 +117,16 @@ pub State is saved_state.Stored {
       tx.role >= Role.admin.rank or is_setup_unchanged,
     )
 
+    is_staff = tx.role >= Role.engineer.rank
     tx.guard_rule(
       "only staff change incidents",
-      incidents.all_changes(before.incidents, (_, _, _) => tx.role >= Role.engineer.rank),
+      incidents.all_changes(before.incidents, (_, _, _) => is_staff),
+    )
+
+    tx.guard_rule(
+      "only staff add to feeds",
+      bulletins.all_changes(before.bulletins, (_, _, _) => is_staff)
+        and shown.all_changes(before.shown, (_, _, _) => is_staff),
     )
 
     kept_shown = tx.keeps_rule(

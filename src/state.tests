@@ -152,6 +152,23 @@ test "only staff change incidents" {
   expect (broken_rule(State {}, role, open_incident) is none) == (role is not :customer)
 }
 
+test "only staff add to feeds" {
+  var before = State {}
+  open_incident(edit before)
+  bulletin = before.bulletins.get(1) else panic("it's the first tick")
+  (role, is_bulletin) = (each(Role.all), each(false, true))
+  broken = broken_rule(before, role, state => {
+    number = state.tick(Moment.epoch()).micros()
+    if is_bulletin {
+      state.bulletins.put(number, bulletin)
+    } else {
+      state.shown.put(("acme", "1"), number)
+    }
+  })
+
+  expect (broken is none) == (role is not :customer)
+}
+
 test "what customers were shown is never taken back" {
   var before = State {}
   open_incident(edit before)
