@@ -34,3 +34,15 @@ test "staff can see an account, and another customer can't tell that it exists" 
     expect refused.body == world.bo.get("/customers/nobody/status").body
   })
 }
+
+test "setting the clock back doesn't reopen an incident, or take back its downtime" {
+  with_world(world => {
+    id = world.open("auth", "down", "08:00")
+    world.resolve(id, "08:50")
+    scenarios.move_clock(-30m)
+    expect world.ann.get("/customers/acme/status").text_at("status") == "operational"
+    expect world.ann.get("/customers/acme/downtime").int_at("minutes") == 50
+    timeline = world.ann.get("/customers/acme/incidents/{id}")
+    expect timeline.text_at("affected.0.until") == scenes.today("08:50")
+  })
+}
