@@ -6,6 +6,9 @@
 - **Should a customer hear of a failure that an alternative fully covers?** We assume not, since it doesn't touch them.
 - **Should an end time be correctable too?** The spec only names start times, so a resolution is final. If the trouble goes on, open a new incident dated from that time.
 - **May administrators choose users' first passwords?** We assume so, as the service sends no mail. An administrator can sign in as someone whom they added, until that person changes their password.
+- **Should an owner be removable?** We assume not. An owner can add another owner, and neither can remove the other, so one who leaves keeps their access. The alternative is to refuse that role in `POST /users`.
+- **What should happen after a change is saved while the machine's clock is far ahead?** We assume that time should never go back, so the service's time stays there until the clock catches up. Until then an open incident counts all of that as downtime, and a new one that gives no start lasts no time. The alternative is to follow the clock back, which would let a later change rewrite the past.
+- **How large will this get?** The spec doesn't say, so we assume that it stays within README.md's sizes. Going past them would take saved totals, a paged timeline, and telling customers in the background instead of with the post.
 
 ## Rules that must always hold
 1. I'm never told that I'm down while a working alternative covers the failed component.
@@ -29,4 +32,5 @@
 - Components, products, customers and incidents are never deleted, since past totals rest on them. To retire a customer, empty their `uses` and remove their users.
 - An administrator can give roles up to their own, and remove only users below it.
 - If the machine's clock is set back, the service's time stays at its last change until the clock catches up. Only then, or when two changes come in the same millisecond, can a time or an entry's id show a customer that another account was changed.
-- A post that's dated back across thousands of other wide incidents can pass a request's memory limit. It then gets 413 and saves nothing. Open the incident with a recent start, and move that back in several corrections instead. An update can't be split like that, so post its damage as a new incident.
+- A time in a request can't be before the year 0. One that's later in the current millisecond isn't in the future.
+- A change that has too much news for one request gets 413, and saves nothing. That takes over a million pairs of a customer and an incident that they weren't shown, or 64 MiB of entries. Resolve some of the covered incidents first, or move a start back in several corrections.

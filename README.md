@@ -67,23 +67,30 @@ The roles are `customer`, `engineer`, `admin` and `owner` (the first administrat
 
 Names have up to 64 lower-case letters, digits, hyphens and underscores. There can be 2,000 components, 1,000 pairs of a product and a region, and 10,000 customers, each of which needs or uses up to 100 things. With all of that full and ten incidents open, a post took under a second here, and the server 330 MB.
 
+Nothing is deleted, so some costs grow with the history. These were measured here:
+- 7,000 incidents that each reached 300 products took 860 MB. A total across them took 0.5 s, and a correction 0.7 s.
+- With 2,000 components that each need 100 others, a total took 2 ms for each incident in its period, and 20 ms for each link that was changed during one.
+- A post that showed 100 covered incidents to 10,000 customers took about 10 s, and other writes had to wait. With 120 it was refused.
+- A timeline isn't paged, and has a phase for each time that each product was affected.
+
 ## What's proved, and what isn't
 
 NOTES.md numbers the rules. src/meaning.stet defines when a product is slow or down, from the recorded links and incidents, and is the part to read before you trust the proofs.
 
 ### Proved
-- **Status (rule 1).** For a customer whose account has begun, each product is given as slow or down exactly when the records say so at that instant, with exactly the incidents that have a part in it. The overall status is that of the worst product. Nobody is told that they're down while every need of their products has a working alternative.
-- **Downtime (rule 3).** A total counts each moment of its period at which a product was down while the customer used it, once, and no other moment. So does each product's total, and no product that they used is left out. Choosing the period from the request and the clock is only tested.
+- **Status (rule 1).** For a customer whose account has begun, each product is given as slow or down exactly when the records say so at that instant, with exactly the incidents that have a part in it. The overall status is that of the worst product. The status is never down while every need of their products has a working alternative. That feeds and timelines don't say so either, and that the instant is the present, are only tested.
+- **Downtime (rule 3).** A total counts each moment of its period at which a product was down while the customer used it, once, and no other moment. So does each product's total, and no product that they used is left out. Choosing the period from the request and the clock is only tested, and so is that no other product is listed, and none twice.
 - **Feeds (rule 4).** A page has the saved entries that are for the customer, each once and in order, with their incident, kind, text and times as they were saved. It leaves none out, except after the end of a full page that says there are more. Those entries include the one that first showed an incident and every later post of it, and nothing of an incident that wasn't shown. No route edits or removes an entry, or adds one behind a place that a client may have reached. An entry's `affected`, and which later `impact_changed` entries a customer gets, are only tested.
 - **The past (rule 5).** No route removes a component, a product or a customer, moves a `since`, puts a history's changes out of order, or changes what links or uses say about the past. The past here is the time before the machine's clock, and all up to the last change. That past totals then stay the same, and follow a revision as it was posted, is only tested. No revision makes an incident end before it starts.
 - **Privacy (rule 6).** The lookup of an account succeeds just for staff and for that customer's own users. A customer's status, downtime, feed and timelines, and the refusals of those, stay the same when another customer's saved account or users are added, changed or removed. Except for the feed, they also stay the same whatever that customer has been shown. This compares the rows at one moment, so it leaves out what a change to that account does to later entries and to the service's time. It doesn't cover how long a reply takes, or the other routes.
 
-Each proof is about calls that return, so none rules out a panic or a request's limits. They assume that the store and the libraries do as they say. That a handler passes on the real caller, and sends what was worked out as JSON, is only tested.
+Each proof is about calls that return, so none rules out a panic or a request's limits. They assume that the store and the libraries do as they say. That a handler passes on the real caller, saves the links, uses and damage that were sent, and sends what was worked out as JSON, is only tested.
 
 ### Checked as it runs
-A change isn't saved if it breaks one of these: who may change what (rule 7), the quotas, and that each change to an incident is announced. The proved rules about routes are checked too. That components are put in an order with no cycle is checked each time that links are read.
+A change isn't saved if it breaks one of these: who may change links, customers, which customer a user works for, incidents and feeds (rule 7), the quotas, and that each change to an incident is announced. The proved rules about routes are checked too. Who may add or remove a user is left to those two routes and the library, and is only tested. That components are put in an order with no cycle is checked each time that links are read.
 
 ### Only tested
-- **Who is first shown an incident (rule 2),** and the phases of a timeline. Every test run compares statuses, totals, feeds and timelines with a model on 1,500 fixed random histories, as well as some new ones.
+- **Who is first shown an incident (rule 2),** and the phases of a timeline. Every test run compares statuses, totals, feeds and timelines with a model on 1,600 fixed random histories, as well as some new ones.
 - **That no route leaks another customer's account.** One scene is played in two worlds that differ in whether that customer exists, or in their products, `since` or users, and an outsider has to be sent the same bytes in both.
-- **The whole server,** with races, crashes, disk faults and generated requests. Scripts run the built program with every quota full, and with 5,000 past incidents.
+- **The whole server,** with races, crashes, disk faults and generated requests. Scripts run the built program with every quota full, and with 8,000 past incidents.
+- **What a request costs.** Each kind that can reach back in time is run across a long history, under a small limit on memory.
