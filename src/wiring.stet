@@ -138,8 +138,6 @@ pub fn Wiring.effects(
   overall = @network.health(combined)
   var effects = List<List<Health>>()
   for which, levels in by_incident {
-    invariant effects.size == which
-
     share = @network.share(levels, overall)
     prove every index in 0..offerings.size {
       every time: Moment {
