@@ -33,4 +33,4 @@
 - An administrator can give roles up to their own, and remove only users below it.
 - If the machine's clock is set back, the service's time stays at its last change until the clock catches up. Only then, or when two changes come in the same millisecond, can a time or an entry's id show a customer that another account was changed.
 - A time in a request can't be before the year 0. One that's later in the current millisecond isn't in the future.
-- A change that has too much news for one request gets 413, and saves nothing. That takes over a million pairs of a customer and an incident that they weren't shown, or 64 MiB of entries. Resolve some of the covered incidents first, or move a start back in several corrections.
+- A change that has too much news for one request gets 413, and saves nothing. That takes about a million pairs of a customer and an incident that they weren't shown, or 64 MiB to save, which long names and messages reach sooner. Resolve some of the covered incidents first, or move a start back in several corrections.
