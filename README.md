@@ -40,7 +40,7 @@ call GET /customers/acme/downtime   # 30 minutes
 
 Bodies are JSON, times are RFC 3339, and `?` marks what may be left out. A post's time defaults to now, and can't be in the future. An error is `{"error": code, "message": text}`. Send an `idempotency-key` header to make a write safe to retry.
 
-The roles are `customer`, `engineer`, `admin` and `owner` (the first administrator). Each includes those before it, and a customer's users see only their own customer.
+The roles are `customer`, `engineer`, `admin` and `owner` (the first administrator). Each includes those before it, and a customer's users see only their own customer. There's one owner, so `POST /users` refuses that role. Any extra owners in old data stay, and can't be removed.
 
 | Role | Route | Takes |
 |-|-|-|

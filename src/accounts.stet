@@ -44,6 +44,8 @@ data NewUser is Json { name: Text, password: Text, role: Role, customer: Name? =
 data UserView is Json { id: Text, name: Text, role: Role, customer: Text? }
 
 fn add_user(admin: Admin, request: Request, new: NewUser) -> Response {
+  // Nobody outranks an owner, so a second one could never be removed.
+  error.check(new.role is not :owner, "there can be only one owner", code: "one_owner")
   error.check(
     (new.role is :customer) == (new.customer is not none),
     "give a `customer` for the customer role, and for no other",

@@ -19,7 +19,44 @@ test "each role can do only its own work" {
     expect users.map(user => user.put("/components/db", `{"needs":[]}`).status()) == [403, 403, 200]
     expect users.map(user => user.post("/users", user_form("bo", "admin")).status())
       == [403, 403, 201]
-    expect refusal(users[2].post("/users", user_form("cy", "owner"))) == "403 outranked"
+    expect users.map(user => user.post("/users", user_form("cy", "owner")).status())
+      == [403, 403, 400]
+  })
+}
+
+test "nobody can add a second owner" {
+  with_server(() => {
+    root = scenes.log_in("root")
+    for caller in [root, scenes.add_user(root, "ada", "admin")] {
+      for form in [user_form("cy", "owner"), user_form("cy", "owner", "acme")] {
+        expect refusal(caller.post("/users", form)) == "400 one_owner"
+      }
+    }
+
+    stranger = scenarios.anonymous()
+    expect stranger.post("/users", user_form("cy", "owner")).status() == 401
+    expect root.get("/users").int_at("items.size") == 2
+    expect stranger.post("/login", "name=cy&password=cy+password", :form).status() == 401
+
+    added = root.post("/users", user_form("cy", "admin"))
+    expect added.status() == 201
+    expect root.delete("/users/{added.text_at("id")}").status() == 204
+  })
+}
+
+test "the owner can remove a user of any role that can be given" {
+  with_server(() => {
+    root = scenes.log_in("root")
+    _ = root.put("/customers/acme", `{"uses":[]}`)
+    for role in Role.all {
+      employer: Str? = if role is :customer { "acme" } else { none }
+      added = root.post("/users", user_form("cy", role.name, employer))
+      if added.status() == 201 {
+        expect root.delete("/users/{added.text_at("id")}").status() == 204
+      }
+
+      expect root.get("/users").int_at("items.size") == 1
+    }
   })
 }
 
