@@ -11,7 +11,7 @@ None.
 5. My past downtime changes only when an engineer revises an incident, and then it follows the revision, such as a corrected start or end.
 6. No other customer can see my account, or work out anything about it from what they're sent.
 7. Only engineers and administrators post incidents, and only administrators change links, customers and users.
-8. The owner can remove every user who's added. Only extra owners in old data are exempt.
+8. The owner can remove every user who's added, by a request or by the server's settings. Only extra owners in old data are exempt.
 
 ## Other rules
 - A change to the links, or to what a customer uses, doesn't apply to the past. So a link that was recorded wrongly can't be mended for the past either.

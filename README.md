@@ -7,7 +7,7 @@ An HTTP service that turns engineers' incident posts into a separate account for
     stet build
     ADMIN_NAME=root ADMIN_PASSWORD='a long password' tmp/main
 
-Those two settings add the first administrator. It listens on `HOST` (127.0.0.1) and `PORT` (8080), and keeps its data in the folder `DATA` (data). When you deploy it, set `HOSTS` to the names that it answers to.
+Those two settings add the owner. If there's one already, a new name there adds an `admin`. The server listens on `HOST` (127.0.0.1) and `PORT` (8080), and keeps its data in the folder `DATA` (data). When you deploy it, set `HOSTS` to the names that it answers to.
 
 Here, mail in the EU needs just one of two databases:
 

@@ -49,7 +49,9 @@ pub fn main() {
   // Check the settings first, since opening the data may upgrade it, and that can't be undone.
   http_config.validate(host)
   with saved_state.Store = database.open() {
-    members.add_admin_from_env("ADMIN_NAME", "ADMIN_PASSWORD", database, Role.owner.rank)
+    // Each new name in this setting adds a user, and only the first may be the owner.
+    role = if database.members().list(limit: 1).items.is_empty() { Role.owner } else { Role.admin }
+    members.add_admin_from_env("ADMIN_NAME", "ADMIN_PASSWORD", database, role.rank)
     cores.each(config.core_count(port), _ => {
       http.serve(
         host,
