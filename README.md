@@ -53,7 +53,7 @@ The roles are `customer`, `engineer`, `admin` and `owner` (the first administrat
 | engineer | `POST /incidents` | `title`, `message`, `components`, `started_at?` |
 | engineer | `POST /incidents/:id/updates` | `message`, `components?`, `since?` |
 | engineer | `POST /incidents/:id/resolution` | `message`, `resolved_at?` |
-| engineer | `POST /incidents/:id/corrections` | `message`, `started_at` |
+| engineer | `POST /incidents/:id/corrections` | `message`, and `started_at`, `resolved_at` or both |
 | engineer | `GET /incidents`, `/components`, `/products`, `/customers` | `cursor?` (the last page's `next`), `limit?` |
 | admin | `PUT /components/:name`, `PUT /products/:product/regions/:region` | `needs` |
 | admin | `PUT /customers/:name` | `uses`, `since?` |

@@ -77,7 +77,7 @@ fn Backdating.post(self, edit state: State, now: Moment, component: Name) {
   match self {
     :opening => open(edit state, now, "long", component, began)
     :update => _ = posts.revise(edit state, now, "long", :damage(down(component), began), "Wider")
-    :correction => _ = posts.revise(edit state, now, "long", :new_start(began), "Earlier")
+    :correction => _ = posts.revise(edit state, now, "long", :correction(began, none), "Earlier")
   }
 }
 

@@ -48,7 +48,8 @@ pub type Revision =
   | message_only
   | damage(components: Damage, since: Moment)
   | resolution(Moment)
-  | new_start(Moment)
+  // A time that's none stays as it was.
+  | correction(start: Moment?, end: Moment?)
 
 pub fn Incident.revise(edit self, now: Moment, revision: Revision, message: Message) {
   claim if fails { identical(self, old self) }
@@ -72,17 +73,30 @@ pub fn Incident.revise(edit self, now: Moment, revision: Revision, message: Mess
       @check_during(time, now)
       @resolved_at = time
     }
-    :new_start(time) => {
-      check_not_future(time, now)
-      if time > @span().until {
-        fail error.conflict("that's after the incident was resolved", code: "after_resolution")
-      }
-
-      @started_at = time
-    }
+    :correction(start, end) => @correct(now, start, end)
   }
 
   @message = message
+}
+
+// NOTES.md gives the order of these refusals.
+fn Incident.correct(edit self, now: Moment, start: Moment?, end: Moment?) {
+  if start is some(time) { check_not_future(time, now) }
+
+  started_at = start else @started_at
+  if end is some(time) {
+    check_not_future(time, now)
+    if @resolved_at is none {
+      fail error.conflict("the incident isn't resolved", code: "not_resolved")
+    }
+
+    check_not_before(time, started_at)
+    @resolved_at = time
+  } else if started_at > @span().until {
+    fail error.conflict("that's after the incident was resolved", code: "after_resolution")
+  }
+
+  @started_at = started_at
 }
 
 fn Incident.check_open(self) {
@@ -93,7 +107,11 @@ fn Incident.check_open(self) {
 
 fn Incident.check_during(self, time: Moment, now: Moment) {
   check_not_future(time, now)
-  if time < @started_at {
+  check_not_before(time, @started_at)
+}
+
+fn check_not_before(time: Moment, started_at: Moment) {
+  if time < started_at {
     fail error.conflict("that's before the incident started", code: "before_start")
   }
 }

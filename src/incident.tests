@@ -17,7 +17,7 @@ test "no time can be in the future" {
 
   revision = each(
     Revision.resolution(minute(61)),
-    Revision.new_start(minute(61)),
+    Revision.correction(minute(61), none),
     Revision.damage(db_is(:slow), minute(61)),
   )
   expect revised([revision]) fails error.Error { status: 400, .. }
@@ -25,10 +25,10 @@ test "no time can be in the future" {
 
 test "an incident can take no time, but can't end before it starts" {
   expect revised([:resolution(minute(10))]).span().is_empty()
-  expect revised([:resolution(minute(20)), :new_start(minute(20))]).span().is_empty()
+  expect revised([:resolution(minute(20)), :correction(minute(20), none)]).span().is_empty()
   expect revised([:resolution(minute(9))]) fails error.Error { status: 409, .. }
   expect revised([:damage(db_is(:slow), minute(9))]) fails error.Error { status: 409, .. }
-  expect revised([:resolution(minute(20)), :new_start(minute(21))]) fails error.Error {
+  expect revised([:resolution(minute(20)), :correction(minute(21), none)]) fails error.Error {
     status: 409,
     ..,
   }
@@ -41,15 +41,27 @@ test "a resolved incident can only be corrected" {
     Revision.damage(db_is(:slow), minute(15)),
   )
   expect revised([:resolution(minute(20)), revision]) fails error.Error { status: 409, .. }
-  expect revised([:resolution(minute(20)), :new_start(minute(5))]).started_at == minute(5)
+  expect revised([:resolution(minute(20)), :correction(minute(5), none)]).started_at == minute(5)
 }
 
 test "a correction can be undone" {
   eased = Revision.damage(db_is(:slow), minute(20))
-  expect revised([eased, :new_start(minute(30)), :new_start(minute(10))]) == revised([eased])
+  expect revised([eased, :correction(minute(30), none), :correction(minute(10), none)])
+    == revised([eased])
 }
 
 test "an earlier start doesn't revive damage that was replaced from the start" {
-  incident = revised([:damage(db_is(:slow), minute(10)), :new_start(minute(5))])
+  incident = revised([:damage(db_is(:slow), minute(10)), :correction(minute(5), none)])
   expect incident.damage.at(minute(5)) == db_is(:slow)
+}
+
+test "a corrected end can be undone" {
+  (eased, ended) = (Revision.damage(db_is(:slow), minute(20)), Revision.resolution(minute(30)))
+  slip = Revision.correction(none, minute(each(10, 15, 20, 60)))
+  expect revised([eased, ended, slip, :correction(none, minute(30))]) == revised([eased, ended])
+}
+
+test "two times are judged together, so an incident can move wholly past either of its ends" {
+  (from, until) = each((minute(1), minute(5)), (minute(30), minute(40)), (minute(60), minute(60)))
+  expect revised([:resolution(minute(20)), :correction(from, until)]).span() == Span { from, until }
 }

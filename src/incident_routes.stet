@@ -75,13 +75,20 @@ fn resolve(engineer: Engineer, request: Request, id: Str, form: Resolution) -> R
   revise(engineer, request, id, form.message, form.resolved_at, time => :resolution(time))
 }
 
-data Correction is Json { message: Message, started_at: Stated }
-
-fn correct(engineer: Engineer, request: Request, id: Str, form: Correction) -> Response {
-  revise(engineer, request, id, form.message, form.started_at, time => :new_start(time))
+data Correction is Json {
+  message: Message,
+  started_at: Stated? = none,
+  resolved_at: Stated? = none,
 }
 
-// `revision_at` is given the time that was stated, or else that of the change.
+fn correct(engineer: Engineer, request: Request, id: Str, form: Correction) -> Response {
+  (start, end) = (form.started_at, form.resolved_at)
+  latest = [start, end].filter_map(time => time).max()
+  error.check(latest is not none, "give `started_at`, `resolved_at` or both")
+  revise(engineer, request, id, form.message, latest, _ => :correction(start, end))
+}
+
+// `stated` is the request's latest time. `revision_at` is given that, or else the change's time.
 fn revise(
   engineer: Engineer,
   request: Request,

@@ -11,7 +11,7 @@ pub fn open(edit state: State, now: Moment, id: Str, incident: Incident) {
   check_damage(state, incident.damage.first)
   before = state.records()
   state.incidents.insert(id, incident)
-  revised = Span { from: incident.started_at, until: now }
+  revised: List<Span> = [Span { from: incident.started_at, until: now }]
   publish.after_change(before, edit state, now, Post { incident: id, kind: :opened, revised })
 }
 
@@ -25,16 +25,17 @@ pub fn revise(
   var incident = error.found(state.incidents.get(id))
   if revision is :damage(components, _) { check_damage(state, components) }
 
-  // A resolution or a later start only takes damage away, so it can't reach anyone new.
-  no_time = Span { from: now, until: now }
-  (kind, revised) = match revision {
-    :message_only => (Kind.updated, no_time)
-    :damage(_, since) => (Kind.updated, Span { from: since, until: now })
-    :resolution(_) => (Kind.resolved, no_time)
-    :new_start(time) => (Kind.corrected, Span { from: time, until: incident.started_at })
+  old_span = incident.span()
+  incident.revise(now, revision, message)
+
+  // Time that's taken away from an incident can't reach anyone new.
+  (kind, revised): (Kind, List<Span>) = match revision {
+    :message_only => (Kind.updated, [])
+    :damage(_, since) => (Kind.updated, [Span { from: since, until: now }])
+    :resolution(_) => (Kind.resolved, [])
+    :correction(_, _) => (Kind.corrected, incident.span().without(old_span))
   }
 
-  incident.revise(now, revision, message)
   before = state.records()
   state.incidents.put(id, incident)
   publish.after_change(before, edit state, now, Post { incident: id, kind, revised })

@@ -9,7 +9,7 @@ import ./state { Records, State }
 import ./sweep
 
 // `revised` is the past time in which the post may have added damage.
-pub data Post { incident: Text, kind: Kind, revised: Span }
+pub data Post { incident: Text, kind: Kind, revised: List<Span> }
 
 // Call this after saving a post or changing a link. Either can alter what any incident does, as
 // when the last replica fails and an earlier failure is no longer covered.
@@ -33,7 +33,7 @@ pub fn after_change(before: Records, edit state: State, now: Moment, post: Post?
   var ids = Set<Text>()
   if post is some(posted) {
     _ = ids.add(posted.incident)
-    for part in sweep.parts(records, posted.revised) {
+    for part in posted.revised.flat_map(span => sweep.parts(records, span)) {
       past = impact.on_offerings(records, offerings, part)
 
       // The post can only have uncovered an incident on an offering that it reaches itself.

@@ -186,6 +186,25 @@ fn Run.put_customer(edit self, slot: Int) {
   if is_new { @model.customers += 1 }
 }
 
+// Moves the start, the end or both. An open incident has only a start to move.
+fn Run.draw_correction(edit self, edit revised: ModelIncident, slot: Int) -> Revision {
+  match if revised.end > slot { 0 } else { @rng.below(3) } {
+    0 => {
+      revised.start = @between(1, min(revised.end, slot))
+      :correction(@model.times[revised.start], none)
+    }
+    1 => {
+      revised.end = @between(revised.start, slot)
+      :correction(none, @model.times[revised.end])
+    }
+    else => {
+      revised.start = @between(1, slot)
+      revised.end = @between(revised.start, slot)
+      :correction(@model.times[revised.start], @model.times[revised.end])
+    }
+  }
+}
+
 // Returns the incident that was posted about, and the kind of post.
 fn Run.post(edit self, slot: Int) -> (Int, Kind) {
   var levels = List.filled(node_count, 0)
@@ -212,10 +231,7 @@ fn Run.post(edit self, slot: Int) -> (Int, Kind) {
   var revised = ModelIncident { ..@model.incidents[which], message }
   during = @between(revised.start, slot)
   (kind, revision) = match if revised.end <= slot { 0 } else { @rng.below(7) } {
-    0 | 1 => {
-      revised.start = @between(1, min(revised.end, slot))
-      (Kind.corrected, Revision.new_start(times[revised.start]))
-    }
+    0 | 1 => (Kind.corrected, @draw_correction(edit revised, slot))
     2 | 3 => {
       revised.end = during
       (Kind.resolved, Revision.resolution(times[during]))

@@ -24,6 +24,14 @@ pub fn Span.overlap(self, other: Span) -> Span {
   Span { from: max(@from, other.from), until: min(@until, other.until) }
 }
 
+// The parts before and after `other`. Either may be empty.
+pub fn Span.without(self, other: Span) -> List<Span> {
+  [
+    Span { from: @from, until: min(@until, other.from) },
+    Span { from: max(@from, other.until), until: @until },
+  ]
+}
+
 // The shortest span that covers `time`.
 pub fn instant(time: Moment) -> Span { Span { from: time, until: time + 1us } }
 
