@@ -70,14 +70,15 @@ fn add_old_incidents(edit state: State, count: Int, component: Name) {
 }
 
 // Each post that can add damage to the past. Add a case for each new one.
-type Backdating = opening | update | correction
+type Backdating = opening | update | earlier_start | later_end
 
 // Posts that "long" has had the component down since `began`. `prepare` comes first.
 fn Backdating.post(self, edit state: State, now: Moment, component: Name) {
   match self {
     :opening => open(edit state, now, "long", component, began)
     :update => _ = posts.revise(edit state, now, "long", :damage(down(component), began), "Wider")
-    :correction => _ = posts.revise(edit state, now, "long", :correction(began, none), "Earlier")
+    :earlier_start => _ = posts.revise(edit state, now, "long", :correction(began, none), "Earlier")
+    :later_end => _ = posts.revise(edit state, now, "long", :correction(none, now), "Later")
   }
 }
 
@@ -85,7 +86,11 @@ fn Backdating.prepare(self, edit state: State, now: Moment, component: Name) {
   match self {
     :opening => {}
     :update => posts.open(edit state, now, "long", Incident(now, "Odd", "Looking", Map(), began))
-    :correction => open(edit state, now, "long", component, now)
+    :earlier_start => open(edit state, now, "long", component, now)
+    :later_end => state.incidents.insert("long", Incident {
+      ..Incident(now, "Trouble", "Withdrawn", down(component), began),
+      resolved_at: began,
+    })
   }
 }
 

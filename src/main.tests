@@ -86,6 +86,7 @@ fn set_up_customer(name: Str) -> access_test.Customer {
     ("updates", `{"message":"NAME","components":{"NAME":"slow"}}`),
     ("corrections", `{"message":"NAME","started_at":"2027-03-01T08:00:00Z"}`),
     ("resolution", `{"message":"NAME"}`),
+    ("corrections", json.object().put("message", name).put("resolved_at", Clock.now()).finish()),
   ] {
     expect engineer.post("{path}/{action}", body.replace("NAME", name)).status() == 200
   }

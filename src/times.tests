@@ -12,10 +12,21 @@ table Field  | key: Str {
   update     | "since"
   resolution | "resolved_at"
   correction | "started_at"
+  new_end    | "resolved_at"
+  both_times | "resolved_at"
   customer   | "since"
 }
 
-// `subject` is an open incident's id, which also serves as a new customer's name.
+const earliest = "0000-01-01T00:00:00Z"
+
+// Returns the id of an incident that can take this field.
+fn subject_for(world: World, field: Field, component: Str) -> Text {
+  id = world.open(component, "down", "08:00")
+  if field is :new_end | :both_times { world.resolve(id, "08:30") }
+  id
+}
+
+// `subject` is an incident's id, which also serves as a new customer's name.
 fn send(world: World, field: Field, subject: Str, text: Str) -> Reply {
   form = json.object().put(field.key, text)
   if field is :customer {
@@ -28,6 +39,7 @@ fn send(world: World, field: Field, subject: Str, text: Str) -> Reply {
     :opening => (Text("/incidents"), plain.put("title", "Trouble").object("components", damage))
     :update => ("/incidents/{subject}/updates", plain.object("components", damage))
     :resolution => ("/incidents/{subject}/resolution", plain)
+    :both_times => ("/incidents/{subject}/corrections", plain.put("started_at", earliest))
     else => ("/incidents/{subject}/corrections", plain)
   }
 
@@ -39,7 +51,7 @@ test "a time is taken as soon as it has come, and not before" {
   with_world(world => {
     // Only some of these arrive in the millisecond that they're sent.
     for _ in 0..10 {
-      subject = world.open("db-a", "down", "08:00")
+      subject = subject_for(world, field, "db-a")
       early = send(world, field, subject, "{Clock.now() + 5ms}")
       expect scenes.refusal(early) == "400 in_future"
 
@@ -72,7 +84,7 @@ test "whatever time is stated, only RFC 3339 is sent" {
   text = each(extremes)
   with_world(world => {
     for field in Field.all {
-      expect_readable(send(world, field, world.open("auth", "down", "08:00"), text))
+      expect_readable(send(world, field, subject_for(world, field, "auth"), text))
     }
 
     expect_readable(world.ann.get("/customers/acme/feed"))
@@ -85,8 +97,16 @@ test "whatever time is stated, only RFC 3339 is sent" {
 test "the first time that RFC 3339 can write is taken" {
   with_world(world => {
     subject = world.open("auth", "down", "08:00")
-    for field in [Field.opening, :correction, :update, :resolution, :customer] {
-      expect send(world, field, subject, "0000-01-01T00:00:00Z").status() is 200 | 201
+    for field in [
+      Field.opening,
+      :correction,
+      :update,
+      :resolution,
+      :new_end,
+      :both_times,
+      :customer,
+    ] {
+      expect send(world, field, subject, earliest).status() is 200 | 201
     }
   })
 }

@@ -4,7 +4,9 @@ import exec
 import json
 import tasks
 import web
-import ./harness { Customer, Links, Need, Offering, Opening, check, put, resolve, start, timed }
+import ./harness {
+  Customer, Links, Need, Offering, Opening, check, correct, put, resolve, start, timed,
+}
 
 const component_count = 1_998  // With "main" and "spare", that's the quota.
 const product_count = 1_000
@@ -66,6 +68,17 @@ fn uncover_many(api: web.Client, began: Moment) {
   check(api, "/customers/{name(0)}/downtime", "minutes", "5")
 }
 
+// The same by a later end, which brings an old failure of the last alternative over the others.
+fn uncover_by_end(api: web.Client, began: Moment) {
+  spare = open(api, began, ["spare"])
+  resolve(api, spare, began + 1m)
+  for _ in 0..open_incidents { resolve(api, open(api, began + 1m, ["main"]), began + 5m) }
+  timed("uncovering by an end", () => correct(api, spare, "resolved_at", began + 3m))
+  check(api, "/customers/{name(0)}/incidents/{spare}", "message", `"Corrected"`)
+  from: Text = "{began}"
+  check(api, "/customers/{name(0)}/downtime?from={from}", "minutes", "2")
+}
+
 fn main() {
   var server = start()
   api = harness.log_in()
@@ -74,6 +87,7 @@ fn main() {
   set_up(api, began - 24h)
 
   uncover_many(api, began)
+  uncover_by_end(api, began + 10m)
 
   var ids = List<Text>()
   for i in 0..open_incidents {
@@ -84,10 +98,7 @@ fn main() {
   last = name(customer_count - 1)
   check(api, "/customers/{last}/status", "status", `"down"`)
   timed("relinking", () => put(api, "/components/{name(component_count - 1)}", links_before(0)))
-  timed("correcting", () => {
-    form = json.object().put("message", "Earlier").put("started_at", began - 30m)
-    _ = api.post_json<json.Tree>("/incidents/{ids[open_incidents - 1]}/corrections", form.finish())
-  })
+  timed("correcting", () => correct(api, ids[open_incidents - 1], "started_at", began - 30m))
 
   for id in ids { timed("resolving", () => resolve(api, id, began + 1h)) }
 

@@ -49,6 +49,11 @@ pub fn resolve(api: web.Client, id: Str, time: Moment) {
   _ = api.post_json<json.Tree>("/incidents/{id}/resolution", form.finish())
 }
 
+pub fn correct(api: web.Client, id: Str, field: Str, time: Moment) {
+  form = json.object().put("message", "Corrected").put(field, time)
+  _ = api.post_json<json.Tree>("/incidents/{id}/corrections", form.finish())
+}
+
 pub fn check(api: web.Client, path: Url, field: Str, expected: Str) {
   timed("reading {field}", () => {
     found = api.get_json<json.Tree>(path).at(field).json()

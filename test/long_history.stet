@@ -4,7 +4,7 @@ import error
 import exec
 import json
 import web
-import ./harness { Customer, Links, Need, Offering, Opening, check, put, resolve, timed }
+import ./harness { Customer, Links, Need, Offering, Opening, check, correct, put, resolve, timed }
 
 const product_count = 300
 const incident_count = 8_000
@@ -27,11 +27,6 @@ fn open(api: web.Client, down: Str, started_at: Moment) -> Text {
   components = Map<Text, Text>.of_pairs([(down, "down")])
   opening = Opening { title: "Trouble", message: "Looking", components, started_at }
   api.post_json<json.Tree>("/incidents", json.encode(opening)).at("id").text()
-}
-
-fn correct(api: web.Client, id: Str, started_at: Moment) {
-  form = json.object().put("message", "Earlier").put("started_at", started_at)
-  _ = api.post_json<json.Tree>("/incidents/{id}/corrections", form.finish())
 }
 
 fn update(api: web.Client, id: Str, down: Str, since: Moment) {
@@ -75,7 +70,7 @@ fn main() {
 
   // Each correction has an entry of its own, and one for each old incident that it uncovers.
   for done, uncovered in [incident_count / 8, incident_count] {
-    timed("a correction", () => correct(api, id, end - spacing * uncovered))
+    timed("a correction", () => correct(api, id, "started_at", end - spacing * uncovered))
     check(api, "/customers/acme/downtime", "minutes", "{uncovered}")
     expect_number("the feed's size", count_entries(api, "acme"), uncovered + done + 1)
   }
@@ -92,6 +87,12 @@ fn main() {
     phases = api.get_json<json.Tree>("/customers/bolt/incidents/{other}").at("affected").items()
     expect_number("the count of phases", phases.count(), 100)
   })
+
+  // It's withdrawn by its end, which leaves the old incidents' minutes, and then brought back.
+  for (resolved_at, minutes) in [(began, incident_count), (end, 2 * incident_count)] {
+    timed("a corrected end", () => correct(api, other, "resolved_at", resolved_at))
+    check(api, "/customers/bolt/downtime", "minutes", "{minutes}")
+  }
 
   if exec.stop(server, :term, 30s) is not :exited(0) { panic("the server didn't stop cleanly") }
 }
