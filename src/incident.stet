@@ -54,6 +54,22 @@ pub type Revision =
 pub fn Incident.revise(edit self, now: Moment, revision: Revision, message: Message) {
   claim if fails { identical(self, old self) }
   claim if old @started_at <= (old self).span().until { @started_at <= @span().until }
+  claim if old @resolved_at is not none { @resolved_at is not none }
+
+  // A correction sets just the times that it gives. It keeps all the damage, so it can be undone.
+  claim if succeeds and revision is :correction(start, end) {
+    @started_at == (start else old @started_at)
+      and @resolved_at == (end else old @resolved_at)
+      and identical(@damage, old @damage)
+  }
+
+  claim if revision is :correction(start, end) {
+    succeeds
+      == ((start else now) <= now
+        and (end else now) <= now
+        and (end is none or old @resolved_at is not none)
+        and (start else old @started_at) <= (end else (old self).span().until))
+  }
 
   match revision {
     :message_only => @check_open()

@@ -17,6 +17,9 @@ import ./incident_routes
 import ./privacy
 import ./state { database }
 
+// No route gives a role that the owner doesn't outrank.
+claim before members.set_role(_, _, role, _, _) { role < Role.owner.rank }
+
 fn add_routes(edit router: http.Router<Text>) {
   accounts.add_routes(edit router)
 

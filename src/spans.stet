@@ -26,6 +26,10 @@ pub fn Span.overlap(self, other: Span) -> Span {
 
 // The parts before and after `other`. Either may be empty.
 pub fn Span.without(self, other: Span) -> List<Span> {
+  claim every time: Moment {
+    (any part in result { part.covers(time) }) == (@covers(time) and not other.covers(time))
+  }
+
   [
     Span { from: @from, until: min(@until, other.from) },
     Span { from: max(@from, other.until), until: @until },
