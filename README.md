@@ -62,6 +62,7 @@ The roles are `customer`, `engineer`, `admin` and `owner` (the first administrat
 
 - **`needs`** is a list of `{"all_of": [components]}` and `{"one_of": [components]}`, and all of its items have to be met.
 - **`components`** maps each damaged component to `"slow"` or `"down"`. In an update it's the whole list, and replaces all that the incident said about the time from `since` on.
+- **A correction** moves an incident's start, its end or both, and totals and timelines follow. Only a resolved incident has an end to correct, and it's never reopened. Making the two times equal withdraws it.
 - **The feed** is oldest first. Pass the last `id` that you saw as `after`. An entry's `kind` is `opened`, `updated`, `resolved` or `corrected` for an engineer's post. It's `impact_changed` when another incident, a link or a change of products alters what the incident does to you. `affected` is what that incident was doing to your products when the entry was posted. For its whole course, get `/customers/:name/incidents/:id`.
 - **Downtime** is the time when at least one of your products was down, with a total for each product too.
 
@@ -73,6 +74,8 @@ Nothing is deleted, so some costs grow with the history. These were measured her
 - A post that showed 100 covered incidents to 10,000 customers took about 10 s, and other writes had to wait. With 120 it was refused.
 - A timeline isn't paged, and has a phase for each time that each product was affected.
 
+The service's time never goes back. So if a change is saved while the machine's clock is far ahead, it stays there until the clock catches up. Until then an open incident counts all of that as downtime, and a post that gives no time gets that one. After the clock has been far ahead, give each post its time until the clock catches up, and correct any times that were saved wrongly.
+
 ## What's proved, and what isn't
 
 NOTES.md numbers the rules. src/meaning.stet defines when a product is slow or down, from the recorded links and incidents, and is the part to read before you trust the proofs.
@@ -81,7 +84,9 @@ NOTES.md numbers the rules. src/meaning.stet defines when a product is slow or d
 - **Status (rule 1).** For a customer whose account has begun, each product is given as slow or down exactly when the records say so at that instant, with exactly the incidents that have a part in it. The overall status is that of the worst product. The status is never down while every need of their products has a working alternative. That feeds and timelines don't say so either, and that the instant is the present, are only tested.
 - **Downtime (rule 3).** A total counts each moment of its period at which a product was down while the customer used it, once, and no other moment. So does each product's total, and no product that they used is left out. Choosing the period from the request and the clock is only tested, and so is that no other product is listed, and none twice.
 - **Feeds (rule 4).** A page has the saved entries that are for the customer, each once and in order, with their incident, kind, text and times as they were saved. It leaves none out, except after the end of a full page that says there are more. Those entries include the one that first showed an incident and every later post of it, and nothing of an incident that wasn't shown. No route edits or removes an entry, or adds one behind a place that a client may have reached. An entry's `affected`, and which later `impact_changed` entries a customer gets, are only tested.
-- **The past (rule 5).** No route removes a component, a product or a customer, moves a `since`, puts a history's changes out of order, or changes what links or uses say about the past. The past here is the time before the machine's clock, and all up to the last change. That past totals then stay the same, and follow a revision as it was posted, is only tested. No revision makes an incident end before it starts.
+- **The past (rule 5).** No route removes a component, a product or a customer, moves a `since`, puts a history's changes out of order, or changes what links or uses say about the past. The past here is the time before the machine's clock, and all up to the last change. That past totals then stay the same, and follow a revision as it was posted, is only tested.
+- **Corrections.** A correction of an incident is accepted exactly when no time in it is in the future, it gives no end for an open incident, and it doesn't put the end before the start. It sets the times that it gives, and keeps any other and all that the updates said. No revision reopens an incident or makes it end before it starts, and one that's refused leaves it as it was. Which refusal is sent, that a request with neither time is refused, and that the route saves the corrected incident, are only tested.
+- **One owner (rule 8).** Each role that a route sets is below the owner's. That the owner can then remove that user, and that a later `ADMIN_NAME` isn't an owner, are only tested.
 - **Privacy (rule 6).** The lookup of an account succeeds just for staff and for that customer's own users. A customer's status, downtime, feed and timelines, and the refusals of those, stay the same when another customer's saved account or users are added, changed or removed. Except for the feed, they also stay the same whatever that customer has been shown. This compares the rows at one moment, so it leaves out what a change to that account does to later entries and to the service's time. It doesn't cover how long a reply takes, or the other routes.
 
 Each proof is about calls that return, so none rules out a panic or a request's limits. They assume that the store and the libraries do as they say. That a handler passes on the real caller, saves the links, uses and damage that were sent, and sends what was worked out as JSON, is only tested.
@@ -90,7 +95,7 @@ Each proof is about calls that return, so none rules out a panic or a request's 
 A change isn't saved if it breaks one of these: who may change links, customers, which customer a user works for, incidents and feeds (rule 7), the quotas, and that each change to an incident is announced. The proved rules about routes are checked too. Who may add or remove a user is left to those two routes and the library, and is only tested. That components are put in an order with no cycle is checked each time that links are read.
 
 ### Only tested
-- **Who is first shown an incident (rule 2),** and the phases of a timeline. Every test run compares statuses, totals, feeds and timelines with a model on 1,600 fixed random histories, as well as some new ones.
+- **Who is first shown an incident (rule 2),** also after a corrected start or end, and the phases of a timeline. Every test run compares statuses, totals, feeds and timelines with a model on 1,600 fixed random histories, as well as some new ones.
 - **That no route leaks another customer's account.** One scene is played in two worlds that differ in whether that customer exists, or in their products, `since` or users, and an outsider has to be sent the same bytes in both.
 - **The whole server,** with races, crashes, disk faults and generated requests. Scripts run the built program with every quota full, and with 8,000 past incidents.
 - **What a request costs.** Each kind that can reach back in time is run across a long history, under a small limit on memory.
