@@ -97,5 +97,5 @@ A change isn't saved if it breaks one of these: who may change links, customers,
 ### Only tested
 - **Who is first shown an incident (rule 2),** also after a corrected start or end, and the phases of a timeline. Every test run compares statuses, totals, feeds and timelines with a model on 1,600 fixed random histories, as well as some new ones.
 - **That no route leaks another customer's account.** One scene is played in two worlds that differ in whether that customer exists, or in their products, `since` or users, and an outsider has to be sent the same bytes in both.
-- **The whole server,** with races, crashes, disk faults and generated requests. Scripts run the built program with every quota full, and with 8,000 past incidents.
+- **The whole server,** with races, crashes, disk faults and generated requests. `slow/run.sh` runs the built program with every quota full, and with 8,000 past incidents. The scripts in test/ do the same with 700 components, and with 3,000 incidents.
 - **What a request costs.** Each kind that can reach back in time is run across a long history, under a small limit on memory.

@@ -1,5 +1,5 @@
-// Runs the built server with every quota full, through outages that reach every customer, and then
-// kills it. It prints how long each part takes.
+// Runs the built server with all the products and customers that it can have, through outages that
+// reach every customer, and then kills it. It prints how long each part takes.
 import exec
 import json
 import tasks
@@ -8,7 +8,6 @@ import ./harness {
   Customer, Links, Need, Offering, Opening, check, correct, put, resolve, start, timed,
 }
 
-const component_count = 1_998  // With "main" and "spare", that's the quota.
 const product_count = 1_000
 const customer_count = 10_000
 const list_size = 100  // The most that a component can need, or a customer can use.
@@ -25,7 +24,7 @@ fn links_before(end: Int) -> Text {
   json.encode(Links { needs: if end == 0 { [Need.one_of(["main", "spare"])] } else { [need] } })
 }
 
-fn set_up(api: web.Client, since: Moment) {
+fn set_up(api: web.Client, component_count: Int, since: Moment) {
   timed("components", () => {
     for each in ["main", "spare"] { put(api, "/components/{each}", `{"needs":[]}`) }
     for i in 0..component_count { put(api, "/components/{name(i)}", links_before(i)) }
@@ -33,7 +32,11 @@ fn set_up(api: web.Client, since: Moment) {
 
   timed("products", () => {
     for i in 0..product_count {
-      put(api, "/products/{name(i)}/regions/{name(0)}", links_before(component_count - i))
+      put(
+        api,
+        "/products/{name(i)}/regions/{name(0)}",
+        links_before(component_count - i % component_count),
+      )
     }
   })
 
@@ -79,12 +82,15 @@ fn uncover_by_end(api: web.Client, began: Moment) {
   check(api, "/customers/{name(0)}/downtime?from={from}", "minutes", "2")
 }
 
-fn main() {
+// slow/full_size.stet fills the quota of components too.
+fn main() { run(component_count: 700) }
+
+pub fn run(component_count: Int) {
   var server = start()
   api = harness.log_in()
 
   began = Clock.now().round_down(1m) - 2h
-  set_up(api, began - 24h)
+  set_up(api, component_count, began - 24h)
 
   uncover_many(api, began)
   uncover_by_end(api, began + 10m)

@@ -7,7 +7,6 @@ import web
 import ./harness { Customer, Links, Need, Offering, Opening, check, correct, put, resolve, timed }
 
 const product_count = 300
-const incident_count = 8_000
 const spacing = 2m  // Each old incident lasts for the first minute of that.
 
 // Every product needs "main" or "spare", and acme uses as many of them as a customer can.
@@ -50,7 +49,10 @@ fn count_entries(api: web.Client, name: Str) -> Int {
   }
 }
 
-fn main() {
+// slow/long_history.stet has more.
+fn main() { run(incident_count: 3_000) }
+
+pub fn run(incident_count: Int) {
   server = harness.start()
   api = harness.log_in()
   end = Clock.now().round_down(1m) - 1h
