@@ -10,8 +10,11 @@ None.
 4. Once I've been shown an incident, I get its resolution and every correction, even when it no longer touches me.
 5. My past downtime changes only when an engineer revises an incident, and then it follows the revision, such as a corrected start or end.
 6. No other customer can see my account, or work out anything about it from what they're sent.
-7. Only engineers and administrators post incidents, and only administrators change links, customers and users.
+7. Only engineers and administrators post incidents and maintenance windows, and only administrators change links, customers and users.
 8. The owner can remove every user who's added, by a request or by the server's settings. Only extra owners in old data are exempt.
+9. No downtime is called planned unless my feed had already told me that this product would be down then, and hadn't taken that back.
+10. A product's outages cover exactly its downtime in that month, with no moment twice.
+11. My statement for a finished month changes only when an engineer revises an incident, or posts one for that time.
 
 ## Other rules
 - A change to the links, or to what a customer uses, doesn't apply to the past. So a link that was recorded wrongly can't be mended for the past either.
@@ -26,6 +29,12 @@ None.
 - A resolved incident can only be corrected, and is never reopened. To withdraw one, make its start and its end equal.
 - A correction keeps a time that it leaves out, judges two times together, and makes one `corrected` entry. Earlier entries stay as they were sent.
 - A refused correction saves nothing, and gets the first of these that applies: 400 if it gives neither time, 400 `in_future`, 409 `not_resolved` if it gives an end for an open incident, and 409 if the end would be before the start. That's `before_start` if it gives an end, and otherwise `after_resolution`.
+- A maintenance window changes no status or downtime total. It's judged alone, so two windows that each take one of two alternatives tell nobody, and the downtime is unplanned.
+- A refused window saves nothing, and gets the first of these that applies: 400 for its texts, components or times, 400 `short_notice`, and 409 if 50 windows haven't ended. Exactly `NOTICE_HOURS` ahead is enough notice.
+- A window is never edited or deleted. Staff are sent its `components` as they were posted, and its own `message` even after a cancellation, whose message goes in the feeds.
+- A window can be cancelled while it's under way, and the time before that stays planned. One that has ended sends nothing more.
+- A customer who's told of a window partway through it has planned downtime only from then on, even if their account is dated back.
+- A statement's 404 comes before its 400s. A month has begun at its first instant, when it has no products yet.
 - The first needs that are recorded for a component or a product also hold for all earlier time.
 - A customer's account begins when they're added, or at the `since` that's given then. It can't be changed later.
 - A link can only name a component that exists, and can't make a cycle.
@@ -33,6 +42,6 @@ None.
 - The owner and administrators can give any role but `owner`, which gets 400 `one_owner`. They can remove only users below their own role.
 - Administrators choose first passwords, so one can sign in as someone whom they added, until that person changes their password.
 - The service's time never goes back. If the machine's clock is set back, it stays at its last change until the clock catches up. Only then, or when two changes come in the same millisecond, can a time or an entry's id show a customer that another account was changed.
-- A time in a request can't be before the year 0. One that's later in the current millisecond isn't in the future.
+- A time in a request can't be before the year 0, and a window's can't be after the year 9999 in UTC. One that's later in the current millisecond isn't in the future.
 - A change that has too much news for one request gets 413, and saves nothing. That takes about a million pairs of a customer and an incident that they weren't shown, or 64 MiB to save, which long names and messages reach sooner. Resolve some of the covered incidents first, or move a start or an end in several corrections.
 - The service only has to handle README.md's sizes, and timelines aren't paged.
