@@ -47,6 +47,8 @@ const staff_writes: List<Text> = [
   "POST /incidents/:id/updates",
   "POST /incidents/:id/resolution",
   "POST /incidents/:id/corrections",
+  "POST /maintenance",
+  "POST /maintenance/:id/cancellation",
 ]
 
 test "a customer's replies don't depend on another customer's account" {

@@ -14,6 +14,7 @@ import ./accounts
 import ./catalog_routes
 import ./customer_routes
 import ./incident_routes
+import ./maintenance_routes { Policy }
 import ./privacy
 import ./state { database }
 
@@ -27,6 +28,7 @@ fn add_routes(edit router: http.Router<Text>) {
   router.with(http.Options { cpu: 20s }, staff => {
     catalog_routes.add_routes(edit staff)
     incident_routes.add_routes(edit staff)
+    maintenance_routes.add_routes(edit staff)
   })
 
   customer_routes.add_routes(edit router)
@@ -42,6 +44,7 @@ pub fn main() {
   system.private_file_modes()  // so that this machine's other users can't read what it saves
   host = settings.host("HOST") else "127.0.0.1"
   port = settings.port("PORT") else 8080
+  policy = Policy { notice_hours: settings.int("NOTICE_HOURS", 0) else 24 }
 
   http_config = http.Config {
     max_body: 65_536,
@@ -51,7 +54,7 @@ pub fn main() {
 
   // Check the settings first, since opening the data may upgrade it, and that can't be undone.
   http_config.validate(host)
-  with saved_state.Store = database.open() {
+  with saved_state.Store = database.open(), settings.Given = settings.give(policy) {
     // Each new name in this setting adds a user, and only the first may be the owner.
     role = if database.members().list(limit: 1).items.is_empty() { Role.owner } else { Role.admin }
     members.add_admin_from_env("ADMIN_NAME", "ADMIN_PASSWORD", database, role.rank)

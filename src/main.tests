@@ -4,6 +4,7 @@ import tasks
 import server/access_test
 import server/request_search
 import server/scenarios { Reply }
+import ./april
 import ./scenes { World, add_user, log_in, today, with_server, with_world }
 
 with scenarios
@@ -92,6 +93,13 @@ fn set_up_customer(name: Str) -> access_test.Customer {
   }
 
   _ = engineer.post("/incidents", outage)
+
+  work = april.window_form(["{name}-a", "{name}-b"])
+    .replace("Upgrade", name)
+    .replace("Planned work", name)
+  cancellation = "/maintenance/{engineer.post("/maintenance", work).text_at("id")}/cancellation"
+  expect engineer.post(cancellation, `{"message":"NAME"}`.replace("NAME", name)).status() == 200
+  expect engineer.post("/maintenance", work).status() == 201
   access_test.Customer {
     people: [user],
     staff: [root, engineer],
@@ -99,6 +107,7 @@ fn set_up_customer(name: Str) -> access_test.Customer {
       "/components/*",
       "/products/*",
       "/incidents/*",
+      "/maintenance/*",
       "/users/*",
       "GET /customers",
       "PUT /customers/:name",

@@ -4,10 +4,14 @@
 pub const latest = Moment.checked_from_micros(1 << 59) else panic("that's a Moment's limit")
 
 const year_zero = Moment.from_seconds(-62_167_219_200)
+const year_10_000 = Moment.from_seconds(253_402_300_800)
 
 // A time in a request. An earlier one couldn't be sent back as RFC 3339, and a time that's ahead is
 // never sent back.
 pub type Stated = Moment where it >= year_zero, "can't be before the year 0"
+
+// A time in a request that's sent back even though it's ahead.
+pub type Scheduled = Moment where year_zero <= it < year_10_000, "must be in the years 0 to 9999"
 
 // It includes `from` and not `until`, and is empty unless `from` comes first.
 pub data Span { from: Moment, until: Moment }

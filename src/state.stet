@@ -8,6 +8,7 @@ import ./customers { Customer }
 import ./history { History }
 import ./incident { Incident }
 import ./spans { Span }
+import ./window { Window }
 
 // Few incidents last longer than this, apart from those that are still open.
 pub const usual_length = 24h
@@ -23,6 +24,12 @@ pub IncidentIndexes is store.Indexes<Text, Incident> {
   }
 }
 
+pub data WindowIndexes { ends: store.Index<Moment> }
+
+pub WindowIndexes is store.Indexes<Text, Window> {
+  fn add_keys(edit self, _id: Text, window: Window) { @ends.add(window.span().until) }
+}
+
 pub type State {
   pub components: store.Table<Text, History<Needs>> = store.Table(),
   pub offerings: store.Table<Offering, History<Needs>> = store.Table(),
@@ -33,6 +40,7 @@ pub type State {
   pub bulletins: store.Table<Int, Bulletin> = store.Table(),
   // By customer and incident, the number of the bulletin that first showed it to them.
   pub shown: store.Table<(Text, Text), Int> = store.Table(),
+  pub windows: store.Table<Text, Window, store.InMemory, WindowIndexes> = store.Table(),
   last_tick: Moment = Moment.epoch(),
 }
 
@@ -49,6 +57,11 @@ pub data Records {
 // A copy of a table shares its rows, so this is cheap.
 pub fn State.records(self) -> Records {
   Records { components: copy @components, offerings: copy @offerings, incidents: copy @incidents }
+}
+
+// The ids of the windows that haven't ended by `time`.
+pub fn State.windows_after(self, time: Moment) -> List<Text> {
+  @windows.all_by(it => it.ends).after(time).keys()
 }
 
 pub const database = saved_state.Database<State>.new()
@@ -105,6 +118,7 @@ pub State is saved_state.Stored {
       incidents,
       bulletins,
       shown,
+      windows,
       last_tick: _,
     } = after
 
@@ -121,6 +135,11 @@ pub State is saved_state.Stored {
     tx.guard_rule(
       "only staff change incidents",
       incidents.all_changes(before.incidents, (_, _, _) => is_staff),
+    )
+
+    tx.guard_rule(
+      "only staff change windows",
+      windows.all_changes(before.windows, (_, _, _) => is_staff),
     )
 
     tx.guard_rule(
@@ -174,6 +193,12 @@ pub State is saved_state.Stored {
     )
     proved require kept_uses
 
+    kept_windows = tx.keeps_rule(
+      "a window is never edited or removed, and is only cancelled before it ends",
+      windows.all_changes(before.windows, (_, was, now) => keeps_window(was, now, present)),
+    )
+    proved require kept_windows
+
     kept_order = tx.keeps_rule(
       "a history's changes are in order of time",
       components.all_changes(before.components, (_, was, now) => keeps_order(was, now))
@@ -223,6 +248,12 @@ pub State is saved_state.Stored {
       after.customers.size() <= 10_000,
       message: "There can be at most 10,000 customers.",
     )
+
+    tx.guard_rule(
+      "the quota of windows",
+      after.windows_after(present).size <= 50,
+      message: "There can be at most 50 maintenance windows that haven't ended.",
+    )
   }
 }
 
@@ -232,6 +263,16 @@ fn keeps_past<T: Equal + Copy>(was: History<T>?, now: History<T>?, present: Mome
   later.first == earlier.first
     and later.changes.filter(change => change.since < present)
       == earlier.changes.filter(change => change.since < present)
+}
+
+// Whether a window is new or as it was, but for a cancellation that isn't dated before `present`.
+fn keeps_window(was: Window?, now: Window?, present: Moment) -> Bool {
+  earlier = was else return true
+  later = now else return false
+  later == earlier
+    or (later == Window { ..earlier, cancelled_at: later.cancelled_at }
+      and later.cancelled_at is some(time)
+      and present <= time < earlier.span().until)
 }
 
 // A proof starts from any rows at all, so this has to allow for one that was already out of order.

@@ -219,6 +219,35 @@ test "an incident can't be resolved or removed quietly" {
   }) == rule
 }
 
+fn window_until(n: Int) -> Window {
+  Window { title: "Upgrade", message: "Work", components: ["db"], from: hour(-2), until: hour(n) }
+}
+
+test "only staff change windows" {
+  role = each(Role.all)
+  broken = broken_rule(State {}, role, state => state.windows.put("1", window_until(2)))
+  expect (broken is none) == (role is not :customer)
+}
+
+test "a window can only be cancelled, from now up to its end" {
+  var before = State { last_tick: hour(-3) }
+  before.windows.put("1", window_until(2))
+  rule = "a window is never edited or removed, and is only cancelled before it ends"
+  expect broken_rule(before, :owner, state => state.windows.remove("1")) == rule
+  expect broken_rule(before, :owner, state => state.windows.put("1", window_until(3))) == rule
+  for n in -1..=2 {
+    cancelled = Window { ..window_until(2), cancelled_at: hour(n) }
+    broken = broken_rule(before, :owner, state => state.windows.put("1", cancelled))
+    expect if n is 0..=1 { broken is none } else { broken == rule }
+
+    edited = Window { ..cancelled, message: "Other" }
+    expect broken_rule(before, :owner, state => state.windows.put("1", edited)) == rule
+  }
+
+  before.windows.put("1", Window { ..window_until(2), cancelled_at: hour(-3) })
+  expect broken_rule(before, :owner, state => state.windows.put("1", window_until(2))) == rule
+}
+
 test "the service's time doesn't go back with the machine's" {
   var state = State {}
   noon = Moment.epoch() + 12h

@@ -2,6 +2,7 @@
 import json
 import time
 import server/scenarios { Reply }
+import ./april
 import ./scenes { World, with_world }
 
 with scenarios
@@ -91,6 +92,24 @@ test "whatever time is stated, only RFC 3339 is sent" {
     for end in ["from", "until"] {
       expect_readable(world.ann.get("/customers/acme/downtime?{end}={text.replace("+", "%2B")}"))
     }
+  })
+}
+
+test "whatever time a window is given, only RFC 3339 is sent" {
+  with_world(world => {
+    form = april.window_form(["auth"])
+    for text in extremes {
+      with_end = form.replace("{april.at("04:00")}", text)
+      reply = world.eve.post("/maintenance", with_end)
+      expect reply.status() == if text == "9999-12-31T23:59:59+23:59" { 201 } else { 400 }
+      expect_readable(reply)
+
+      with_both = with_end.replace("{april.at("02:00")}", text.replace("59:59", "59:58"))
+      expect_readable(world.eve.post("/maintenance", with_both))
+    }
+
+    expect_readable(world.eve.get("/maintenance"))
+    expect_readable(world.ann.get("/customers/acme/feed"))
   })
 }
 

@@ -1,0 +1,24 @@
+const noon = Moment.epoch() + 12h
+
+fn hour_from_noon() -> Window {
+  Window { title: "Upgrade", message: "Work", components: ["web"], from: noon, until: noon + 1h }
+}
+
+test "exactly the notice is enough" {
+  hours = each(0, 1, 24)
+  hour_from_noon().check_notice(noon - 1h * hours, hours)
+  expect hour_from_noon().check_notice(noon - 1h * hours + 1us, hours) fails error.Error {
+    status: 400,
+    ..,
+  }
+}
+
+test "a window can be cancelled once, up to its last instant" {
+  var window = hour_from_noon()
+  expect window.cancel(noon + 1h) fails error.Error { status: 409, .. }
+
+  now = each(noon - 1h, noon, noon + 1h - 1us)
+  window.cancel(now)
+  expect window.cancel(now) fails error.Error { status: 409, .. }
+  expect window == Window { ..hour_from_noon(), cancelled_at: now }
+}
