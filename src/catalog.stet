@@ -3,6 +3,7 @@ import error
 import graph
 import json { Json }
 import ./history { History }
+import ./maintenance
 import ./publish
 import ./state { State }
 
@@ -47,6 +48,7 @@ pub fn put_component(edit state: State, now: Moment, name: Name, needs: Needs) {
   }
 
   publish.after_change(before, edit state, now)
+  maintenance.after_new_links(edit state, now)
 }
 
 pub fn check_component(state: State, name: Str) {
@@ -74,6 +76,7 @@ pub fn put_offering(edit state: State, now: Moment, offering: Offering, needs: N
   }
 
   publish.after_change(before, edit state, now)
+  maintenance.after_new_links(edit state, now)
 }
 
 pub fn check_offering(state: State, offering: Offering) {

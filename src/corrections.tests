@@ -36,7 +36,7 @@ fn minutes(world: World) -> Int { world.ann.get("/customers/acme/downtime").int_
 
 fn entries(world: World, after: Int = 0) -> List<Entry> {
   reply = world.ann.get("/customers/acme/feed?after={after}")
-  json.try_decode<Feed>(reply.body)?.entries else panic("that isn't a feed")
+  feed.incident_entries(json.try_decode<Feed>(reply.body)?.entries else panic("that isn't a feed"))
 }
 
 fn time_of_day(time: Moment) -> Text { "{time}"[11..16] }

@@ -2,6 +2,7 @@
 import error
 import ./catalog { Name, Offering }
 import ./history { History }
+import ./maintenance
 import ./state { State }
 import ./publish
 import ./spans { Span }
@@ -28,6 +29,7 @@ pub fn put(edit state: State, now: Moment, name: Name, uses: Uses, since: Moment
   customer.uses.set(from, sorted_uses)
   state.customers.put(name, customer)
   publish.after_new_uses(edit state, now, name, old_uses, from)
+  maintenance.after_new_uses(edit state, now, name, old_uses)
   customer
 }
 

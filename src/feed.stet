@@ -1,8 +1,9 @@
-// A customer's feed: the bulletins that are for them, cut down to the products that they used.
+// A customer's feed: the bulletins and notices for them, cut down to the products that they used.
 import json { Json }
 import ./access { Account }
 import ./bulletin { Bulletin, Kind }
 import ./health { Health }
+import ./notice
 import ./paging { PageSize }
 import ./state { State }
 
@@ -22,54 +23,111 @@ pub data Entry {
 
 pub Entry is Json { writes_null = true }
 
-pub data Feed is Json { entries: List<Entry>, has_more: Bool }
+pub type Item = incident(Entry) | maintenance(notice.Entry)
+
+// An item is sent as just its entry. `tag = :untagged` can't do that for two objects.
+pub Item is StandIn {
+  fn stand_in(self) -> json.RawJson {
+    match self {
+      :incident(entry) => json.encode_raw(entry)
+      :maintenance(entry) => json.encode_raw(entry)
+    }
+  }
+
+  fn from_stand_in(take raw: json.RawJson) -> Item? {
+    if json.try_decode<Entry>(raw.text()) is some(entry) { return :incident(entry) }
+
+    // allow(mass-assignment): No route reads an entry, and an Offering is only a key.
+    :maintenance(try json.try_decode<notice.Entry>(raw.text()))
+  }
+}
+
+pub fn Item.id(self) -> Int {
+  match self {
+    :incident(entry) => entry.id
+    :maintenance(entry) => entry.id
+  }
+}
+
+pub data Feed is Json { entries: List<Item>, has_more: Bool }
 
 // Returns the oldest entries whose ids come after `after`. Entries are only ever added at the end,
 // so a client that asks again from the last id that it saw misses none.
 pub fn page(state: State, account: Account, after: Int, limit: PageSize) -> Feed {
-  // Each entry is a bulletin that's for this customer, and they come once each, in order.
-  claim every entry in result.entries {
-    entry.id > after and is_for(state, account, entry.id) and is_faithful(state, entry)
-  }
-
+  // Each entry is a bulletin or a notice that's for this customer, and they come once each, in
+  // order.
+  claim every item in result.entries { item.id() > after and is_theirs(state, account, item) }
   claim every j in 0..result.entries.size {
-    every i in 0..j { result.entries[i].id < result.entries[j].id }
+    every i in 0..j { result.entries[i].id() < result.entries[j].id() }
   }
 
   // None is left out, except those after the last entry of a full page that says there are more.
   claim result.entries.size <= limit and (result.entries.size == limit or not result.has_more)
   claim every number: Int {
     if number > after and is_for(state, account, number) {
-      result.entries.any(entry => entry.id == number)
-        or (result.has_more and result.entries.all(entry => entry.id < number))
+      result.entries.any(item => item.id() == number)
+        or (result.has_more and result.entries.all(item => item.id() < number))
     }
   }
 
-  var entries = List<Entry>()
-  for row in state.bulletins.all().after(after) {
-    invariant every number: Int {
-      if number > after and is_for(state, account, number) {
-        _rest.rows_left().has(number) or entries.any(entry => entry.id == number)
-      }
-    }
-
-    invariant every entry in entries {
-      every number: Int {
-        if _rest.rows_left().has(number) { entry.id < number }
-      }
-    }
-
-    // Most bulletins may be for others, so this doesn't copy them.
-    if not row.read(bulletin => includes(state, account, row.key(), bulletin)) { continue }
+  var entries = List<Item>()
+  var bulletin_at = next_bulletin(state, account, after)
+  var notice_at = next_notice(state, account, after)
+  loop {
+    number = earlier(bulletin_at, notice_at) else return Feed { entries, has_more: false }
     if entries.size == limit { return Feed { entries, has_more: true } }
-    entries.push(entry_for(account, row.key(), row.value()))
+
+    if bulletin_at == number {
+      saved = state.bulletins.get(number) else panic("it was just found")
+      entries.push(:incident(entry_for(account, number, saved)))
+      bulletin_at = next_bulletin(state, account, number)
+    } else {
+      saved = state.notices.get(number) else panic("it was just found")
+      entries.push(:maintenance(saved.entry_for(state, account, number)))
+    }
+
+    if notice_at == number { notice_at = next_notice(state, account, number) }
+  }
+}
+
+fn earlier(a: Int?, b: Int?) -> Int? {
+  if (a, b) is (some(one), some(other)) { min(one, other) } else { a else b }
+}
+
+fn next_bulletin(state: State, account: Account, after: Int) -> Int? {
+  for row in state.bulletins.all().after(after) {
+    // Most bulletins may be for others, so this doesn't copy them.
+    if row.read(bulletin => includes(state, account, row.key(), bulletin)) { return row.key() }
   }
 
-  Feed { entries, has_more: false }
+  none
+}
+
+fn next_notice(state: State, account: Account, after: Int) -> Int? {
+  for row in state.notices.all().after(after) {
+    if row.read(saved => saved.is_for(state, account, row.key())) { return row.key() }
+  }
+
+  none
+}
+
+spec fn has_bulletin(state: State, account: Account, number: Int) -> Bool {
+  state.bulletins.row(number) is some(bulletin) and includes(state, account, number, bulletin)
+}
+
+spec fn has_notice(state: State, account: Account, number: Int) -> Bool {
+  state.notices.row(number) is some(saved) and saved.is_for(state, account, number)
 }
 
 spec fn is_for(state: State, account: Account, number: Int) -> Bool {
-  state.bulletins.row(number) is some(bulletin) and includes(state, account, number, bulletin)
+  has_bulletin(state, account, number) or has_notice(state, account, number)
+}
+
+spec fn is_theirs(state: State, account: Account, item: Item) -> Bool {
+  match item {
+    :incident(entry) => has_bulletin(state, account, entry.id) and is_faithful(state, entry)
+    :maintenance(entry) => has_notice(state, account, entry.id)
+  }
 }
 
 // Whether the entry says of its incident what the bulletin with its number does.

@@ -8,7 +8,7 @@ with scenarios
 fn summary(client: TestClient, customer: Str) -> List<Text> {
   reply = client.get("/customers/{customer}/feed")
   sent = json.try_decode<Feed>(reply.body) else panic("that isn't a feed")
-  sent.entries.map(entry => {
+  incident_entries(sent.entries).map(entry => {
     affected = entry.affected.map(each => " {each.product}/{each.region}={each.status.name}")
     "{entry.kind.name}{affected.join("")}"
   })

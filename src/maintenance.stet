@@ -1,19 +1,98 @@
-// Saving maintenance windows.
+// Saving maintenance windows, and deciding which customers are told of each. Notices are saved in
+// the same change as their cause.
 import error
-import ./catalog
+import ./catalog { Offering }
+import ./history { History }
+import ./incident { Message }
+import ./notice { Cause, Notice }
 import ./state { State }
 import ./window { Window }
+import ./wiring { Wiring }
 
 pub fn schedule(edit state: State, now: Moment, id: Str, window: Window, notice_hours: Int) {
   for name in window.components { catalog.check_component(state, name) }
   error.check(window.from < window.until, "`until` has to be after `from`")
   window.check_notice(now, notice_hours)
   state.windows.insert(id, window)
+  judge(edit state, now, [id])
 }
 
-pub fn cancel(edit state: State, now: Moment, id: Str) -> Window {
+pub fn cancel(edit state: State, now: Moment, id: Str, message: Message) -> Window {
   var window = error.found(state.windows.get(id))
   window.cancel(now)
   state.windows.put(id, window)
+  add_notice(edit state, now, id, :cancellation(message), [])
   window
+}
+
+// Call this after changing a link.
+pub fn after_new_links(edit state: State, now: Moment) {
+  judge(edit state, now, state.windows_after(now))
+}
+
+// Call this after saving a customer, who until now used `old_uses`.
+pub fn after_new_uses(edit state: State, now: Moment, name: Str, old_uses: [Offering]) {
+  customer = state.customers.get(name) else panic("the customer was just saved")
+  for id in state.windows_after(now) {
+    affected = notice.affected(state, id, customer.uses.current(), now)
+    if affected == notice.affected(state, id, old_uses, now) { continue }
+
+    newcomers: List<Text> = if state.shown.has((name, id)) { [] } else { [name] }
+    add_notice(edit state, now, id, :new_uses(name), newcomers)
+  }
+}
+
+// Works out what each of these windows would take down by itself, and announces any difference.
+fn judge(edit state: State, now: Moment, ids: [Text]) {
+  if ids.is_empty() { return }
+
+  offerings = state.offerings.all().keys()
+  wiring = Wiring(state.records(), offerings, now)
+  for id in ids {
+    window = state.windows.get(id) else panic("windows are never removed")
+    var changed = Set<Offering>()
+    for i, level in wiring.health_without(window.components) {
+      if set_reach(edit state, now, id, offerings[i], level is :down) {
+        _ = changed.add(offerings[i])
+      }
+    }
+
+    // Whether there's a notice mustn't depend on any customer, since it uses up a number.
+    if changed.is_empty() { continue }
+
+    newcomers = untold_users(state, id, changed)
+    add_notice(edit state, now, id, :new_reach(changed), newcomers)
+  }
+}
+
+// Records whether the window affects the offering from `now` on, and returns whether that's new.
+fn set_reach(edit state: State, now: Moment, id: Str, offering: Offering, affects: Bool) -> Bool {
+  var history = state.reach.get((id, offering)) else History { first: false }
+  if history.at(now) == affects { return false }
+
+  history.set(now, affects)
+  state.reach.put((id, offering), history)
+  true
+}
+
+// The customers who use one of the offerings, and haven't been told of the window.
+fn untold_users(state: State, id: Str, offerings: Set<Offering>) -> List<Text> {
+  var names = List<Text>()
+  for row in state.customers.all() {
+    name = row.key()
+    if state.shown.has((name, id)) { continue }
+    if row.read(customer => customer.uses.current().any(used => offerings.has(used))) {
+      names.push(name)
+    }
+  }
+
+  names
+}
+
+// `newcomers` are the customers for whom this is the first that they hear of the window.
+fn add_notice(edit state: State, now: Moment, id: Str, cause: Cause, newcomers: [Text]) {
+  // Bulletins are numbered by the same ticks, so a feed has one order.
+  number = state.tick(now).micros()
+  state.notices.insert(number, Notice { window: id, cause, posted_at: now })
+  for name in newcomers { state.shown.insert((name, id), number) }
 }

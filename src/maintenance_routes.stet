@@ -66,9 +66,9 @@ fn schedule(engineer: Engineer, request: Request, form: Announcement) -> Respons
 
 data Cancellation is Json { message: Message }
 
-fn cancel(engineer: Engineer, request: Request, id: Str, _form: Cancellation) -> Response {
+fn cancel(engineer: Engineer, request: Request, id: Str, form: Cancellation) -> Response {
   database.write(request, engineer.caller, (state, tx) => {
     now = state.tick(tx.now)
-    http.json_of(200, view(id, maintenance.cancel(edit state, now, id)))
+    http.json_of(200, view(id, maintenance.cancel(edit state, now, id, form.message)))
   })
 }

@@ -6,7 +6,7 @@ import random { Rng }
 import ./access { Account }
 import ./catalog { Name, Need }
 import ./downtime
-import ./feed { Entry }
+import ./feed { Entry, Item }
 import ./health { Health }
 import ./history { History }
 import ./incident { Damage, Incident, Revision }
@@ -115,7 +115,7 @@ type Run {
   rng: Rng,
   model: Model,
   state: State = empty_state(),
-  feeds: List<List<Entry>> = List.filled(customer_count, List<Entry>()),  // As they were last read.
+  feeds: List<List<Item>> = List.filled(customer_count, List<Item>()),  // As they were last read.
 }
 
 fn Run.between(edit self, first: Int, last: Int) -> Int { first + @rng.below(last - first + 1) }
@@ -304,15 +304,15 @@ fn Run.check_downtime(self, period: Span, customer: Int, account: Account) {
 }
 
 // Reads on from the last entry that was seen, in small pages.
-fn Run.new_entries(edit self, seen: [Entry], account: Account) -> List<Entry> {
-  var added = List<Entry>(), after = seen.last()?.id else 0
+fn Run.new_entries(edit self, seen: [Item], account: Account) -> List<Item> {
+  var added = List<Item>(), after = seen.last()?.id() else 0
   loop {
     limit = PageSize(@between(1, 2))
     page = feed.page(@state, account, after, limit)
     expect added.is_empty() or not page.entries.is_empty()
     added.extend(page.entries)
     if not page.has_more { return added }
-    after = added.last()?.id else panic("a page that has more is full")
+    after = added.last()?.id() else panic("a page that has more is full")
   }
 }
 
@@ -326,7 +326,7 @@ fn Run.check_feed(edit self, slot: Int, customer: Int, account: Account, posted:
     affected = @model.affected(which, slot, customer)
     post_kind = if posted is some((about, kind)) and about == which { some(kind) } else { none }
     phases = @model.phases(which, slot, customer)
-    last = seen.last_where(entry => entry.incident == "{which}")
+    last = feed.incident_entries(seen).last_where(entry => entry.incident == "{which}")
     is_due = if last is some(entry) {
       post_kind is not none or affected_in(entry) != affected
     } else {
@@ -335,7 +335,7 @@ fn Run.check_feed(edit self, slot: Int, customer: Int, account: Account, posted:
 
     resolved_at = if modeled.end < slot_count { some(@model.times[modeled.end]) } else { none }
     details = ("Trouble {which}", copy modeled.message, @model.times[modeled.start], resolved_at)
-    about_it = added.filter(entry => entry.incident == "{which}")
+    about_it = feed.incident_entries(added).filter(entry => entry.incident == "{which}")
     expect about_it.size == if is_due { 1 } else { 0 }
     for entry in about_it {
       expect entry.kind == (post_kind else :impact_changed) and affected_in(entry) == affected

@@ -7,6 +7,7 @@ import ./catalog { Needs, Offering }
 import ./customers { Customer }
 import ./history { History }
 import ./incident { Incident }
+import ./notice { Notice }
 import ./spans { Span }
 import ./window { Window }
 
@@ -30,6 +31,15 @@ pub WindowIndexes is store.Indexes<Text, Window> {
   fn add_keys(edit self, _id: Text, window: Window) { @ends.add(window.span().until) }
 }
 
+// A notice's window, and the customer that it's for, or "" if it isn't for just one.
+pub data NoticeIndexes { audience: store.Index<(Text, Text)> }
+
+pub NoticeIndexes is store.Indexes<Int, Notice> {
+  fn add_keys(edit self, _number: Int, notice: Notice) {
+    @audience.add((notice.window, if notice.cause is :new_uses(name) { name } else { "" }))
+  }
+}
+
 pub type State {
   pub components: store.Table<Text, History<Needs>> = store.Table(),
   pub offerings: store.Table<Offering, History<Needs>> = store.Table(),
@@ -38,9 +48,12 @@ pub type State {
   pub employers: store.Table<Text, Text> = store.Table(),
   pub incidents: store.Table<Text, Incident, store.InMemory, IncidentIndexes> = store.Table(),
   pub bulletins: store.Table<Int, Bulletin> = store.Table(),
-  // By customer and incident, the number of the bulletin that first showed it to them.
+  // By customer and incident or window, the number of the entry that first showed it to them.
   pub shown: store.Table<(Text, Text), Int> = store.Table(),
   pub windows: store.Table<Text, Window, store.InMemory, WindowIndexes> = store.Table(),
+  // By window and offering, whether the one affected the other. With no row, it never has.
+  pub reach: store.Table<(Text, Offering), History<Bool>> = store.Table(),
+  pub notices: store.Table<Int, Notice, store.InMemory, NoticeIndexes> = store.Table(),
   last_tick: Moment = Moment.epoch(),
 }
 
@@ -96,6 +109,10 @@ pub spec fn State.extends_feeds(self, before: State) -> Bool {
       identical(@bulletins.row(number), before.bulletins.row(number))
         or (before.bulletins.row(number) is none and earlier < number <= latest)
     }
+    and every number: Int {
+      identical(@notices.row(number), before.notices.row(number))
+        or (before.notices.row(number) is none and earlier < number <= latest)
+    }
     and every key: (Text, Text) {
       @shown.row(key) == before.shown.row(key)
         or (before.shown.row(key) is none
@@ -119,6 +136,8 @@ pub State is saved_state.Stored {
       bulletins,
       shown,
       windows,
+      reach,
+      notices,
       last_tick: _,
     } = after
 
@@ -145,12 +164,15 @@ pub State is saved_state.Stored {
     tx.guard_rule(
       "only staff add to feeds",
       bulletins.all_changes(before.bulletins, (_, _, _) => is_staff)
+        and notices.all_changes(before.notices, (_, _, _) => is_staff)
+        and reach.all_changes(before.reach, (_, _, _) => is_staff)
         and shown.all_changes(before.shown, (_, _, _) => is_staff),
     )
 
     kept_shown = tx.keeps_rule(
       "what customers were shown is never taken back",
       bulletins.all_old_rows(before.bulletins, _ => false)
+        and notices.all_old_rows(before.notices, _ => false)
         and shown.all_old_rows(before.shown, _ => false),
     )
     proved require kept_shown
@@ -160,6 +182,7 @@ pub State is saved_state.Stored {
     kept_end = tx.keeps_rule(
       "a feed only grows at its end",
       bulletins.all_changes(before.bulletins, (number, _, _) => earlier < number <= latest)
+        and notices.all_changes(before.notices, (number, _, _) => earlier < number <= latest)
         and shown.all_changes(
           before.shown,
           (_, _, first) => first is some(number) and earlier < number <= latest,
@@ -198,6 +221,18 @@ pub State is saved_state.Stored {
       windows.all_changes(before.windows, (_, was, now) => keeps_window(was, now, present)),
     )
     proved require kept_windows
+
+    // Otherwise an old entry could change, or past downtime become planned.
+    tx.guard_rule(
+      "nothing about a window is dated back",
+      notices.all_changes(
+        before.notices,
+        (_, _, added) => added is some(notice) and present <= notice.posted_at,
+      )
+        and reach.all_changes(before.reach, (_, was, now) => {
+          now is not none and keeps_past(some(copy was else History { first: false }), now, present)
+        }),
+    )
 
     kept_order = tx.keeps_rule(
       "a history's changes are in order of time",

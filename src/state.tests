@@ -248,6 +248,50 @@ test "a window can only be cancelled, from now up to its end" {
   expect broken_rule(before, :owner, state => state.windows.put("1", window_until(2))) == rule
 }
 
+fn notice_at(n: Int) -> Notice {
+  Notice { window: "1", cause: :new_uses("acme"), posted_at: hour(n) }
+}
+
+fn add_notice(edit state: State, notice: Notice) {
+  number = state.tick(hour(0)).micros()
+  state.notices.put(number, notice)
+}
+
+test "only staff add notices, or change what a window affects" {
+  (role, is_notice) = (each(Role.all), each(false, true))
+  broken = broken_rule(State { last_tick: hour(-1) }, role, state => {
+    if is_notice {
+      add_notice(edit state, notice_at(0))
+    } else {
+      state.reach.put(("1", mail), by_turns([false, true], [0]))
+    }
+  })
+
+  expect (broken is none) == (role is not :customer)
+}
+
+test "a notice is never edited or removed, or added behind another" {
+  var before = State { last_tick: hour(-1) }
+  add_notice(edit before, notice_at(0))
+  rule = "what customers were shown is never taken back"
+  expect broken_rule(before, :owner, state => state.notices.remove(0)) == rule
+  expect broken_rule(before, :owner, state => state.notices.put(0, notice_at(1))) == rule
+  expect broken_rule(before, :owner, state => state.notices.put(-1, notice_at(1)))
+    == "a feed only grows at its end"
+}
+
+test "nothing about a window is dated back" {
+  var before = State { last_tick: hour(-3) }
+  before.reach.put(("1", mail), by_turns([false, true], [-3]))
+  rule = "nothing about a window is dated back"
+  expect broken_rule(before, :owner, state => add_notice(edit state, notice_at(-1))) == rule
+  expect broken_rule(before, :owner, state => state.reach.remove(("1", mail))) == rule
+  for id in ["1", "2"] {
+    history = by_turns([false, true], [-3, -1])
+    expect broken_rule(before, :owner, state => state.reach.put((id, mail), history)) == rule
+  }
+}
+
 test "the service's time doesn't go back with the machine's" {
   var state = State {}
   noon = Moment.epoch() + 12h

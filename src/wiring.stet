@@ -176,6 +176,12 @@ pub fn Wiring.effects(
   effects
 }
 
+// Returns how each offering would be if just these components were down.
+pub fn Wiring.health_without(self, components: [Name]) -> List<Health> {
+  damage = Map.of(components, name => (copy name, Health.down))
+  copy @network.health(@by_node(damage))[@first_offering..]
+}
+
 fn Wiring.by_node(self, damage: Damage) -> List<Health> {
   claim if @has_own_places() { @is_by_node(result, damage) }
 

@@ -1,0 +1,3 @@
+pub fn incident_entries(items: [Item]) -> List<Entry> {
+  items.filter_map(item => if item is :incident(entry) { copy entry } else { none })
+}

@@ -1,0 +1,154 @@
+// Who is told of a window.
+import json
+import tasks
+import server/scenarios { TestClient }
+import ./april {
+  announce, call_off, chat, either_db, mail, put, put_customer, user_at, with_engineer,
+}
+import ./scenes { log_in }
+
+with scenarios
+
+const only_db_a = `{"needs":[{"all_of":["db-a"]}]}`
+
+// Each entry's kind and products, as in "maintenance_announced chat mail".
+fn summary(client: TestClient, customer: Str) -> List<Text> {
+  reply = client.get("/customers/{customer}/feed")
+  List.filled_by(reply.int_at("entries.size"), i => {
+    products = List.filled_by(reply.int_at("entries.{i}.affected.size"), j => {
+      " {reply.text_at("entries.{i}.affected.{j}.product")}"
+    })
+
+    reply.text_at("entries.{i}.kind") + products.join("")
+  })
+}
+
+test "a window and its cancellation go to those whose products it would take down" {
+  with_engineer(eve => {
+    id = announce(eve, ["web", "db-a"])
+    cancelled_at = call_off(eve, id).text_at("cancelled_at")
+    expect summary(eve, "acme") == ["maintenance_announced chat", "maintenance_cancelled"]
+    expect summary(eve, "bolt") == []
+
+    ann = log_in("ann")
+    feed = ann.get("/customers/acme/feed")
+    expect feed.json_at("entries.0")
+      == json.object()
+        .put("id", feed.int_at("entries.0.id"))
+        .put("kind", "maintenance_announced")
+        .put("posted_at", feed.text_at("entries.0.posted_at"))
+        .put("maintenance", id)
+        .put("title", "Upgrade")
+        .put("message", "Planned work")
+        .put("from", "2027-04-10T02:00:00.000Z")
+        .put("until", "2027-04-10T04:00:00.000Z")
+        .put("affected", [Offering { product: "chat", region: "eu" }])
+        .finish()
+    expect feed.text_at("entries.1.message") == "Called off"
+    expect feed.text_at("entries.1.posted_at") == cancelled_at
+    expect ann.get("/customers/acme/incidents/{id}").status() == 404
+  })
+}
+
+test "each window is judged alone, whatever other windows and incidents say" {
+  with_engineer(eve => {
+    _ = eve.post(
+      "/incidents",
+      `{"title":"Trouble","message":"Looking","components":{"db-b":"down"}}`,
+    )
+    for replica in ["db-a", "db-b"] { _ = announce(eve, [replica]) }
+    expect summary(eve, "acme") == [] and summary(eve, "bolt") == []
+  })
+}
+
+test "a changed link announces a window and takes it back, and the cancellation still follows" {
+  with_engineer(eve => {
+    (root, id) = (log_in("root"), announce(eve, ["db-a"]))
+    for links in [only_db_a, only_db_a, either_db] { put(root, "/products/mail/regions/eu", links) }
+    _ = call_off(eve, id)
+    for name in ["acme", "bolt"] {
+      expect summary(eve, name)
+        == ["maintenance_announced mail", "maintenance_changed", "maintenance_cancelled"]
+    }
+  })
+}
+
+test "a component's link is a change to one customer, and the first that another hears" {
+  with_engineer(eve => {
+    _ = announce(eve, ["web", "db-a"])
+    put(log_in("root"), "/components/db-b", only_db_a)
+    expect summary(eve, "acme") == ["maintenance_announced chat", "maintenance_changed chat mail"]
+    expect summary(eve, "bolt") == ["maintenance_announced mail"]
+  })
+}
+
+test "a change of uses is news only if it alters the customer's list" {
+  with_engineer(eve => {
+    root = log_in("root")
+    _ = announce(eve, ["web"])
+    for uses in [Text(chat), "{chat},{mail}", mail, "", chat] { put_customer(root, "bolt", uses) }
+    put_customer(root, "cove", chat, since: "01-01T00:00")
+    expect summary(eve, "bolt")
+      == ["maintenance_announced chat", "maintenance_changed", "maintenance_changed chat"]
+    for name in ["acme", "cove"] { expect summary(eve, name) == ["maintenance_announced chat"] }
+  })
+}
+
+test "a window that has ended sends nothing more" {
+  is_cancelled = each(false, true)
+  with_engineer(eve => {
+    id = announce(eve, ["web", "db-a"])
+    if is_cancelled { _ = call_off(eve, id) }
+    root = user_at("root", if is_cancelled { "01:00" } else { "04:00" })
+    before = root.get("/customers/acme/feed").body
+    put(root, "/products/mail/regions/eu", only_db_a)
+    put_customer(root, "acme", "")
+    put_customer(root, "cove", chat, since: "01-01T00:00")
+    expect root.get("/customers/acme/feed").body == before
+    expect summary(root, "bolt") == [] and summary(root, "cove") == []
+  })
+}
+
+test "windows and incidents are paged in one order" {
+  with_engineer(eve => {
+    id = announce(eve, ["web"])
+    slow = `{"title":"Trouble","message":"Looking","components":{"web":"slow"}}`
+    incident = eve.post("/incidents", slow).text_at("id")
+    _ = call_off(eve, id)
+    _ = eve.post("/incidents/{incident}/resolution", `{"message":"Fixed"}`)
+
+    var after = 0
+    for kind in ["maintenance_announced", "opened", "maintenance_cancelled", "resolved"] {
+      page = eve.get("/customers/acme/feed?limit=1&after={after}")
+      expect page.int_at("entries.size") == 1 and page.text_at("entries.0.kind") == kind
+      expect page.json_at("has_more") == "{kind != "resolved"}"
+      after = page.int_at("entries.0.id")
+    }
+  })
+}
+
+test "a window, a link and a new customer at once tell each customer once" {
+  with_engineer(eve => {
+    root = log_in("root")
+    _ = simulate(only: [], () => tasks.map_index(3, step => match step {
+      0 => _ = announce(eve, ["db-a"])
+      1 => put(root, "/products/mail/regions/eu", only_db_a)
+      else => put_customer(root, "cove", mail, since: "01-01T00:00")
+    }))
+
+    for name in ["bolt", "cove"] { expect summary(eve, name) == ["maintenance_announced mail"] }
+  })
+}
+
+test "whatever fails, a window is saved with its entry, and a retry repeats neither" {
+  set_time_limit(5m)
+  with_engineer(eve => {
+    (once, form) = (eve.with_header("idempotency-key", "key"), april.window_form(["web"]))
+    reply = simulate(() => once.post("/maintenance", form))
+    saved = eve.get("/maintenance").int_at("items.size")
+    expect summary(eve, "acme").size == saved and (saved == 1 or reply.end is not :status(201))
+
+    expect once.post("/maintenance", form).status() == 201
+    expect summary(eve, "acme") == ["maintenance_announced chat"]
+  })
+}
