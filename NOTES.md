@@ -1,7 +1,7 @@
 # Notes
 
 ## Open questions
-None.
+- Is "5,400 planned seconds" after the correction in the statements ticket's case 2 a slip? Chat is then down from 01:45 to 04:30, so all of the window from 02:00 to 04:00 is planned, and the service says 7,200. With 5,400, half an hour of downtime would be neither planned nor unplanned, which breaks rules 3 and 10. The case's other figures (three outages, 2,700 unplanned and "99.895") are met.
 
 ## Rules that must always hold
 1. I'm never told that I'm down while a working alternative covers the failed component.

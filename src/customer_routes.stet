@@ -8,6 +8,7 @@ import ./feed { Feed }
 import ./paging { PageSize }
 import ./spans { Span, Stated }
 import ./state { State, database }
+import ./statement { Statement }
 import ./status { Status }
 import ./timeline { Timeline }
 
@@ -16,6 +17,7 @@ pub fn add_routes(edit router: http.Router<Text>) {
   router.read("GET /customers/:name/downtime", show_downtime)
   router.read("GET /customers/:name/feed", show_feed)
   router.read("GET /customers/:name/incidents/:id", show_timeline)
+  router.read("GET /customers/:name/statements/:month", show_statement)
 }
 
 fn show_status(caller: SignedIn<Text>, request: Request, name: Str) -> Status {
@@ -43,6 +45,11 @@ fn show_feed(caller: SignedIn<Text>, request: Request, name: Str, place: Place) 
 fn show_timeline(caller: SignedIn<Text>, request: Request, name: Str, id: Str) -> Timeline {
   clock = Clock.now()
   database.read(request, state => timeline_for(state, caller, name, id, clock))
+}
+
+fn show_statement(caller: SignedIn<Text>, request: Request, name: Str, month: Str) -> Statement {
+  clock = Clock.now()
+  database.read(request, state => statement_for(state, caller, name, month, clock))
 }
 
 // privacy.stet proves that these replies don't depend on another customer's account. So whatever
@@ -80,4 +87,14 @@ pub fn timeline_for(
   clock: Moment,
 ) -> Timeline {
   timeline.of(state, access.account_for(state, caller, name), id, state.now(clock))
+}
+
+pub fn statement_for(
+  state: State,
+  caller: SignedIn<Text>,
+  name: Str,
+  month: Str,
+  clock: Moment,
+) -> Statement {
+  statement.of(state, access.account_for(state, caller, name), month, state.now(clock))
 }

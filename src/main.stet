@@ -49,7 +49,7 @@ pub fn main() {
   http_config = http.Config {
     max_body: 65_536,
     staff_role: Role.admin.rank,
-    logged_params: ["id", "name", "product", "region"],
+    logged_params: ["id", "name", "product", "region", "month"],
   }
 
   // Check the settings first, since opening the data may upgrade it, and that can't be undone.

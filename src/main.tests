@@ -100,6 +100,7 @@ fn set_up_customer(name: Str) -> access_test.Customer {
   cancellation = "/maintenance/{engineer.post("/maintenance", work).text_at("id")}/cancellation"
   expect engineer.post(cancellation, `{"message":"NAME"}`.replace("NAME", name)).status() == 200
   expect engineer.post("/maintenance", work).status() == 201
+  expect user.get("/customers/{name}/statements/2027-03").status() == 200
   access_test.Customer {
     people: [user],
     staff: [root, engineer],
