@@ -2,6 +2,7 @@
 // stranger have to be sent the same bytes in both, by every route.
 import server/scenarios { anonymous }
 import server/two_worlds
+import ./april
 import ./scenes { World, today, with_server }
 
 with scenarios
@@ -37,6 +38,13 @@ fn uncover_both_regions(world: World) {
   world.correct(world.eve.post("/incidents", others).text_at("id"), "07:05")
 }
 
+// Zeta may be told of either window, and a link then widens the one that cove hadn't heard of.
+fn widen_a_window(world: World, everywhere: Str) {
+  _ = april.announce(world.eve, ["storage", "db-c"])
+  april.put(world.root, "/components/db-d", `{"needs":[{"all_of":["db-c"]}]}`)
+  expect april.call_off(world.eve, everywhere).status() == 200
+}
+
 const staff_writes: List<Text> = [
   "POST /users",
   "DELETE /users/:id",
@@ -63,6 +71,7 @@ test "a customer's replies don't depend on another customer's account" {
     outsiders = [cy, anonymous()]
     if secret is :change_during_outage | :user { _ = root.put("/customers/zeta", account(in_eu)) }
     _ = world.open("auth", "slow", "08:00")
+    window = april.announce(world.eve, ["auth"])
 
     _ = match secret {
       :existence =>
@@ -89,11 +98,15 @@ test "a customer's replies don't depend on another customer's account" {
     }
 
     uncover_both_regions(world)
-    expect cy.get("/customers/cove/feed").int_at("entries.size") == 3
+    expect cy.get("/customers/cove/feed").int_at("entries.size") == 4
+    widen_a_window(world, window)
+    expect cy.get("/customers/cove/feed").int_at("entries.size") == 6
     _ = cy.post("/password", `{"password":"zoe password","new_password":"a new password"}`)
     for name in ["cove", "zeta"] {
       worlds.also_get(
-        ["status", "downtime", "feed", "feed?limit=1"].map(view => "/customers/{name}/{view}")
+        ["status", "downtime", "feed", "feed?limit=1", "statements/2027-03"].map(
+          view => "/customers/{name}/{view}"
+        )
       )
     }
   })

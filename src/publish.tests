@@ -10,11 +10,15 @@ import ./feed { Entry, Item }
 import ./health { Health }
 import ./history { History }
 import ./incident { Damage, Incident, Revision }
+import ./maintenance
+import ./notice
 import ./paging { PageSize }
 import ./posts
 import ./state { empty_state }
+import ./statement { Outage, ProductUptime }
 import ./status
 import ./timeline
+import ./window { Window }
 
 const component_count = 5
 const node_count = 9  // The nodes after the components are two products, each in two regions.
@@ -29,11 +33,23 @@ data ModelNeed { is_one_enough: Bool, components: List<Int> }
 // `levels` is by slot, and then by node.
 data ModelIncident { start: Int, end: Int, levels: List<List<Int>>, message: Text }
 
+data ModelEntry { slot: Int, kind: notice.Kind, nodes: List<Int> }
+
+data ModelWindow {
+  from: Int,
+  until: Int,
+  components: List<Int>,
+  is_cancelled: Bool = false,
+  // By customer.
+  entries: List<List<ModelEntry>> = List.filled(customer_count, List<ModelEntry>()),
+}
+
 data Model {
   times: List<Moment>,                 // When each slot begins, and when the last one ends.
   needs: List<List<List<ModelNeed>>>,  // By slot and node.
   uses: List<List<List<Int>>>,         // By slot and customer.
   incidents: List<ModelIncident> = [],
+  windows: List<ModelWindow> = [],
   // How many of each have been recorded so far.
   components: Int = 0,
   offerings: Int = 0,
@@ -93,6 +109,89 @@ fn Model.phases(self, which: Int, now: Int, customer: Int) -> List<(Moment, Text
 fn Model.leads_to(self, slot: Int, node: Int, goal: Int) -> Bool {
   node == goal
     or @needs[slot][node].any(need => need.components.any(other => @leads_to(slot, other, goal)))
+}
+
+fn ModelWindow.has_ended(self, slot: Int) -> Bool { @is_cancelled or @until <= slot }
+
+fn Model.would_fail(self, slot: Int, node: Int, failed: [Int]) -> Bool {
+  failed.has(node) or @needs[slot][node].any(need => {
+    lost = need.components.count(other => @would_fail(slot, other, failed))
+    if need.is_one_enough { lost == need.components.size } else { lost > 0 }
+  })
+}
+
+// Gives an entry to each customer whose list for a window isn't the one that they last got.
+fn Model.send_lists(edit self, slot: Int) {
+  for which in 0..@windows.size {
+    if @windows[which].has_ended(slot) { continue }
+
+    for customer in 0..@customers {
+      nodes =
+        @uses[slot][customer].filter(node => @would_fail(slot, node, @windows[which].components))
+      edit entries = @windows[which].entries[customer]
+      if nodes == (entries.last()?.nodes else []) { continue }
+
+      kind: notice.Kind = if entries.is_empty() {
+        :maintenance_announced
+      } else {
+        :maintenance_changed
+      }
+
+      entries.push(ModelEntry { slot, kind, nodes })
+    }
+  }
+}
+
+fn Model.is_planned(self, slot: Int, customer: Int, node: Int) -> Bool {
+  @windows.any(window => {
+    latest = window.entries[customer].last_where(entry => entry.slot <= slot)
+    window.from <= slot < window.until and latest is some(entry) and entry.nodes.has(node)
+  })
+}
+
+// Returns none if the customer didn't use the offering in the period.
+fn Model.uptime(self, period: Span, customer: Int, node: Int) -> ProductUptime? {
+  var used = 0, planned_micros = 0, unplanned_micros = 0, outages = List<Outage>()
+  for slot in 0..slot_count {
+    (from, until) = (max(@times[slot], period.from), min(@times[slot + 1], period.until))
+    if until <= from or not @uses[slot][customer].has(node) { continue }
+
+    length = (until - from).micros()
+    used += length
+    if not @is_bad(slot, node, down) { continue }
+
+    planned = @is_planned(slot, customer, node)
+    if planned { planned_micros += length } else { unplanned_micros += length }
+    if outages.last()?.until != from or outages.last()?.planned != planned {
+      outages.push(Outage { from, until, planned, incidents: [] })
+    }
+
+    edit outage = outages[outages.size - 1]
+    outage.until = until
+    for which in 0..@incidents.size {
+      if @effect(which, slot, customer, node) == down {
+        _ = outage.incidents.push_unique(Frozen.of(statement.Cause {
+          id: "{which}",
+          title: "Trouble {which}",
+        }))
+      }
+    }
+
+    outage.incidents.sort_by(cause => cause.id[..])
+  }
+
+  if used == 0 { return none }
+
+  thousandths = 100_000 - (100_000 * unplanned_micros).ceil_div(used)
+  ProductUptime {
+    product: offering_of(node).product,
+    region: offering_of(node).region,
+    used_seconds: used / 1_000_000,
+    planned_seconds: planned_micros / 1_000_000,
+    unplanned_seconds: unplanned_micros / 1_000_000,
+    uptime: (F64(thousandths) / 1_000.0).to_fixed(3),
+    outages,
+  }
 }
 
 fn offering_of(node: Int) -> Offering {
@@ -249,6 +348,76 @@ fn Run.post(edit self, slot: Int) -> (Int, Kind) {
   (which, kind)
 }
 
+fn Run.schedule(edit self, slot: Int) {
+  from = min(@between(slot, slot + 3), slot_count - 1)
+  until = @between(from + 1, slot_count)
+  var components = List<Int>()
+  for _ in 0..@between(1, 3) { components.push(@rng.below(@model.components)) }
+
+  id = "w{@model.windows.size}"
+  window = Window {
+    title: id,
+    message: "Planned",
+    components: components.map(node => Name.of("n{node}") else panic("it's a name")),
+    from: @model.times[from],
+    until: @model.times[until],
+  }
+
+  maintenance.schedule(edit @state, @model.times[slot], id, window, 0)
+  @model.windows.push(ModelWindow { from, until, components })
+}
+
+fn Run.cancel(edit self, slot: Int) {
+  if @model.windows.is_empty() { return }
+
+  (now, which) = (@model.times[slot], @rng.below(@model.windows.size))
+  if @model.windows[which].has_ended(slot) {
+    expect maintenance.cancel(edit @state, now, "w{which}", "Off") fails error.Error {
+      status: 409,
+      ..,
+    }
+
+    return
+  }
+
+  _ = maintenance.cancel(edit @state, now, "w{which}", "Off")
+  @model.windows[which].is_cancelled = true
+  for edit entries in @model.windows[which].entries {
+    if not entries.is_empty() {
+      entries.push(ModelEntry { slot, kind: :maintenance_cancelled, nodes: [] })
+    }
+  }
+}
+
+// `check_feed` has just read the feed.
+fn Run.check_notices(self, customer: Int) {
+  expect @feeds[customer].map(item => item.id()).is_sorted()
+  for which, window in @model.windows {
+    sent = @feeds[customer].filter_map(item => {
+      if item is :maintenance(entry) and entry.maintenance == "w{which}" {
+        copy entry
+      } else {
+        none
+      }
+    })
+
+    expect sent.size == window.entries[customer].size
+    for i, modeled in window.entries[customer] {
+      expect sent[i] == notice.Entry {
+        id: sent[i].id,
+        kind: modeled.kind,
+        posted_at: @model.times[modeled.slot],
+        maintenance: "w{which}",
+        title: "w{which}",
+        message: if modeled.kind is :maintenance_cancelled { "Off" } else { "Planned" },
+        from: @model.times[window.from],
+        until: @model.times[window.until],
+        affected: modeled.nodes.map(offering_of),
+      }
+    }
+  }
+}
+
 fn Run.check_status(self, slot: Int, customer: Int, account: Account) {
   shown = status.of(@state.records(), account.customer, @model.times[slot])
   expected = @model.uses[slot][customer].map(node => {
@@ -301,6 +470,10 @@ fn Run.check_downtime(self, period: Span, customer: Int, account: Account) {
     == by_offering
       .map((label, micros) => (copy label, micros / 1_000_000, micros / 60_000_000))
       .sorted()
+
+  nodes = List.filled_by(node_count - component_count, i => component_count + i)
+  expect statement.products(@state, account, period)
+    == nodes.filter_map(node => @model.uptime(period, customer, node))
 }
 
 // Reads on from the last entry that was seen, in small pages.
@@ -393,7 +566,7 @@ fn Run.add_cut(edit self) {
   }
 }
 
-fn compare_one_history(seed: u64, cuts: Int = 0) {
+fn compare_one_history(seed: u64, cuts: Int = 0, has_windows: Bool = false) {
   var run = Run(seed)
   for _ in 0..cuts { run.add_cut() }
 
@@ -403,18 +576,26 @@ fn compare_one_history(seed: u64, cuts: Int = 0) {
 
   for slot in first_slot..slot_count {
     var posted: (Int, Kind)? = none
-    match if slot == first_slot { 0 } else { run.rng.below(10) } {
-      0 | 1 => run.put_customer(slot)
+    match if slot == first_slot {
+      0
+    } else {
+      run.rng.below(if has_windows { 16 } else { 10 })
+    } {
+      0 | 1 | 10 => run.put_customer(slot)
       2 => run.put_component(slot, min(run.rng.below(component_count), run.model.components))
-      3 => run.put_offering(slot, run.rng.below(node_count - component_count))
+      3 | 11 => run.put_offering(slot, run.rng.below(node_count - component_count))
+      12..=14 => run.schedule(slot)
+      15 => run.cancel(slot)
       else => posted = run.post(slot)
     }
 
+    run.model.send_lists(slot)
     for customer in 0..run.model.customers {
       stored = run.state.customers.get("c{customer}") else panic("it was added")
       account = access.fake_account("c{customer}", stored)
       run.check_status(slot, customer, account)
       run.check_feed(slot, customer, account, posted)
+      run.check_notices(customer)
 
       (one, other) = (run.draw_time(slot), run.draw_time(slot))
       run.check_downtime(Span { from: min(one, other), until: max(one, other) }, customer, account)
@@ -436,6 +617,11 @@ test "all that customers see agrees with the model, in 100 histories that are cu
   compare_one_history(u64(each(1_500..1_600)), cuts: 8)
 }
 
+test "all that customers see agrees with the model, in 1,000 fixed histories with windows" {
+  seed = each(1_600..2_600)
+  compare_one_history(u64(seed), cuts: if seed % 50 == 0 { 8 } else { 0 }, has_windows: true)
+}
+
 test "all that customers see agrees with the model, in new histories" (seed: u64) {
-  compare_one_history(seed)
+  for has_windows in [false, true] { compare_one_history(seed, has_windows: has_windows) }
 }
