@@ -8,10 +8,13 @@ import ./feed
 import ./health { Health }
 import ./history { History }
 import ./incident { Damage, Incident }
+import ./maintenance
 import ./posts
 import ./spans { Span }
 import ./state { State, empty_state }
+import ./statement
 import ./timeline
+import ./window { Window }
 
 const began = Moment.from_seconds(1_800_000_000)
 
@@ -95,7 +98,7 @@ fn Backdating.prepare(self, edit state: State, now: Moment, component: Name) {
 }
 
 // Each request that can reach back in time.
-type Reach = post(Backdating) | new_customer | total | course
+type Reach = post(Backdating) | new_customer | total | course | statement
 
 const old_count = 2_000
 
@@ -115,6 +118,10 @@ fn reach_back(edit state: State, reach: Reach, now: Moment) {
       phases = timeline.of(state, account(state, "acme"), "both", now).affected
       expect phases.size == 100 and phases.all(phase => phase.from == began and phase.until is none)
     }
+    :statement => {
+      products = statement.of(state, account(state, "acme"), "2027-01", now).products
+      expect products.size == 100 and products.all(each => each.uptime == "100.000")
+    }
   }
 
   expect state.shown.count_under("acme") == old_count + 1
@@ -123,13 +130,19 @@ fn reach_back(edit state: State, reach: Reach, now: Moment) {
 // All that the old incidents did to the products would take several times this limit.
 test "no request holds all of a long history's impact at once" {
   set_time_limit(120s)
-  reach = each(Backdating.all.map(one => Reach.post(one)) + [:new_customer, :total, :course])
+  reach =
+    each(Backdating.all.map(one => Reach.post(one)) + [:new_customer, :total, :course, :statement])
   var before = set_up(100)
   add_old_incidents(edit before, old_count, "main")
   now = began + 1m * old_count
   match reach {
     :post(backdating) => backdating.prepare(edit before, now, "spare")
     :new_customer | :total => open(edit before, now, "long", "spare", began)
+    // The old incidents only make the products slow, or the reply itself would list them all.
+    :statement => {
+      slow = Map<Name, Health>.of_pairs([("spare", :slow)])
+      posts.open(edit before, now, "long", Incident(now, "Trouble", "Looking", slow, began))
+    }
     :course => {
       both = Map<Name, Health>.of_pairs([("main", :down), ("spare", :down)])
       posts.open(edit before, now, "both", Incident(now, "Outage", "Looking", both, began))
@@ -163,5 +176,29 @@ test "a post isn't held up by old incidents that it has nothing to do with" {
     var state = copy before
     backdating.post(edit state, now + 1s, "new")
     expect state.shown.size() == 0
+  })
+}
+
+// A copy of each window's message or products would take 100 MB more.
+test "a new customer or product saves little for each window" {
+  var before = set_up(999)
+  window = Window {
+    title: "Upgrade",
+    message: "m".repeat(10_000),
+    components: ["main", "spare"],
+    from: began + 24h,
+    until: began + 25h,
+  }
+
+  for i in 0..50 { maintenance.schedule(edit before, began, "w{i}", window, 24) }
+
+  tasks.isolated(limits: tasks.Limits { memory: 32 << 20 }, () => {
+    var state = copy before
+    catalog.put_offering(edit state, began + 1s, product(999), [Need.all_of(["main"])])
+    for i in 0..200 {
+      _ = customers.put(edit state, began + 2s, "c{i}", List.filled_by(100, product), none)
+    }
+
+    expect feed.page(state, account(state, "c199"), 0, 200).entries.size == 50
   })
 }

@@ -1,6 +1,6 @@
 // The routes by which a customer reads their own account.
 import error
-import server/http { Request, SignedIn }
+import server/http { Request, Response, SignedIn }
 import server/verbs { Verbs }
 import ./access
 import ./downtime { Downtime }
@@ -17,7 +17,11 @@ pub fn add_routes(edit router: http.Router<Text>) {
   router.read("GET /customers/:name/downtime", show_downtime)
   router.read("GET /customers/:name/feed", show_feed)
   router.read("GET /customers/:name/incidents/:id", show_timeline)
-  router.read("GET /customers/:name/statements/:month", show_statement)
+
+  // A statement isn't paged, and has an outage for each time that each product was down.
+  router.with(http.Options { memory: 1 << 30 }, group => {
+    group.read("GET /customers/:name/statements/:month", show_statement)
+  })
 }
 
 fn show_status(caller: SignedIn<Text>, request: Request, name: Str) -> Status {
@@ -47,9 +51,14 @@ fn show_timeline(caller: SignedIn<Text>, request: Request, name: Str, id: Str) -
   database.read(request, state => timeline_for(state, caller, name, id, clock))
 }
 
-fn show_statement(caller: SignedIn<Text>, request: Request, name: Str, month: Str) -> Statement {
+fn show_statement(caller: SignedIn<Text>, request: Request, name: Str, month: Str) -> Response {
   clock = Clock.now()
-  database.read(request, state => statement_for(state, caller, name, month, clock))
+
+  // A bad month's JSON takes too long to write without letting other requests run, as a read does.
+  database.read(
+    request,
+    state => http.json_of(200, statement_for(state, caller, name, month, clock)),
+  )
 }
 
 // privacy.stet proves that these replies don't depend on another customer's account. So whatever

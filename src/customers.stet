@@ -10,13 +10,18 @@ import ./spans { Span }
 pub type Uses = List<Offering> where it.size <= 100, "can have at most 100 entries"
 
 // They use nothing before `since`. Each list is sorted, and has no repeats.
-pub data Customer { since: Moment, uses: History<List<Offering>> }
+pub data Customer {
+  since: Moment,
+  uses: History<List<Offering>>,
+  added_at: Moment = Moment.epoch(),  // Rows that lack it are older than every window.
+}
 
 // Adds a customer, or replaces what they use from `now` on. A new one may be dated back to `since`.
 pub fn put(edit state: State, now: Moment, name: Name, uses: Uses, since: Moment?) -> Customer {
   for offering in uses { catalog.check_offering(state, offering) }
   existing = state.customers.get(name)
-  var customer = existing else Customer { since: since else now, uses: History { first: [] } }
+  var customer = existing
+    else Customer { since: since else now, uses: History { first: [] }, added_at: now }
   error.check(customer.since <= now, "`since` can't be in the future", code: "in_future")
   if since is some(time) and time != customer.since {
     fail error.conflict("a customer's `since` can't be changed", code: "since_is_fixed")

@@ -1,5 +1,4 @@
-// Saving maintenance windows, and deciding which customers are told of each. Notices are saved in
-// the same change as their cause.
+// Saving maintenance windows, and their notices. Each is saved in the same change as its cause.
 import error
 import ./catalog { Offering }
 import ./history { History }
@@ -21,7 +20,7 @@ pub fn cancel(edit state: State, now: Moment, id: Str, message: Message) -> Wind
   var window = error.found(state.windows.get(id))
   window.cancel(now)
   state.windows.put(id, window)
-  add_notice(edit state, now, id, :cancellation(message), [])
+  add_notice(edit state, now, id, :cancellation(message))
   window
 }
 
@@ -35,10 +34,9 @@ pub fn after_new_uses(edit state: State, now: Moment, name: Str, old_uses: [Offe
   customer = state.customers.get(name) else panic("the customer was just saved")
   for id in state.windows_after(now) {
     affected = notice.affected(state, id, customer.uses.current(), now)
-    if affected == notice.affected(state, id, old_uses, now) { continue }
-
-    newcomers: List<Text> = if state.shown.has((name, id)) { [] } else { [name] }
-    add_notice(edit state, now, id, :new_uses(name), newcomers)
+    if affected != notice.affected(state, id, old_uses, now) {
+      add_notice(edit state, now, id, :new_uses(name))
+    }
   }
 }
 
@@ -58,10 +56,7 @@ fn judge(edit state: State, now: Moment, ids: [Text]) {
     }
 
     // Whether there's a notice mustn't depend on any customer, since it uses up a number.
-    if changed.is_empty() { continue }
-
-    newcomers = untold_users(state, id, changed)
-    add_notice(edit state, now, id, :new_reach(changed), newcomers)
+    if not changed.is_empty() { add_notice(edit state, now, id, :new_reach(changed)) }
   }
 }
 
@@ -75,24 +70,8 @@ fn set_reach(edit state: State, now: Moment, id: Str, offering: Offering, affect
   true
 }
 
-// The customers who use one of the offerings, and haven't been told of the window.
-fn untold_users(state: State, id: Str, offerings: Set<Offering>) -> List<Text> {
-  var names = List<Text>()
-  for row in state.customers.all() {
-    name = row.key()
-    if state.shown.has((name, id)) { continue }
-    if row.read(customer => customer.uses.current().any(used => offerings.has(used))) {
-      names.push(name)
-    }
-  }
-
-  names
-}
-
-// `newcomers` are the customers for whom this is the first that they hear of the window.
-fn add_notice(edit state: State, now: Moment, id: Str, cause: Cause, newcomers: [Text]) {
+fn add_notice(edit state: State, now: Moment, id: Str, cause: Cause) {
   // Bulletins are numbered by the same ticks, so a feed has one order.
   number = state.tick(now).micros()
   state.notices.insert(number, Notice { window: id, cause, posted_at: now })
-  for name in newcomers { state.shown.insert((name, id), number) }
 }

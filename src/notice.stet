@@ -37,16 +37,34 @@ pub fn affected(state: State, id: Str, offerings: [Offering], time: Moment) -> L
   )
 }
 
-// Whether the notice with this number is in the customer's feed.
+// Whether the notice with this number is in the customer's feed. This is worked out, and not saved,
+// since one link can tell every customer of every window, which is too much for one change.
 pub fn Notice.is_for(self, state: State, account: Account, number: Int) -> Bool {
-  is_news = match @cause {
-    :new_reach(changed) => account.customer.uses.at(@posted_at).any(used => changed.has(used))
-    :new_uses(name) => name == account.name
-    :cancellation(_) => true
-  }
+  if @cause is :cancellation(_) { return was_told(state, account, @window, number) }
+  @alters_list(account)
+}
 
-  // A customer who's dated back doesn't get the notices from before they were added.
-  is_news and state.shown.get((account.name, @window)) is some(first) and first <= number
+fn Notice.alters_list(self, account: Account) -> Bool {
+  match @cause {
+    // A customer who's dated back doesn't get the notices from before they were added.
+    :new_reach(changed) => account.customer.added_at <= @posted_at
+      and account.customer.uses.at(@posted_at).any(used => changed.has(used))
+    :new_uses(name) => name == account.name
+    :cancellation(_) => false
+  }
+}
+
+// Whether the customer has an entry for the window with a number below `before`.
+fn was_told(state: State, account: Account, id: Text, before: Int) -> Bool {
+  candidates(state, account, id).any(number => {
+    number < before and state.notices.read(number, notice => notice.alters_list(account)) == true
+  })
+}
+
+// The numbers of the window's notices, less those that are about another customer's uses.
+pub fn candidates(state: State, account: Account, id: Text) -> List<Int> {
+  state.notices.all_with_key(it => it.audience, (id, "")).keys()
+    + state.notices.all_with_key(it => it.audience, (id, account.name)).keys()
 }
 
 // The products that the notice lists for a customer who gets it.
@@ -57,7 +75,7 @@ pub fn Notice.listed(self, state: State, account: Account) -> List<Offering> {
 
 pub fn Notice.entry_for(self, state: State, account: Account, number: Int) -> Entry {
   window = state.windows.get(@window) else panic("windows are never removed")
-  is_first = state.shown.get((account.name, @window)) == number
+  is_first = not was_told(state, account, @window, number)
   (kind, message): (Kind, Text) = match @cause {
     :cancellation(reason) => (:maintenance_cancelled, reason)
     else => (if is_first { :maintenance_announced } else { :maintenance_changed }, window.message)

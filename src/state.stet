@@ -48,7 +48,7 @@ pub type State {
   pub employers: store.Table<Text, Text> = store.Table(),
   pub incidents: store.Table<Text, Incident, store.InMemory, IncidentIndexes> = store.Table(),
   pub bulletins: store.Table<Int, Bulletin> = store.Table(),
-  // By customer and incident or window, the number of the entry that first showed it to them.
+  // By customer and incident, the number of the bulletin that first showed it to them.
   pub shown: store.Table<(Text, Text), Int> = store.Table(),
   pub windows: store.Table<Text, Window, store.InMemory, WindowIndexes> = store.Table(),
   // By window and offering, whether the one affected the other. With no row, it never has.
@@ -210,7 +210,9 @@ pub State is saved_state.Stored {
     kept_uses = tx.keeps_rule(
       "a customer's `since` and past uses are never rewritten",
       after.customers.all_changes(before.customers, (_, was, now) => {
-        (was is none or now is none or now?.since == was?.since)
+        (was is none
+            or now is none
+            or (now?.since == was?.since and now?.added_at == was?.added_at))
           and keeps_past(was?.uses, now?.uses, present)
       }),
     )

@@ -125,6 +125,14 @@ test "a customer's `since` is never moved" {
   }) == "a customer's `since` and past uses are never rewritten"
 }
 
+test "the time that a customer was added is never moved" {
+  var before = State {}
+  put_history(edit before, :customers, [-3])
+  expect broken_rule(before, :owner, state => {
+    _ = state.customers.update("a", customer => { customer.added_at = hour(-1) })
+  }) == "a customer's `since` and past uses are never rewritten"
+}
+
 test "a history's changes are in order of time" {
   (setup, second) = (each(Setup.all), each(1, 2))
   expect broken_rule(State {}, :owner, state => put_history(edit state, setup, [2, second]))

@@ -23,11 +23,9 @@ pub data Timeline {
 
 pub Timeline is Json { writes_null = true }
 
-// An incident that the customer wasn't shown gets 404, and so does a window that they were.
+// An incident that the customer wasn't shown gets 404.
 pub fn of(state: State, account: Account, id: Str, now: Moment) -> Timeline {
-  if not state.shown.has((account.name, id)) or not state.incidents.has(id) {
-    fail error.not_found()
-  }
+  if not state.shown.has((account.name, id)) { fail error.not_found() }
 
   course_of(state.records(), account.customer, id, now)
 }

@@ -1,6 +1,7 @@
 // When a customer's feed had them expecting a product to be down.
 import ./access { Account }
 import ./catalog { Offering }
+import ./notice
 import ./spans { Span }
 import ./state { State }
 
@@ -20,13 +21,13 @@ pub fn during(state: State, account: Account, period: Span) -> List<Warning> {
 fn of_window(state: State, account: Account, id: Text, span: Span) -> List<Warning> {
   var found = List<Warning>(), until = span.until
   for number in newest_first(state, account, id) {
-    notice = state.notices.get(number) else panic("it was just found")
+    entry = state.notices.get(number) else panic("it was just found")
     found.push(Warning {
-      offerings: notice.listed(state, account),
-      span: Span { from: max(span.from, notice.posted_at), until },
+      offerings: entry.listed(state, account),
+      span: Span { from: max(span.from, entry.posted_at), until },
     })
 
-    until = min(until, notice.posted_at)
+    until = min(until, entry.posted_at)
   }
 
   found
@@ -34,10 +35,9 @@ fn of_window(state: State, account: Account, id: Text, span: Span) -> List<Warni
 
 // The numbers of the customer's entries for one window.
 fn newest_first(state: State, account: Account, id: Text) -> List<Int> {
-  var numbers = state.notices.all_with_key(it => it.audience, (id, "")).keys()
-  numbers.append(state.notices.all_with_key(it => it.audience, (id, account.name)).keys())
+  var numbers = notice.candidates(state, account, id)
   numbers.retain(
-    number => state.notices.read(number, notice => notice.is_for(state, account, number)) == true
+    number => state.notices.read(number, saved => saved.is_for(state, account, number)) == true
   )
   numbers.sorted().reversed()
 }

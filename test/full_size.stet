@@ -12,6 +12,7 @@ const product_count = 1_000
 const customer_count = 10_000
 const list_size = 100  // The most that a component can need, or a customer can use.
 const open_incidents = 10
+const window_count = 50
 
 // Names are as long as they can be.
 fn name(number: Int) -> Text { number.zero_pad(64) }
@@ -82,6 +83,42 @@ fn uncover_by_end(api: web.Client, began: Moment) {
   check(api, "/customers/{name(0)}/downtime?from={from}", "minutes", "2")
 }
 
+// The most news for one link: it leaves "main" with no cover, so every customer is told of every
+// window.
+fn uncover_windows(api: web.Client) {
+  from = Clock.now() + 48h
+  form = json.object()
+    .put("title", "t".repeat(200))
+    .put("message", "m".repeat(10_000))
+    .put("components", [Text("main")])
+    .put("from", from)
+    .put("until", from + 1h)
+    .finish()
+  timed(
+    "all the windows",
+    () => for _ in 0..window_count { _ = api.post_json<json.Tree>("/maintenance", form) },
+  )
+
+  var after = Clock.now().micros() - 1_000
+  for (needed, kind) in [("main", "maintenance_announced"), ("spare", "maintenance_changed")] {
+    links = json.encode(Links { needs: [Need.all_of([needed])] })
+    timed("relinking under the windows", () => put(api, "/components/{name(0)}", links))
+
+    var count = 0
+    timed("reading their entries", () => {
+      page = api.get_json<json.Tree>(
+        "/customers/{name(customer_count - 1)}/feed?limit=200&after={after}"
+      )
+      for entry in page.at("entries").items() {
+        after = entry.at("id").int()
+        if entry.at("kind").text() == kind { count += 1 }
+      }
+    })
+
+    if count != window_count { panic("a customer wasn't told of every window") }
+  }
+}
+
 // slow/full_size.stet fills the quota of components too.
 fn main() { run(component_count: 700) }
 
@@ -115,5 +152,7 @@ pub fn run(component_count: Int) {
   check(api, "/customers/{last}/incidents/{ids[0]}", "message", `"Fixed"`)
   check(api, "/customers/{last}/feed?limit={2 * open_incidents}", "has_more", "true")
   check(api, "/customers/{last}/feed?limit=200", "has_more", "false")
+  harness.check_unplanned(api, last, began - 30m, began + 1h, 90m * list_size)
+  uncover_windows(api)
   if exec.stop(server, :term, 30s) is not :exited(0) { panic("the server didn't stop cleanly") }
 }

@@ -61,6 +61,30 @@ pub fn check(api: web.Client, path: Url, field: Str, expected: Str) {
   })
 }
 
+data Uptime is Json { unplanned_seconds: Int }
+data Statement is Json { products: List<Uptime> }
+
+// Adds up every product's unplanned time in the statements for the months of these two times.
+pub fn check_unplanned(
+  api: web.Client,
+  name: Str,
+  from: Moment,
+  until: Moment,
+  expected: Duration,
+) {
+  var seconds = 0
+  for month in Set.of([from, until].map(time => Text("{time}"[..7]))) {
+    timed("reading a statement", () => {
+      reply = api.request("/customers/{name}/statements/{month}", web.Request { max_body: 1 << 30 })
+      seconds += json.decode<Statement>(reply.body).products.sum(each => each.unplanned_seconds)
+    })
+  }
+
+  if seconds != expected.seconds() {
+    fail error.other("{seconds} s are unplanned, and not {expected}")
+  }
+}
+
 pub fn log_in() -> web.Client {
   url = settings.url("URL") else panic("URL isn't set")
   var api = web.Client { site: web.site(url) }

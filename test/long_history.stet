@@ -6,6 +6,8 @@ import json
 import web
 import ./harness { Customer, Links, Need, Offering, Opening, check, correct, put, resolve, timed }
 
+// It's 1 January 2026, so that one statement has all of the old incidents.
+const began = Moment.from_seconds(1_767_225_600)
 const product_count = 300
 const spacing = 2m  // Each old incident lasts for the first minute of that.
 
@@ -55,8 +57,7 @@ fn main() { run(incident_count: 3_000) }
 pub fn run(incident_count: Int) {
   server = harness.start()
   api = harness.log_in()
-  end = Clock.now().round_down(1m) - 1h
-  began = end - spacing * incident_count
+  end = began + spacing * incident_count
   set_up(api, began)
 
   timed("old incidents", () => {
@@ -76,6 +77,9 @@ pub fn run(incident_count: Int) {
     check(api, "/customers/acme/downtime", "minutes", "{uncovered}")
     expect_number("the feed's size", count_entries(api, "acme"), uncovered + done + 1)
   }
+
+  // A statement lists each outage of each product.
+  harness.check_unplanned(api, "acme", began, end, 1m * incident_count * 100)
 
   timed("a customer who's dated back", () => add_customer(api, "bolt", began))
   expect_number("their feed's size", count_entries(api, "bolt"), incident_count + 1)
