@@ -74,6 +74,30 @@ pub fn page(state: State, account: Account, after: Int, limit: PageSize) -> Feed
   var bulletin_at = next_bulletin(state, account, after)
   var notice_at = next_notice(state, account, after)
   loop {
+    invariant if bulletin_at is some(next) {
+      next > after
+        and has_bulletin(state, account, next)
+        and every item in entries { item.id() < next }
+    }
+
+    invariant if notice_at is some(next) {
+      next > after
+        and notice.is_in_feed(state, account, next)
+        and every item in entries { item.id() < next }
+    }
+
+    invariant every other: Int {
+      if other > after and has_bulletin(state, account, other) {
+        (bulletin_at is some(next) and next <= other) or entries.any(item => item.id() == other)
+      }
+    }
+
+    invariant every other: Int {
+      if other > after and notice.is_in_feed(state, account, other) {
+        (notice_at is some(next) and next <= other) or entries.any(item => item.id() == other)
+      }
+    }
+
     number = earlier(bulletin_at, notice_at) else return Feed { entries, has_more: false }
     if entries.size == limit { return Feed { entries, has_more: true } }
 
@@ -95,7 +119,18 @@ fn earlier(a: Int?, b: Int?) -> Int? {
 }
 
 fn next_bulletin(state: State, account: Account, after: Int) -> Int? {
+  claim if result is some(next) { next > after and has_bulletin(state, account, next) }
+  claim every number: Int {
+    if number > after and has_bulletin(state, account, number) {
+      result is some(next) and next <= number
+    }
+  }
+
   for row in state.bulletins.all().after(after) {
+    invariant every number: Int {
+      if number > after and has_bulletin(state, account, number) { _rest.rows_left().has(number) }
+    }
+
     // Most bulletins may be for others, so this doesn't copy them.
     if row.read(bulletin => includes(state, account, row.key(), bulletin)) { return row.key() }
   }
@@ -104,7 +139,20 @@ fn next_bulletin(state: State, account: Account, after: Int) -> Int? {
 }
 
 fn next_notice(state: State, account: Account, after: Int) -> Int? {
+  claim if result is some(next) { next > after and notice.is_in_feed(state, account, next) }
+  claim every number: Int {
+    if number > after and notice.is_in_feed(state, account, number) {
+      result is some(next) and next <= number
+    }
+  }
+
   for row in state.notices.all().after(after) {
+    invariant every number: Int {
+      if number > after and notice.is_in_feed(state, account, number) {
+        _rest.rows_left().has(number)
+      }
+    }
+
     if row.read(saved => saved.is_for(state, account, row.key())) { return row.key() }
   }
 
@@ -115,18 +163,15 @@ spec fn has_bulletin(state: State, account: Account, number: Int) -> Bool {
   state.bulletins.row(number) is some(bulletin) and includes(state, account, number, bulletin)
 }
 
-spec fn has_notice(state: State, account: Account, number: Int) -> Bool {
-  state.notices.row(number) is some(saved) and saved.is_for(state, account, number)
-}
-
 spec fn is_for(state: State, account: Account, number: Int) -> Bool {
-  has_bulletin(state, account, number) or has_notice(state, account, number)
+  has_bulletin(state, account, number) or notice.is_in_feed(state, account, number)
 }
 
 spec fn is_theirs(state: State, account: Account, item: Item) -> Bool {
   match item {
     :incident(entry) => has_bulletin(state, account, entry.id) and is_faithful(state, entry)
-    :maintenance(entry) => has_notice(state, account, entry.id)
+    :maintenance(entry) =>
+      notice.is_in_feed(state, account, entry.id) and notice.is_faithful(state, account, entry)
   }
 }
 

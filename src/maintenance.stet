@@ -31,6 +31,8 @@ pub fn after_new_links(edit state: State, now: Moment) {
 
 // Call this after saving a customer, who until now used `old_uses`.
 pub fn after_new_uses(edit state: State, now: Moment, name: Str, old_uses: [Offering]) {
+  claim state.extends_feeds(old state)
+
   customer = state.customers.get(name) else panic("the customer was just saved")
   for id in state.windows_after(now) {
     affected = notice.affected(state, id, customer.uses.current(), now)
@@ -42,6 +44,8 @@ pub fn after_new_uses(edit state: State, now: Moment, name: Str, old_uses: [Offe
 
 // Works out what each of these windows would take down by itself, and announces any difference.
 fn judge(edit state: State, now: Moment, ids: [Text]) {
+  claim state.extends_feeds(old state)
+
   if ids.is_empty() { return }
 
   offerings = state.offerings.all().keys()
@@ -71,6 +75,8 @@ fn set_reach(edit state: State, now: Moment, id: Str, offering: Offering, affect
 }
 
 fn add_notice(edit state: State, now: Moment, id: Str, cause: Cause) {
+  claim state.extends_feeds(old state)
+
   // Bulletins are numbered by the same ticks, so a feed has one order.
   number = state.tick(now).micros()
   state.notices.insert(number, Notice { window: id, cause, posted_at: now })

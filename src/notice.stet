@@ -30,8 +30,53 @@ pub data Entry is Json {
   affected: List<Offering>,
 }
 
+// Whether the notice with this number is in the customer's feed.
+pub spec fn is_in_feed(state: State, account: Account, number: Int) -> Bool {
+  state.notices.row(number) is some(notice)
+    and (notice.alters_list(account)
+      or (notice.cause is :cancellation(_) and has_heard(state, account, notice.window, number)))
+}
+
+spec fn has_heard(state: State, account: Account, id: Text, before: Int) -> Bool {
+  any number: Int {
+    number < before
+      and state.notices.row(number) is some(notice)
+      and notice.window == id
+      and notice.alters_list(account)
+  }
+}
+
+spec fn affects(state: State, id: Text, offering: Offering, time: Moment) -> Bool {
+  state.reach.row((id, offering)) is some(history) and history.at(time)
+}
+
+// Whether the customer's entry for this notice has the offering.
+pub spec fn Notice.lists(self, state: State, account: Account, offering: Offering) -> Bool {
+  @cause is not :cancellation(_)
+    and account.customer.uses.at(@posted_at).has(offering)
+    and affects(state, @window, offering, @posted_at)
+}
+
+// Whether the entry says what the notice with its number does, and gives its window's times.
+pub spec fn is_faithful(state: State, account: Account, entry: Entry) -> Bool {
+  state.notices.row(entry.id) is some(notice)
+    and state.windows.row(notice.window) is some(window)
+    and entry.maintenance == notice.window
+    and entry.posted_at == notice.posted_at
+    and entry.from == window.from
+    and entry.until == window.until
+    and (entry.kind is :maintenance_cancelled) == (notice.cause is :cancellation(_))
+    and every offering: Offering {
+      entry.affected.has(offering) == notice.lists(state, account, offering)
+    }
+}
+
 // Those of the offerings that the window affected at `time`.
-pub fn affected(state: State, id: Str, offerings: [Offering], time: Moment) -> List<Offering> {
+pub fn affected(state: State, id: Text, offerings: [Offering], time: Moment) -> List<Offering> {
+  claim every offering: Offering {
+    result.has(offering) == (offerings.has(offering) and affects(state, id, offering, time))
+  }
+
   offerings.filter(
     offering => state.reach.read((id, offering), history => history.at(time)) == true
   )
@@ -40,6 +85,10 @@ pub fn affected(state: State, id: Str, offerings: [Offering], time: Moment) -> L
 // Whether the notice with this number is in the customer's feed. This is worked out, and not saved,
 // since one link can tell every customer of every window, which is too much for one change.
 pub fn Notice.is_for(self, state: State, account: Account, number: Int) -> Bool {
+  claim if identical(state.notices.row(number), some(self)) {
+    result == is_in_feed(state, account, number)
+  }
+
   if @cause is :cancellation(_) { return was_told(state, account, @window, number) }
   @alters_list(account)
 }
@@ -56,6 +105,8 @@ fn Notice.alters_list(self, account: Account) -> Bool {
 
 // Whether the customer has an entry for the window with a number below `before`.
 fn was_told(state: State, account: Account, id: Text, before: Int) -> Bool {
+  claim result == has_heard(state, account, id, before)
+
   candidates(state, account, id).any(number => {
     number < before and state.notices.read(number, notice => notice.alters_list(account)) == true
   })
@@ -63,17 +114,32 @@ fn was_told(state: State, account: Account, id: Text, before: Int) -> Bool {
 
 // The numbers of the window's notices, less those that are about another customer's uses.
 pub fn candidates(state: State, account: Account, id: Text) -> List<Int> {
+  claim every number in result {
+    state.notices.row(number) is some(notice) and notice.window == id
+  }
+
+  claim every number: Int {
+    if state.notices.row(number) is some(notice) and notice.window == id {
+      result.has(number) or (notice.cause is :new_uses(name) and name != account.name)
+    }
+  }
+
   state.notices.all_with_key(it => it.audience, (id, "")).keys()
     + state.notices.all_with_key(it => it.audience, (id, account.name)).keys()
 }
 
 // The products that the notice lists for a customer who gets it.
 pub fn Notice.listed(self, state: State, account: Account) -> List<Offering> {
+  claim every offering: Offering { result.has(offering) == @lists(state, account, offering) }
+
   if @cause is :cancellation(_) { return [] }
   affected(state, @window, account.customer.uses.at(@posted_at), @posted_at)
 }
 
 pub fn Notice.entry_for(self, state: State, account: Account, number: Int) -> Entry {
+  claim result.id == number
+  claim if identical(state.notices.row(number), some(self)) { is_faithful(state, account, result) }
+
   window = state.windows.get(@window) else panic("windows are never removed")
   is_first = not was_told(state, account, @window, number)
   (kind, message): (Kind, Text) = match @cause {

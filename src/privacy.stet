@@ -7,11 +7,12 @@ import ./customers { Customer }
 import ./downtime { Downtime }
 import ./feed { Feed }
 import ./state { State }
+import ./statement { Statement }
 import ./status { Status }
 import ./timeline { Timeline }
 
 // Each route by which a customer's user reads stored data. Add a case for each new one.
-pub type Get = status | downtime(Period) | feed(Place) | timeline(id: Text)
+pub type Get = status | downtime(Period) | feed(Place) | timeline(id: Text) | statement(month: Text)
 
 // Each kind of row that makes up an account. None removes the row.
 pub type Edit =
@@ -24,6 +25,7 @@ type Outcome =
   | downtime(Downtime)
   | feed(Feed)
   | timeline(Timeline)
+  | statement(Statement)
   | refused(error.Error)
 
 fn outcome_of(state: State, caller: SignedIn<Text>, name: Str, get: Get, clock: Moment) -> Outcome {
@@ -36,6 +38,8 @@ fn reply_to(state: State, caller: SignedIn<Text>, name: Str, get: Get, clock: Mo
     :downtime(period) => :downtime(customer_routes.downtime_for(state, caller, name, period, clock))
     :feed(place) => :feed(customer_routes.feed_for(state, caller, name, place))
     :timeline(id) => :timeline(customer_routes.timeline_for(state, caller, name, id, clock))
+    :statement(month) =>
+      :statement(customer_routes.statement_for(state, caller, name, month, clock))
   }
 }
 

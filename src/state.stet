@@ -74,6 +74,10 @@ pub fn State.records(self) -> Records {
 
 // The ids of the windows that haven't ended by `time`.
 pub fn State.windows_after(self, time: Moment) -> List<Text> {
+  claim every id: Text {
+    result.has(id) == (@windows.row(id) is some(window) and time < window.span().until)
+  }
+
   @windows.all_by(it => it.ends).after(time).keys()
 }
 

@@ -8,9 +8,75 @@ import ./state { State }
 // The products that one entry lists, and the part of its window in which it was the latest.
 pub data Warning { offerings: List<Offering>, span: Span }
 
+// Whether `time` is in a window, and the customer's latest entry for it by then lists the offering.
+pub spec fn was_warned(state: State, account: Account, offering: Offering, time: Moment) -> Bool {
+  any id: Text {
+    state.windows.row(id) is some(window)
+      and window.span().covers(time)
+      and latest_lists(state, account, id, offering, time)
+  }
+}
+
+spec fn latest_lists(
+  state: State,
+  account: Account,
+  id: Text,
+  offering: Offering,
+  time: Moment,
+) -> Bool {
+  any number: Int {
+    is_latest(state, account, id, number, time)
+      and state.notices.row(number) is some(entry)
+      and entry.lists(state, account, offering)
+  }
+}
+
+spec fn is_latest(state: State, account: Account, id: Text, number: Int, time: Moment) -> Bool {
+  is_entry(state, account, id, number) and posted_at(state, number) <= time and every later: Int {
+    if later > number and is_entry(state, account, id, later) { time < posted_at(state, later) }
+  }
+}
+
+spec fn is_entry(state: State, account: Account, id: Text, number: Int) -> Bool {
+  notice.is_in_feed(state, account, number)
+    and state.notices.row(number) is some(entry)
+    and entry.window == id
+}
+
+spec fn posted_at(state: State, number: Int) -> Moment {
+  state.notices.row(number)?.posted_at else spans.latest
+}
+
+pub spec fn includes(warnings: [Warning], offering: Offering, time: Moment) -> Bool {
+  any warning in warnings {
+    warning.span.covers(time) and warning.offerings.has(offering)
+  }
+}
+
 pub fn during(state: State, account: Account, period: Span) -> List<Warning> {
+  claim every offering: Offering {
+    every time: Moment {
+      if period.covers(time) {
+        includes(result, offering, time) == was_warned(state, account, offering, time)
+      }
+    }
+  }
+
   var found = List<Warning>()
-  for id in state.windows_after(period.from) {
+  ids = state.windows_after(period.from)
+  for done, id in ids {
+    invariant every offering: Offering {
+      every time: Moment {
+        if period.covers(time) {
+          includes(found, offering, time) == any i in 0..done {
+            state.windows.row(ids[i]) is some(window)
+              and window.span().covers(time)
+              and latest_lists(state, account, ids[i], offering, time)
+          }
+        }
+      }
+    }
+
     span = state.windows.read(id, window => window.span()) else panic("it was just found")
     if span.from < period.until { found.append(of_window(state, account, id, span)) }
   }
@@ -19,8 +85,30 @@ pub fn during(state: State, account: Account, period: Span) -> List<Warning> {
 }
 
 fn of_window(state: State, account: Account, id: Text, span: Span) -> List<Warning> {
+  claim every offering: Offering {
+    every time: Moment {
+      includes(result, offering, time)
+        == (span.covers(time) and latest_lists(state, account, id, offering, time))
+    }
+  }
+
   var found = List<Warning>(), until = span.until
-  for number in newest_first(state, account, id) {
+  numbers = newest_first(state, account, id)
+  for done, number in numbers {
+    invariant every time: Moment {
+      (time < until)
+        == (time < span.until and every i in 0..done { time < posted_at(state, numbers[i]) })
+    }
+
+    invariant every offering: Offering {
+      every time: Moment {
+        includes(found, offering, time)
+          == (span.covers(time)
+            and until <= time
+            and latest_lists(state, account, id, offering, time))
+      }
+    }
+
     entry = state.notices.get(number) else panic("it was just found")
     found.push(Warning {
       offerings: entry.listed(state, account),
@@ -35,9 +123,23 @@ fn of_window(state: State, account: Account, id: Text, span: Span) -> List<Warni
 
 // The numbers of the customer's entries for one window.
 fn newest_first(state: State, account: Account, id: Text) -> List<Int> {
-  var numbers = notice.candidates(state, account, id)
-  numbers.retain(
-    number => state.notices.read(number, saved => saved.is_for(state, account, number)) == true
-  )
+  claim every number: Int { result.has(number) == is_entry(state, account, id, number) }
+  claim every j in 0..result.size {
+    every i in 0..j { result[i] >= result[j] }
+  }
+
+  var numbers = List<Int>()
+  candidates = notice.candidates(state, account, id)
+  for done, candidate in candidates {
+    invariant every number: Int {
+      numbers.has(number)
+        == (candidates[..done].has(number) and notice.is_in_feed(state, account, number))
+    }
+
+    if state.notices.read(candidate, saved => saved.is_for(state, account, candidate)) == true {
+      numbers.push(candidate)
+    }
+  }
+
   numbers.sorted().reversed()
 }
