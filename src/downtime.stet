@@ -23,7 +23,12 @@ pub data Downtime is Json {
 }
 
 // Whether the offering was down while the customer was using it.
-spec fn is_down(records: Records, customer: Customer, offering: Offering, time: Moment) -> Bool {
+pub spec fn is_down(
+  records: Records,
+  customer: Customer,
+  offering: Offering,
+  time: Moment,
+) -> Bool {
   customer.is_using(offering, time) and meaning.is_affected(records, time, offering, :down)
 }
 
@@ -224,7 +229,7 @@ fn outages_of(suffered: Impact, offering: Offering) -> List<Span> {
   outages
 }
 
-fn spans_down(stretches: [Stretch]) -> List<Span> {
+pub fn spans_down(stretches: [Stretch]) -> List<Span> {
   claim every time: Moment {
     covers(result, time) == impact.includes(stretches, time, :down)
   }

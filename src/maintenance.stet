@@ -48,12 +48,16 @@ fn judge(edit state: State, now: Moment, ids: [Text]) {
 
   if ids.is_empty() { return }
 
-  offerings = state.offerings.all().keys()
-  wiring = Wiring(state.records(), offerings, now)
+  (records, offerings) = (state.records(), state.offerings.all().keys())
+  wiring = Wiring(records, offerings, now)
   for id in ids {
     window = state.windows.get(id) else panic("windows are never removed")
     var changed = Set<Offering>()
-    for i, level in wiring.health_without(window.components) {
+    for i, level in wiring.health_without(
+      window.components,
+      proof_only(records),
+      proof_only(offerings),
+    ) {
       if set_reach(edit state, now, id, offerings[i], level is :down) {
         _ = changed.add(offerings[i])
       }

@@ -114,6 +114,34 @@ pub spec fn is_effect(
   }
 }
 
+// Whether a component would be down if just the `failed` ones were, whatever incidents say.
+pub spec fn would_fail(
+  records: Records,
+  time: Moment,
+  failed: [Name],
+  name: Name,
+  depth: Int,
+) -> Bool {
+  decreases depth
+
+  failed.has(name)
+    or (depth > 0 and any group in component_groups(records, time, name) {
+      every other in group { would_fail(records, time, failed, other, depth - 1) }
+    })
+}
+
+// Whether a maintenance window for those components affects the offering.
+pub spec fn would_take_down(
+  records: Records,
+  time: Moment,
+  failed: [Name],
+  offering: Offering,
+) -> Bool {
+  any group in offering_groups(records, time, offering) {
+    every name in group { would_fail(records, time, failed, name, far) }
+  }
+}
+
 // Whether these are all of the incidents that are under way in `span`, and none changes during it.
 pub spec fn are_steady(records: Records, active: [(Text, Incident)], span: Span) -> Bool {
   (every (id, incident) in active {

@@ -53,6 +53,14 @@ pub spec fn includes(warnings: [Warning], offering: Offering, time: Moment) -> B
   }
 }
 
+pub fn spans_for(warnings: [Warning], offering: Offering) -> List<Span> {
+  claim every time: Moment {
+    (any span in result { span.covers(time) }) == includes(warnings, offering, time)
+  }
+
+  warnings.filter_map(warning => if warning.offerings.has(offering) { warning.span } else { none })
+}
+
 pub fn during(state: State, account: Account, period: Span) -> List<Warning> {
   claim every offering: Offering {
     every time: Moment {

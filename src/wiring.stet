@@ -176,10 +176,29 @@ pub fn Wiring.effects(
   effects
 }
 
-// Returns how each offering would be if just these components were down.
-pub fn Wiring.health_without(self, components: [Name]) -> List<Health> {
-  damage = Map.of(components, name => (copy name, Health.down))
-  copy @network.health(@by_node(damage))[@first_offering..]
+// Returns how each offering would be if just the `failed` components were down.
+pub fn Wiring.health_without(
+  self,
+  failed: [Name],
+  records: ProofOnly<Records>,
+  offerings: ProofOnly<List<Offering>>,
+) -> List<Health> {
+  proved require @is_from(records, offerings)
+  claim result.size == offerings.size
+  claim every i, offering in offerings {
+    (result[i] is :down) == meaning.would_take_down(records, @from, failed, offering)
+  }
+
+  damage = @by_node(Map.of(failed, name => (copy name, Health.down)))
+  overall = @network.health(damage)
+  prove every i, offering in offerings {
+    (overall[@first_offering + i] is :down)
+      == meaning.would_take_down(records, @from, failed, offering)
+  } by {
+    offering_would_fail(self, Trial { records, failed, damage, overall }, offerings, i)
+  }
+
+  copy overall[@first_offering..]
 }
 
 fn Wiring.by_node(self, damage: Damage) -> List<Health> {

@@ -338,3 +338,66 @@ proof fn offering_is_right(wiring: Wiring, spread: Spread, offerings: [Offering]
     }
   }
 }
+
+// What's worked out for one maintenance window, by node.
+data Trial { records: Records, failed: List<Name>, damage: List<Health>, overall: List<Health> }
+
+spec fn Wiring.has_trial(self, trial: Trial) -> Bool {
+  @has_links(trial.records, @from)
+    and trial.damage.size == @network.needs.size
+    and trial.overall.size == @network.needs.size
+    and (every node in @first_offering..trial.damage.size { trial.damage[node] is :operational })
+    and (every name, node in @positions {
+      node < trial.damage.size and (trial.damage[node] is :down) == trial.failed.has(name)
+    })
+    and every node, answer in trial.overall {
+      health.is_health(answer, trial.damage[node], @network.needs[node], trial.overall[..node])
+    }
+}
+
+// This goes by the same induction as `component_is_right`.
+proof fn component_would_fail(wiring: Wiring, trial: Trial, name: Name, node: Size, depth: Int) {
+  require wiring.has_trial(trial), wiring.positions.get(name) == some(node), node <= depth
+  claim trial.overall[node].is_as_bad_as(:down)
+    == meaning.would_fail(trial.records, wiring.from, trial.failed, name, depth)
+  decreases node
+
+  groups = meaning.component_groups(trial.records, wiring.from, name)
+  choices = wiring.network.needs[node]
+  prove every j in 0..groups.size {
+    health.is_exhausted(choices[j], trial.overall[..node], :down) == every other in groups[j] {
+      meaning.would_fail(trial.records, wiring.from, trial.failed, other, depth - 1)
+    }
+  } by {
+    prove every k in 0..groups[j].size {
+      choices[j][k] < node
+        and trial.overall[choices[j][k]].is_as_bad_as(:down)
+          == meaning.would_fail(trial.records, wiring.from, trial.failed, groups[j][k], depth - 1)
+    } by {
+      component_would_fail(wiring, trial, groups[j][k], choices[j][k], depth - 1)
+    }
+  }
+}
+
+proof fn offering_would_fail(wiring: Wiring, trial: Trial, offerings: [Offering], index: Size) {
+  require wiring.is_from(trial.records, offerings), wiring.has_trial(trial), index < offerings.size
+  claim trial.overall[wiring.first_offering + index].is_as_bad_as(:down)
+    == meaning.would_take_down(trial.records, wiring.from, trial.failed, offerings[index])
+
+  node = wiring.first_offering + index
+  groups = meaning.offering_groups(trial.records, wiring.from, offerings[index])
+  choices = wiring.network.needs[node]
+  prove every j in 0..groups.size {
+    health.is_exhausted(choices[j], trial.overall[..node], :down) == every other in groups[j] {
+      meaning.would_fail(trial.records, wiring.from, trial.failed, other, meaning.far)
+    }
+  } by {
+    prove every k in 0..groups[j].size {
+      choices[j][k] < node
+        and trial.overall[choices[j][k]].is_as_bad_as(:down)
+          == meaning.would_fail(trial.records, wiring.from, trial.failed, groups[j][k], meaning.far)
+    } by {
+      component_would_fail(wiring, trial, groups[j][k], choices[j][k], meaning.far)
+    }
+  }
+}
