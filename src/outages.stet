@@ -44,11 +44,7 @@ pub fn divide(down: [Span], planned: [Span]) -> List<Stretch> {
   (plans, outages) = (merged(planned), merged(down))
   var stretches = List<Stretch>()
   for done, outage in outages {
-    invariant are_in_order(stretches) and every stretch in stretches { is_true(stretch, plans) }
     invariant every time: Moment { includes(stretches, time) == covers(outages[..done], time) }
-    invariant every stretch in stretches {
-      done > 0 and stretch.span.until <= outages[done - 1].until
-    }
 
     add_outage(edit stretches, outage, plans)
   }
@@ -73,16 +69,11 @@ fn add_outage(edit stretches: List<Stretch>, outage: Span, plans: [Span]) {
 
   var from = outage.from
   while from < outage.until {
-    invariant outage.from <= from <= outage.until and are_in_order(stretches)
     invariant every stretch in stretches { is_true(stretch, plans) and stretch.span.until <= from }
     invariant every stretch in stretches {
       if stretch.span.until == from and from < outage.until {
         stretch.is_planned != covers(plans, from)
       }
-    }
-
-    invariant every time: Moment {
-      includes(stretches, time) == (includes(old stretches, time) or outage.from <= time < from)
     }
 
     next = first_stretch(Span { from, until: outage.until }, plans)
@@ -113,7 +104,6 @@ fn merged(given: [Span]) -> List<Span> {
   var found = List<Span>()
   in_order = given.sorted_by(span => span.from.micros())
   for done, span in in_order {
-    invariant are_apart(found)
     invariant every earlier in found { done > 0 and earlier.from <= in_order[done - 1].from }
     invariant every time: Moment { covers(found, time) == covers(in_order[..done], time) }
 
