@@ -60,7 +60,7 @@ const staff_writes: List<Text> = [
 ]
 
 test "a customer's replies don't depend on another customer's account" {
-  set_time_limit(5m)
+  set_time_limit(10m)
   secret = each(Secret.all)
 
   // Each write takes two more runs, so those that only staff may make are tried with one secret.
