@@ -1,7 +1,7 @@
 # Notes
 
 ## Open questions
-- Is "5,400 planned seconds" after the correction in the statements ticket's case 2 a slip? Chat is then down from 01:45 to 04:30, so all of the window from 02:00 to 04:00 is planned, and the service says 7,200. With 5,400, half an hour of downtime would be neither planned nor unplanned, which breaks rules 3 and 10. The case's other figures (three outages, 2,700 unplanned and "99.895") are met.
+- When a window is extended after its `until`, should downtime between that `until` and the extension be planned? The extensions ticket says that statements count the added time as part of the window. But nobody had been told of that stretch, so calling it planned would break rule 9, and rule 11 if a month ended in it. The service keeps those rules. If a window until 04:00 is extended at 04:20, downtime from 04:00 to 04:20 is unplanned, and it's planned again from 04:20.
 
 ## Rules that must always hold
 1. I'm never told that I'm down while a working alternative covers the failed component.
@@ -15,6 +15,8 @@
 9. No downtime is called planned unless my feed had already told me that this product would be down then, and hadn't taken that back.
 10. A product's outages cover exactly its downtime in that month, with no moment twice.
 11. My statement for a finished month changes only when an engineer revises an incident, or posts one for that time.
+12. Once I've been told of a window, I hear of each extension of it, exactly once.
+13. An extension never shortens a window, or brings back a cancelled one.
 
 ## Other rules
 - A change to the links, or to what a customer uses, doesn't apply to the past. So a link that was recorded wrongly can't be mended for the past either.
@@ -31,8 +33,9 @@
 - A refused correction saves nothing, and gets the first of these that applies: 400 if it gives neither time, 400 `in_future`, 409 `not_resolved` if it gives an end for an open incident, and 409 if the end would be before the start. That's `before_start` if it gives an end, and otherwise `after_resolution`.
 - A maintenance window changes no status or downtime total. It's judged alone, so two windows that each take one of two alternatives tell nobody, and the downtime is unplanned.
 - A refused window saves nothing, and gets the first of these that applies: 400 for its texts, components or times, 400 `short_notice`, and 409 if 50 windows haven't ended. Exactly `NOTICE_HOURS` ahead is enough notice.
-- A window is never edited or deleted. Staff are sent its `components` as they were posted, and its own `message` even after a cancellation, whose message goes in the feeds.
-- A window can be cancelled while it's under way, and the time before that stays planned. One that has ended sends nothing more.
+- A window is never deleted, and can only be extended or cancelled. Staff are sent its `components` as they were posted, and its own `message` even after an extension or a cancellation, whose message goes in the feeds.
+- A refused extension saves nothing, and gets the first of these that applies: 400 for its message or time, 404, 409 `ended` if the window was cancelled or its `until` was an hour or more ago, 400 `not_later` unless the new `until` is after both the old one and now, and 409 if 51 windows would then not have ended.
+- A window can be cancelled while it's under way, and the time before that stays planned. One that has ended can't be cancelled and sends nothing more, unless an extension puts it under way again. Changes to links and uses in between then show in that extension's entry, and get none of their own.
 - A customer who's told of a window partway through it has planned downtime only from then on, even if their account is dated back.
 - A statement's 404 comes before its 400s. A month has begun at its first instant, when it has no products yet.
 - The first needs that are recorded for a component or a product also hold for all earlier time.
