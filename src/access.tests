@@ -42,6 +42,7 @@ fn uncover_both_regions(world: World) {
 fn widen_a_window(world: World, everywhere: Str) {
   _ = april.announce(world.eve, ["storage", "db-c"])
   april.put(world.root, "/components/db-d", `{"needs":[{"all_of":["db-c"]}]}`)
+  expect april.prolong(world.eve, everywhere, "05:00").status() == 200
   expect april.call_off(world.eve, everywhere).status() == 200
 }
 
@@ -56,6 +57,7 @@ const staff_writes: List<Text> = [
   "POST /incidents/:id/resolution",
   "POST /incidents/:id/corrections",
   "POST /maintenance",
+  "POST /maintenance/:id/extension",
   "POST /maintenance/:id/cancellation",
 ]
 
@@ -100,7 +102,7 @@ test "a customer's replies don't depend on another customer's account" {
     uncover_both_regions(world)
     expect cy.get("/customers/cove/feed").int_at("entries.size") == 4
     widen_a_window(world, window)
-    expect cy.get("/customers/cove/feed").int_at("entries.size") == 6
+    expect cy.get("/customers/cove/feed").int_at("entries.size") == 7
     _ = cy.post("/password", `{"password":"zoe password","new_password":"a new password"}`)
     for name in ["cove", "zeta"] {
       worlds.also_get(

@@ -63,6 +63,14 @@ pub fn announce(
   eve.post("/maintenance", window_form(components, from, until)).text_at("id")
 }
 
+pub fn extension_form(until: Str) -> Text {
+  json.object().put("message", "Running long").put("until", at(until)).finish()
+}
+
+pub fn prolong(eve: TestClient, id: Str, until: Str) -> Reply {
+  eve.post("/maintenance/{id}/extension", extension_form(until))
+}
+
 pub fn call_off(eve: TestClient, id: Str) -> Reply {
   eve.post("/maintenance/{id}/cancellation", `{"message":"Called off"}`)
 }

@@ -97,8 +97,14 @@ fn set_up_customer(name: Str) -> access_test.Customer {
   work = april.window_form(["{name}-a", "{name}-b"])
     .replace("Upgrade", name)
     .replace("Planned work", name)
-  cancellation = "/maintenance/{engineer.post("/maintenance", work).text_at("id")}/cancellation"
-  expect engineer.post(cancellation, `{"message":"NAME"}`.replace("NAME", name)).status() == 200
+  window = "/maintenance/{engineer.post("/maintenance", work).text_at("id")}"
+  for (action, body) in [
+    ("extension", `{"message":"NAME","until":"2027-04-10T05:00:00Z"}`),
+    ("cancellation", `{"message":"NAME"}`),
+  ] {
+    expect engineer.post("{window}/{action}", body.replace("NAME", name)).status() == 200
+  }
+
   expect engineer.post("/maintenance", work).status() == 201
   expect user.get("/customers/{name}/statements/2027-03").status() == 200
   access_test.Customer {

@@ -24,6 +24,14 @@ pub fn cancel(edit state: State, now: Moment, id: Str, message: Message) -> Wind
   window
 }
 
+pub fn extend(edit state: State, now: Moment, id: Str, until: Moment, message: Message) -> Window {
+  var window = error.found(state.windows.get(id))
+  window.extend(now, until)
+  state.windows.put(id, window)
+  add_notice(edit state, now, id, :extension(message))
+  window
+}
+
 // Call this after changing a link.
 pub fn after_new_links(edit state: State, now: Moment) {
   judge(edit state, now, state.windows_after(now))
@@ -81,7 +89,10 @@ fn set_reach(edit state: State, now: Moment, id: Str, offering: Offering, affect
 fn add_notice(edit state: State, now: Moment, id: Str, cause: Cause) {
   claim state.extends_feeds(old state)
 
+  window = state.windows.get(id) else panic("windows are never removed")
+  added = Notice { window: id, cause, posted_at: now, extended_until: window.extended_until }
+
   // Bulletins are numbered by the same ticks, so a feed has one order.
   number = state.tick(now).micros()
-  state.notices.insert(number, Notice { window: id, cause, posted_at: now })
+  state.notices.insert(number, added)
 }

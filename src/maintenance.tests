@@ -3,7 +3,7 @@ import json
 import tasks
 import server/scenarios { TestClient }
 import ./april {
-  announce, call_off, chat, either_db, mail, put, put_customer, user_at, with_engineer,
+  announce, call_off, chat, either_db, prolong, mail, put, put_customer, user_at, with_engineer,
 }
 import ./scenes { log_in }
 
@@ -21,6 +21,15 @@ fn summary(client: TestClient, customer: Str) -> List<Text> {
 
     reply.text_at("entries.{i}.kind") + products.join("")
   })
+}
+
+// The hour and minute of each entry's `until`.
+fn ends(client: TestClient, customer: Str) -> List<Text> {
+  reply = client.get("/customers/{customer}/feed")
+  List.filled_by(
+    reply.int_at("entries.size"),
+    i => Text(reply.text_at("entries.{i}.until")[11..16]),
+  )
 }
 
 test "a window and its cancellation go to those whose products it would take down" {
@@ -150,5 +159,95 @@ test "whatever fails, a window is saved with its entry, and a retry repeats neit
 
     expect once.post("/maintenance", form).status() == 201
     expect summary(eve, "acme") == ["maintenance_announced chat"]
+  })
+}
+
+test "an extension goes to those who were told, and leaves their earlier entries as they were" {
+  with_engineer(in_march => {
+    id = announce(in_march, ["web"])
+    announced = in_march.get("/customers/acme/feed").json_at("entries.0")
+    eve = user_at("eve", "03:30")
+    _ = prolong(eve, id, "05:00")
+
+    feed = log_in("ann").get("/customers/acme/feed")
+    expect feed.int_at("entries.size") == 2 and feed.json_at("entries.0") == announced
+    expect feed.json_at("entries.1")
+      == json.object()
+        .put("id", feed.int_at("entries.1.id"))
+        .put("kind", "maintenance_extended")
+        .put("posted_at", feed.text_at("entries.1.posted_at"))
+        .put("maintenance", id)
+        .put("title", "Upgrade")
+        .put("message", "Running long")
+        .put("from", "2027-04-10T02:00:00.000Z")
+        .put("until", "2027-04-10T05:00:00.000Z")
+        .put("affected", [Offering { product: "chat", region: "eu" }])
+        .finish()
+    expect feed.is_time_near("entries.1.posted_at", 0s) and summary(eve, "bolt") == []
+  })
+}
+
+test "each entry has the `until` of its time, and a cancelled window can't be extended" {
+  with_engineer(in_march => {
+    id = announce(in_march, ["web"])
+    _ = prolong(user_at("eve", "03:30"), id, "05:00")
+    root = user_at("root", "04:50")
+    put_customer(root, "bolt", chat)
+    _ = prolong(root, id, "06:00")
+    expect call_off(user_at("eve", "05:00"), id).status() == 200
+
+    eve = user_at("eve", "05:10")
+    expect scenes.refusal(prolong(eve, id, "07:00")) == "409 ended"
+    expect ends(eve, "acme") == ["04:00", "05:00", "06:00", "06:00"]
+    expect ends(eve, "bolt") == ["05:00", "06:00", "06:00"]
+    expect summary(eve, "bolt")
+      == ["maintenance_announced chat", "maintenance_extended chat", "maintenance_cancelled"]
+  })
+}
+
+test "those who were told hear of an extension even if nothing of theirs is affected" {
+  with_engineer(eve => {
+    (root, id) = (log_in("root"), announce(eve, ["db-a"]))
+    for links in [only_db_a, either_db] { put(root, "/products/mail/regions/eu", links) }
+    _ = prolong(eve, id, "05:00")
+    for name in ["acme", "bolt"] {
+      expect summary(eve, name)
+        == ["maintenance_announced mail", "maintenance_changed", "maintenance_extended"]
+      expect ends(eve, name) == ["04:00", "04:00", "05:00"]
+    }
+  })
+}
+
+test "of three extensions and a cancellation at once, each that's accepted is told once" {
+  with_engineer(eve => {
+    (id, asked) = (announce(eve, ["web"]), ["05:00", "05:00", "06:00"])
+    statuses = simulate(only: [], () => tasks.map_index(4, i => {
+      if i < 3 { prolong(eve, id, asked[i]).status() } else { call_off(eve, id).status() }
+    }))
+
+    var told: List<Text> = ["04:00"]
+    for i, until in asked {
+      if statuses[i] == 200 { told.push(until) }
+    }
+
+    expect Set.of(told).size == told.size
+    last = told[told.size - 1]
+    expect ends(eve, "acme") == told + [last]
+    expect summary(eve, "acme").last() == "maintenance_cancelled"
+    expect eve.get("/maintenance").text_at("items.0.until") == "{april.at(last)}"
+  })
+}
+
+test "whatever fails, an extension is saved with its entry, and a retry repeats neither" {
+  set_time_limit(5m)
+  with_engineer(eve => {
+    (once, id) = (eve.with_header("idempotency-key", "key"), announce(eve, ["web"]))
+    reply = simulate(() => prolong(once, id, "05:00"))
+    is_saved = eve.get("/maintenance").text_at("items.0.until") == "{april.at("05:00")}"
+    expect ends(eve, "acme").size == (if is_saved { 2 } else { 1 })
+    expect is_saved or reply.end is not :status(200)
+
+    expect prolong(once, id, "05:00").status() == 200
+    expect ends(eve, "acme") == ["04:00", "05:00"]
   })
 }

@@ -1,4 +1,4 @@
-// The routes by which engineers announce and cancel maintenance.
+// The routes by which engineers announce, extend and cancel maintenance.
 import json { Json }
 import settings
 import server/http { Request, Response }
@@ -18,6 +18,7 @@ pub data Policy { notice_hours: Int }
 pub fn add_routes(edit router: http.Router<Text>) {
   router.read("GET /maintenance", list)
   router.write("POST /maintenance", schedule)
+  router.write("POST /maintenance/:id/extension", extend)
   router.write("POST /maintenance/:id/cancellation", cancel)
 }
 
@@ -34,8 +35,8 @@ data WindowView {
 WindowView is Json { writes_null = true }
 
 fn view(id: Str, window: Window) -> WindowView {
-  Window { title, message, components, from, until, cancelled_at } = window
-  WindowView { id, title, message, components, from, until, cancelled_at }
+  Window { title, message, components, from, cancelled_at, .. } = window
+  WindowView { id, title, message, components, from, until: window.present_until(), cancelled_at }
 }
 
 fn list(_: Engineer, request: Request, wanted: Wanted) -> Page<WindowView> {
@@ -61,6 +62,15 @@ fn schedule(engineer: Engineer, request: Request, form: Announcement) -> Respons
     (id, now) = (tx.new_id(), state.tick(tx.now))
     maintenance.schedule(edit state, now, id, window, notice_hours)
     http.json_of(201, view(id, window))
+  })
+}
+
+data Extension is Json { message: Message, until: Scheduled }
+
+fn extend(engineer: Engineer, request: Request, id: Str, form: Extension) -> Response {
+  database.write(request, engineer.caller, (state, tx) => {
+    now = state.tick(tx.now)
+    http.json_of(200, view(id, maintenance.extend(edit state, now, id, form.until, form.message)))
   })
 }
 

@@ -1,6 +1,6 @@
 import tasks
 import server/scenarios
-import ./april { announce, at, call_off, user_at, window_form, with_engineer }
+import ./april { announce, at, call_off, prolong, user_at, window_form, with_engineer }
 import ./scenes { log_in, refusal }
 
 with scenarios
@@ -72,10 +72,11 @@ test "NOTICE_HOURS is 24 by default, and only governs new windows" {
   })
 }
 
-test "a customer's user can't post, cancel or list windows" {
+test "a customer's user can't post, prolong, cancel or list windows" {
   with_engineer(eve => {
     ann = log_in("ann")
     expect ann.post("/maintenance", window_form(["web"])).status() == 403
+    expect prolong(ann, announce(eve, ["web"]), "05:00").status() == 403
     expect call_off(ann, announce(eve, ["web"])).status() == 403
     expect ann.get("/maintenance").status() == 403
   })
@@ -102,5 +103,47 @@ test "when two engineers cancel a window at once, only one succeeds" {
     statuses =
       simulate(only: [], () => tasks.map_index(2, i => call_off(engineers[i], id).status()))
     expect statuses.sorted() == [200, 409]
+  })
+}
+
+test "an extension needs no notice, and changes only the window's `until`" {
+  with_engineer(in_march => {
+    posted = in_march.post("/maintenance", window_form(["web"]))
+    eve = user_at("eve", "03:30")
+    extended = prolong(eve, posted.text_at("id"), "05:00")
+    expect extended.status() == 200
+    expect extended.body == posted.body.replace("T04:00", "T05:00")
+    expect eve.get("/maintenance").json_at("items.0") == extended.body
+  })
+}
+
+test "a refused extension gets the first reason that applies, and saves nothing" {
+  with_engineer(in_march => {
+    (id, cancelled) = (announce(in_march, ["web"]), announce(in_march, ["web"]))
+    _ = call_off(in_march, cancelled)
+    paths: List<Text> = ["/maintenance", "/customers/acme/feed", "/customers/bolt/feed"]
+    before = paths.map(path => copy in_march.get(path).body)
+
+    eve = user_at("eve", "03:00")
+    for form in [
+      `{"message":"","until":"2027-04-10T05:00:00Z"}`,
+      `{"until":"2027-04-10T05:00:00Z"}`,
+      `{"message":"Running long","until":"soon"}`,
+      `{"message":"Running long"}`,
+    ] {
+      for window in [id, cancelled, "nothing"] {
+        expect refusal(eve.post("/maintenance/{window}/extension", form)) == "400 bad_request"
+      }
+    }
+
+    for until in ["04:00", "03:30"] {
+      expect prolong(eve, "nothing", until).status() == 404
+      expect refusal(prolong(eve, cancelled, until)) == "409 ended"
+      expect refusal(prolong(eve, id, until)) == "400 not_later"
+    }
+
+    too_late = user_at("eve", "05:00")
+    for until in ["06:00", "03:30"] { expect refusal(prolong(too_late, id, until)) == "409 ended" }
+    expect paths.map(path => copy too_late.get(path).body) == before
   })
 }

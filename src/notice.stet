@@ -4,6 +4,7 @@ import json { Json }
 import ./access { Account }
 import ./catalog { Offering }
 import ./state { State }
+import ./window { Window }
 
 pub type Cause =
   // The window began or stopped affecting these offerings, as it was posted or a link changed.
@@ -11,11 +12,24 @@ pub type Cause =
   // This customer began or stopped using something that the window affects.
   | new_uses(Text)
   | cancellation(message: Text)
+  | extension(message: Text)
 
 // There can be one for each window and customer, so this has no copy of the window or its reach.
-pub data Notice { window: Text, cause: Cause, posted_at: Moment }
+pub data Notice {
+  window: Text,
+  cause: Cause,
+  posted_at: Moment,
+  extended_until: Moment? = none,  // The window's, as it was at `posted_at`.
+}
 
-pub type Kind = maintenance_announced | maintenance_changed | maintenance_cancelled
+// The end that the notice gives for its window. A later extension doesn't change it.
+pub fn Notice.until(self, window: Window) -> Moment { @extended_until else window.until }
+
+pub type Kind =
+  | maintenance_announced
+  | maintenance_changed
+  | maintenance_extended
+  | maintenance_cancelled
 
 // A notice as one customer is sent it.
 pub data Entry is Json {
@@ -34,7 +48,8 @@ pub data Entry is Json {
 pub spec fn is_in_feed(state: State, account: Account, number: Int) -> Bool {
   state.notices.row(number) is some(notice)
     and (notice.alters_list(account)
-      or (notice.cause is :cancellation(_) and has_heard(state, account, notice.window, number)))
+      or (notice.cause is :cancellation(_) | :extension(_)
+        and has_heard(state, account, notice.window, number)))
 }
 
 spec fn has_heard(state: State, account: Account, id: Text, before: Int) -> Bool {
@@ -64,7 +79,7 @@ pub spec fn is_faithful(state: State, account: Account, entry: Entry) -> Bool {
     and entry.maintenance == notice.window
     and entry.posted_at == notice.posted_at
     and entry.from == window.from
-    and entry.until == window.until
+    and entry.until == notice.until(window)
     and (entry.kind is :maintenance_cancelled) == (notice.cause is :cancellation(_))
     and every offering: Offering {
       entry.affected.has(offering) == notice.lists(state, account, offering)
@@ -89,7 +104,7 @@ pub fn Notice.is_for(self, state: State, account: Account, number: Int) -> Bool 
     result == is_in_feed(state, account, number)
   }
 
-  if @cause is :cancellation(_) { return was_told(state, account, @window, number) }
+  if @cause is :cancellation(_) | :extension(_) { return was_told(state, account, @window, number) }
   @alters_list(account)
 }
 
@@ -99,7 +114,7 @@ fn Notice.alters_list(self, account: Account) -> Bool {
     :new_reach(changed) => account.customer.added_at <= @posted_at
       and account.customer.uses.at(@posted_at).any(used => changed.has(used))
     :new_uses(name) => name == account.name
-    :cancellation(_) => false
+    :cancellation(_) | :extension(_) => false
   }
 }
 
@@ -144,6 +159,7 @@ pub fn Notice.entry_for(self, state: State, account: Account, number: Int) -> En
   is_first = not was_told(state, account, @window, number)
   (kind, message): (Kind, Text) = match @cause {
     :cancellation(reason) => (:maintenance_cancelled, reason)
+    :extension(reason) => (:maintenance_extended, reason)
     else => (if is_first { :maintenance_announced } else { :maintenance_changed }, window.message)
   }
 
@@ -155,7 +171,7 @@ pub fn Notice.entry_for(self, state: State, account: Account, number: Int) -> En
     title: window.title,
     message,
     from: window.from,
-    until: window.until,
+    until: @until(window),
     affected: @listed(state, account),
   }
 }

@@ -223,7 +223,7 @@ pub State is saved_state.Stored {
     proved require kept_uses
 
     kept_windows = tx.keeps_rule(
-      "a window is never edited or removed, and is only cancelled before it ends",
+      "a window is only extended, or cancelled before it ends",
       windows.all_changes(before.windows, (_, was, now) => keeps_window(was, now, present)),
     )
     proved require kept_windows
@@ -238,6 +238,17 @@ pub State is saved_state.Stored {
         and reach.all_changes(before.reach, (_, was, now) => {
           now is not none and keeps_past(some(copy was else History { first: false }), now, present)
         }),
+    )
+
+    // Notices are numbered by the tick, so these are the ones that this change added.
+    noticed = notices.all().after(earlier).values()
+    tx.guard_rule(
+      "each extension has exactly one notice",
+      windows.all_changes(before.windows, (id, was, now) => {
+        told = noticed.filter(notice => notice.window == id and notice.cause is :extension(_))
+        now?.extended_until == was?.extended_until
+          or (told is [only] and only.extended_until == now?.extended_until)
+      }),
     )
 
     kept_order = tx.keeps_rule(
@@ -306,11 +317,15 @@ fn keeps_past<T: Equal + Copy>(was: History<T>?, now: History<T>?, present: Mome
       == earlier.changes.filter(change => change.since < present)
 }
 
-// Whether a window is new or as it was, but for a cancellation that isn't dated before `present`.
+// Whether a window is new or as it was, but for an extension, or a cancellation that isn't dated
+// before `present`.
 fn keeps_window(was: Window?, now: Window?, present: Moment) -> Bool {
   earlier = was else return true
   later = now else return false
   later == earlier
+    or (later == Window { ..earlier, extended_until: later.extended_until }
+      and earlier.cancelled_at is none
+      and present < earlier.present_until() < later.present_until())
     or (later == Window { ..earlier, cancelled_at: later.cancelled_at }
       and later.cancelled_at is some(time)
       and present <= time < earlier.span().until)

@@ -237,10 +237,10 @@ test "only staff change windows" {
   expect (broken is none) == (role is not :customer)
 }
 
-test "a window can only be cancelled, from now up to its end" {
+test "a window isn't edited or removed, and can be cancelled from now up to its end" {
   var before = State { last_tick: hour(-3) }
   before.windows.put("1", window_until(2))
-  rule = "a window is never edited or removed, and is only cancelled before it ends"
+  rule = "a window is only extended, or cancelled before it ends"
   expect broken_rule(before, :owner, state => state.windows.remove("1")) == rule
   expect broken_rule(before, :owner, state => state.windows.put("1", window_until(3))) == rule
   for n in -1..=2 {
@@ -263,6 +263,46 @@ fn notice_at(n: Int) -> Notice {
 fn add_notice(edit state: State, notice: Notice) {
   number = state.tick(hour(0)).micros()
   state.notices.put(number, notice)
+}
+
+// Saves window "1" with a new end, and a notice of each of the `told` ends.
+fn put_extension(edit state: State, window: Window, until: Int, told: [Int]) {
+  state.windows.put("1", Window { ..window, extended_until: hour(until) })
+  for n in told {
+    add_notice(edit state, Notice {
+      ..notice_at(0),
+      cause: :extension("Late"),
+      extended_until: hour(n),
+    })
+  }
+}
+
+test "an extension never shortens a window, edits it or brings back a cancelled one" {
+  var before = State { last_tick: hour(-3) }
+  window = Window { ..window_until(2), extended_until: hour(4) }
+  before.windows.put("1", window)
+  rule = "a window is only extended, or cancelled before it ends"
+  expect broken_rule(before, :owner, state => put_extension(edit state, window, 5, [5])) is none
+  expect broken_rule(before, :owner, state => put_extension(edit state, window, 3, [3])) == rule
+  expect broken_rule(before, :owner, state => state.windows.put("1", window_until(2))) == rule
+
+  edited = Window { ..window, message: "Other" }
+  expect broken_rule(before, :owner, state => put_extension(edit state, edited, 5, [5])) == rule
+
+  cancelled = Window { ..window, cancelled_at: hour(-3) }
+  before.windows.put("1", cancelled)
+  for saved in [window, cancelled] {
+    expect broken_rule(before, :owner, state => put_extension(edit state, saved, 5, [5])) == rule
+  }
+}
+
+test "a window can't be extended quietly, or with two notices or a wrong one" {
+  var before = State { last_tick: hour(-3) }
+  before.windows.put("1", window_until(2))
+  for told in [List<Int>(), [3, 3], [4]] {
+    expect broken_rule(before, :owner, state => put_extension(edit state, window_until(2), 3, told))
+      == "each extension has exactly one notice"
+  }
 }
 
 test "only staff add notices, or change what a window affects" {

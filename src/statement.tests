@@ -1,5 +1,5 @@
 import server/scenarios { TestClient }
-import ./april { announce, at, user_at, with_engineer }
+import ./april { announce, at, prolong, user_at, with_engineer }
 import ./catalog { Name, Need }
 import ./health { Health }
 import ./incident { Incident }
@@ -73,8 +73,6 @@ test "work that overruns its window is planned only inside it, and follows a cor
       `{"message":"Earlier","started_at":"2027-04-10T01:45:00Z"}`,
     )
     (corrected, feed) = (acme_in_april(eve), eve.get("/customers/acme/feed"))
-
-    // The ticket has 5,400 planned seconds here, which would leave out 02:00 to 02:30 (NOTES.md).
     expect totals(corrected.products[0]) == "chat 2592000 7200 2700 99.895"
     expect_outages(corrected.products[0], [
       ("01:45", "02:00", false),
@@ -85,6 +83,36 @@ test "work that overruns its window is planned only inside it, and follows a cor
     scenarios.kill()
     scenarios.start([])
     expect acme_in_april(eve) == corrected and eve.get("/customers/acme/feed").body == feed.body
+  })
+}
+
+test "the time that an extension adds is planned" {
+  with_engineer(in_march => {
+    id = announce(in_march, ["web"])
+    _ = prolong(user_at("eve", "03:30"), id, "05:00")
+    eve = user_at("eve", "05-02T00:00")
+    _ = report(eve, "Work", `{"web":"down"}`, "02:00", "04:45")
+    (sent, feed) = (acme_in_april(eve), eve.get("/customers/acme/feed"))
+    expect totals(sent.products[0]) == "chat 2592000 9900 0 100.000"
+    expect_outages(sent.products[0], [("02:00", "04:45", true)])
+
+    scenarios.kill()
+    scenarios.start([])
+    expect acme_in_april(eve) == sent and eve.get("/customers/acme/feed").body == feed.body
+  })
+}
+
+test "work that overruns two extensions is planned up to the second one's end" {
+  with_engineer(in_march => {
+    id = announce(in_march, ["web"])
+    _ = prolong(user_at("eve", "03:30"), id, "05:00")
+    _ = prolong(user_at("eve", "04:50"), id, "05:30")
+    eve = user_at("eve", "05-02T00:00")
+    _ = report(eve, "Work", `{"web":"down"}`, "02:00", "06:00")
+    sent = acme_in_april(eve)
+    expect totals(sent.products[0]) == "chat 2592000 12600 1800 99.930"
+    expect_outages(sent.products[0], [("02:00", "05:30", true), ("05:30", "06:00", false)])
+    expect eve.get("/customers/acme/downtime").int_at("minutes") == 240
   })
 }
 
@@ -192,6 +220,17 @@ test "downtime after a cancellation is unplanned" {
   sent = statement_of(state, "acme")
   expect totals(sent.products[0]) == "chat 2592000 3600 3600 99.861"
   expect_outages(sent.products[0], [("02:00", "03:00", true), ("03:00", "04:00", false)])
+}
+
+test "a cancellation in the added time ends the planned time" {
+  var state = with_chat_down("02:00")
+  _ = maintenance.extend(edit state, at("03:30"), "window", at("06:00"), "Running long")
+  _ = maintenance.cancel(edit state, at("05:00"), "window", "Called off")
+  _ = posts.revise(edit state, at("05:30"), "work", :resolution(at("05:30")), "Done")
+
+  sent = statement_of(state, "acme")
+  expect totals(sent.products[0]) == "chat 2592000 10800 1800 99.930"
+  expect_outages(sent.products[0], [("02:00", "05:00", true), ("05:00", "05:30", false)])
 }
 
 test "downtime before a customer was told is unplanned, even if they're dated back" {

@@ -106,6 +106,12 @@ test "whatever time a window is given, only RFC 3339 is sent" {
 
       with_both = with_end.replace("{april.at("02:00")}", text.replace("59:59", "59:58"))
       expect_readable(world.eve.post("/maintenance", with_both))
+
+      extension = april.extension_form("04:00").replace("{april.at("04:00")}", text)
+      path = "/maintenance/{april.announce(world.eve, ["auth"])}/extension"
+      extended = world.eve.post(path, extension)
+      expect extended.status() == if text == "9999-12-31T23:59:59+23:59" { 200 } else { 400 }
+      expect_readable(extended)
     }
 
     expect_readable(world.eve.get("/maintenance"))

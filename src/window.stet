@@ -9,13 +9,16 @@ pub data Window {
   message: Message,
   components: Names,
   from: Moment,
-  until: Moment,
+  until: Moment,  // As it was posted, which its first entries go on saying. See `present_until`.
   cancelled_at: Moment? = none,
+  extended_until: Moment? = none,
 }
+
+pub fn Window.present_until(self) -> Moment { @extended_until else @until }
 
 // This is empty if it was cancelled before it began.
 pub fn Window.span(self) -> Span {
-  Span { from: @from, until: min(@until, @cancelled_at else spans.latest) }
+  Span { from: @from, until: min(@present_until(), @cancelled_at else spans.latest) }
 }
 
 pub fn Window.check_notice(self, now: Moment, notice_hours: Int) {
@@ -30,4 +33,17 @@ pub fn Window.cancel(edit self, now: Moment) {
   if @span().until <= now { fail error.conflict("the window has ended", code: "ended") }
 
   @cancelled_at = now
+}
+
+pub fn Window.extend(edit self, now: Moment, until: Moment) {
+  if @cancelled_at is not none or @present_until() <= now {
+    fail error.conflict("the window has ended", code: "ended")
+  }
+
+  error.check(
+    until > @present_until() and until > now,
+    "`until` has to be after both the old one and now",
+    code: "not_later",
+  )
+  @extended_until = until
 }
