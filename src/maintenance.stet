@@ -28,6 +28,9 @@ pub fn extend(edit state: State, now: Moment, id: Str, until: Moment, message: M
   var window = error.found(state.windows.get(id))
   window.extend(now, until)
   state.windows.put(id, window)
+
+  // If it had ended, it has missed any changes to the links since. The one notice covers those too.
+  _ = update_reach(edit state, now, [id])
   add_notice(edit state, now, id, :extension(message))
   window
 }
@@ -50,12 +53,21 @@ pub fn after_new_uses(edit state: State, now: Moment, name: Str, old_uses: [Offe
   }
 }
 
-// Works out what each of these windows would take down by itself, and announces any difference.
+// Announces any difference in what each of these windows would take down.
 fn judge(edit state: State, now: Moment, ids: [Text]) {
   claim state.extends_feeds(old state)
 
-  if ids.is_empty() { return }
+  for (id, changed) in update_reach(edit state, now, ids) {
+    // Whether there's a notice mustn't depend on any customer, since it uses up a number.
+    if not changed.is_empty() { add_notice(edit state, now, id, :new_reach(changed)) }
+  }
+}
 
+// Records what each of these windows would take down by itself, and returns what's new for each.
+fn update_reach(edit state: State, now: Moment, ids: [Text]) -> List<(Text, Set<Offering>)> {
+  if ids.is_empty() { return [] }
+
+  var news = List<(Text, Set<Offering>)>()
   (records, offerings) = (state.records(), state.offerings.all().keys())
   wiring = Wiring(records, offerings, now)
   for id in ids {
@@ -71,9 +83,10 @@ fn judge(edit state: State, now: Moment, ids: [Text]) {
       }
     }
 
-    // Whether there's a notice mustn't depend on any customer, since it uses up a number.
-    if not changed.is_empty() { add_notice(edit state, now, id, :new_reach(changed)) }
+    news.push((id, changed))
   }
+
+  news
 }
 
 // Records whether the window affects the offering from `now` on, and returns whether that's new.

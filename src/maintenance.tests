@@ -218,6 +218,46 @@ test "those who were told hear of an extension even if nothing of theirs is affe
   })
 }
 
+test "a late extension announces the window to a customer who was added after its end" {
+  with_engineer(in_march => {
+    id = announce(in_march, ["web"])
+    root = user_at("root", "04:10")
+    put_customer(root, "cove", chat)
+    expect summary(root, "cove") == []
+
+    eve = user_at("root", "04:20")
+    expect prolong(eve, id, "06:00").status() == 200
+    put_customer(eve, "dune", chat, since: "01-01T00:00")
+    expect summary(eve, "acme") == ["maintenance_announced chat", "maintenance_extended chat"]
+    for name in ["cove", "dune"] {
+      expect summary(eve, name) == ["maintenance_announced chat"] and ends(eve, name) == ["06:00"]
+      expect eve.get("/customers/{name}/feed").text_at("entries.0.message") == "Planned work"
+    }
+
+    _ = prolong(eve, id, "07:00")
+    _ = call_off(eve, id)
+    expect summary(eve, "cove")
+      == ["maintenance_announced chat", "maintenance_extended chat", "maintenance_cancelled"]
+  })
+}
+
+test "a late extension goes by the present links, and gives each customer one entry" {
+  with_engineer(in_march => {
+    id = announce(in_march, ["web", "db-a"])
+    root = user_at("root", "04:10")
+    put(root, "/products/mail/regions/eu", only_db_a)
+    put(root, "/products/chat/regions/eu", `{"needs":[]}`)
+    put_customer(root, "cove", chat)
+    _ = prolong(root, id, "06:00")
+    expect summary(root, "acme") == ["maintenance_announced chat", "maintenance_extended mail"]
+    expect summary(root, "bolt") == ["maintenance_announced mail"]
+    expect summary(root, "cove") == []
+
+    put(root, "/products/mail/regions/eu", either_db)
+    expect summary(root, "bolt") == ["maintenance_announced mail", "maintenance_changed"]
+  })
+}
+
 test "of three extensions and a cancellation at once, each that's accepted is told once" {
   with_engineer(eve => {
     (id, asked) = (announce(eve, ["web"]), ["05:00", "05:00", "06:00"])

@@ -142,8 +142,29 @@ test "a refused extension gets the first reason that applies, and saves nothing"
       expect refusal(prolong(eve, id, until)) == "400 not_later"
     }
 
+    expect refusal(prolong(user_at("eve", "04:20"), id, "04:10")) == "400 not_later"
+
     too_late = user_at("eve", "05:00")
     for until in ["06:00", "03:30"] { expect refusal(prolong(too_late, id, until)) == "409 ended" }
     expect paths.map(path => copy too_late.get(path).body) == before
+  })
+}
+
+test "a window that has ended can't come back into a full quota" {
+  with_engineer(in_march => {
+    id = announce(in_march, ["web"])
+    earlier = user_at("eve", "04:05")
+    others = List.filled_by(50, _ => announce(earlier, ["web"], "04-17T02:00", "04-17T04:00"))
+
+    eve = user_at("eve", "04:10")
+    paths: List<Text> = ["/maintenance?limit=200", "/customers/acme/feed?limit=200"]
+    before = paths.map(path => copy eve.get(path).body)
+    refused = prolong(eve, id, "05:00")
+    expect refused.status() == 409
+    expect refused.body
+      == eve.post("/maintenance", window_form(["web"], "04-17T02:00", "04-17T04:00")).body
+    expect refusal(prolong(eve, id, "04:05")) == "400 not_later"
+    expect paths.map(path => copy eve.get(path).body) == before
+    expect prolong(eve, others[0], "04-17T05:00").status() == 200
   })
 }

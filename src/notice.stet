@@ -47,7 +47,7 @@ pub data Entry is Json {
 // Whether the notice with this number is in the customer's feed.
 pub spec fn is_in_feed(state: State, account: Account, number: Int) -> Bool {
   state.notices.row(number) is some(notice)
-    and (notice.alters_list(account)
+    and (notice.can_announce(state, account)
       or (notice.cause is :cancellation(_) | :extension(_)
         and has_heard(state, account, notice.window, number)))
 }
@@ -57,7 +57,7 @@ spec fn has_heard(state: State, account: Account, id: Text, before: Int) -> Bool
     number < before
       and state.notices.row(number) is some(notice)
       and notice.window == id
-      and notice.alters_list(account)
+      and notice.can_announce(state, account)
   }
 }
 
@@ -104,17 +104,21 @@ pub fn Notice.is_for(self, state: State, account: Account, number: Int) -> Bool 
     result == is_in_feed(state, account, number)
   }
 
-  if @cause is :cancellation(_) | :extension(_) { return was_told(state, account, @window, number) }
-  @alters_list(account)
+  (@cause is :cancellation(_) | :extension(_) and was_told(state, account, @window, number))
+    or @can_announce(state, account)
 }
 
-fn Notice.alters_list(self, account: Account) -> Bool {
+// Whether the customer gets the notice even if they haven't heard of its window.
+fn Notice.can_announce(self, state: State, account: Account) -> Bool {
   match @cause {
     // A customer who's dated back doesn't get the notices from before they were added.
     :new_reach(changed) => account.customer.added_at <= @posted_at
       and account.customer.uses.at(@posted_at).any(used => changed.has(used))
     :new_uses(name) => name == account.name
-    :cancellation(_) | :extension(_) => false
+    :cancellation(_) => false
+    // Links and uses may have changed between the window's end and a late extension.
+    :extension(_) =>
+      account.customer.added_at <= @posted_at and not @listed(state, account).is_empty()
   }
 }
 
@@ -123,7 +127,8 @@ fn was_told(state: State, account: Account, id: Text, before: Int) -> Bool {
   claim result == has_heard(state, account, id, before)
 
   candidates(state, account, id).any(number => {
-    number < before and state.notices.read(number, notice => notice.alters_list(account)) == true
+    number < before
+      and state.notices.read(number, notice => notice.can_announce(state, account)) == true
   })
 }
 
@@ -159,7 +164,7 @@ pub fn Notice.entry_for(self, state: State, account: Account, number: Int) -> En
   is_first = not was_told(state, account, @window, number)
   (kind, message): (Kind, Text) = match @cause {
     :cancellation(reason) => (:maintenance_cancelled, reason)
-    :extension(reason) => (:maintenance_extended, reason)
+    :extension(reason) if not is_first => (:maintenance_extended, reason)
     else => (if is_first { :maintenance_announced } else { :maintenance_changed }, window.message)
   }
 

@@ -325,7 +325,8 @@ fn keeps_window(was: Window?, now: Window?, present: Moment) -> Bool {
   later == earlier
     or (later == Window { ..earlier, extended_until: later.extended_until }
       and earlier.cancelled_at is none
-      and present < earlier.present_until() < later.present_until())
+      and present < earlier.present_until() + 1h
+      and max(present, earlier.present_until()) < later.present_until())
     or (later == Window { ..earlier, cancelled_at: later.cancelled_at }
       and later.cancelled_at is some(time)
       and present <= time < earlier.span().until)

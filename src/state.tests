@@ -296,6 +296,15 @@ test "an extension never shortens a window, edits it or brings back a cancelled 
   }
 }
 
+test "a window is extended only to a time that's ahead, and within an hour of its end" {
+  (ended_ago, until) = (each(1h - 1us, 1h), each(0, 1))
+  var before = State { last_tick: hour(-3) }
+  window = Window { ..window_until(0), until: hour(0) - ended_ago }
+  before.windows.put("1", window)
+  broken = broken_rule(before, :owner, state => put_extension(edit state, window, until, [until]))
+  expect (broken is none) == (ended_ago < 1h and until > 0)
+}
+
 test "a window can't be extended quietly, or with two notices or a wrong one" {
   var before = State { last_tick: hour(-3) }
   before.windows.put("1", window_until(2))

@@ -116,6 +116,33 @@ test "work that overruns two extensions is planned up to the second one's end" {
   })
 }
 
+test "after a late extension, downtime is planned for old and new customers" {
+  with_engineer(in_march => {
+    id = announce(in_march, ["web"])
+    april.put_customer(user_at("root", "04:10"), "cove", april.chat)
+    _ = prolong(user_at("eve", "04:20"), id, "06:00")
+    eve = user_at("eve", "05-02T00:00")
+    _ = report(eve, "Work", `{"web":"down"}`, "04:30", "05:30")
+    for name in ["acme", "cove"] {
+      sent = eve.get("/customers/{name}/statements/2027-04")
+      expect sent.int_at("products.0.planned_seconds") == 3_600
+      expect sent.text_at("products.0.uptime") == "100.000"
+    }
+  })
+}
+
+test "a late extension leaves a finished month alone" {
+  with_engineer(in_march => {
+    id = announce(in_march, ["web"], "04-30T22:00", "04-30T23:30")
+    eve = user_at("eve", "05-01T00:10")
+    _ = report(eve, "Work", `{"web":"down"}`, "04-30T22:00", "05-01T00:10")
+    settled = acme_in_april(eve)
+    expect totals(settled.products[0]) == "chat 2592000 5400 1800 99.930"
+    expect prolong(eve, id, "05-01T02:00").status() == 200
+    expect acme_in_april(eve) == settled
+  })
+}
+
 test "two windows that each take one replica leave the outage unplanned" {
   with_engineer(in_march => {
     for replica in ["db-a", "db-b"] { _ = announce(in_march, [replica]) }
@@ -231,6 +258,18 @@ test "a cancellation in the added time ends the planned time" {
   sent = statement_of(state, "acme")
   expect totals(sent.products[0]) == "chat 2592000 10800 1800 99.930"
   expect_outages(sent.products[0], [("02:00", "05:00", true), ("05:00", "05:30", false)])
+}
+
+// Nobody had been told of that time, so rule 9 in NOTES.md decides this.
+test "downtime between a window's end and a late extension is unplanned" {
+  var state = with_chat_down("02:00")
+  _ = maintenance.extend(edit state, at("04:20"), "window", at("06:00"), "Running long")
+  _ = posts.revise(edit state, at("05:00"), "work", :resolution(at("05:00")), "Done")
+  expect_outages(statement_of(state, "acme").products[0], [
+    ("02:00", "04:00", true),
+    ("04:00", "04:20", false),
+    ("04:20", "05:00", true),
+  ])
 }
 
 test "downtime before a customer was told is unplanned, even if they're dated back" {

@@ -5,10 +5,11 @@ import ./notice
 import ./spans { Span }
 import ./state { State }
 
-// The products that one entry lists, and the part of its window in which it was the latest.
+// The products that one entry lists, and the part of its times in which it was the latest.
 pub data Warning { offerings: List<Offering>, span: Span }
 
-// Whether `time` is in a window, and the customer's latest entry for it by then lists the offering.
+// Whether `time` is in a window, and the customer's latest entry for it by then lists the offering
+// and has a later `until`. So the time between a window's end and a late extension doesn't count.
 pub spec fn was_warned(state: State, account: Account, offering: Offering, time: Moment) -> Bool {
   any id: Text {
     state.windows.row(id) is some(window)
@@ -28,6 +29,8 @@ spec fn latest_lists(
     is_latest(state, account, id, number, time)
       and state.notices.row(number) is some(entry)
       and entry.lists(state, account, offering)
+      and state.windows.row(id) is some(window)
+      and time < entry.until(window)
   }
 }
 
@@ -85,21 +88,25 @@ pub fn during(state: State, account: Account, period: Span) -> List<Warning> {
       }
     }
 
-    span = state.windows.read(id, window => window.span()) else panic("it was just found")
-    if span.from < period.until { found.append(of_window(state, account, id, span)) }
+    from = state.windows.read(id, window => window.from) else panic("it was just found")
+    if from < period.until { found.append(of_window(state, account, id)) }
   }
 
   found
 }
 
-fn of_window(state: State, account: Account, id: Text, span: Span) -> List<Warning> {
+fn of_window(state: State, account: Account, id: Text) -> List<Warning> {
   claim every offering: Offering {
     every time: Moment {
       includes(result, offering, time)
-        == (span.covers(time) and latest_lists(state, account, id, offering, time))
+        == (state.windows.row(id) is some(saved)
+          and saved.span().covers(time)
+          and latest_lists(state, account, id, offering, time))
     }
   }
 
+  window = state.windows.get(id) else panic("windows are never removed")
+  span = window.span()
   var found = List<Warning>(), until = span.until
   numbers = newest_first(state, account, id)
   for done, number in numbers {
@@ -120,7 +127,7 @@ fn of_window(state: State, account: Account, id: Text, span: Span) -> List<Warni
     entry = state.notices.get(number) else panic("it was just found")
     found.push(Warning {
       offerings: entry.listed(state, account),
-      span: Span { from: max(span.from, entry.posted_at), until },
+      span: Span { from: max(span.from, entry.posted_at), until: min(until, entry.until(window)) },
     })
 
     until = min(until, entry.posted_at)

@@ -4,6 +4,9 @@ import ./catalog { Names }
 import ./incident { Message, Title }
 import ./spans { Span }
 
+// Overruns are often noticed late, so a window can be extended for less than this after its end.
+const grace = 1h
+
 pub data Window {
   title: Title,
   message: Message,
@@ -36,7 +39,7 @@ pub fn Window.cancel(edit self, now: Moment) {
 }
 
 pub fn Window.extend(edit self, now: Moment, until: Moment) {
-  if @cancelled_at is not none or @present_until() <= now {
+  if @cancelled_at is not none or now - @present_until() >= grace {
     fail error.conflict("the window has ended", code: "ended")
   }
 

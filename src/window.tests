@@ -22,3 +22,18 @@ test "a window can be cancelled once, up to its last instant" {
   expect window.cancel(now) fails error.Error { status: 409, .. }
   expect window == Window { ..hour_from_noon(), cancelled_at: now }
 }
+
+test "a window can be extended until an hour after its end, to past both that end and now" {
+  var window = hour_from_noon()
+  for end in [noon + 1h, noon + 3h] {
+    expect window.extend(end + 1h, end + 2h) fails error.Error { status: 409, .. }
+
+    now = end + each(-48h, -1us, 0us, 1h - 1us)
+    expect window.extend(now, max(now, end)) fails error.Error { status: 400, .. }
+
+    var shortest = copy window
+    shortest.extend(now, max(now, end) + 1us)
+    expect shortest == Window { ..hour_from_noon(), extended_until: max(now, end) + 1us }
+    window.extend(now, end + 2h)
+  }
+}
