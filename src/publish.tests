@@ -33,7 +33,7 @@ data ModelNeed { is_one_enough: Bool, components: List<Int> }
 // `levels` is by slot, and then by node.
 data ModelIncident { start: Int, end: Int, levels: List<List<Int>>, message: Text }
 
-data ModelEntry { slot: Int, kind: notice.Kind, nodes: List<Int> }
+data ModelEntry { slot: Int, kind: notice.Kind, nodes: List<Int>, until: Int }
 
 data ModelWindow {
   from: Int,
@@ -120,14 +120,17 @@ fn Model.would_fail(self, slot: Int, node: Int, failed: [Int]) -> Bool {
   })
 }
 
+fn Model.list_for(self, slot: Int, which: Int, customer: Int) -> List<Int> {
+  @uses[slot][customer].filter(node => @would_fail(slot, node, @windows[which].components))
+}
+
 // Gives an entry to each customer whose list for a window isn't the one that they last got.
 fn Model.send_lists(edit self, slot: Int) {
   for which in 0..@windows.size {
     if @windows[which].has_ended(slot) { continue }
 
     for customer in 0..@customers {
-      nodes =
-        @uses[slot][customer].filter(node => @would_fail(slot, node, @windows[which].components))
+      (nodes, until) = (@list_for(slot, which, customer), @windows[which].until)
       edit entries = @windows[which].entries[customer]
       if nodes == (entries.last()?.nodes else []) { continue }
 
@@ -137,7 +140,7 @@ fn Model.send_lists(edit self, slot: Int) {
         :maintenance_changed
       }
 
-      entries.push(ModelEntry { slot, kind, nodes })
+      entries.push(ModelEntry { slot, kind, nodes, until })
     }
   }
 }
@@ -145,7 +148,7 @@ fn Model.send_lists(edit self, slot: Int) {
 fn Model.is_planned(self, slot: Int, customer: Int, node: Int) -> Bool {
   @windows.any(window => {
     latest = window.entries[customer].last_where(entry => entry.slot <= slot)
-    window.from <= slot < window.until and latest is some(entry) and entry.nodes.has(node)
+    latest is some(entry) and window.from <= slot < entry.until and entry.nodes.has(node)
   })
 }
 
@@ -348,9 +351,9 @@ fn Run.post(edit self, slot: Int) -> (Int, Kind) {
   (which, kind)
 }
 
-fn Run.schedule(edit self, slot: Int) {
+fn Run.schedule(edit self, slot: Int, longest: Int = slot_count) {
   from = min(@between(slot, slot + 3), slot_count - 1)
-  until = @between(from + 1, slot_count)
+  until = @between(from + 1, min(from + longest, slot_count))
   var components = List<Int>()
   for _ in 0..@between(1, 3) { components.push(@rng.below(@model.components)) }
 
@@ -382,9 +385,47 @@ fn Run.cancel(edit self, slot: Int) {
 
   _ = maintenance.cancel(edit @state, now, "w{which}", "Off")
   @model.windows[which].is_cancelled = true
+  until = @model.windows[which].until
   for edit entries in @model.windows[which].entries {
     if not entries.is_empty() {
-      entries.push(ModelEntry { slot, kind: :maintenance_cancelled, nodes: [] })
+      entries.push(ModelEntry { slot, kind: :maintenance_cancelled, nodes: [], until })
+    }
+  }
+}
+
+// Those whom it newly affects are left to `send_lists`.
+fn Run.extend(edit self, slot: Int) {
+  if @model.windows.is_empty() { return }
+
+  (now, which) = (@model.times[slot], @rng.below(@model.windows.size))
+  (was, id) = (@model.windows[which].until, "w{which}")
+  until = min(@between(max(was, slot) - 1, max(was, slot) + 5), slot_count)
+  end = @model.times[until]
+  if @model.windows[which].is_cancelled or @model.times[was] + 1h <= now {
+    expect maintenance.extend(edit @state, now, id, end, "Longer") fails error.Error {
+      status: 409,
+      ..,
+    }
+
+    return
+  }
+
+  if until <= was or until <= slot {
+    expect maintenance.extend(edit @state, now, id, end, "Longer") fails error.Error {
+      status: 400,
+      ..,
+    }
+
+    return
+  }
+
+  _ = maintenance.extend(edit @state, now, id, end, "Longer")
+  @model.windows[which].until = until
+  for customer in 0..@model.customers {
+    nodes = @model.list_for(slot, which, customer)
+    edit entries = @model.windows[which].entries[customer]
+    if not entries.is_empty() {
+      entries.push(ModelEntry { slot, kind: :maintenance_extended, nodes, until })
     }
   }
 }
@@ -409,9 +450,13 @@ fn Run.check_notices(self, customer: Int) {
         posted_at: @model.times[modeled.slot],
         maintenance: "w{which}",
         title: "w{which}",
-        message: if modeled.kind is :maintenance_cancelled { "Off" } else { "Planned" },
+        message: match modeled.kind {
+          :maintenance_cancelled => "Off"
+          :maintenance_extended => "Longer"
+          else => "Planned"
+        },
         from: @model.times[window.from],
-        until: @model.times[window.until],
+        until: @model.times[modeled.until],
         affected: modeled.nodes.map(offering_of),
       }
     }
@@ -566,7 +611,14 @@ fn Run.add_cut(edit self) {
   }
 }
 
-fn compare_one_history(seed: u64, cuts: Int = 0, has_windows: Bool = false) {
+// Each mix has the steps of those before it, and more.
+table Mix    | step_count: Int {
+  incidents  | 10
+  windows    | 16
+  extensions | 25
+}
+
+fn compare_one_history(seed: u64, cuts: Int = 0, mix: Mix = :incidents) {
   var run = Run(seed)
   for _ in 0..cuts { run.add_cut() }
 
@@ -576,16 +628,14 @@ fn compare_one_history(seed: u64, cuts: Int = 0, has_windows: Bool = false) {
 
   for slot in first_slot..slot_count {
     var posted: (Int, Kind)? = none
-    match if slot == first_slot {
-      0
-    } else {
-      run.rng.below(if has_windows { 16 } else { 10 })
-    } {
+    match if slot == first_slot { 0 } else { run.rng.below(mix.step_count) } {
       0 | 1 | 10 => run.put_customer(slot)
       2 => run.put_component(slot, min(run.rng.below(component_count), run.model.components))
       3 | 11 => run.put_offering(slot, run.rng.below(node_count - component_count))
       12..=14 => run.schedule(slot)
       15 => run.cancel(slot)
+      16..=18 => run.schedule(slot, longest: 2)
+      19..=24 => run.extend(slot)
       else => posted = run.post(slot)
     }
 
@@ -619,9 +669,13 @@ test "all that customers see agrees with the model, in 100 histories that are cu
 
 test "all that customers see agrees with the model, in 1,000 fixed histories with windows" {
   seed = each(1_600..2_600)
-  compare_one_history(u64(seed), cuts: if seed % 50 == 0 { 8 } else { 0 }, has_windows: true)
+  compare_one_history(u64(seed), cuts: if seed % 50 == 0 { 8 } else { 0 }, mix: :windows)
+}
+
+test "all that customers see agrees with the model, in 1,000 fixed histories with extensions" {
+  compare_one_history(u64(each(2_600..3_600)), mix: :extensions)
 }
 
 test "all that customers see agrees with the model, in new histories" (seed: u64) {
-  for has_windows in [false, true] { compare_one_history(seed, has_windows: has_windows) }
+  for mix in Mix.all { compare_one_history(seed, mix: mix) }
 }
