@@ -202,3 +202,38 @@ test "a new customer or product saves little for each window" {
     expect feed.page(state, account(state, "c199"), 0, 200).entries.size == 50
   })
 }
+
+// Going over a window's earlier notices for each extension would take many times this limit.
+test "a feed or a statement goes over a window's extensions only once" {
+  set_time_limit(120s)
+  var state = set_up(100)
+
+  // Acme is told of "both", and never of "one".
+  one = Window {
+    title: "Upgrade",
+    message: "Work",
+    components: ["main"],
+    from: began,
+    until: began + 1h,
+  }
+
+  maintenance.schedule(edit state, began, "one", one, 0)
+  maintenance.schedule(
+    edit state,
+    began,
+    "both",
+    Window { ..one, components: ["main", "spare"] },
+    0,
+  )
+  for i in 1..=old_count {
+    for id in ["one", "both"] {
+      _ = maintenance.extend(edit state, began + 1s * i, id, one.until + 1s * i, "Longer")
+    }
+  }
+
+  tasks.isolated(limits: tasks.Limits { cpu: :total(3s) }, () => {
+    acme = account(state, "acme")
+    expect feed.page(state, acme, 0, 200).entries.size == 200
+    expect statement.of(state, acme, "2027-01", began + 2h).products.size == 100
+  })
+}

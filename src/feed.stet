@@ -3,7 +3,7 @@ import json { Json }
 import ./access { Account }
 import ./bulletin { Bulletin, Kind }
 import ./health { Health }
-import ./notice
+import ./notice { Firsts }
 import ./paging { PageSize }
 import ./state { State }
 
@@ -70,9 +70,9 @@ pub fn page(state: State, account: Account, after: Int, limit: PageSize) -> Feed
     }
   }
 
-  var entries = List<Item>()
+  var entries = List<Item>(), firsts = Firsts()
   var bulletin_at = next_bulletin(state, account, after)
-  var notice_at = next_notice(state, account, after)
+  var notice_at = next_notice(state, account, after, edit firsts)
   loop {
     invariant if bulletin_at is some(next) {
       next > after
@@ -107,10 +107,10 @@ pub fn page(state: State, account: Account, after: Int, limit: PageSize) -> Feed
       bulletin_at = next_bulletin(state, account, number)
     } else {
       saved = state.notices.get(number) else panic("it was just found")
-      entries.push(:maintenance(saved.entry_for(state, account, number)))
+      entries.push(:maintenance(saved.entry_for(state, account, number, edit firsts)))
     }
 
-    if notice_at == number { notice_at = next_notice(state, account, number) }
+    if notice_at == number { notice_at = next_notice(state, account, number, edit firsts) }
   }
 }
 
@@ -138,7 +138,7 @@ fn next_bulletin(state: State, account: Account, after: Int) -> Int? {
   none
 }
 
-fn next_notice(state: State, account: Account, after: Int) -> Int? {
+fn next_notice(state: State, account: Account, after: Int, edit firsts: Firsts) -> Int? {
   claim if result is some(next) { next > after and notice.is_in_feed(state, account, next) }
   claim every number: Int {
     if number > after and notice.is_in_feed(state, account, number) {
@@ -153,7 +153,7 @@ fn next_notice(state: State, account: Account, after: Int) -> Int? {
       }
     }
 
-    if row.read(saved => saved.is_for(state, account, row.key())) { return row.key() }
+    if row.read(saved => saved.is_for(state, account, row.key(), edit firsts)) { return row.key() }
   }
 
   none

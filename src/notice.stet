@@ -99,13 +99,19 @@ pub fn affected(state: State, id: Text, offerings: [Offering], time: Moment) -> 
 
 // Whether the notice with this number is in the customer's feed. This is worked out, and not saved,
 // since one link can tell every customer of every window, which is too much for one change.
-pub fn Notice.is_for(self, state: State, account: Account, number: Int) -> Bool {
+pub fn Notice.is_for(
+  self,
+  state: State,
+  account: Account,
+  number: Int,
+  edit firsts: Firsts,
+) -> Bool {
   claim if identical(state.notices.row(number), some(self)) {
     result == is_in_feed(state, account, number)
   }
 
-  (@cause is :cancellation(_) | :extension(_) and was_told(state, account, @window, number))
-    or @can_announce(state, account)
+  if @cause is :new_reach(_) | :new_uses(_) { return @can_announce(state, account) }
+  first_entry(state, account, @window, edit firsts) is some(first) and first <= number
 }
 
 // Whether the customer gets the notice even if they haven't heard of its window.
@@ -122,14 +128,26 @@ fn Notice.can_announce(self, state: State, account: Account) -> Bool {
   }
 }
 
-// Whether the customer has an entry for the window with a number below `before`.
-fn was_told(state: State, account: Account, id: Text, before: Int) -> Bool {
-  claim result == has_heard(state, account, id, before)
+// By window, the number of one customer's first entry for it, or none if they have none. A window
+// can have any number of extensions, so a read looks for that only once.
+pub type Firsts = Map<Text, Int?>
 
-  candidates(state, account, id).any(number => {
-    number < before
-      and state.notices.read(number, notice => notice.can_announce(state, account)) == true
-  })
+fn first_entry(state: State, account: Account, id: Text, edit firsts: Firsts) -> Int? {
+  if firsts.get(id) is some(known) { return known }
+
+  first = find_first_entry(state, account, id)
+  firsts[id] = first
+  first
+}
+
+fn find_first_entry(state: State, account: Account, id: Text) -> Int? {
+  for number in candidates(state, account, id).sorted() {
+    if state.notices.read(number, notice => notice.can_announce(state, account)) == true {
+      return number
+    }
+  }
+
+  none
 }
 
 // The numbers of the window's notices, less those that are about another customer's uses.
@@ -156,12 +174,18 @@ pub fn Notice.listed(self, state: State, account: Account) -> List<Offering> {
   affected(state, @window, account.customer.uses.at(@posted_at), @posted_at)
 }
 
-pub fn Notice.entry_for(self, state: State, account: Account, number: Int) -> Entry {
+pub fn Notice.entry_for(
+  self,
+  state: State,
+  account: Account,
+  number: Int,
+  edit firsts: Firsts,
+) -> Entry {
   claim result.id == number
   claim if identical(state.notices.row(number), some(self)) { is_faithful(state, account, result) }
 
   window = state.windows.get(@window) else panic("windows are never removed")
-  is_first = not was_told(state, account, @window, number)
+  is_first = first_entry(state, account, @window, edit firsts) == number
   (kind, message): (Kind, Text) = match @cause {
     :cancellation(reason) => (:maintenance_cancelled, reason)
     :extension(reason) if not is_first => (:maintenance_extended, reason)

@@ -1,7 +1,7 @@
 // When a customer's feed had them expecting a product to be down.
 import ./access { Account }
 import ./catalog { Offering }
-import ./notice
+import ./notice { Firsts }
 import ./spans { Span }
 import ./state { State }
 
@@ -143,7 +143,7 @@ fn newest_first(state: State, account: Account, id: Text) -> List<Int> {
     every i in 0..j { result[i] >= result[j] }
   }
 
-  var numbers = List<Int>()
+  var numbers = List<Int>(), firsts = Firsts()
   candidates = notice.candidates(state, account, id)
   for done, candidate in candidates {
     invariant every number: Int {
@@ -151,9 +151,9 @@ fn newest_first(state: State, account: Account, id: Text) -> List<Int> {
         == (candidates[..done].has(number) and notice.is_in_feed(state, account, number))
     }
 
-    if state.notices.read(candidate, saved => saved.is_for(state, account, candidate)) == true {
-      numbers.push(candidate)
-    }
+    is_theirs =
+      state.notices.read(candidate, saved => saved.is_for(state, account, candidate, edit firsts))
+    if is_theirs == true { numbers.push(candidate) }
   }
 
   numbers.sorted().reversed()

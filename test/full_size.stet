@@ -13,6 +13,7 @@ const customer_count = 10_000
 const list_size = 100  // The most that a component can need, or a customer can use.
 const open_incidents = 10
 const window_count = 50
+const extension_count = 20
 
 // Names are as long as they can be.
 fn name(number: Int) -> Text { number.zero_pad(64) }
@@ -119,6 +120,29 @@ fn uncover_windows(api: web.Client) {
   }
 }
 
+// Extends a window that every customer was told of, over and over, with the longest message.
+fn extend_often(api: web.Client) {
+  id = api.get_json<json.Tree>("/maintenance?limit=1").at("items").item(0).at("id").text()
+  (after, until) = (Clock.now().micros() - 1_000, Clock.now() + 72h)
+  timed(
+    "all the extensions",
+    () => for i in 0..extension_count {
+      form = json.object().put("message", "m".repeat(10_000)).put("until", until + 1s * i)
+      _ = api.post_json<json.Tree>("/maintenance/{id}/extension", form.finish())
+    },
+  )
+
+  timed("reading the extensions", () => {
+    page = api.get_json<json.Tree>("/customers/{name(customer_count - 1)}/feed?after={after}")
+    var count = 0
+    for entry in page.at("entries").items() {
+      if entry.at("kind").text() == "maintenance_extended" { count += 1 }
+    }
+
+    if count != extension_count { panic("a customer wasn't told of each extension once") }
+  })
+}
+
 // slow/full_size.stet fills the quota of components too.
 fn main() { run(component_count: 700) }
 
@@ -154,5 +178,6 @@ pub fn run(component_count: Int) {
   check(api, "/customers/{last}/feed?limit=200", "has_more", "false")
   harness.check_unplanned(api, last, began - 30m, began + 1h, 90m * list_size)
   uncover_windows(api)
+  extend_often(api)
   if exec.stop(server, :term, 30s) is not :exited(0) { panic("the server didn't stop cleanly") }
 }
