@@ -139,6 +139,8 @@ fn next_bulletin(state: State, account: Account, after: Int) -> Int? {
 }
 
 fn next_notice(state: State, account: Account, after: Int, edit firsts: Firsts) -> Int? {
+  proved require notice.are_right(firsts, state, account)
+  claim notice.are_right(firsts, state, account)
   claim if result is some(next) { next > after and notice.is_in_feed(state, account, next) }
   claim every number: Int {
     if number > after and notice.is_in_feed(state, account, number) {

@@ -47,17 +47,44 @@ pub data Entry is Json {
 // Whether the notice with this number is in the customer's feed.
 pub spec fn is_in_feed(state: State, account: Account, number: Int) -> Bool {
   state.notices.row(number) is some(notice)
-    and (notice.can_announce(state, account)
+    and (notice.would_announce(state, account)
       or (notice.cause is :cancellation(_) | :extension(_)
         and has_heard(state, account, notice.window, number)))
 }
 
 spec fn has_heard(state: State, account: Account, id: Text, before: Int) -> Bool {
-  any number: Int {
-    number < before
-      and state.notices.row(number) is some(notice)
-      and notice.window == id
-      and notice.can_announce(state, account)
+  any number: Int { number < before and announces(state, account, id, number) }
+}
+
+spec fn announces(state: State, account: Account, id: Text, number: Int) -> Bool {
+  state.notices.row(number) is some(notice)
+    and notice.window == id
+    and notice.would_announce(state, account)
+}
+
+// Whether the customer gets the notice even if they haven't heard of its window.
+spec fn Notice.would_announce(self, state: State, account: Account) -> Bool {
+  was_there = account.customer.added_at <= @posted_at
+  match @cause {
+    :new_reach(changed) => was_there
+      and any used in account.customer.uses.at(@posted_at) { changed.has(used) }
+    :new_uses(name) => name == account.name
+    :cancellation(_) => false
+    :extension(_) => was_there and any offering: Offering { @lists(state, account, offering) }
+  }
+}
+
+// Rule 12: whoever has any entry for a window gets each later extension of it, and as an extension.
+pub proof fn hears_of_each_extension(state: State, account: Account, told: Int, number: Int) {
+  require told < number and is_in_feed(state, account, told)
+  require state.notices.row(number) is some(notice)
+    and notice.cause is :extension(_)
+    and state.notices.row(told)?.window == notice.window
+  claim is_in_feed(state, account, number)
+  claim every entry: Entry {
+    if entry.id == number and is_faithful(state, account, entry) {
+      entry.kind is :maintenance_extended
+    }
   }
 }
 
@@ -72,15 +99,20 @@ pub spec fn Notice.lists(self, state: State, account: Account, offering: Offerin
     and affects(state, @window, offering, @posted_at)
 }
 
-// Whether the entry says what the notice with its number does, and gives its window's times.
+// Whether the entry says what the notice with its number does, and gives its window's times as
+// they were then.
 pub spec fn is_faithful(state: State, account: Account, entry: Entry) -> Bool {
   state.notices.row(entry.id) is some(notice)
     and state.windows.row(notice.window) is some(window)
     and entry.maintenance == notice.window
     and entry.posted_at == notice.posted_at
     and entry.from == window.from
-    and entry.until == notice.until(window)
+    and entry.until == (notice.extended_until else window.until)
     and (entry.kind is :maintenance_cancelled) == (notice.cause is :cancellation(_))
+    and (entry.kind is :maintenance_extended)
+      == (notice.cause is :extension(_) and has_heard(state, account, notice.window, entry.id))
+    and (entry.kind is :maintenance_announced)
+      == not has_heard(state, account, notice.window, entry.id)
     and every offering: Offering {
       entry.affected.has(offering) == notice.lists(state, account, offering)
     }
@@ -106,6 +138,8 @@ pub fn Notice.is_for(
   number: Int,
   edit firsts: Firsts,
 ) -> Bool {
+  proved require are_right(firsts, state, account)
+  claim are_right(firsts, state, account)
   claim if identical(state.notices.row(number), some(self)) {
     result == is_in_feed(state, account, number)
   }
@@ -114,8 +148,9 @@ pub fn Notice.is_for(
   first_entry(state, account, @window, edit firsts) is some(first) and first <= number
 }
 
-// Whether the customer gets the notice even if they haven't heard of its window.
 fn Notice.can_announce(self, state: State, account: Account) -> Bool {
+  claim result == @would_announce(state, account)
+
   match @cause {
     // A customer who's dated back doesn't get the notices from before they were added.
     :new_reach(changed) => account.customer.added_at <= @posted_at
@@ -132,7 +167,23 @@ fn Notice.can_announce(self, state: State, account: Account) -> Bool {
 // can have any number of extensions, so a read looks for that only once.
 pub type Firsts = Map<Text, Int?>
 
+pub spec fn are_right(firsts: Firsts, state: State, account: Account) -> Bool {
+  every id: Text {
+    if firsts.get(id) is some(first) { is_first_entry(state, account, id, first) }
+  }
+}
+
+spec fn is_first_entry(state: State, account: Account, id: Text, first: Int?) -> Bool {
+  (if first is some(number) { announces(state, account, id, number) } else { true })
+    and every other: Int {
+      if announces(state, account, id, other) { first is some(number) and number <= other }
+    }
+}
+
 fn first_entry(state: State, account: Account, id: Text, edit firsts: Firsts) -> Int? {
+  proved require are_right(firsts, state, account)
+  claim are_right(firsts, state, account) and is_first_entry(state, account, id, result)
+
   if firsts.get(id) is some(known) { return known }
 
   first = find_first_entry(state, account, id)
@@ -141,6 +192,8 @@ fn first_entry(state: State, account: Account, id: Text, edit firsts: Firsts) ->
 }
 
 fn find_first_entry(state: State, account: Account, id: Text) -> Int? {
+  claim is_first_entry(state, account, id, result)
+
   for number in candidates(state, account, id).sorted() {
     if state.notices.read(number, notice => notice.can_announce(state, account)) == true {
       return number
@@ -181,8 +234,11 @@ pub fn Notice.entry_for(
   number: Int,
   edit firsts: Firsts,
 ) -> Entry {
-  claim result.id == number
-  claim if identical(state.notices.row(number), some(self)) { is_faithful(state, account, result) }
+  proved require are_right(firsts, state, account)
+  claim are_right(firsts, state, account) and result.id == number
+  claim if identical(state.notices.row(number), some(self)) and is_in_feed(state, account, number) {
+    is_faithful(state, account, result)
+  }
 
   window = state.windows.get(@window) else panic("windows are never removed")
   is_first = first_entry(state, account, @window, edit firsts) == number

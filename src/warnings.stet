@@ -30,7 +30,7 @@ spec fn latest_lists(
       and state.notices.row(number) is some(entry)
       and entry.lists(state, account, offering)
       and state.windows.row(id) is some(window)
-      and time < entry.until(window)
+      and time < (entry.extended_until else window.until)
   }
 }
 

@@ -39,6 +39,18 @@ pub fn Window.cancel(edit self, now: Moment) {
 }
 
 pub fn Window.extend(edit self, now: Moment, until: Moment) {
+  spec end = (old self).extended_until else (old self).until
+  claim succeeds
+    == ((old self).cancelled_at is none and now < end + 1h and end < until and now < until)
+  claim self == if succeeds { Window { ..old self, extended_until: until } } else { old self }
+
+  // No moment is taken from the window, and a cancelled one gains none.
+  claim every time: Moment {
+    if (old self).span().covers(time) { @span().covers(time) }
+  }
+
+  claim if (old self).cancelled_at is not none { @span() == (old self).span() }
+
   if @cancelled_at is not none or now - @present_until() >= grace {
     fail error.conflict("the window has ended", code: "ended")
   }
