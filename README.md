@@ -89,21 +89,38 @@ The service's time never goes back. So if a change is saved while the machine's 
 
 ## What's proved, and what isn't
 
-NOTES.md numbers the rules. src/meaning.stet defines when a product is slow or down, from the recorded links and incidents, and is the part to read before you trust the proofs.
+NOTES.md numbers the rules. Before you trust the proofs, read the definitions that they rest on. src/meaning.stet says when a product is slow or down, `is_in_feed` in src/notice.stet says who gets a window's entries, and `was_warned` in src/warnings.stet says when downtime is planned.
 
 ### Proved
-- **Status (rule 1).** For a customer whose account has begun, each product is given as slow or down exactly when the records say so at that instant, with exactly the incidents that have a part in it. The overall status is that of the worst product. The status is never down while every need of their products has a working alternative. That feeds and timelines don't say so either, and that the instant is the present, are only tested.
-- **Downtime (rule 3).** A total counts each moment of its period at which a product was down while the customer used it, once, and no other moment. So does each product's total, and no product that they used is left out. Choosing the period from the request and the clock is only tested, and so is that no other product is listed, and none twice.
-- **Feeds (rule 4).** A page has the saved entries that are for the customer, each once and in order, and an incident's have their incident, kind, text and times as they were saved. It leaves none out, except after the end of a full page that says there are more. Those entries include the one that first showed an incident and every later post of it, and nothing of an incident that wasn't shown. No route edits or removes an entry, or adds one behind a place that a client may have reached. An incident entry's `affected`, and which later `impact_changed` entries a customer gets, are only tested.
-- **The past (rule 5).** No route removes a component, a product or a customer, moves a `since`, puts a history's changes out of order, or changes what links or uses say about the past. The past here is the time before the machine's clock, and all up to the last change. That past totals then stay the same, and follow a revision as it was posted, is only tested.
-- **Corrections.** A correction of an incident is accepted exactly when no time in it is in the future, it gives no end for an open incident, and it doesn't put the end before the start. It sets the times that it gives, and keeps any other and all that the updates said. No revision reopens an incident or makes it end before it starts, and one that's refused leaves it as it was. Which refusal is sent, that a request with neither time is refused, and that the route saves the corrected incident, are only tested.
-- **Windows.** No route removes a window, edits one except to extend or cancel it, dates a cancellation back, or cancels one that has ended. The products that are worked out for a window are exactly those that its components alone would take down. That this is done and saved at each change, and so who gets which entries, is only tested. So are the refusals of a new window.
-- **Extensions (rules 12 and 13).** No route shortens a window's `until`, or changes a cancelled one's. Apart from the quota, a window accepts an extension exactly when it isn't cancelled, its `until` is less than an hour ago, and the new one is after both that and now. Whoever has an entry for a window gets each extension that's saved later, once, as `maintenance_extended`. Only tested are which refusal is sent, that the route saves the extension, each entry's message, and that an entry is saved with the `until` of its time.
-- **Statements (rules 9 and 10).** A product's outages cover exactly its downtime from the statement's `from` to its `until`, oldest first, with no moment twice and no two that could be one. An outage is planned at exactly the moments that are in a window whose latest entry in the customer's feed by then lists the product and has a later `until`, and the feed sends that same list, time and window. No product that they used is left out. The division for `uptime` rounds down, and gives 100 only for no unplanned time. Only tested are the month's bounds, adding up the seconds, writing `uptime` as text, each outage's `incidents`, and that no other product is listed, none twice and all in order.
-- **One owner (rule 8).** Each role that a route sets is below the owner's. That the owner can then remove that user, and that a later `ADMIN_NAME` isn't an owner, are only tested.
-- **Privacy (rule 6).** The lookup of an account succeeds just for staff and for that customer's own users. A customer's status, downtime, feed, timelines and statements, and the refusals of those, stay the same when another customer's saved account or users are added, changed or removed. Except for the feed, they also stay the same whatever incidents that customer has been shown. This compares the rows at one moment, so it leaves out what a change to that account does to later entries and to the service's time. It doesn't cover how long a reply takes, or the other routes.
+- **Status (rule 1).** Once your account has begun, each product is given as slow or down exactly when the records say so, with exactly the incidents that have a part in it. The overall status is that of the worst product. It's never down while every need of your products has a working alternative.
+  - Only tested: that feeds and timelines don't say "down" then either.
+- **Downtime (rule 3).** A total counts each moment of its period at which a product that you were using was down. It counts that moment once, and counts no other. So does each product's total, and no product that you used is left out.
+  - Only tested: which period a request asks for.
+- **Feeds (rule 4).** Paging through your feed gives each saved entry that's for you, once and in order. Once you've been shown an incident, those include every later post of it, with the kind, text and times that were saved. You get nothing of an incident that you weren't shown. No route edits or removes a saved entry, or adds one behind a place that you may have reached.
+  - Checked as it runs: that each post is saved for the feeds, and that a window's old entries keep their `affected`, which is worked out on each read.
+  - Only tested: an incident entry's `affected`, and which later `impact_changed` entries you get. So is that a window's entry never has the id of an incident's, which would hide it.
+- **The past (rule 5).** No route removes a component, a product or a customer, or moves a `since`. Once one has been added, no route changes what its links or uses were at an earlier time, or puts their changes out of order. If the clock is set back, all time up to the last saved change still counts as past.
+  - Only tested: that past totals then stay the same, and follow an incident's revisions.
+- **Corrections.** A correction is accepted exactly when no time in it is in the future, it gives no end for an open incident, and it doesn't put the end before the start. It sets the times that it gives, and keeps any other time and all that the updates said. No revision reopens an incident or makes it end before it starts, and one that's refused leaves it as it was.
+  - Only tested: that a request with neither time is refused.
+- **Windows.** No route removes a window, or edits one except to extend or cancel it. A cancellation is never dated back, and never comes after the window has ended. The products that are worked out for a window are exactly those that its components alone would take down.
+  - Only tested: the refusals of a new window, and that its products are worked out and saved at each change, which decides who is told.
+- **Extensions (rules 12 and 13).** No route shortens a window's `until`, or extends a cancelled window. Apart from the quota, an extension is accepted exactly when the window isn't cancelled, its `until` is less than an hour ago, and the new one is after both that and now. Once you have an entry for a window, you get each later extension that's saved for the feeds, once, as `maintenance_extended`.
+  - Checked as it runs: that each extension is saved for the feeds exactly once, with its new `until`.
+  - Only tested: each entry's message, and that a window's other entries have the `until` of their time.
+- **Statements (rules 9 and 10).** A product's outages cover exactly its downtime in the statement's period. They're oldest first, with no moment twice and no two that could be one, and no product that you used is left out. A moment of downtime is planned exactly when a window was under way, and your latest entry for it by then listed the product and had an `until` still to come. The division for `uptime` rounds down, and gives 100 only for no unplanned time.
+  - Only tested: the month's bounds, adding up the used, planned and unplanned seconds, writing `uptime` as text, each outage's `incidents`, and the order of the products.
+- **One owner (rule 8).** Each role that a route sets is below the owner's.
+  - Only tested: that the owner can then remove that user, and that a later `ADMIN_NAME` isn't an owner.
+- **Privacy (rule 6).** Only staff and your own users can look up your account. Your status, downtime, feed, timelines and statements, and the refusals of those, stay the same if another customer's saved account or users are added, changed or removed. Except for the feed, they also stay the same whatever incidents that customer has been shown.
+  - Not proved: that the request which changes their account leaves no trace in later entries or in the service's time. Nor does the proof cover how long a reply takes, or the other routes.
 
-Each proof is about calls that return, so none rules out a panic or a request's limits. They assume that the store and the libraries do as they say. That a handler passes on the real caller, saves the links, uses and damage that were sent, and sends what was worked out as JSON, is only tested.
+These gaps are shared by several of the rules, and are only tested:
+- That a route passes on the real caller, the present time and what was sent, saves what it accepts, picks the right refusal, and sends what was worked out as JSON.
+- That a window is under way from its `from` to its latest `until`, or to its cancellation. The proofs take that from the code (`Window.span`), so they don't show that the time which an extension adds is planned.
+- That a total or a statement lists no product twice, and none that you didn't use.
+
+No proof rules out a panic, or a request that runs out of time or memory. They all assume that the store and the libraries do as they say.
 
 ### Checked as it runs
 A change isn't saved if it breaks one of these: who may change links, customers, which customer a user works for, incidents, windows and feeds (rule 7), the quotas, that no window's entry or list of products is dated back, that each change to an incident is announced, and that each extension is saved for the feeds exactly once, with its `until`. The proved rules about routes are checked too. Who may add or remove a user is left to those two routes and the library, and is only tested. That components are put in an order with no cycle is checked each time that links are read.
