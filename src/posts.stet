@@ -15,6 +15,16 @@ pub fn open(edit state: State, now: Moment, id: Str, incident: Incident) {
   publish.after_change(before, edit state, now, Post { incident: id, kind: :opened, revised })
 }
 
+// Whether an opening or a correction ever gave the incident a start before `time`.
+spec fn had_start_before(state: State, id: Str, time: Moment) -> Bool {
+  any number: Int {
+    state.bulletins.row(number) is some(bulletin)
+      and bulletin.incident == id
+      and bulletin.cause is :post(:opened | :corrected)
+      and bulletin.started_at < time
+  }
+}
+
 pub fn revise(
   edit state: State,
   now: Moment,
@@ -22,6 +32,26 @@ pub fn revise(
   revision: Revision,
   message: Message,
 ) -> Incident {
+  spec was = old state.incidents.row(id)
+  claim if succeeds { identical(state.incidents.row(id), some(result)) }
+
+  // An update holds from its `since` on, and leaves the time before that as it was. Only one from
+  // the earliest start that the incident has had replaces it all.
+  claim if succeeds and was is some(earlier) and revision is :damage(components, since) {
+    every time: Moment {
+      if time < since and (earlier.started_at < since or had_start_before(old state, id, since)) {
+        identical(result.damage.at(time), earlier.damage.at(time))
+      } else {
+        result.damage.at(time) == components
+      }
+    }
+  }
+
+  // So moving a start or an end, and then moving it back, loses nothing.
+  claim if succeeds and was is some(earlier) and revision is not :damage(_, _) {
+    identical(result.damage, earlier.damage)
+  }
+
   var incident = error.found(state.incidents.get(id))
   if revision is :damage(components, _) { check_damage(state, components) }
 

@@ -30,8 +30,13 @@ const down = 2  // A level is 0 if operational, and 1 if slow.
 
 data ModelNeed { is_one_enough: Bool, components: List<Int> }
 
-// `levels` is by slot, and then by node.
-data ModelIncident { start: Int, end: Int, levels: List<List<Int>>, message: Text }
+data ModelIncident {
+  start: Int,
+  end: Int,
+  earliest_start: Int,
+  levels: List<List<Int>>,  // By slot and node.
+  message: Text,
+}
 
 data ModelEntry { slot: Int, kind: notice.Kind, nodes: List<Int>, until: Int }
 
@@ -321,6 +326,7 @@ fn Run.post(edit self, slot: Int) -> (Int, Kind) {
     @model.incidents.push(ModelIncident {
       start,
       end: slot_count,
+      earliest_start: start,
       levels: List.filled(slot_count, levels),
       message,
     })
@@ -339,13 +345,14 @@ fn Run.post(edit self, slot: Int) -> (Int, Kind) {
       (Kind.resolved, Revision.resolution(times[during]))
     }
     4 | 5 => {
-      from = if during == revised.start { 0 } else { during }
+      from = if during == revised.earliest_start { 0 } else { during }
       for later in from..slot_count { revised.levels[later] = levels }
       (Kind.updated, Revision.damage(damage_of(levels), times[during]))
     }
     else => (Kind.updated, Revision.message_only)
   }
 
+  revised.earliest_start = min(revised.earliest_start, revised.start)
   @model.incidents[which] = revised
   _ = posts.revise(edit @state, now, "{which}", revision, message)
   (which, kind)
