@@ -17,6 +17,7 @@
 11. My statement for a finished month changes only when an engineer revises an incident, or posts one for that time.
 12. Once I've been told of a window, I hear of each extension of it, exactly once.
 13. An extension never shortens a window, or brings back a cancelled one.
+14. Moving a start later and then back never loses or invents downtime, and an update in between changes only the time from its `since` on.
 
 ## Other rules
 - A change to the links, or to what a customer uses, doesn't apply to the past. So a link that was recorded wrongly can't be mended for the past either.

@@ -65,7 +65,7 @@ The roles are `customer`, `engineer`, `admin` and `owner` (the first administrat
 | admin | `GET /users`, `DELETE /users/:id` | |
 
 - **`needs`** is a list of `{"all_of": [components]}` and `{"one_of": [components]}`, and all of its items have to be met.
-- **An incident's `components`** maps each damaged component to `"slow"` or `"down"`. In an update it's the whole list, and replaces all that the incident said about the time from `since` on.
+- **An incident's `components`** maps each damaged component to `"slow"` or `"down"`. In an update it's the whole list, and replaces all that the incident said about the time from `since` on. The time before `since` stays as it was, even if a correction has left it out for now. The one exception is an update from the earliest start that the incident has ever had. That replaces the first list of components, so a still earlier start stretches the new list back.
 - **A correction** moves an incident's start, its end or both, and totals and timelines follow. Only a resolved incident has an end to correct, and it's never reopened. Making the two times equal withdraws it.
 - **The feed** is oldest first. Pass the last `id` that you saw as `after`. An entry's `kind` is `opened`, `updated`, `resolved` or `corrected` for an engineer's post. It's `impact_changed` when another incident, a link or a change of products alters what the incident does to you. `affected` is what that incident was doing to your products when the entry was posted. For its whole course, get `/customers/:name/incidents/:id`.
 - **Downtime** is the time when at least one of your products was down, with a total for each product too.

@@ -51,7 +51,14 @@ pub type Revision =
   // A time that's none stays as it was.
   | correction(start: Moment?, end: Moment?)
 
-pub fn Incident.revise(edit self, now: Moment, revision: Revision, message: Message) {
+// `earliest_start` is the earliest that it has ever had.
+pub fn Incident.revise(
+  edit self,
+  now: Moment,
+  revision: Revision,
+  message: Message,
+  earliest_start: Moment,
+) {
   claim if fails { identical(self, old self) }
   claim if old @started_at <= (old self).span().until { @started_at <= @span().until }
   claim if old @resolved_at is not none { @resolved_at is not none }
@@ -78,7 +85,7 @@ pub fn Incident.revise(edit self, now: Moment, revision: Revision, message: Mess
       @check_during(since, now)
 
       // What's replaced from the very start was never true, so an earlier start mustn't revive it.
-      if since == @started_at {
+      if since == earliest_start {
         @damage = History { first: components }
       } else {
         @damage.set(since, components)

@@ -5,7 +5,12 @@ fn db_is(level: Health) -> Damage { Map<Name, Health>.of_pairs([("db", level)]) 
 // It started at minute 10, and is revised at minute 60.
 fn revised(revisions: [Revision]) -> Incident {
   var incident = Incident(minute(60), "Outage", "Looking", db_is(:down), minute(10))
-  for revision in revisions { incident.revise(minute(60), revision, "News") }
+  var earliest_start = incident.started_at
+  for revision in revisions {
+    incident.revise(minute(60), revision, "News", earliest_start)
+    earliest_start = min(earliest_start, incident.started_at)
+  }
+
   incident
 }
 

@@ -56,7 +56,7 @@ pub fn revise(
   if revision is :damage(components, _) { check_damage(state, components) }
 
   old_span = incident.span()
-  incident.revise(now, revision, message)
+  incident.revise(now, revision, message, earliest_start(state, id, incident))
 
   // Time that's taken away from an incident can't reach anyone new.
   (kind, revised): (Kind, List<Span>) = match revision {
@@ -70,6 +70,29 @@ pub fn revise(
   state.incidents.put(id, incident)
   publish.after_change(before, edit state, now, Post { incident: id, kind, revised })
   incident
+}
+
+// An incident only has its present start, but its bulletins have every other.
+fn earliest_start(state: State, id: Text, incident: Incident) -> Moment {
+  claim every time: Moment {
+    (result < time) == (incident.started_at < time or had_start_before(state, id, time))
+  }
+
+  var earliest = incident.started_at
+  for row in state.bulletins.all_with_key(it => it.starts, id) {
+    invariant earliest == incident.started_at or had_start_before(state, id, earliest + 1us)
+    invariant every number: Int {
+      if state.bulletins.row(number) is some(bulletin)
+          and bulletin.incident == id
+          and bulletin.cause is :post(:opened | :corrected) {
+        _rest.rows_left().has(number) or earliest <= bulletin.started_at
+      }
+    }
+
+    earliest = min(earliest, row.read(bulletin => bulletin.started_at))
+  }
+
+  earliest
 }
 
 fn check_damage(state: State, damage: Damage) {

@@ -25,6 +25,15 @@ pub IncidentIndexes is store.Indexes<Text, Incident> {
   }
 }
 
+// `starts` has the posts that can set an incident's start, by the incident's id.
+pub data BulletinIndexes { starts: store.Index<Text> }
+
+pub BulletinIndexes is store.Indexes<Int, Bulletin> {
+  fn add_keys(edit self, _number: Int, bulletin: Bulletin) {
+    if bulletin.cause is :post(:opened | :corrected) { @starts.add(bulletin.incident) }
+  }
+}
+
 pub data WindowIndexes { ends: store.Index<Moment> }
 
 pub WindowIndexes is store.Indexes<Text, Window> {
@@ -47,7 +56,7 @@ pub type State {
   // The customer that each user works for, by the user's id. Staff have no row.
   pub employers: store.Table<Text, Text> = store.Table(),
   pub incidents: store.Table<Text, Incident, store.InMemory, IncidentIndexes> = store.Table(),
-  pub bulletins: store.Table<Int, Bulletin> = store.Table(),
+  pub bulletins: store.Table<Int, Bulletin, store.InMemory, BulletinIndexes> = store.Table(),
   // By customer and incident, the number of the bulletin that first showed it to them.
   pub shown: store.Table<(Text, Text), Int> = store.Table(),
   pub windows: store.Table<Text, Window, store.InMemory, WindowIndexes> = store.Table(),
