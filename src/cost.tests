@@ -57,6 +57,25 @@ test "a feed doesn't copy the bulletins that it passes over" {
   expect page.entries.is_empty()
 }
 
+// Each of those customers has an entry of their own for each old incident.
+test "a poll isn't held up by customers who were dated back" {
+  var state = set_up(1)
+  add_old_incidents(edit state, 100, "main")
+  now = began + 2h
+  open(edit state, now, "long", "spare", began)
+  after = state.last_tick.micros()
+  for i in 0..200 {
+    _ = customers.put(edit state, now, "c{i}", [product(0)], began)
+  }
+
+  _ = posts.revise(edit state, now, "long", :message_only, "Still looking")
+
+  tasks.isolated(limits: tasks.Limits { cpu: :total(2ms) }, () => {
+    expect feed.page(state, account(state, "acme"), after, 50).entries.size == 1
+    expect feed.page(state, account(state, "idle"), 0, 50).entries.is_empty()
+  })
+}
+
 // Saves one incident for each minute from `began`, which lasts for the first half of it. Nobody is
 // shown them, so they should reach no customer.
 fn add_old_incidents(edit state: State, count: Int, component: Name) {

@@ -40,6 +40,13 @@ pub fn timed<E>(part: Str, work: fn() fails E) {
   Console.print("{part}: {(Clock.monotonic() - began).ms()} ms")
 }
 
+// This is for slow/, since the gate runs its scripts side by side.
+pub fn timed_within<E>(limit: Duration, part: Str, work: fn() fails E) {
+  began = Clock.monotonic()
+  timed(part, work)
+  if Clock.monotonic() - began > limit { fail error.other("{part} took over {limit}") }
+}
+
 pub fn put(api: web.Client, path: Url, body: Str) {
   _ = api.request(path, web.Request { method: "PUT", body: :bytes("application/json", body.bytes) })
 }
@@ -85,10 +92,11 @@ pub fn check_unplanned(
   }
 }
 
-pub fn log_in() -> web.Client {
+pub fn log_in(name: Str = "root") -> web.Client {
   url = settings.url("URL") else panic("URL isn't set")
   var api = web.Client { site: web.site(url) }
-  login = api.post_json<json.Tree>("/login", `{"name":"root","password":"a long password"}`)
+  form = json.object().put("name", name).put("password", "a long password")
+  login = api.post_json<json.Tree>("/login", form.finish())
   api.auth = web.bearer_from_secret(login.at("token").text(), url)
   api
 }
