@@ -76,6 +76,57 @@ test "a poll isn't held up by customers who were dated back" {
   })
 }
 
+// Each way that a change to one customer saves entries for them alone.
+type Arrival = added | dated_back | changed_uses
+
+// What those entries are about.
+type News = incidents | windows
+
+fn add_news(edit state: State, now: Moment, news: News, id: Str) {
+  match news {
+    :incidents => open(edit state, now, id, "main", began)
+    :windows => maintenance.schedule(
+      edit state,
+      now,
+      id,
+      Window {
+        title: "Upgrade",
+        message: "Work",
+        components: ["main", "spare"],
+        from: began + 24h,
+        until: began + 25h,
+      },
+      0,
+    )
+  }
+}
+
+// Passing over the others' entries would take several times this limit.
+test "whatever is saved for other customers, each page of a feed stays the same and as cheap" {
+  (arrival, news) = (each(Arrival.all), each(News.all))
+  var state = set_up(1)
+  now = began + 1h
+  if news is :incidents { open(edit state, now, "long", "spare", began) }
+  for i in 0..20 { add_news(edit state, now, news, "n{i}") }
+
+  // Acme's entries are everyone's, early's are its own, and idle has none.
+  _ = customers.put(edit state, now, "early", [product(0)], began)
+  (name, after) = (each("acme", "early", "idle"), each(0, state.last_tick.micros()))
+  expected = feed.page(state, account(state, name), after, 50)
+
+  saved = state.bulletins.size() + state.notices.size()
+  for i in 0..500 {
+    if arrival is :changed_uses { _ = customers.put(edit state, now + 1s, "c{i}", [], none) }
+    since = if arrival is :dated_back { some(began) } else { none }
+    _ = customers.put(edit state, now + 2s, "c{i}", [product(0)], since)
+  }
+
+  expect state.bulletins.size() + state.notices.size() >= saved + 10_000
+  tasks.isolated(limits: tasks.Limits { cpu: :total(2ms) }, () => {
+    expect feed.page(state, account(state, name), after, 50) == expected
+  })
+}
+
 // Saves one incident for each minute from `began`, which lasts for the first half of it. Nobody is
 // shown them, so they should reach no customer.
 fn add_old_incidents(edit state: State, count: Int, component: Name) {
