@@ -18,6 +18,7 @@
 12. Once I've been told of a window, I hear of each extension of it, exactly once.
 13. An extension never shortens a window, or brings back a cancelled one.
 14. Moving a start later and then back never loses or invents downtime, and an update in between changes only the time from its `since` on.
+15. Other customers being added or dated back never makes my feed slow to read.
 
 ## Other rules
 - A change to the links, or to what a customer uses, doesn't apply to the past. So a link that was recorded wrongly can't be mended for the past either.

@@ -3,6 +3,7 @@
 import json { Json }
 import ./catalog { Offering }
 import ./health { Health }
+import ./state { anyone }
 
 // The offerings that one incident is making slow or down.
 pub type Effects = Map<Offering, Health>
@@ -34,4 +35,9 @@ pub data Bulletin {
   started_at: Moment,
   resolved_at: Moment?,
   effects: Effects,
+}
+
+// The only customer that it can be for, or else `anyone`.
+pub fn Bulletin.addressee(self) -> Text {
+  if @cause is :new_uses(name) { name } else { anyone }
 }

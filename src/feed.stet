@@ -5,7 +5,7 @@ import ./bulletin { Bulletin, Kind }
 import ./health { Health }
 import ./notice { Firsts }
 import ./paging { PageSize }
-import ./state { State }
+import ./state { State, anyone }
 
 pub data Affected { product: Text, region: Text, status: Health }
 
@@ -118,6 +118,8 @@ fn earlier(a: Int?, b: Int?) -> Int? {
   if (a, b) is (some(one), some(other)) { min(one, other) } else { a else b }
 }
 
+// This and `next_notice` never look at what's addressed to another customer, since there can be an
+// entry for each pair of a customer and an incident or a window.
 fn next_bulletin(state: State, account: Account, after: Int) -> Int? {
   claim if result is some(next) { next > after and has_bulletin(state, account, next) }
   claim every number: Int {
@@ -126,16 +128,51 @@ fn next_bulletin(state: State, account: Account, after: Int) -> Int? {
     }
   }
 
-  for row in state.bulletins.all().after(after) {
+  own = next_bulletin_to(account.name, state, account, after, none)
+  next_bulletin_to(anyone, state, account, after, own) else own
+}
+
+// The first of the customer's bulletins between those numbers that has this addressee.
+fn next_bulletin_to(
+  addressee: Text,
+  state: State,
+  account: Account,
+  after: Int,
+  before: Int?,
+) -> Int? {
+  claim if result is some(next) {
+    is_between(after, next, before) and has_bulletin(state, account, next)
+  }
+
+  claim every number: Int {
+    if is_between(after, number, before)
+        and has_bulletin(state, account, number)
+        and state.bulletins.row(number)?.addressee() == addressee {
+      result is some(next) and next <= number
+    }
+  }
+
+  for row in state.bulletins
+      .all_with_key(it => it.addressee, addressee)
+      .after(after)
+      .before(before) {
     invariant every number: Int {
-      if number > after and has_bulletin(state, account, number) { _rest.rows_left().has(number) }
+      if is_between(after, number, before)
+          and has_bulletin(state, account, number)
+          and state.bulletins.row(number)?.addressee() == addressee {
+        _rest.rows_left().has(number)
+      }
     }
 
-    // Most bulletins may be for others, so this doesn't copy them.
+    // Most of those for anyone may not concern this customer, so this doesn't copy them.
     if row.read(bulletin => includes(state, account, row.key(), bulletin)) { return row.key() }
   }
 
   none
+}
+
+spec fn is_between(after: Int, number: Int, before: Int?) -> Bool {
+  after < number and (if before is some(end) { number < end } else { true })
 }
 
 fn next_notice(state: State, account: Account, after: Int, edit firsts: Firsts) -> Int? {
@@ -148,9 +185,37 @@ fn next_notice(state: State, account: Account, after: Int, edit firsts: Firsts) 
     }
   }
 
-  for row in state.notices.all().after(after) {
+  own = next_notice_to(account.name, state, account, after, none, edit firsts)
+  next_notice_to(anyone, state, account, after, own, edit firsts) else own
+}
+
+fn next_notice_to(
+  addressee: Text,
+  state: State,
+  account: Account,
+  after: Int,
+  before: Int?,
+  edit firsts: Firsts,
+) -> Int? {
+  proved require notice.are_right(firsts, state, account)
+  claim notice.are_right(firsts, state, account)
+  claim if result is some(next) {
+    is_between(after, next, before) and notice.is_in_feed(state, account, next)
+  }
+
+  claim every number: Int {
+    if is_between(after, number, before)
+        and notice.is_in_feed(state, account, number)
+        and state.notices.row(number)?.addressee() == addressee {
+      result is some(next) and next <= number
+    }
+  }
+
+  for row in state.notices.all_with_key(it => it.addressee, addressee).after(after).before(before) {
     invariant every number: Int {
-      if number > after and notice.is_in_feed(state, account, number) {
+      if is_between(after, number, before)
+          and notice.is_in_feed(state, account, number)
+          and state.notices.row(number)?.addressee() == addressee {
         _rest.rows_left().has(number)
       }
     }
@@ -201,19 +266,21 @@ fn includes(state: State, account: Account, number: Int, bulletin: Bulletin) -> 
   claim if was_shown and bulletin.cause is :post(_) { result }
   claim if result { was_shown }
 
-  // They get the bulletin that first showed it to them, and no other about someone else's products.
-  claim if first_shown == some(number) { result }
-  claim if bulletin.cause is :new_uses(name) and name != account.name and result {
-    first_shown == some(number)
+  // They get the bulletin that first showed it to them, and none about someone else's products.
+  // `publish.add_bulletin` never makes one that's both.
+  claim if bulletin.cause is :new_uses(name) and name != account.name {
+    not result
+  } else {
+    result or first_shown != some(number)
   }
 
   first = state.shown.get((account.name, bulletin.incident)) else return false
-  if number <= first { return number == first }
+  if number < first { return false }
 
   match bulletin.cause {
     :post(_) => true
     :knock_on(changed) =>
-      account.customer.uses.at(bulletin.posted_at).any(used => changed.has(used))
+      number == first or account.customer.uses.at(bulletin.posted_at).any(used => changed.has(used))
     :new_uses(name) => name == account.name
   }
 }

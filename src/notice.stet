@@ -3,7 +3,7 @@
 import json { Json }
 import ./access { Account }
 import ./catalog { Offering }
-import ./state { State }
+import ./state { State, anyone }
 import ./window { Window }
 
 pub type Cause =
@@ -20,6 +20,11 @@ pub data Notice {
   cause: Cause,
   posted_at: Moment,
   extended_until: Moment? = none,  // The window's, as it was at `posted_at`.
+}
+
+// The only customer that it can be for, or else `anyone`.
+pub fn Notice.addressee(self) -> Text {
+  if @cause is :new_uses(name) { name } else { anyone }
 }
 
 // The end that the notice gives for its window. A later extension doesn't change it.
@@ -215,7 +220,7 @@ pub fn candidates(state: State, account: Account, id: Text) -> List<Int> {
     }
   }
 
-  state.notices.all_with_key(it => it.audience, (id, "")).keys()
+  state.notices.all_with_key(it => it.audience, (id, anyone)).keys()
     + state.notices.all_with_key(it => it.audience, (id, account.name)).keys()
 }
 

@@ -155,6 +155,11 @@ fn add_bulletin(
   effects: Effects,
   newcomers: [Text],
 ) {
+  // A feed doesn't look at the bulletins about another customer's uses.
+  proved require if cause is :new_uses(name) {
+    every newcomer in newcomers { newcomer == name }
+  }
+
   claim state.extends_feeds(old state)
 
   incident = state.incidents.get(id) else panic("incidents are never removed")

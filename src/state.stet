@@ -25,11 +25,17 @@ pub IncidentIndexes is store.Indexes<Text, Incident> {
   }
 }
 
-// `starts` has the posts that can set an incident's start, by the incident's id.
-pub data BulletinIndexes { starts: store.Index<Text> }
+// In an index, this takes the place of a customer's name if an entry isn't for just one.
+pub const anyone = ""
+
+pub data BulletinIndexes {
+  addressee: store.Index<Text>,
+  starts: store.Index<Text>,  // By incident, the posts that can set its start.
+}
 
 pub BulletinIndexes is store.Indexes<Int, Bulletin> {
   fn add_keys(edit self, _number: Int, bulletin: Bulletin) {
+    @addressee.add(bulletin.addressee())
     if bulletin.cause is :post(:opened | :corrected) { @starts.add(bulletin.incident) }
   }
 }
@@ -40,12 +46,13 @@ pub WindowIndexes is store.Indexes<Text, Window> {
   fn add_keys(edit self, _id: Text, window: Window) { @ends.add(window.span().until) }
 }
 
-// A notice's window, and the customer that it's for, or "" if it isn't for just one.
-pub data NoticeIndexes { audience: store.Index<(Text, Text)> }
+// `audience` is by a notice's window, and then its addressee.
+pub data NoticeIndexes { addressee: store.Index<Text>, audience: store.Index<(Text, Text)> }
 
 pub NoticeIndexes is store.Indexes<Int, Notice> {
   fn add_keys(edit self, _number: Int, notice: Notice) {
-    @audience.add((notice.window, if notice.cause is :new_uses(name) { name } else { "" }))
+    @addressee.add(notice.addressee())
+    @audience.add((notice.window, notice.addressee()))
   }
 }
 
