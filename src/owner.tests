@@ -1,4 +1,10 @@
+import settings
+import server/members
+import server/saved_state
 import server/scenarios { TestClient }
+import ./access { Role }
+import ./main
+import ./state { database }
 import ./scenes { add_user, log_in, refusal, user_form, with_server }
 
 with scenarios
@@ -55,4 +61,79 @@ test "the server won't start with an OWNER_NAME that isn't an administrator's" {
       expect roles(root) == ["root owner", "ada admin", "eve engineer", "ann customer"]
     }
   })
+}
+
+// An early release did this for each ADMIN_NAME.
+fn add_extra_owner() {
+  with saved_state.Store = database.open() {
+    members.add_admin_from_env("EXTRA_OWNER", "ADMIN_PASSWORD", database, Role.owner.rank)
+  }
+}
+
+fn either_release() -> u8 {
+  if not settings.has("EXTRA_OWNER") { return main.main() }
+
+  add_extra_owner() catch _ { return 1 }
+  0
+}
+
+// What someone who has the owner's password can do to keep hold of the service.
+type Abuse = change_password | add_accomplice | remove_everyone
+
+// Who is named as the new owner.
+table Heir  | user: Str {
+  newcomer  | "zoe"
+  admin     | "ada"
+  owner     | "root"
+  old_extra | "oli"
+}
+
+test "whatever the owner has done, a restart leaves one owner who can remove everyone else" {
+  (abuse, heir) = (each(Abuse.all), each(Heir.all))
+  first_settings = ["ADMIN_NAME=root", "ADMIN_PASSWORD=root password"]
+  scenarios.run(either_release, settings: first_settings, () => {
+    var thief = log_in("root")
+    for name in ["oli", "ola"] {
+      scenarios.start(["EXTRA_OWNER={name}", "ADMIN_PASSWORD={name} password"])
+    }
+
+    scenarios.start(["EXTRA_OWNER="])
+    _ = add_user(thief, "ada", "admin")
+    _ = add_user(thief, "eve", "engineer")
+    expect roles(thief) == ["root owner", "oli owner", "ola owner", "ada admin", "eve engineer"]
+
+    match abuse {
+      :change_password => {
+        form = `{"password":"root password","new_password":"only the thief knows"}`
+        thief = scenarios.as_user("root").with_login(thief.post("/password", form))
+      }
+      :add_accomplice => _ = add_user(thief, "mal", "admin")
+      :remove_everyone => remove_others(thief, if heir is :admin { "ada" } else { "root" })
+    }
+
+    before = roles(thief) + ["zoe admin"]
+    restart(["ADMIN_NAME=zoe", "ADMIN_PASSWORD=zoe password", "OWNER_NAME={heir.user}"])
+    owner = if heir is :owner { thief } else { log_in(heir.user) }
+    expect roles(owner) == before.map(line => {
+      if line.starts_with("{heir.user} ") {
+        "{heir.user} owner"
+      } else {
+        line.replace("owner", "admin")
+      }
+    })
+
+    remove_others(owner, heir.user)
+    expect roles(owner) == ["{heir.user} owner"]
+    expect thief.get("/users").status() == if heir is :owner { 200 } else { 401 }
+  })
+}
+
+// Tries to remove each user but one.
+fn remove_others(admin: TestClient, kept: Str) {
+  listed = admin.get("/users")
+  for i in 0..listed.int_at("items.size") {
+    if listed.text_at("items.{i}.name") != kept {
+      _ = admin.delete("/users/{listed.text_at("items.{i}.id")}")
+    }
+  }
 }
