@@ -11,7 +11,7 @@
 5. My past downtime changes only when an engineer revises an incident, and then it follows the revision, such as a corrected start or end.
 6. No other customer can see my account, or work out anything about it from what they're sent.
 7. Only engineers and administrators post incidents and maintenance windows, and only administrators change links, customers and users.
-8. The owner can remove every user who's added, by a request or by the server's settings. Only extra owners in old data are exempt.
+8. The owner can remove every user who's added, by a request or by the server's settings. Only extra owners in old data are exempt, until a start with `OWNER_NAME`.
 9. No downtime is called planned unless my feed had already told me that this product would be down then, and hadn't taken that back.
 10. A product's outages cover exactly its downtime in that month, with no moment twice.
 11. My statement for a finished month changes only when an engineer revises an incident, or posts one for that time.
@@ -19,6 +19,7 @@
 13. An extension never shortens a window, or brings back a cancelled one.
 14. Moving a start later and then back never loses or invents downtime, and an update in between changes only the time from its `since` on.
 15. Other customers being added or dated back never makes my feed slow to read.
+16. Whoever runs the server can always replace the owner, and no request can.
 
 ## Other rules
 - A change to the links, or to what a customer uses, doesn't apply to the past. So a link that was recorded wrongly can't be mended for the past either.
@@ -45,6 +46,7 @@
 - A link can only name a component that exists, and can't make a cycle.
 - Components, products, customers and incidents are never deleted, since past totals rest on them. To retire a customer, empty their `uses` and remove their users.
 - The owner and administrators can give any role but `owner`, which gets 400 `one_owner`. They can remove only users below their own role.
+- `OWNER_NAME` ignores case, as logging in does, and an empty one counts as not set. If it's refused, a user whom `ADMIN_NAME` added in that start stays.
 - Administrators choose first passwords, so one can sign in as someone whom they added, until that person changes their password.
 - The service's time never goes back. If the machine's clock is set back, it stays at its last change until the clock catches up. Only then, or when two changes come in the same millisecond, can a time or an entry's id show a customer that another account was changed.
 - A time in a request can't be before the year 0, and a window's can't be after the year 9999 in UTC. One that's later in the current millisecond isn't in the future.

@@ -9,6 +9,14 @@ An HTTP service that turns engineers' incident posts into a separate account for
 
 Those two settings add the owner. If there's one already, a new name there adds an `admin`. The server listens on `HOST` (127.0.0.1) and `PORT` (8080), and keeps its data in the folder `DATA` (data). `NOTICE_HOURS` (24) is how far ahead a new maintenance window has to begin, as a whole number from 0. When you deploy it, set `HOSTS` to the names that it answers to.
 
+To replace the owner, restart with `OWNER_NAME` set to an administrator's or an owner's name. That user becomes the only owner, and every other owner becomes an `admin`. With any other name, the server says so and exits with 2, and changes no role. The change lasts once the setting is gone, and leaving it set does no harm.
+
+If the owner's password was stolen, don't trust any account that's there. Add the new owner in the same start, under a name that nobody has had:
+
+    ADMIN_NAME=ada ADMIN_PASSWORD='another long password' OWNER_NAME=ada tmp/main
+
+The old owner is still an `admin`, so log in and remove them, and any user whom they added.
+
 Here, mail in the EU needs just one of two databases:
 
 ```sh
@@ -40,7 +48,7 @@ call GET /customers/acme/downtime   # 30 minutes
 
 Bodies are JSON, times are RFC 3339, and `?` marks what may be left out. An incident's time defaults to now, and can't be in the future. An error is `{"error": code, "message": text}`. Send an `idempotency-key` header to make a write safe to retry.
 
-The roles are `customer`, `engineer`, `admin` and `owner` (the first administrator). Each includes those before it, and a customer's users see only their own customer. There's one owner, so `POST /users` refuses that role. Any extra owners in old data stay, and can't be removed.
+The roles are `customer`, `engineer`, `admin` and `owner` (the first administrator, unless `OWNER_NAME` has replaced them). Each includes those before it, and a customer's users see only their own customer. There's one owner, so `POST /users` refuses that role. Any extra owners in old data can't be removed until a start with `OWNER_NAME` makes them `admin`s.
 
 | Role | Route | Takes |
 |-|-|-|
@@ -110,8 +118,8 @@ NOTES.md numbers the rules. Before you trust the proofs, read the definitions th
   - Only tested: each entry's message, and that a window's other entries have the `until` of their time.
 - **Statements (rules 9 and 10).** A product's outages cover exactly its downtime in the statement's period. They're oldest first, with no moment twice and no two that could be one, and no product that you used is left out. A moment of downtime is planned exactly when a window was under way, and your latest entry for it by then listed the product and had an `until` still to come. The division for `uptime` rounds down, and gives 100 only for no unplanned time.
   - Only tested: the month's bounds, adding up the used, planned and unplanned seconds, writing `uptime` as text, each outage's `incidents`, and the order of the products.
-- **One owner (rule 8).** Each role that a route sets is below the owner's.
-  - Only tested: that the owner can then remove that user, and that a later `ADMIN_NAME` isn't an owner.
+- **One owner (rules 8 and 16).** Each role that a route sets is below the owner's, and no route turns off the library's check that the caller outranks the user whom they change.
+  - Only tested: that the owner can then remove that user, that nobody can remove the owner, that a later `ADMIN_NAME` isn't an owner, and all that `OWNER_NAME` does.
 - **Privacy (rule 6).** Only staff and your own users can look up your account. Your status, downtime, feed, timelines and statements, and the refusals of those, stay the same if another customer's saved account or users are added, changed or removed. Except for the feed, they also stay the same whatever incidents that customer has been shown.
   - Not proved: that the request which changes their account leaves no trace in later entries or in the service's time. Nor does the proof cover how long a reply takes, or the other routes.
 

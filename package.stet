@@ -8,5 +8,6 @@ limits src/main.stet
   may edit ($DATA or data) including $MORE_DATA
   // It would leave a change out of the proofs of `State.rules`.
   nobody may use saved_state.Tx.skip_proof
-  // `State.rules` can't see users' roles, and this would let any route change them.
-  nobody may use members.allowed_by_app
+  // `State.rules` can't see users' roles, and these would let a route change anyone's.
+  only src/owner may use members.allowed_by_app
+  only src/main may use src/owner.stet

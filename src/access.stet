@@ -9,7 +9,8 @@ import ./state { State }
 const engineer_rank = 1
 
 // A higher rank includes the lower ones. Ranks are saved with the accounts, so don't renumber them.
-// The owner is the first administrator, who outranks the others and so can remove them.
+// The owner is the first administrator, or whoever OWNER_NAME last named. They outrank the others
+// and so can remove them.
 pub table Role | rank: Int {
   customer     | 0
   engineer     | engineer_rank

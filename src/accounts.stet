@@ -54,6 +54,7 @@ fn add_user(admin: Admin, request: Request, new: NewUser) -> Response {
   password = members.hash_password(new.password, database)
   database.write(request, admin, (state, tx) => {
     member = members.add_account(edit tx, new.name, password, database)
+    prove new.role.rank < Role.owner.rank
     members.set_role(edit tx, member.id, new.role.rank, members.as_staff(admin), database)
     if new.customer is some(customer) {
       error.check(

@@ -2,6 +2,7 @@
 // customer. NOTES.md lists what must never happen, and README.md says what stops each of those.
 
 import cores
+import net
 import settings
 import system
 import server/auth
@@ -15,11 +16,9 @@ import ./catalog_routes
 import ./customer_routes
 import ./incident_routes
 import ./maintenance_routes { Policy }
+import ./owner
 import ./privacy
 import ./state { database }
-
-// No route gives a role that the owner doesn't outrank.
-claim before members.set_role(_, _, role, _, _) { role < Role.owner.rank }
 
 fn add_routes(edit router: http.Router<Text>) {
   accounts.add_routes(edit router)
@@ -45,6 +44,7 @@ pub fn main() {
   host = settings.host("HOST") else "127.0.0.1"
   port = settings.port("PORT") else 8080
   policy = Policy { notice_hours: settings.int("NOTICE_HOURS", 0) else 24 }
+  owner_name = settings.text("OWNER_NAME")
 
   http_config = http.Config {
     max_body: 65_536,
@@ -58,16 +58,26 @@ pub fn main() {
     // Each new name in this setting adds a user, and only the first may be the owner.
     role = if database.members().list(limit: 1).items.is_empty() { Role.owner } else { Role.admin }
     members.add_admin_from_env("ADMIN_NAME", "ADMIN_PASSWORD", database, role.rank)
-    cores.each(config.core_count(port), _ => {
-      http.serve(
-        host,
-        port,
-        http_config,
-        sign_in,
-        http.coded_errors,
-        add_routes,
-        store: database.upkeep(),
-      )
-    })
+    if owner_name is some(name) { owner.hand_over(name) }
+    serve(host, port, http_config)
   }
+}
+
+fn serve(host: net.Host, port: net.Port, http_config: http.Config) {
+  // No route gives a role that the owner doesn't outrank, or acts on a user without outranking
+  // them.
+  claim before members.set_role(_, _, role, _, _) { role < Role.owner.rank }
+  claim members.allowed_by_app never called
+
+  cores.each(config.core_count(port), _ => {
+    http.serve(
+      host,
+      port,
+      http_config,
+      sign_in,
+      http.coded_errors,
+      add_routes,
+      store: database.upkeep(),
+    )
+  })
 }
