@@ -27,13 +27,8 @@ fn add_poller(api: web.Client, name: Str) -> (web.Client, Int) {
     .put("customer", name)
   _ = api.post_json<json.Tree>("/users", form.finish())
   user = harness.log_in(name)
-
-  var after = 0
-  loop {
-    page = user.get_json<json.Tree>("/customers/{name}/feed?limit=200&after={after}")
-    for entry in page.at("entries").items() { after = entry.at("id").int() }
-    if not page.at("has_more").bool() { return (user, after) }
-  }
+  after = harness.last_entry(user, name)
+  (user, after)
 }
 
 fn poll(user: web.Client, name: Str, after: Int, expected: [Text]) {

@@ -5,6 +5,6 @@ stet build
 data=$(mktemp -d)
 trap 'rm -rf "$data"' EXIT
 export PROGRAM="$PWD/tmp/main" PORT="${PORT:-8099}"
-for script in full_size long_history brought_in; do
+for script in full_size long_history brought_in far_start; do
   DATA="$data/$script" URL="http://127.0.0.1:$PORT" stet run "slow/$script.stet"
 done

@@ -249,6 +249,35 @@ test "a post isn't held up by old incidents that it has nothing to do with" {
   })
 }
 
+// Adds 1,000 customers, who each use 100 other products that need just "spare".
+fn add_bystanders(edit state: State) {
+  uses = List.filled_by(100, i => Offering { product: "p{i}", region: "us" })
+  for used in uses {
+    catalog.put_offering(edit state, began, used, [Need.all_of(["spare"])])
+  }
+
+  customer = customers.put(edit state, began, "c0", uses, none)
+  for i in 1..1_000 { state.customers.insert("c{i}", customer) }
+}
+
+test "a correction isn't held up by old incidents that share its products" {
+  var before = set_up(0)
+  for i in 0..10 {
+    catalog.put_offering(edit before, began, product(i), [Need.all_of(["main", "spare"])])
+  }
+
+  add_bystanders(edit before)
+  add_old_incidents(edit before, 1_000, "main")
+  now = began + 1m * 1_000
+  open(edit before, now, "long", "spare", now)
+
+  tasks.isolated(limits: tasks.Limits { cpu: :total(500ms) }, () => {
+    var state = copy before
+    _ = posts.revise(edit state, now + 1s, "long", :correction(began, none), "Earlier")
+    expect state.shown.size() == 1_000
+  })
+}
+
 // A copy of each window's message or products would take 100 MB more.
 test "a new customer or product saves little for each window" {
   var before = set_up(999)

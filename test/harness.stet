@@ -68,6 +68,16 @@ pub fn check(api: web.Client, path: Url, field: Str, expected: Str) {
   })
 }
 
+// The id of the last entry in a customer's feed.
+pub fn last_entry(api: web.Client, name: Str) -> Int {
+  var after = 0
+  loop {
+    page = api.get_json<json.Tree>("/customers/{name}/feed?limit=200&after={after}")
+    for entry in page.at("entries").items() { after = entry.at("id").int() }
+    if not page.at("has_more").bool() { return after }
+  }
+}
+
 data Uptime is Json { unplanned_seconds: Int }
 data Statement is Json { products: List<Uptime> }
 

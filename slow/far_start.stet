@@ -1,0 +1,73 @@
+// Runs the built server with every product and customer that it can have, and then dates two
+// incidents back before 3,000 others that share their products. Neither may hold up writes for
+// long.
+import error
+import exec
+import json
+import web
+import /test/harness {
+  Customer, Links, Need, Offering, Opening, check, correct, put, resolve, timed, timed_within,
+}
+
+const began = Moment.from_seconds(1_704_067_200)  // 1 January 2024
+const region_count = 10
+const product_count = 100
+const customer_count = 10_000
+const incident_count = 3_000
+
+// Each product in a region needs that region's component. A customer uses all of one region's.
+fn set_up(api: web.Client) {
+  for n in 0..region_count {
+    put(api, "/components/c{n}", `{"needs":[]}`)
+    links = json.encode(Links { needs: [Need.all_of(["c{n}"])] })
+    for p in 0..product_count { put(api, "/products/p{p}/regions/r{n}", links) }
+  }
+
+  for i in 0..customer_count {
+    uses = List.filled_by(product_count, p => Offering {
+      product: "p{p}",
+      region: "r{i % region_count}",
+    })
+
+    put(api, "/customers/{i}", json.encode(Customer { uses, since: began }))
+  }
+}
+
+fn open(api: web.Client, names: [Text], level: Str, started_at: Moment) -> Text {
+  components = Map.of(names, name => (copy name, Text(level)))
+  opening = Opening { title: "Trouble", message: "Looking", components, started_at }
+  api.post_json<json.Tree>("/incidents", json.encode(opening)).at("id").text()
+}
+
+// The customer's entries after that id have to be just the one correction.
+fn check_corrected(api: web.Client, customer: Int, after: Int) {
+  page = api.get_json<json.Tree>("/customers/{customer}/feed?after={after}")
+  var kinds = List<Text>()
+  for entry in page.at("entries").items() { kinds.push(entry.at("kind").text()) }
+  if kinds != ["corrected"] {
+    fail error.other("customer {customer} got {kinds.size} entries, or the wrong one")
+  }
+}
+
+fn main() {
+  server = harness.start()
+  api = harness.log_in()
+  timed("products and customers", () => set_up(api))
+  timed(
+    "old incidents",
+    () => for i in 0..incident_count {
+      started_at = began + 3h * i
+      resolve(api, open(api, ["c{i % region_count}"], "down", started_at), started_at + 10m)
+    },
+  )
+
+  everything = List.filled_by(region_count, n => Text("c{n}"))
+  id = open(api, everything, "slow", Clock.now() - 1m)
+  after = harness.last_entry(api, "0")
+  timed_within(5s, "a correction", () => correct(api, id, "started_at", began))
+  for i in 0..customer_count { check_corrected(api, i, after) }
+  for i in 0..region_count { check(api, "/customers/{i}/downtime", "minutes", "3000") }
+
+  timed_within(5s, "an opening", () => _ = open(api, everything, "slow", began))
+  if exec.stop(server, :term, 30s) is not :exited(0) { panic("the server didn't stop cleanly") }
+}
