@@ -278,6 +278,36 @@ test "a correction isn't held up by old incidents that share its products" {
   })
 }
 
+// What a post does to the old incidents on the products that it reaches.
+type Meeting = leaves_alone | uncovers
+
+// Looking at each old incident for each customer would take several times this limit.
+test "no backdated post costs its customers times the old incidents that it meets" {
+  set_time_limit(120s)
+  (backdating, meeting) = (each(Backdating.all), each(Meeting.all))
+  var before = set_up(10)
+  add_bystanders(edit before)
+  if meeting is :leaves_alone {
+    for i in 0..10 {
+      catalog.put_offering(edit before, began, product(i), [Need.all_of(["main", "spare"])])
+    }
+
+    for i in 0..1_000 { before.shown.insert(("acme", "old-{i}"), 0) }
+  }
+
+  add_old_incidents(edit before, 1_000, "main")
+  now = began + 1m * 1_000
+  backdating.prepare(edit before, now, "spare")
+
+  tasks.isolated(limits: tasks.Limits { cpu: :total(500ms) }, () => {
+    var state = copy before
+    backdating.post(edit state, now + 1s, "spare")
+
+    // Acme knows of every incident, and each bystander of just the one.
+    expect state.shown.count_under("acme") == 1_001 and state.shown.size() == 2_001
+  })
+}
+
 // A copy of each window's message or products would take 100 MB more.
 test "a new customer or product saves little for each window" {
   var before = set_up(999)
