@@ -2,8 +2,8 @@
 // change as its cause, so a crash can't leave a post without its bulletin.
 import ./bulletin { Bulletin, Cause, Effects, Kind }
 import ./catalog { Offering }
-import ./customers { Customer }
-import ./impact { Footprint, Impact }
+import ./gains { Gains }
+import ./impact { Impact }
 import ./spans { Span }
 import ./state { Records, State }
 import ./sweep
@@ -21,13 +21,8 @@ pub fn after_change(before: Records, edit state: State, now: Moment, post: Post?
   previous = impact.on_offerings(before, before.offerings.all().keys(), instant)
   present = impact.on_offerings(records, offerings, instant)
 
-  var newcomers = Newcomers()
-  spreading = present.filter_map((id, footprint) => {
-    is_wider = footprint.any((offering, _) => previous.get(id)?.has(offering) != true)
-    if is_wider { copy id } else { none }
-  })
-
-  add_newcomers(edit newcomers, state, spreading, present, instant)
+  var gains = Gains()
+  gains.add(previous, present, _ => true)
 
   // The post comes first, since it explains the rest.
   var ids = Set<Text>()
@@ -38,19 +33,16 @@ pub fn after_change(before: Records, edit state: State, now: Moment, post: Post?
 
       // The post can only have uncovered an incident on an offering that it reaches itself.
       own = past.get(posted.incident) else continue
-      related = past.filter_map((id, footprint) => {
-        if footprint.any((offering, _) => own.has(offering)) { copy id } else { none }
-      })
-
-      add_newcomers(edit newcomers, state, related, past, part)
+      gains.add(impact.on_offerings(before, own.keys(), part), past, offering => own.has(offering))
     }
   }
 
+  newcomers = gains.newcomers(state)
   ids.extend((previous.keys() + present.keys() + newcomers.keys()).sorted())
   for id in ids {
     effects = effects_of(present, id)
     changed = differences(effects_of(previous, id), effects)
-    first_told = newcomers.get(id)?.keys() else []
+    first_told = newcomers.get(id) else []
     if post is some(posted) and posted.incident == id {
       add_bulletin(edit state, now, id, :post(posted.kind), effects, first_told)
     } else if not changed.is_empty() or not first_told.is_empty() {
@@ -59,32 +51,6 @@ pub fn after_change(before: Records, edit state: State, now: Moment, post: Post?
       // Use up its number anyway, or the next one would show whether any customer was a newcomer.
       _ = state.tick(now)
     }
-  }
-}
-
-// For each incident that may have reached someone new, the customers who are yet to be shown it.
-type Newcomers = Map<Text, Set<Text>>
-
-// Adds those whom these incidents touched in `window`, which is the time that the impact is for.
-fn add_newcomers(
-  edit newcomers: Newcomers,
-  state: State,
-  ids: [Text],
-  in_window: Impact,
-  window: Span,
-) {
-  if ids.is_empty() { return }
-
-  // Which incidents get a key mustn't depend on any customer, since each uses up a number.
-  for id in ids { _ = newcomers.get_or_insert(id, Set()) }
-
-  for row in state.customers.all() {
-    name = row.key()
-    reached = row.read(customer => {
-      ids.filter(id => not state.shown.has((name, id)) and touches(in_window, id, customer, window))
-    })
-
-    for id in reached { _ = newcomers.get_or_insert(id, Set()).add(name) }
   }
 }
 
@@ -117,19 +83,6 @@ pub fn after_new_uses(
       add_bulletin(edit state, now, id, :new_uses(name), effects, [])
     }
   }
-}
-
-// Whether an incident reached something while the customer was using it, within `window`.
-fn touches(in_window: Impact, id: Str, customer: Customer, window: Span) -> Bool {
-  footprint = in_window.get(id) else return false
-  for used in customer.uses.steady_spans(window) {
-    for offering in customer.uses.at(used.from) {
-      stretches = footprint.get(offering) else continue
-      if stretches.any(stretch => not stretch.span.overlap(used).is_empty()) { return true }
-    }
-  }
-
-  false
 }
 
 // The impact has to be that of one instant.

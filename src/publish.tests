@@ -19,6 +19,7 @@ import ./statement { Outage, ProductUptime }
 import ./status
 import ./timeline
 import ./window { Window }
+import ./customers
 
 const component_count = 5
 const node_count = 9  // The nodes after the components are two products, each in two regions.
