@@ -1,0 +1,68 @@
+// Runs the built server with one incident that thousands of others uncover in turn, so that a
+// customer has as many outages as README.md allows for.
+import error
+import exec
+import json { Json }
+import web
+import ./harness { Customer, Links, Need, Offering, Opening, put, resolve, timed }
+
+// It's 1 January 2026, so that one statement has all of the outages.
+const began = Moment.from_seconds(1_767_225_600)
+const product_count = 100
+const outage_count = 8_000
+const spacing = 2m  // Each outage lasts for the first minute of that.
+
+// Every product needs "db-a" or "db-b", and acme uses them all. Names are as long as they can be.
+fn set_up(api: web.Client) {
+  for each in ["db-a", "db-b"] { put(api, "/components/{each}", `{"needs":[]}`) }
+  links = json.encode(Links { needs: [Need.one_of(["db-a", "db-b"])] })
+  uses =
+    List.filled_by(product_count, i => Offering { product: i.zero_pad(64), region: "r".repeat(64) })
+  for used in uses {
+    put(api, "/products/{used.product}/regions/{used.region}", links)
+  }
+
+  put(api, "/customers/acme", json.encode(Customer { uses, since: began }))
+}
+
+fn open(api: web.Client, down: Str, started_at: Moment) -> Text {
+  components = Map<Text, Text>.of_pairs([(down, "down")])
+  opening = Opening { title: "Trouble", message: "Looking", components, started_at }
+  api.post_json<json.Tree>("/incidents", json.encode(opening)).at("id").text()
+}
+
+data Phase is Json { status: Text, from: Moment, until: Moment }
+data Timeline is Json { affected: List<Phase> }
+
+fn check_timeline(api: web.Client, id: Str) {
+  request = web.Request { max_body: 1 << 30, timeout: 60s }
+  phases =
+    json.decode<Timeline>(api.request("/customers/acme/incidents/{id}", request).body).affected
+  if phases.size != outage_count * product_count {
+    fail error.other("the timeline has {phases.size} phases")
+  }
+
+  for i, phase in phases {
+    from = began + spacing * (i / product_count)
+    if phase != (Phase { status: "down", from, until: from + 1m }) {
+      fail error.other("phase {i} is wrong")
+    }
+  }
+}
+
+fn main() {
+  server = harness.start()
+  api = harness.log_in()
+  set_up(api)
+  id = open(api, "db-a", began)
+  timed(
+    "outages",
+    () => for i in 0..outage_count {
+      started_at = began + spacing * i
+      resolve(api, open(api, "db-b", started_at), started_at + 1m)
+    },
+  )
+
+  timed("reading the timeline", () => check_timeline(api, id))
+  if exec.stop(server, :term, 30s) is not :exited(0) { panic("the server didn't stop cleanly") }
+}
