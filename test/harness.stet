@@ -92,7 +92,11 @@ pub fn check_unplanned(
   var seconds = 0
   for month in Set.of([from, until].map(time => Text("{time}"[..7]))) {
     timed("reading a statement", () => {
-      reply = api.request("/customers/{name}/statements/{month}", web.Request { max_body: 1 << 30 })
+      reply = api.request("/customers/{name}/statements/{month}", web.Request {
+        max_body: 1 << 30,
+        timeout: 60s,
+      })
+
       seconds += json.decode<Statement>(reply.body).products.sum(each => each.unplanned_seconds)
     })
   }

@@ -1,10 +1,11 @@
 // Runs the built server with one incident that thousands of others uncover in turn, so that a
-// customer has as many outages as README.md allows for.
+// customer has as many outages as README.md allows for. Every one of their reads has to succeed.
 import error
 import exec
 import json { Json }
+import tasks
 import web
-import ./harness { Customer, Links, Need, Offering, Opening, put, resolve, timed }
+import ./harness { Customer, Links, Need, Offering, Opening, check, put, resolve, timed }
 
 // It's 1 January 2026, so that one statement has all of the outages.
 const began = Moment.from_seconds(1_767_225_600)
@@ -50,6 +51,20 @@ fn check_timeline(api: web.Client, id: Str) {
   }
 }
 
+// Each route that a customer reads. Add a case for each new one.
+type Read = status | downtime | feed | timeline | statement
+
+fn Read.check(self, api: web.Client, id: Str) {
+  match self {
+    :status => check(api, "/customers/acme/status", "status", `"operational"`)
+    :downtime => check(api, "/customers/acme/downtime", "minutes", "{outage_count}")
+    :feed => check(api, "/customers/acme/feed?limit=200", "has_more", "true")
+    :timeline => timed("reading the timeline", () => check_timeline(api, id))
+    :statement =>
+      harness.check_unplanned(api, "acme", began, began, 1m * outage_count * product_count)
+  }
+}
+
 fn main() {
   server = harness.start()
   api = harness.log_in()
@@ -63,6 +78,7 @@ fn main() {
     },
   )
 
-  timed("reading the timeline", () => check_timeline(api, id))
+  // A busy server is stricter with a request that holds its core, so they're all made at once.
+  _ = tasks.map_index(Read.all.size, i => Read.all[i].check(api, id))
   if exec.stop(server, :term, 30s) is not :exited(0) { panic("the server didn't stop cleanly") }
 }
