@@ -91,7 +91,7 @@ Nothing is deleted, so some costs grow with the history. These were measured her
 - With every quota full, a link that told 10,000 customers of 50 windows took 0.4 s.
 - A statement isn't paged. One with 8,000 outages for each of 100 products took 2 s. It may use up to 1 GiB, and gets 507 beyond that.
 - With 10,000 extensions of one window, a page of a feed took up to 0.2 s, and a statement of 100 products 2.5 s.
-- A timeline isn't paged, and has a phase for each time that each product was affected.
+- A timeline isn't paged, and has a phase for each time that each product was affected. One with 8,000 for each of 100 products took 0.7 s. It may use up to 1 GiB, which is about two million phases with the longest names, and gets 507 beyond that.
 
 The service's time never goes back. So if a change is saved while the machine's clock is far ahead, it stays there until the clock catches up. Until then an open incident counts all of that as downtime, and a post that gives no time gets that one. After the clock has been far ahead, give each post its time until the clock catches up, and correct any times that were saved wrongly.
 

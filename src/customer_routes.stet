@@ -16,10 +16,11 @@ pub fn add_routes(edit router: http.Router<Text>) {
   router.read("GET /customers/:name/status", show_status)
   router.read("GET /customers/:name/downtime", show_downtime)
   router.read("GET /customers/:name/feed", show_feed)
-  router.read("GET /customers/:name/incidents/:id", show_timeline)
 
-  // A statement isn't paged, and has an outage for each time that each product was down.
+  // These aren't paged, and have an item for each time that each product was affected. So their
+  // JSON is written inside the read, where other requests get their turns.
   router.with(http.Options { memory: 1 << 30 }, group => {
+    group.read("GET /customers/:name/incidents/:id", show_timeline)
     group.read("GET /customers/:name/statements/:month", show_statement)
   })
 }
@@ -46,15 +47,13 @@ fn show_feed(caller: SignedIn<Text>, request: Request, name: Str, place: Place) 
   database.read(request, state => feed_for(state, caller, name, place))
 }
 
-fn show_timeline(caller: SignedIn<Text>, request: Request, name: Str, id: Str) -> Timeline {
+fn show_timeline(caller: SignedIn<Text>, request: Request, name: Str, id: Str) -> Response {
   clock = Clock.now()
-  database.read(request, state => timeline_for(state, caller, name, id, clock))
+  database.read(request, state => http.json_of(200, timeline_for(state, caller, name, id, clock)))
 }
 
 fn show_statement(caller: SignedIn<Text>, request: Request, name: Str, month: Str) -> Response {
   clock = Clock.now()
-
-  // A bad month's JSON takes too long to write without letting other requests run, as a read does.
   database.read(
     request,
     state => http.json_of(200, statement_for(state, caller, name, month, clock)),
