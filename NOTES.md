@@ -1,7 +1,7 @@
 # Notes
 
 ## Open questions
-- When a window is extended after its `until`, should downtime between that `until` and the extension be planned? The extensions ticket says that statements count the added time as part of the window. But nobody had been told of that stretch, so calling it planned would break rule 9, and rule 11 if a month ended in it. The service keeps those rules. If a window until 04:00 is extended at 04:20, downtime from 04:00 to 04:20 is unplanned, and it's planned again from 04:20.
+None.
 
 ## Rules that must always hold
 1. I'm never told that I'm down while a working alternative covers the failed component.
@@ -39,6 +39,7 @@
 - A window is never deleted, and can only be extended or cancelled. Staff are sent its `components` as they were posted, and its own `message` even after an extension or a cancellation, whose message goes in the feeds.
 - A refused extension saves nothing, and gets the first of these that applies: 400 for its message or time, 404, 409 `ended` if the window was cancelled or its `until` was an hour or more ago, 400 `not_later` unless the new `until` is after both the old one and now, and 409 if 51 windows would then not have ended.
 - A window can be cancelled while it's under way, and the time before that stays planned. One that has ended can't be cancelled and sends nothing more, unless an extension puts it under way again. Changes to links and uses in between then show in that extension's entry, and get none of their own.
+- Downtime between a window's old `until` and a late extension stays unplanned. If a window until 04:00 is extended at 04:20, downtime from 04:00 to 04:20 is unplanned, and it's planned again from 04:20.
 - A customer who's told of a window partway through it has planned downtime only from then on, even if their account is dated back.
 - A statement's 404 comes before its 400s. A month has begun at its first instant, when it has no products yet.
 - The first needs that are recorded for a component or a product also hold for all earlier time.
