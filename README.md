@@ -85,7 +85,10 @@ The roles are `customer`, `engineer`, `admin` and `owner` (the first administrat
 Names have up to 64 lower-case letters, digits, hyphens and underscores. There can be 2,000 components, 1,000 pairs of a product and a region, and 10,000 customers, each of which needs or uses up to 100 things. With all of that full and ten incidents open, a post took under a second here, and the server 330 MB.
 
 Nothing is deleted, so some costs grow with the history. These were measured here:
-- 7,000 incidents that each reached 300 products took 860 MB. A total across them took 0.5 s, and a correction 0.7 s.
+- 7,000 incidents that each reached 300 products took 860 MB. A total across them took 0.5 s, and a correction up to 1.5 s.
+- With 10,000 customers and 3,000 past incidents, a post that was dated before them all took under a second. One that also took away the cover of every one of them, when every customer had been shown them all, took 8 s.
+- A customer who's dated back has an entry saved for each old incident that reached them. 9,990 of those across 500 incidents took 2 GB, and the server 8 s to start. That doesn't slow anyone else's feed, and fifty polls at once took 3 ms.
+- A poll passes over the engineers' posts since its `after`. An empty feed took 10 ms with 8,000 past incidents.
 - With 2,000 components that each need 100 others, a total took 2 ms for each incident in its period, and 20 ms for each link that was changed during one.
 - A post that showed 100 covered incidents to 10,000 customers took about 10 s, and other writes had to wait. With 120 it was refused.
 - With every quota full, a link that told 10,000 customers of 50 windows took 0.4 s.
@@ -111,6 +114,8 @@ NOTES.md numbers the rules. Before you trust the proofs, read the definitions th
   - Only tested: that past totals then stay the same, and follow an incident's revisions.
 - **Corrections.** A correction is accepted exactly when no time in it is in the future, it gives no end for an open incident, and it doesn't put the end before the start. It sets the times that it gives, and keeps any other time and all that the updates said. No revision reopens an incident or makes it end before it starts, and one that's refused leaves it as it was.
   - Only tested: that a request with neither time is refused.
+- **Updates (rule 14).** An update's components hold from its `since` on. What the incident said of all earlier time stays as it was, if it has ever been opened or corrected with an earlier start. Otherwise the update replaces it all. A correction, a resolution or a message changes nothing that the updates said.
+  - Only tested: that each opening and correction is saved for the feeds under that kind, which is where the earlier starts are read from.
 - **Windows.** No route removes a window, or edits one except to extend or cancel it. A cancellation is never dated back, and never comes after the window has ended. The products that are worked out for a window are exactly those that its components alone would take down.
   - Only tested: the refusals of a new window, and that its products are worked out and saved at each change, which decides who is told.
 - **Extensions (rules 12 and 13).** No route shortens a window's `until`, or extends a cancelled window. Apart from the quota, an extension is accepted exactly when the window isn't cancelled, its `until` is less than an hour ago, and the new one is after both that and now. Once you have an entry for a window, you get each later extension that's saved for the feeds, once, as `maintenance_extended`.
@@ -137,5 +142,5 @@ A change isn't saved if it breaks one of these: who may change links, customers,
 - **Who is first shown an incident (rule 2),** also after a corrected start or end, and the phases of a timeline. Every test run compares statuses, totals, feeds, timelines and statements with a model on 3,600 fixed random histories, of which 2,000 have windows and 1,000 of those extensions too, as well as some new ones.
 - **That a finished month's statement stays the same (rule 11).** It rests on the rules above about the past, so it has their limit: if the machine's clock is set back into a month before any later change is saved, that month is open again.
 - **That no route leaks another customer's account.** One scene is played in two worlds that differ in whether that customer exists, or in their products, `since` or users, and an outsider has to be sent the same bytes in both.
-- **The whole server,** with races, crashes, disk faults and generated requests. `slow/run.sh` runs the built program with every quota full, and with 8,000 past incidents. The scripts in test/ do the same with 700 components, and with 3,000 incidents.
-- **What a request costs.** Each kind that can reach back in time is run across a long history, under a small limit on memory.
+- **The whole server,** with races, crashes, disk faults and generated requests. `slow/run.sh` runs the built program with every quota full, and with 8,000 past incidents. The scripts in test/ do the same with 700 components, and with 3,000 incidents, and make each of a customer's reads with 8,000 outages for each of 100 products. `slow/run.sh` also times polls after 9,990 customers are dated back, and posts that reach back across 3,000 incidents with 10,000 customers.
+- **What a request costs.** Each kind that can reach back in time is run across a long history, under a small limit on memory. Each kind of backdated post is also run with many customers, and feeds are read after many other customers are added, changed or dated back (rule 15), under a limit on steps.
