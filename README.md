@@ -114,16 +114,16 @@ NOTES.md numbers the rules. Before you trust the proofs, read the definitions th
   - Only tested: that past totals then stay the same, and follow an incident's revisions.
 - **Corrections.** A correction is accepted exactly when no time in it is in the future, it gives no end for an open incident, and it doesn't put the end before the start. It sets the times that it gives, and keeps any other time and all that the updates said. No revision reopens an incident or makes it end before it starts, and one that's refused leaves it as it was.
   - Only tested: that a request with neither time is refused.
-- **Updates (rule 14).** An update's components hold from its `since` on. What the incident said of all earlier time stays as it was, if it has ever been opened or corrected with an earlier start. Otherwise the update replaces it all. A correction, a resolution or a message changes nothing that the updates said.
+- **Updates (rule 11).** An update's components hold from its `since` on. What the incident said of all earlier time stays as it was, if it has ever been opened or corrected with an earlier start. Otherwise the update replaces it all. A correction, a resolution or a message changes nothing that the updates said.
   - Only tested: that each opening and correction is saved for the feeds under that kind, which is where the earlier starts are read from.
 - **Windows.** No route removes a window, or edits one except to extend or cancel it. A cancellation is never dated back, and never comes after the window has ended. The products that are worked out for a window are exactly those that its components alone would take down.
   - Only tested: the refusals of a new window, and that its products are worked out and saved at each change, which decides who is told.
-- **Extensions (rules 12 and 13).** No route shortens a window's `until`, or extends a cancelled window. Apart from the quota, an extension is accepted exactly when the window isn't cancelled, its `until` is less than an hour ago, and the new one is after both that and now. Once you have an entry for a window, you get each later extension that's saved for the feeds, once, as `maintenance_extended`.
+- **Extensions (rules 4 and 10).** No route shortens a window's `until`, or extends a cancelled window. Apart from the quota, an extension is accepted exactly when the window isn't cancelled, its `until` is less than an hour ago, and the new one is after both that and now. Once you have an entry for a window, you get each later extension that's saved for the feeds, once, as `maintenance_extended`.
   - Checked as it runs: that each extension is saved for the feeds exactly once, with its new `until`.
   - Only tested: each entry's message, and that a window's other entries have the `until` of their time.
-- **Statements (rules 9 and 10).** A product's outages cover exactly its downtime in the statement's period. They're oldest first, with no moment twice and no two that could be one, and no product that you used is left out. A moment of downtime is planned exactly when a window was under way, and your latest entry for it by then listed the product and had an `until` still to come. The division for `uptime` rounds down, and gives 100 only for no unplanned time.
+- **Statements (rules 3 and 9).** A product's outages cover exactly its downtime in the statement's period. They're oldest first, with no moment twice and no two that could be one, and no product that you used is left out. A moment of downtime is planned exactly when a window was under way, and your latest entry for it by then listed the product and had an `until` still to come. The division for `uptime` rounds down, and gives 100 only for no unplanned time.
   - Only tested: the month's bounds, adding up the used, planned and unplanned seconds, writing `uptime` as text, each outage's `incidents`, and the order of the products.
-- **One owner (rules 8 and 16).** Each role that a route sets is below the owner's, and no route turns off the library's check that the caller outranks the user whom they change.
+- **One owner (rule 8).** Each role that a route sets is below the owner's, and no route turns off the library's check that the caller outranks the user whom they change.
   - Only tested: that the owner can then remove that user, that nobody can remove the owner, that a later `ADMIN_NAME` isn't an owner, and all that `OWNER_NAME` does.
 - **Privacy (rule 6).** Only staff and your own users can look up your account. Your status, downtime, feed, timelines and statements, and the refusals of those, stay the same if another customer's saved account or users are added, changed or removed. Except for the feed, they also stay the same whatever incidents that customer has been shown.
   - Not proved: that the request which changes their account leaves no trace in later entries or in the service's time. Nor does the proof cover how long a reply takes, or the other routes.
@@ -140,7 +140,7 @@ A change isn't saved if it breaks one of these: who may change links, customers,
 
 ### Only tested
 - **Who is first shown an incident (rule 2),** also after a corrected start or end, and the phases of a timeline. Every test run compares statuses, totals, feeds, timelines and statements with a model on 3,600 fixed random histories, of which 2,000 have windows and 1,000 of those extensions too, as well as some new ones.
-- **That a finished month's statement stays the same (rule 11).** It rests on the rules above about the past, so it has their limit: if the machine's clock is set back into a month before any later change is saved, that month is open again.
+- **That a finished month's statement stays the same (rule 5).** It rests on the rules above about the past, so it has their limit: if the machine's clock is set back into a month before any later change is saved, that month is open again.
 - **That no route leaks another customer's account.** One scene is played in two worlds that differ in whether that customer exists, or in their products, `since` or users, and an outsider has to be sent the same bytes in both.
 - **The whole server,** with races, crashes, disk faults and generated requests. `slow/run.sh` runs the built program with every quota full, and with 8,000 past incidents. The scripts in test/ do the same with 700 components, and with 3,000 incidents, and make each of a customer's reads with 8,000 outages for each of 100 products. `slow/run.sh` also times polls after 9,990 customers are dated back, and posts that reach back across 3,000 incidents with 10,000 customers.
-- **What a request costs.** Each kind that can reach back in time is run across a long history, under a small limit on memory. Each kind of backdated post is also run with many customers, and feeds are read after many other customers are added, changed or dated back (rule 15), under a limit on steps.
+- **What a request costs.** Each kind that can reach back in time is run across a long history, under a small limit on memory. Each kind of backdated post is also run with many customers, and feeds are read after many other customers are added, changed or dated back (rule 12), under a limit on steps.

@@ -79,7 +79,7 @@ spec fn Notice.would_announce(self, state: State, account: Account) -> Bool {
   }
 }
 
-// Rule 12: whoever has any entry for a window gets each later extension of it, and as an extension.
+// Rule 4: whoever has any entry for a window gets each later extension of it, and as an extension.
 pub proof fn hears_of_each_extension(state: State, account: Account, told: Int, number: Int) {
   require told < number and is_in_feed(state, account, told)
   require state.notices.row(number) is some(notice)
