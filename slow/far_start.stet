@@ -2,11 +2,10 @@
 // incidents back before 3,000 others that share their products. Neither may hold up writes for
 // long.
 import error
-import exec
 import json
 import web
 import /test/harness {
-  Customer, Links, Need, Offering, Opening, check, correct, put, resolve, timed, timed_within,
+  Customer, Links, Need, Offering, check, correct, open, put, resolve, timed, timed_within,
 }
 
 const began = Moment.from_seconds(1_704_067_200)  // 1 January 2024
@@ -33,12 +32,6 @@ fn set_up(api: web.Client) {
   }
 }
 
-fn open(api: web.Client, names: [Text], level: Str, started_at: Moment) -> Text {
-  components = Map.of(names, name => (copy name, Text(level)))
-  opening = Opening { title: "Trouble", message: "Looking", components, started_at }
-  api.post_json<json.Tree>("/incidents", json.encode(opening)).at("id").text()
-}
-
 // The customer's entries after that id have to be just the one correction.
 fn check_corrected(api: web.Client, customer: Int, after: Int) {
   page = api.get_json<json.Tree>("/customers/{customer}/feed?after={after}")
@@ -57,17 +50,17 @@ fn main() {
     "old incidents",
     () => for i in 0..incident_count {
       started_at = began + 3h * i
-      resolve(api, open(api, ["c{i % region_count}"], "down", started_at), started_at + 10m)
+      resolve(api, open(api, ["c{i % region_count}"], started_at), started_at + 10m)
     },
   )
 
   everything = List.filled_by(region_count, n => Text("c{n}"))
-  id = open(api, everything, "slow", Clock.now() - 1m)
+  id = open(api, everything, Clock.now() - 1m, level: "slow")
   after = harness.last_entry(api, "0")
   timed_within(5s, "a correction", () => correct(api, id, "started_at", began))
   for i in 0..customer_count { check_corrected(api, i, after) }
   for i in 0..region_count { check(api, "/customers/{i}/downtime", "minutes", "3000") }
 
-  timed_within(5s, "an opening", () => _ = open(api, everything, "slow", began))
-  if exec.stop(server, :term, 30s) is not :exited(0) { panic("the server didn't stop cleanly") }
+  timed_within(5s, "an opening", () => _ = open(api, everything, began, level: "slow"))
+  harness.stop(server)
 }

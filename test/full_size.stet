@@ -1,12 +1,9 @@
 // Runs the built server with all the products and customers that it can have, through outages that
 // reach every customer, and then kills it. It prints how long each part takes.
-import exec
 import json
 import tasks
 import web
-import ./harness {
-  Customer, Links, Need, Offering, Opening, check, correct, put, resolve, start, timed,
-}
+import ./harness { Customer, Links, Need, Offering, check, correct, put, resolve, start, timed }
 
 const product_count = 1_000
 const customer_count = 10_000
@@ -57,27 +54,28 @@ fn set_up(api: web.Client, component_count: Int, since: Moment) {
   })
 }
 
-fn open(api: web.Client, started_at: Moment, down: [Text]) -> Text {
-  components = Map.of(down, each => (copy each, Text("down")))
-  opening = Opening { title: "t".repeat(200), message: "m".repeat(10_000), components, started_at }
-  api.post_json<json.Tree>("/incidents", json.encode(opening)).at("id").text()
+fn open_longest(api: web.Client, down: [Text], started_at: Moment) -> Text {
+  harness.open(api, down, started_at, title: "t".repeat(200), message: "m".repeat(10_000))
 }
 
 // The most work for one post: the last alternative fails, and so every customer is shown all of the
 // incidents that it was covering.
 fn uncover_many(api: web.Client, began: Moment) {
   var ids = List<Text>()
-  for _ in 0..open_incidents { ids.push(open(api, began, ["main"])) }
-  timed("uncovering", () => ids.push(open(api, began, ["spare"])))
+  for _ in 0..open_incidents { ids.push(open_longest(api, ["main"], began)) }
+  timed("uncovering", () => ids.push(open_longest(api, ["spare"], began)))
   for id in ids { resolve(api, id, began + 5m) }
   check(api, "/customers/{name(0)}/downtime", "minutes", "5")
 }
 
 // The same by a later end, which brings an old failure of the last alternative over the others.
 fn uncover_by_end(api: web.Client, began: Moment) {
-  spare = open(api, began, ["spare"])
+  spare = open_longest(api, ["spare"], began)
   resolve(api, spare, began + 1m)
-  for _ in 0..open_incidents { resolve(api, open(api, began + 1m, ["main"]), began + 5m) }
+  for _ in 0..open_incidents {
+    resolve(api, open_longest(api, ["main"], began + 1m), began + 5m)
+  }
+
   timed("uncovering by an end", () => correct(api, spare, "resolved_at", began + 3m))
   check(api, "/customers/{name(0)}/incidents/{spare}", "message", `"Corrected"`)
   from: Text = "{began}"
@@ -159,7 +157,8 @@ pub fn run(component_count: Int) {
   var ids = List<Text>()
   for i in 0..open_incidents {
     // That's about a full body.
-    timed("opening", () => ids.push(open(api, began + 1m * i, List.filled_by(700, n => name(n)))))
+    down = List.filled_by(700, n => name(n))
+    timed("opening", () => ids.push(open_longest(api, down, began + 1m * i)))
   }
 
   last = name(customer_count - 1)
@@ -169,8 +168,7 @@ pub fn run(component_count: Int) {
 
   for id in ids { timed("resolving", () => resolve(api, id, began + 1h)) }
 
-  _ = exec.stop(server, :kill, 0s)
-  timed("restarting", () => server = start())
+  harness.restart(edit server)
   check(api, "/customers/{last}/status", "status", `"operational"`)
   check(api, "/customers/{last}/downtime", "minutes", "90")
   check(api, "/customers/{last}/incidents/{ids[0]}", "message", `"Fixed"`)
@@ -179,5 +177,5 @@ pub fn run(component_count: Int) {
   harness.check_unplanned(api, last, began - 30m, began + 1h, 90m * list_size)
   uncover_windows(api)
   extend_often(api)
-  if exec.stop(server, :term, 30s) is not :exited(0) { panic("the server didn't stop cleanly") }
+  harness.stop(server)
 }

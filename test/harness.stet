@@ -11,13 +11,6 @@ pub type Need = all_of(List<Text>) | one_of(List<Text>)
 pub data Links is Json { needs: List<Need> }
 pub data Customer is Json { uses: List<Offering>, since: Moment }
 
-pub data Opening is Json {
-  title: Text,
-  message: Text,
-  components: Map<Text, Text>,
-  started_at: Moment,
-}
-
 pub fn start() -> exec.Child {
   program = settings.program("PROGRAM") else panic("PROGRAM isn't set")
   options = exec.Start {
@@ -32,6 +25,16 @@ pub fn start() -> exec.Child {
   :started(server) = exec.start(program, options) else panic("the server didn't start")
   if Exec.stream(server, :output)?.next() is none { panic("the server didn't start") }
   server
+}
+
+pub fn stop(server: exec.Child) {
+  if exec.stop(server, :term, 30s) is not :exited(0) { panic("the server didn't stop cleanly") }
+}
+
+// Kills the server, and starts it again on the same data.
+pub fn restart(edit server: exec.Child) {
+  _ = exec.stop(server, :kill, 0s)
+  timed("restarting", () => server = start())
 }
 
 pub fn timed<E>(part: Str, work: fn() fails E) {
@@ -51,6 +54,22 @@ pub fn put(api: web.Client, path: Url, body: Str) {
   _ = api.request(path, web.Request { method: "PUT", body: :bytes("application/json", body.bytes) })
 }
 
+data Opening is Json { title: Text, message: Text, components: Map<Text, Text>, started_at: Moment }
+
+// Opens an incident that has these components at one level, and returns its id.
+pub fn open(
+  api: web.Client,
+  names: [Text],
+  started_at: Moment,
+  level: Str = "down",
+  title: Str = "Trouble",
+  message: Str = "Looking",
+) -> Text {
+  components = Map.of(names, name => (copy name, Text(level)))
+  opening = Opening { title, message, components, started_at }
+  api.post_json<json.Tree>("/incidents", json.encode(opening)).at("id").text()
+}
+
 pub fn resolve(api: web.Client, id: Str, time: Moment) {
   form = json.object().put("message", "Fixed").put("resolved_at", time)
   _ = api.post_json<json.Tree>("/incidents/{id}/resolution", form.finish())
@@ -68,15 +87,19 @@ pub fn check(api: web.Client, path: Url, field: Str, expected: Str) {
   })
 }
 
-// The id of the last entry in a customer's feed.
-pub fn last_entry(api: web.Client, name: Str) -> Int {
-  var after = 0
+// The id of each entry in a customer's feed.
+pub fn entry_ids(api: web.Client, name: Str) -> List<Int> {
+  var ids = List<Int>()
   loop {
+    after = ids.last() else 0
     page = api.get_json<json.Tree>("/customers/{name}/feed?limit=200&after={after}")
-    for entry in page.at("entries").items() { after = entry.at("id").int() }
-    if not page.at("has_more").bool() { return after }
+    for entry in page.at("entries").items() { ids.push(entry.at("id").int()) }
+    if not page.at("has_more").bool() { return ids }
   }
 }
+
+// What a client who has read the whole feed passes as `after`.
+pub fn last_entry(api: web.Client, name: Str) -> Int { entry_ids(api, name).last() else 0 }
 
 data Uptime is Json { unplanned_seconds: Int }
 data Statement is Json { products: List<Uptime> }

@@ -1,10 +1,11 @@
 // Runs the built server with thousands of past incidents, and then makes each kind of request that
 // can reach back across them all.
 import error
-import exec
 import json
 import web
-import ./harness { Customer, Links, Need, Offering, Opening, check, correct, put, resolve, timed }
+import ./harness {
+  Customer, Links, Need, Offering, check, correct, entry_ids, open, put, resolve, timed,
+}
 
 // It's 1 January 2026, so that one statement has all of the old incidents.
 const began = Moment.from_seconds(1_767_225_600)
@@ -24,12 +25,6 @@ fn add_customer(api: web.Client, name: Str, since: Moment) {
   put(api, "/customers/{name}", json.encode(Customer { uses, since }))
 }
 
-fn open(api: web.Client, down: Str, started_at: Moment) -> Text {
-  components = Map<Text, Text>.of_pairs([(down, "down")])
-  opening = Opening { title: "Trouble", message: "Looking", components, started_at }
-  api.post_json<json.Tree>("/incidents", json.encode(opening)).at("id").text()
-}
-
 fn update(api: web.Client, id: Str, down: Str, since: Moment) {
   form = json.object()
     .put("message", "Wider")
@@ -40,15 +35,6 @@ fn update(api: web.Client, id: Str, down: Str, since: Moment) {
 
 fn expect_number(what: Str, found: Int, expected: Int) {
   if found != expected { fail error.other("{what} is {found}, and not {expected}") }
-}
-
-fn count_entries(api: web.Client, name: Str) -> Int {
-  var count = 0, after = 0
-  loop {
-    page = api.get_json<json.Tree>("/customers/{name}/feed?limit=200&after={after}")
-    for entry in page.at("entries").items() { (count, after) = (count + 1, entry.at("id").int()) }
-    if not page.at("has_more").bool() { return count }
-  }
 }
 
 // slow/long_history.stet has more.
@@ -63,29 +49,29 @@ pub fn run(incident_count: Int) {
   timed("old incidents", () => {
     for i in 0..incident_count {
       started_at = began + spacing * i
-      resolve(api, open(api, "main", started_at), started_at + 1m)
+      resolve(api, open(api, ["main"], started_at), started_at + 1m)
     }
   })
 
-  id = open(api, "spare", end)
+  id = open(api, ["spare"], end)
   check(api, "/customers/acme/downtime", "minutes", "0")
-  expect_number("the feed's size", count_entries(api, "acme"), 0)
+  expect_number("the feed's size", entry_ids(api, "acme").size, 0)
 
   // Each correction has an entry of its own, and one for each old incident that it uncovers.
   for done, uncovered in [incident_count / 8, incident_count] {
     timed("a correction", () => correct(api, id, "started_at", end - spacing * uncovered))
     check(api, "/customers/acme/downtime", "minutes", "{uncovered}")
-    expect_number("the feed's size", count_entries(api, "acme"), uncovered + done + 1)
+    expect_number("the feed's size", entry_ids(api, "acme").size, uncovered + done + 1)
   }
 
   // A statement lists each outage of each product.
   harness.check_unplanned(api, "acme", began, end, 1m * incident_count * 100)
 
   timed("a customer who's dated back", () => add_customer(api, "bolt", began))
-  expect_number("their feed's size", count_entries(api, "bolt"), incident_count + 1)
+  expect_number("their feed's size", entry_ids(api, "bolt").size, incident_count + 1)
 
   // This one turns out to have had "main" down all along.
-  other = open(api, "spare", began)
+  other = open(api, ["spare"], began)
   timed("an update that's dated back", () => update(api, other, "main", began))
   resolve(api, other, end)
   check(api, "/customers/bolt/downtime", "minutes", "{2 * incident_count}")
@@ -100,5 +86,5 @@ pub fn run(incident_count: Int) {
     check(api, "/customers/bolt/downtime", "minutes", "{minutes}")
   }
 
-  if exec.stop(server, :term, 30s) is not :exited(0) { panic("the server didn't stop cleanly") }
+  harness.stop(server)
 }

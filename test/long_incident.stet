@@ -1,11 +1,10 @@
 // Runs the built server with one incident that thousands of others uncover in turn, so that a
 // customer has as many outages as README.md allows for. Every one of their reads has to succeed.
 import error
-import exec
 import json { Json }
 import tasks
 import web
-import ./harness { Customer, Links, Need, Offering, Opening, check, put, resolve, timed }
+import ./harness { Customer, Links, Need, Offering, check, open, put, resolve, timed }
 
 // It's 1 January 2026, so that one statement has all of the outages.
 const began = Moment.from_seconds(1_767_225_600)
@@ -24,12 +23,6 @@ fn set_up(api: web.Client) {
   }
 
   put(api, "/customers/acme", json.encode(Customer { uses, since: began }))
-}
-
-fn open(api: web.Client, down: Str, started_at: Moment) -> Text {
-  components = Map<Text, Text>.of_pairs([(down, "down")])
-  opening = Opening { title: "Trouble", message: "Looking", components, started_at }
-  api.post_json<json.Tree>("/incidents", json.encode(opening)).at("id").text()
 }
 
 data Phase is Json { status: Text, from: Moment, until: Moment }
@@ -69,16 +62,16 @@ fn main() {
   server = harness.start()
   api = harness.log_in()
   set_up(api)
-  id = open(api, "db-a", began)
+  id = open(api, ["db-a"], began)
   timed(
     "outages",
     () => for i in 0..outage_count {
       started_at = began + spacing * i
-      resolve(api, open(api, "db-b", started_at), started_at + 1m)
+      resolve(api, open(api, ["db-b"], started_at), started_at + 1m)
     },
   )
 
   // A busy server is stricter with a request that holds its core, so they're all made at once.
   _ = tasks.map_index(Read.all.size, i => Read.all[i].check(api, id))
-  if exec.stop(server, :term, 30s) is not :exited(0) { panic("the server didn't stop cleanly") }
+  harness.stop(server)
 }
