@@ -1,5 +1,5 @@
 import server/scenarios
-import ./scenes { refusal, user_form, with_server }
+import ./scenes { refusal, restart, user_form, with_server }
 
 with scenarios
 
@@ -62,16 +62,14 @@ test "the owner can remove a user of any role that can be given" {
 
 test "a restart with a new ADMIN_NAME adds an administrator whom the owner can remove" {
   with_server(() => {
-    scenarios.kill()
-    scenarios.start(["ADMIN_NAME=ada", "ADMIN_PASSWORD=ada password"])
+    restart(["ADMIN_NAME=ada", "ADMIN_PASSWORD=ada password"])
     root = scenes.log_in("root")
     listed = root.get("/users")
     expect [0, 1].map(i => listed.text_at("items.{i}.role")) == ["owner", "admin"]
     expect root.delete("/users/{listed.text_at("items.1.id")}").status() == 204
 
     // The same settings don't bring them back.
-    scenarios.kill()
-    scenarios.start(["ADMIN_NAME=ada", "ADMIN_PASSWORD=ada password"])
+    restart(["ADMIN_NAME=ada", "ADMIN_PASSWORD=ada password"])
     expect root.get("/users").int_at("items.size") == 1
   })
 }

@@ -3,7 +3,7 @@ import json
 import tasks
 import server/scenarios { Reply }
 import ./feed { Entry, Feed }
-import ./scenes { World, refusal, today, with_world }
+import ./scenes { World, refusal, restart, summary, today, with_world }
 
 with scenarios
 
@@ -39,16 +39,6 @@ fn entries(world: World, after: Int = 0) -> List<Entry> {
   feed.incident_entries(json.try_decode<Feed>(reply.body)?.entries else panic("that isn't a feed"))
 }
 
-fn time_of_day(time: Moment) -> Text { "{time}"[11..16] }
-
-// Each entry's kind and times, as in "resolved 10:00-11:00".
-fn summary(world: World, after: Int = 0) -> List<Text> {
-  entries(world, after).map(entry => {
-    end = entry.resolved_at.map(time_of_day) else ""
-    "{entry.kind.name} {time_of_day(entry.started_at)}-{end}"
-  })
-}
-
 test "a wrong end is corrected for good, and earlier entries stay as they were sent" {
   in_the_evening(world => {
     id = open_outage(world, "10:00")
@@ -57,10 +47,7 @@ test "a wrong end is corrected for good, and earlier entries stay as they were s
     expect send(world, id, end: "11:00").status() == 200
 
     for is_restarted in [false, true] {
-      if is_restarted {
-        scenarios.kill()
-        scenarios.start([])
-      }
+      if is_restarted { restart() }
 
       expect minutes(world) == 60
       timeline = world.ann.get("/customers/acme/incidents/{id}")
@@ -68,7 +55,8 @@ test "a wrong end is corrected for good, and earlier entries stay as they were s
       expect ["resolved_at", "affected.0.until"].all(
         path => timeline.text_at(path) == today("11:00")
       )
-      expect summary(world) == ["opened 10:00-", "resolved 10:00-18:00", "corrected 10:00-11:00"]
+      expect summary(world.ann, "acme", :times)
+        == ["opened 10:00-", "resolved 10:00-18:00", "corrected 10:00-11:00"]
     }
 
     for action in ["updates", "resolution"] {
@@ -88,11 +76,13 @@ test "a later end shows both incidents that now overlap, and its undoing is sent
 
     _ = send(world, first, end: "12:00")
     expect minutes(world) == 30
-    expect summary(world) == ["corrected 10:00-12:00", "impact_changed 11:30-12:30"]
+    expect summary(world.ann, "acme", :times)
+      == ["corrected 10:00-12:00", "impact_changed 11:30-12:30"]
 
     _ = send(world, first, end: "11:00")
     expect minutes(world) == 0
-    expect summary(world, after: entries(world)[1].id) == ["corrected 10:00-11:00"]
+    expect summary(world.ann, "acme", :times, after: entries(world)[1].id)
+      == ["corrected 10:00-11:00"]
     expect entries(world).map(entry => copy entry.incident) == [first, second, first]
   })
 }
@@ -120,7 +110,7 @@ test "one correction moves an incident wholly past its old end" {
     expect minutes(world) == 105
 
     expect send(world, id, "14:00", "14:30").status() == 200
-    expect summary(world)[4..] == ["corrected 14:00-14:30"]
+    expect summary(world.ann, "acme", :times)[4..] == ["corrected 14:00-14:30"]
     expect minutes(world) == 60
   })
 }
@@ -165,7 +155,7 @@ test "an end that was saved while the clock was far ahead can be corrected" {
     resolved = entries(world)[1].id
     expect send(world, id, end: "11:00").status() == 200
     expect minutes(world) == 60
-    expect summary(world, after: resolved) == ["corrected 10:00-11:00"]
+    expect summary(world.ann, "acme", :times, after: resolved) == ["corrected 10:00-11:00"]
 
     // The rest of README.md's remedy is to give each post its time.
     scenarios.move_clock(1h)
@@ -187,7 +177,8 @@ test "when the start and the end are corrected at once, neither is lost" {
     id = open_outage(world, "07:00")
     world.resolve(id, "08:00")
     expect race(world, id, "07:10", "07:30") == [200, 200]
-    expect minutes(world) == 20 and summary(world)[3..] == ["corrected 07:10-07:30"]
+    expect minutes(world) == 20
+      and summary(world.ann, "acme", :times)[3..] == ["corrected 07:10-07:30"]
   })
 }
 

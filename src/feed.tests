@@ -1,18 +1,8 @@
 import time
 import server/scenarios { TestClient }
-import ./scenes { today, with_world }
+import ./scenes { summary, today, with_world }
 
 with scenarios
-
-// Each entry's kind and what it says is affected, as in "opened mail/eu=down".
-fn summary(client: TestClient, customer: Str) -> List<Text> {
-  reply = client.get("/customers/{customer}/feed")
-  sent = json.try_decode<Feed>(reply.body) else panic("that isn't a feed")
-  incident_entries(sent.entries).map(entry => {
-    affected = entry.affected.map(each => " {each.product}/{each.region}={each.status.name}")
-    "{entry.kind.name}{affected.join("")}"
-  })
-}
 
 test "each customer's feed has only their own products" {
   with_world(world => {

@@ -5,31 +5,16 @@ import server/scenarios { TestClient }
 import ./april {
   announce, call_off, chat, either_db, prolong, mail, put, put_customer, user_at, with_engineer,
 }
-import ./scenes { log_in }
+import ./scenes { log_in, summary }
 
 with scenarios
 
 const only_db_a = `{"needs":[{"all_of":["db-a"]}]}`
 
-// Each entry's kind and products, as in "maintenance_announced chat mail".
-fn summary(client: TestClient, customer: Str) -> List<Text> {
-  reply = client.get("/customers/{customer}/feed")
-  List.filled_by(reply.int_at("entries.size"), i => {
-    products = List.filled_by(reply.int_at("entries.{i}.affected.size"), j => {
-      " {reply.text_at("entries.{i}.affected.{j}.product")}"
-    })
-
-    reply.text_at("entries.{i}.kind") + products.join("")
-  })
-}
-
 // The hour and minute of each entry's `until`.
 fn ends(client: TestClient, customer: Str) -> List<Text> {
   reply = client.get("/customers/{customer}/feed")
-  List.filled_by(
-    reply.int_at("entries.size"),
-    i => Text(reply.text_at("entries.{i}.until")[11..16]),
-  )
+  List.filled_by(reply.int_at("entries.size"), i => scenes.time_of_day(reply, "entries.{i}.until"))
 }
 
 test "a window and its cancellation go to those whose products it would take down" {

@@ -5,7 +5,7 @@ import server/scenarios { TestClient }
 import ./access { Role }
 import ./main
 import ./state { database }
-import ./scenes { add_user, log_in, refusal, user_form, with_server }
+import ./scenes { add_user, log_in, refusal, restart, user_form, with_server }
 
 with scenarios
 
@@ -15,11 +15,6 @@ fn roles(admin: TestClient) -> List<Text> {
   List.filled_by(listed.int_at("items.size"), i => {
     "{listed.text_at("items.{i}.name")} {listed.text_at("items.{i}.role")}"
   })
-}
-
-fn restart(settings: [Text]) {
-  scenarios.kill()
-  scenarios.start(settings)
 }
 
 test "OWNER_NAME replaces the owner, who can then be shut out" {

@@ -7,6 +7,12 @@ pub fn with_server(scene: fn()) {
   scenarios.run(main.main, settings: ["ADMIN_NAME=root", "ADMIN_PASSWORD=root password"], scene)
 }
 
+// Kills the server, and starts it again with these settings added to the earlier ones.
+pub fn restart(settings: [Text] = []) {
+  scenarios.kill()
+  scenarios.start(settings)
+}
+
 pub fn log_in(name: Str) -> TestClient {
   as_user(name)
     .with_login(anonymous().post("/login", "name={name}&password={name}+password", :form))
@@ -81,4 +87,44 @@ pub fn World.resolve(self, id: Str, time: Str) {
 pub fn World.correct(self, id: Str, started: Str) {
   form = json.object().put("message", "Corrected").put("started_at", today(started))
   expect @eve.post("/incidents/{id}/corrections", form.finish()).status() == 200
+}
+
+// What a summary gives of each entry, after its kind.
+pub type Detail =
+  | affected  // as in "opened mail/eu=down" or "maintenance_announced chat mail"
+  | times     // for an incident, as in "resolved 10:00-11:00"
+
+// A line for each entry in the customer's feed.
+pub fn summary(
+  client: TestClient,
+  customer: Str,
+  detail: Detail = :affected,
+  after: Int = 0,
+) -> List<Text> {
+  reply = client.get("/customers/{customer}/feed?after={after}")
+  List.filled_by(reply.int_at("entries.size"), i => {
+    entry = "entries.{i}"
+    reply.text_at("{entry}.kind") + match detail {
+      :affected => affected_in(reply, entry)
+      :times =>
+        " {time_of_day(reply, "{entry}.started_at")}-{time_of_day(reply, "{entry}.resolved_at")}"
+    }
+  })
+}
+
+fn affected_in(reply: Reply, entry: Str) -> Text {
+  is_window = reply.text_at("{entry}.kind").starts_with("maintenance")
+  List
+    .filled_by(reply.int_at("{entry}.affected.size"), i => {
+      path = "{entry}.affected.{i}"
+      product = reply.text_at("{path}.product")
+      if is_window { return " {product}" }
+      " {product}/{reply.text_at("{path}.region")}={reply.text_at("{path}.status")}"
+    })
+    .join("")
+}
+
+// The hour and minute of a time in a reply, or "" if it's null.
+pub fn time_of_day(reply: Reply, path: Str) -> Text {
+  if reply.json_at(path) == "null" { "" } else { reply.text_at(path)[11..16] }
 }

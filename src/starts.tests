@@ -2,7 +2,7 @@
 import json
 import server/scenarios
 import ./april { with_engineer }
-import ./scenes { log_in }
+import ./scenes { log_in, restart }
 import ./timeline { Timeline }
 
 with scenarios
@@ -35,10 +35,7 @@ fn expect_course(level: Str, steps: [Step], phases: [Text], minutes: Int, uptime
 
     posts.push(("resolution", json.object().put("resolved_at", june_1("12:00"))))
     for i, (action, form) in posts {
-      if i == restart_before {
-        scenarios.kill()
-        scenarios.start([])
-      }
+      if i == restart_before { restart() }
 
       body = form.put("message", "News").finish()
       expect eve.post("/incidents/{id}/{action}", body).status() == 200

@@ -5,7 +5,7 @@ import ./health { Health }
 import ./incident { Incident }
 import ./maintenance
 import ./posts
-import ./scenes { refusal }
+import ./scenes { refusal, restart }
 import ./state { empty_state }
 import ./window { Window }
 
@@ -80,8 +80,7 @@ test "work that overruns its window is planned only inside it, and follows a cor
       ("04:00", "04:30", false),
     ])
 
-    scenarios.kill()
-    scenarios.start([])
+    restart()
     expect acme_in_april(eve) == corrected and eve.get("/customers/acme/feed").body == feed.body
   })
 }
@@ -96,8 +95,7 @@ test "the time that an extension adds is planned" {
     expect totals(sent.products[0]) == "chat 2592000 9900 0 100.000"
     expect_outages(sent.products[0], [("02:00", "04:45", true)])
 
-    scenarios.kill()
-    scenarios.start([])
+    restart()
     expect acme_in_april(eve) == sent and eve.get("/customers/acme/feed").body == feed.body
   })
 }
