@@ -2,7 +2,6 @@
 // stranger have to be sent the same bytes in both, by every route.
 import server/scenarios { anonymous }
 import server/two_worlds
-import ./april
 import ./scenes { World, today, with_server }
 
 with scenarios
@@ -40,10 +39,10 @@ fn uncover_both_regions(world: World) {
 
 // Zeta may be told of either window, and a link then widens the one that cove hadn't heard of.
 fn widen_a_window(world: World, everywhere: Str) {
-  _ = april.announce(world.eve, ["storage", "db-c"])
-  april.put(world.root, "/components/db-d", `{"needs":[{"all_of":["db-c"]}]}`)
-  expect april.prolong(world.eve, everywhere, "05:00").status() == 200
-  expect april.call_off(world.eve, everywhere).status() == 200
+  _ = scenes.announce(world.eve, ["storage", "db-c"])
+  scenes.put(world.root, "/components/db-d", `{"needs":[{"all_of":["db-c"]}]}`)
+  expect scenes.prolong(world.eve, everywhere, "05:00").status() == 200
+  expect scenes.call_off(world.eve, everywhere).status() == 200
 }
 
 const staff_writes: List<Text> = [
@@ -68,12 +67,12 @@ test "a customer's replies don't depend on another customer's account" {
   // Each write takes two more runs, so those that only staff may make are tried with one secret.
   untried = if secret is :existence { [] } else { copy staff_writes }
   two_worlds.run(with_server, except: untried, scene: worlds => {
-    world = scenes.set_up_world(acme_since: today("08:00"))
+    world = scenes.set_up_two_regions(acme_since: today("08:00"))
     (root, cy) = (world.root, add_cove(world.root))
     outsiders = [cy, anonymous()]
     if secret is :change_during_outage | :user { _ = root.put("/customers/zeta", account(in_eu)) }
     _ = world.open("auth", "slow", "08:00")
-    window = april.announce(world.eve, ["auth"])
+    window = scenes.announce(world.eve, ["auth"])
 
     _ = match secret {
       :existence =>

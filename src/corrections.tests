@@ -3,13 +3,13 @@ import json
 import tasks
 import server/scenarios { Reply }
 import ./feed { Entry, Feed }
-import ./scenes { World, refusal, restart, summary, today, with_world }
+import ./scenes { World, refusal, restart, summary, today, with_two_regions }
 
 with scenarios
 
 // Runs the scene just after 19:00.
 fn in_the_evening(scene: fn(World)) {
-  with_world(world => {
+  with_two_regions(world => {
     scenarios.move_clock(10h)
     scene(world)
   })
@@ -143,7 +143,7 @@ test "a bad correction gets the first refusal that applies, and saves nothing" {
 }
 
 test "an end that was saved while the clock was far ahead can be corrected" {
-  with_world(world => {
+  with_two_regions(world => {
     scenarios.move_clock(2h)
     id = open_outage(world, "10:00")
     jump = 24h * 20
@@ -173,7 +173,7 @@ fn race(world: World, id: Str, start: Str, end: Str) -> List<Int> {
 }
 
 test "when the start and the end are corrected at once, neither is lost" {
-  with_world(world => {
+  with_two_regions(world => {
     id = open_outage(world, "07:00")
     world.resolve(id, "08:00")
     expect race(world, id, "07:10", "07:30") == [200, 200]
@@ -183,7 +183,7 @@ test "when the start and the end are corrected at once, neither is lost" {
 }
 
 test "two corrections at once can't put the end before the start" {
-  with_world(world => {
+  with_two_regions(world => {
     id = open_outage(world, "07:00")
     world.resolve(id, "08:00")
     expect race(world, id, "07:40", "07:20").sorted() == [200, 409]

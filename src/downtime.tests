@@ -1,5 +1,5 @@
 import server/scenarios
-import ./scenes { World, today, with_world }
+import ./scenes { World, today, with_two_regions }
 
 with scenarios
 
@@ -8,7 +8,7 @@ fn acme_minutes(world: World, query: Str = "") -> Int {
 }
 
 test "overlapping incidents count each minute once, and slow time isn't counted" {
-  with_world(world => {
+  with_two_regions(world => {
     world.resolve(world.open("auth", "down", "08:00"), "08:30")
     world.resolve(world.open("storage", "down", "08:20"), "08:40")
     world.resolve(world.open("auth", "down", "08:05"), "08:10")
@@ -19,7 +19,7 @@ test "overlapping incidents count each minute once, and slow time isn't counted"
 }
 
 test "a minute counts once even if two products are down in it" {
-  with_world(world => {
+  with_two_regions(world => {
     uses = `[{"product":"mail","region":"us"},{"product":"mail","region":"eu"}]`
     _ = world.root.put("/customers/both", "\{\"uses\":{uses},\"since\":\"{today("08:10")}\"}")
     world.resolve(world.open("auth", "down", "08:00"), "08:30")
@@ -32,7 +32,7 @@ test "a minute counts once even if two products are down in it" {
 }
 
 test "correcting a start time revises the total, in either direction" {
-  with_world(world => {
+  with_two_regions(world => {
     world.resolve(world.open("db-a", "down", "08:00"), "08:30")
     second = world.open("db-b", "down", "08:20")
     world.resolve(second, "08:50")
@@ -47,7 +47,7 @@ test "correcting a start time revises the total, in either direction" {
 }
 
 test "new links and new products don't change the past" {
-  with_world(world => {
+  with_two_regions(world => {
     id = world.open("db-us", "down", "08:00")
     world.resolve(id, "08:30")
     _ = world.root.put("/products/mail/regions/us", `{"needs":[{"one_of":["db-us","db-a"]}]}`)
@@ -60,7 +60,7 @@ test "new links and new products don't change the past" {
 }
 
 test "a period counts only its own part of an incident, and nothing after now" {
-  with_world(world => {
+  with_two_regions(world => {
     _ = world.open("auth", "down", "08:00")
     expect acme_minutes(world, "from={today("08:10")}&until={today("08:25")}") == 15
     expect acme_minutes(world, "until=2020-01-01T00:00:00Z") == 0

@@ -1,11 +1,11 @@
 import time
 import server/scenarios { TestClient }
-import ./scenes { summary, today, with_world }
+import ./scenes { summary, today, with_two_regions }
 
 with scenarios
 
 test "each customer's feed has only their own products" {
-  with_world(world => {
+  with_two_regions(world => {
     id = world.open("db-us", "slow", "08:00")
     _ = world.eve.post(
       "/incidents/{id}/updates",
@@ -18,14 +18,14 @@ test "each customer's feed has only their own products" {
 }
 
 test "nobody hears of a failure that's covered" {
-  with_world(world => {
+  with_two_regions(world => {
     world.resolve(world.open("db-a", "down", "08:00"), "08:30")
     expect summary(world.ann, "acme") == []
   })
 }
 
 test "someone whom an incident no longer touches still gets its resolution and correction" {
-  with_world(world => {
+  with_two_regions(world => {
     id = world.open("db-us", "down", "08:00")
     retraction = `{"message":"False alarm","components":{},"since":"2027-03-01T08:00:00Z"}`
     _ = world.eve.post("/incidents/{id}/updates", retraction)
@@ -38,7 +38,7 @@ test "someone whom an incident no longer touches still gets its resolution and c
 }
 
 test "a client carries on from the last entry that it saw" {
-  with_world(world => {
+  with_two_regions(world => {
     world.resolve(world.open("auth", "down", "08:00"), "08:30")
     first = world.ann.get("/customers/acme/feed?limit=1")
     expect first.text_at("entries.0.kind") == "opened" and first.json_at("has_more") == "true"
@@ -49,7 +49,7 @@ test "a client carries on from the last entry that it saw" {
 }
 
 test "a covered failure is shown once its cover fails, and is then followed to its end" {
-  with_world(world => {
+  with_two_regions(world => {
     first = world.open("db-a", "down", "08:00")
     world.resolve(world.open("db-b", "down", "08:10"), "08:20")
     world.resolve(first, "08:30")
@@ -65,7 +65,7 @@ test "a covered failure is shown once its cover fails, and is then followed to i
 }
 
 test "a correction that makes two old incidents overlap shows both, as resolved" {
-  with_world(world => {
+  with_two_regions(world => {
     world.resolve(world.open("db-a", "down", "08:00"), "08:10")
     second = world.open("db-b", "down", "08:10")
     world.resolve(second, "08:30")
@@ -78,7 +78,7 @@ test "a correction that makes two old incidents overlap shows both, as resolved"
 }
 
 test "a changed link is news only to the customers whose status it changes" {
-  with_world(world => {
+  with_two_regions(world => {
     _ = world.open("auth", "down", "08:00")
     _ = world.root.put("/products/mail/regions/us", `{"needs":[{"all_of":["db-us"]}]}`)
     _ = world.root.put("/components/db-us", `{"needs":[{"all_of":["auth"]}]}`)
@@ -89,7 +89,7 @@ test "a changed link is news only to the customers whose status it changes" {
 }
 
 test "a customer who takes up a product during its outage is told, and so is one who drops it" {
-  with_world(world => {
+  with_two_regions(world => {
     id = world.open("db-us", "down", "08:00")
     for _ in 0..2 {
       _ = world.root.put("/customers/acme", `{"uses":[{"product":"mail","region":"us"}]}`)
@@ -103,7 +103,7 @@ test "a customer who takes up a product during its outage is told, and so is one
 }
 
 test "a backdated update reaches someone who used the product then, and has since dropped it" {
-  with_world(world => {
+  with_two_regions(world => {
     id = world.open("db-a", "down", "08:00")
     _ = world.root.put("/customers/bolt", `{"uses":[]}`)
     wider = `{"message":"Wider","components":{"db-us":"down"},"since":"2027-03-01T08:30:00Z"}`
@@ -113,7 +113,7 @@ test "a backdated update reaches someone who used the product then, and has sinc
 }
 
 test "a start before the year 0 can't put an unreadable time in a feed" {
-  with_world(world => {
+  with_two_regions(world => {
     id = world.open("auth", "down", "08:00")
     slip = `{"message":"Earlier","started_at":"0000-01-01T00:00:00+01:00"}`
     _ = world.eve.post("/incidents/{id}/corrections", slip)

@@ -4,13 +4,12 @@ import tasks
 import server/access_test
 import server/request_search
 import server/scenarios { Reply }
-import ./april
-import ./scenes { World, add_user, log_in, today, with_server, with_world }
+import ./scenes { World, add_user, log_in, today, with_server, with_two_regions }
 
 with scenarios
 
 test "two engineers who each report one replica at once leave the customer told of both" {
-  with_world(world => {
+  with_two_regions(world => {
     replicas = ["db-a", "db-b"]
     ids = simulate(
       only: [],
@@ -39,7 +38,7 @@ fn send_once(world: World, id: Str, step: Int) -> Reply {
 
 test "whatever fails, an acknowledged post is in the feed, and a retry doesn't repeat it" {
   set_time_limit(5m)
-  with_world(world => {
+  with_two_regions(world => {
     id = world.open("auth", "down", "08:00")
     replies = simulate(() => tasks.map_index(2, step => send_once(world, id, step)))
     saved = world.ann.get("/customers/acme/feed")
@@ -94,7 +93,7 @@ fn set_up_customer(name: Str) -> access_test.Customer {
 
   _ = engineer.post("/incidents", outage)
 
-  work = april.window_form(["{name}-a", "{name}-b"])
+  work = scenes.window_form(["{name}-a", "{name}-b"])
     .replace("Upgrade", name)
     .replace("Planned work", name)
   window = "/maintenance/{engineer.post("/maintenance", work).text_at("id")}"

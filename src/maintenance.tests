@@ -2,10 +2,10 @@
 import json
 import tasks
 import server/scenarios { TestClient }
-import ./april {
-  announce, call_off, chat, either_db, prolong, mail, put, put_customer, user_at, with_engineer,
+import ./scenes {
+  announce, call_off, chat, either_db, log_in, mail, prolong, put, put_customer, summary, user_at,
+  with_two_products,
 }
-import ./scenes { log_in, summary }
 
 with scenarios
 
@@ -18,14 +18,13 @@ fn ends(client: TestClient, customer: Str) -> List<Text> {
 }
 
 test "a window and its cancellation go to those whose products it would take down" {
-  with_engineer(eve => {
-    id = announce(eve, ["web", "db-a"])
-    cancelled_at = call_off(eve, id).text_at("cancelled_at")
-    expect summary(eve, "acme") == ["maintenance_announced chat", "maintenance_cancelled"]
-    expect summary(eve, "bolt") == []
+  with_two_products(world => {
+    id = announce(world.eve, ["web", "db-a"])
+    cancelled_at = call_off(world.eve, id).text_at("cancelled_at")
+    expect summary(world.eve, "acme") == ["maintenance_announced chat", "maintenance_cancelled"]
+    expect summary(world.eve, "bolt") == []
 
-    ann = log_in("ann")
-    feed = ann.get("/customers/acme/feed")
+    feed = world.ann.get("/customers/acme/feed")
     expect feed.json_at("entries.0")
       == json.object()
         .put("id", feed.int_at("entries.0.id"))
@@ -40,59 +39,67 @@ test "a window and its cancellation go to those whose products it would take dow
         .finish()
     expect feed.text_at("entries.1.message") == "Called off"
     expect feed.text_at("entries.1.posted_at") == cancelled_at
-    expect ann.get("/customers/acme/incidents/{id}").status() == 404
+    expect world.ann.get("/customers/acme/incidents/{id}").status() == 404
   })
 }
 
 test "each window is judged alone, whatever other windows and incidents say" {
-  with_engineer(eve => {
-    _ = eve.post(
+  with_two_products(world => {
+    _ = world.eve.post(
       "/incidents",
       `{"title":"Trouble","message":"Looking","components":{"db-b":"down"}}`,
     )
-    for replica in ["db-a", "db-b"] { _ = announce(eve, [replica]) }
-    expect summary(eve, "acme") == [] and summary(eve, "bolt") == []
+    for replica in ["db-a", "db-b"] { _ = announce(world.eve, [replica]) }
+    expect summary(world.eve, "acme") == [] and summary(world.eve, "bolt") == []
   })
 }
 
 test "a changed link announces a window and takes it back, and the cancellation still follows" {
-  with_engineer(eve => {
-    (root, id) = (log_in("root"), announce(eve, ["db-a"]))
-    for links in [only_db_a, only_db_a, either_db] { put(root, "/products/mail/regions/eu", links) }
-    _ = call_off(eve, id)
+  with_two_products(world => {
+    id = announce(world.eve, ["db-a"])
+    for links in [only_db_a, only_db_a, either_db] {
+      put(world.root, "/products/mail/regions/eu", links)
+    }
+
+    _ = call_off(world.eve, id)
     for name in ["acme", "bolt"] {
-      expect summary(eve, name)
+      expect summary(world.eve, name)
         == ["maintenance_announced mail", "maintenance_changed", "maintenance_cancelled"]
     }
   })
 }
 
 test "a component's link is a change to one customer, and the first that another hears" {
-  with_engineer(eve => {
-    _ = announce(eve, ["web", "db-a"])
-    put(log_in("root"), "/components/db-b", only_db_a)
-    expect summary(eve, "acme") == ["maintenance_announced chat", "maintenance_changed chat mail"]
-    expect summary(eve, "bolt") == ["maintenance_announced mail"]
+  with_two_products(world => {
+    _ = announce(world.eve, ["web", "db-a"])
+    put(world.root, "/components/db-b", only_db_a)
+    expect summary(world.eve, "acme")
+      == ["maintenance_announced chat", "maintenance_changed chat mail"]
+    expect summary(world.eve, "bolt") == ["maintenance_announced mail"]
   })
 }
 
 test "a change of uses is news only if it alters the customer's list" {
-  with_engineer(eve => {
-    root = log_in("root")
-    _ = announce(eve, ["web"])
-    for uses in [Text(chat), "{chat},{mail}", mail, "", chat] { put_customer(root, "bolt", uses) }
-    put_customer(root, "cove", chat, since: "01-01T00:00")
-    expect summary(eve, "bolt")
+  with_two_products(world => {
+    _ = announce(world.eve, ["web"])
+    for uses in [Text(chat), "{chat},{mail}", mail, "", chat] {
+      put_customer(world.root, "bolt", uses)
+    }
+
+    put_customer(world.root, "cove", chat, since: "01-01T00:00")
+    expect summary(world.eve, "bolt")
       == ["maintenance_announced chat", "maintenance_changed", "maintenance_changed chat"]
-    for name in ["acme", "cove"] { expect summary(eve, name) == ["maintenance_announced chat"] }
+    for name in ["acme", "cove"] {
+      expect summary(world.eve, name) == ["maintenance_announced chat"]
+    }
   })
 }
 
 test "a window that has ended sends nothing more" {
   is_cancelled = each(false, true)
-  with_engineer(eve => {
-    id = announce(eve, ["web", "db-a"])
-    if is_cancelled { _ = call_off(eve, id) }
+  with_two_products(world => {
+    id = announce(world.eve, ["web", "db-a"])
+    if is_cancelled { _ = call_off(world.eve, id) }
     root = user_at("root", if is_cancelled { "01:00" } else { "04:00" })
     before = root.get("/customers/acme/feed").body
     put(root, "/products/mail/regions/eu", only_db_a)
@@ -104,16 +111,16 @@ test "a window that has ended sends nothing more" {
 }
 
 test "windows and incidents are paged in one order" {
-  with_engineer(eve => {
-    id = announce(eve, ["web"])
+  with_two_products(world => {
+    id = announce(world.eve, ["web"])
     slow = `{"title":"Trouble","message":"Looking","components":{"web":"slow"}}`
-    incident = eve.post("/incidents", slow).text_at("id")
-    _ = call_off(eve, id)
-    _ = eve.post("/incidents/{incident}/resolution", `{"message":"Fixed"}`)
+    incident = world.eve.post("/incidents", slow).text_at("id")
+    _ = call_off(world.eve, id)
+    _ = world.eve.post("/incidents/{incident}/resolution", `{"message":"Fixed"}`)
 
     var after = 0
     for kind in ["maintenance_announced", "opened", "maintenance_cancelled", "resolved"] {
-      page = eve.get("/customers/acme/feed?limit=1&after={after}")
+      page = world.eve.get("/customers/acme/feed?limit=1&after={after}")
       expect page.int_at("entries.size") == 1 and page.text_at("entries.0.kind") == kind
       expect page.json_at("has_more") == "{kind != "resolved"}"
       after = page.int_at("entries.0.id")
@@ -122,35 +129,37 @@ test "windows and incidents are paged in one order" {
 }
 
 test "a window, a link and a new customer at once tell each customer once" {
-  with_engineer(eve => {
-    root = log_in("root")
+  with_two_products(world => {
     _ = simulate(only: [], () => tasks.map_index(3, step => match step {
-      0 => _ = announce(eve, ["db-a"])
-      1 => put(root, "/products/mail/regions/eu", only_db_a)
-      else => put_customer(root, "cove", mail, since: "01-01T00:00")
+      0 => _ = announce(world.eve, ["db-a"])
+      1 => put(world.root, "/products/mail/regions/eu", only_db_a)
+      else => put_customer(world.root, "cove", mail, since: "01-01T00:00")
     }))
 
-    for name in ["bolt", "cove"] { expect summary(eve, name) == ["maintenance_announced mail"] }
+    for name in ["bolt", "cove"] {
+      expect summary(world.eve, name) == ["maintenance_announced mail"]
+    }
   })
 }
 
 test "whatever fails, a window is saved with its entry, and a retry repeats neither" {
   set_time_limit(5m)
-  with_engineer(eve => {
-    (once, form) = (eve.with_header("idempotency-key", "key"), april.window_form(["web"]))
+  with_two_products(world => {
+    (once, form) = (world.eve.with_header("idempotency-key", "key"), scenes.window_form(["web"]))
     reply = simulate(() => once.post("/maintenance", form))
-    saved = eve.get("/maintenance").int_at("items.size")
-    expect summary(eve, "acme").size == saved and (saved == 1 or reply.end is not :status(201))
+    saved = world.eve.get("/maintenance").int_at("items.size")
+    expect summary(world.eve, "acme").size == saved
+      and (saved == 1 or reply.end is not :status(201))
 
     expect once.post("/maintenance", form).status() == 201
-    expect summary(eve, "acme") == ["maintenance_announced chat"]
+    expect summary(world.eve, "acme") == ["maintenance_announced chat"]
   })
 }
 
 test "an extension goes to those who were told, and leaves their earlier entries as they were" {
-  with_engineer(in_march => {
-    id = announce(in_march, ["web"])
-    announced = in_march.get("/customers/acme/feed").json_at("entries.0")
+  with_two_products(world => {
+    id = announce(world.eve, ["web"])
+    announced = world.eve.get("/customers/acme/feed").json_at("entries.0")
     eve = user_at("eve", "03:30")
     _ = prolong(eve, id, "05:00")
 
@@ -173,8 +182,8 @@ test "an extension goes to those who were told, and leaves their earlier entries
 }
 
 test "each entry has the `until` of its time, and a cancelled window can't be extended" {
-  with_engineer(in_march => {
-    id = announce(in_march, ["web"])
+  with_two_products(world => {
+    id = announce(world.eve, ["web"])
     _ = prolong(user_at("eve", "03:30"), id, "05:00")
     root = user_at("root", "04:50")
     put_customer(root, "bolt", chat)
@@ -191,21 +200,21 @@ test "each entry has the `until` of its time, and a cancelled window can't be ex
 }
 
 test "those who were told hear of an extension even if nothing of theirs is affected" {
-  with_engineer(eve => {
-    (root, id) = (log_in("root"), announce(eve, ["db-a"]))
-    for links in [only_db_a, either_db] { put(root, "/products/mail/regions/eu", links) }
-    _ = prolong(eve, id, "05:00")
+  with_two_products(world => {
+    id = announce(world.eve, ["db-a"])
+    for links in [only_db_a, either_db] { put(world.root, "/products/mail/regions/eu", links) }
+    _ = prolong(world.eve, id, "05:00")
     for name in ["acme", "bolt"] {
-      expect summary(eve, name)
+      expect summary(world.eve, name)
         == ["maintenance_announced mail", "maintenance_changed", "maintenance_extended"]
-      expect ends(eve, name) == ["04:00", "04:00", "05:00"]
+      expect ends(world.eve, name) == ["04:00", "04:00", "05:00"]
     }
   })
 }
 
 test "a late extension announces the window to a customer who was added after its end" {
-  with_engineer(in_march => {
-    id = announce(in_march, ["web"])
+  with_two_products(world => {
+    id = announce(world.eve, ["web"])
     root = user_at("root", "04:10")
     put_customer(root, "cove", chat)
     expect summary(root, "cove") == []
@@ -227,8 +236,8 @@ test "a late extension announces the window to a customer who was added after it
 }
 
 test "a late extension goes by the present links, and gives each customer one entry" {
-  with_engineer(in_march => {
-    id = announce(in_march, ["web", "db-a"])
+  with_two_products(world => {
+    id = announce(world.eve, ["web", "db-a"])
     root = user_at("root", "04:10")
     put(root, "/products/mail/regions/eu", only_db_a)
     put(root, "/products/chat/regions/eu", `{"needs":[]}`)
@@ -244,10 +253,14 @@ test "a late extension goes by the present links, and gives each customer one en
 }
 
 test "of three extensions and a cancellation at once, each that's accepted is told once" {
-  with_engineer(eve => {
-    (id, asked) = (announce(eve, ["web"]), ["05:00", "05:00", "06:00"])
+  with_two_products(world => {
+    (id, asked) = (announce(world.eve, ["web"]), ["05:00", "05:00", "06:00"])
     statuses = simulate(only: [], () => tasks.map_index(4, i => {
-      if i < 3 { prolong(eve, id, asked[i]).status() } else { call_off(eve, id).status() }
+      if i < 3 {
+        prolong(world.eve, id, asked[i]).status()
+      } else {
+        call_off(world.eve, id).status()
+      }
     }))
 
     var told: List<Text> = ["04:00"]
@@ -257,22 +270,22 @@ test "of three extensions and a cancellation at once, each that's accepted is to
 
     expect Set.of(told).size == told.size
     last = told[told.size - 1]
-    expect ends(eve, "acme") == told + [last]
-    expect summary(eve, "acme").last() == "maintenance_cancelled"
-    expect eve.get("/maintenance").text_at("items.0.until") == "{april.at(last)}"
+    expect ends(world.eve, "acme") == told + [last]
+    expect summary(world.eve, "acme").last() == "maintenance_cancelled"
+    expect world.eve.get("/maintenance").text_at("items.0.until") == "{scenes.at(last)}"
   })
 }
 
 test "whatever fails, an extension is saved with its entry, and a retry repeats neither" {
   set_time_limit(5m)
-  with_engineer(eve => {
-    (once, id) = (eve.with_header("idempotency-key", "key"), announce(eve, ["web"]))
+  with_two_products(world => {
+    (once, id) = (world.eve.with_header("idempotency-key", "key"), announce(world.eve, ["web"]))
     reply = simulate(() => prolong(once, id, "05:00"))
-    is_saved = eve.get("/maintenance").text_at("items.0.until") == "{april.at("05:00")}"
-    expect ends(eve, "acme").size == (if is_saved { 2 } else { 1 })
+    is_saved = world.eve.get("/maintenance").text_at("items.0.until") == "{scenes.at("05:00")}"
+    expect ends(world.eve, "acme").size == (if is_saved { 2 } else { 1 })
     expect is_saved or reply.end is not :status(200)
 
     expect prolong(once, id, "05:00").status() == 200
-    expect ends(eve, "acme") == ["04:00", "05:00"]
+    expect ends(world.eve, "acme") == ["04:00", "05:00"]
   })
 }

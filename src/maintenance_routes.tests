@@ -1,34 +1,35 @@
 import tasks
 import server/scenarios
-import ./april { announce, at, call_off, prolong, user_at, window_form, with_engineer }
-import ./scenes { log_in, refusal }
+import ./scenes {
+  announce, at, call_off, log_in, prolong, refusal, user_at, window_form, with_two_products,
+}
 
 with scenarios
 
 test "an engineer announces, lists and cancels windows" {
-  with_engineer(eve => {
-    posted = eve.post("/maintenance", window_form(["web", "db-a"]))
+  with_two_products(world => {
+    posted = world.eve.post("/maintenance", window_form(["web", "db-a"]))
     id = posted.text_at("id")
     expect posted.status() == 201
     expect posted.body.replace(id, "ID")
       == `{"id":"ID","title":"Upgrade","message":"Planned work","components":["web","db-a"],`
         + `"from":"2027-04-10T02:00:00.000Z","until":"2027-04-10T04:00:00.000Z","cancelled_at":null}`
 
-    newer = announce(eve, ["db-b"])
-    cancelled = call_off(eve, id)
+    newer = announce(world.eve, ["db-b"])
+    cancelled = call_off(world.eve, id)
     expect cancelled.status() == 200 and cancelled.is_time_near("cancelled_at", 0s)
     expect cancelled.body.replace(cancelled.json_at("cancelled_at"), "null") == posted.body
-    expect call_off(eve, "nothing").status() == 404
+    expect call_off(world.eve, "nothing").status() == 404
 
-    first = eve.get("/maintenance?limit=1")
-    second = eve.get("/maintenance?limit=1&cursor={first.text_at("next")}")
+    first = world.eve.get("/maintenance?limit=1")
+    second = world.eve.get("/maintenance?limit=1&cursor={first.text_at("next")}")
     expect first.text_at("items.0.id") == newer
     expect second.json_at("items.0") == cancelled.body and second.json_at("next") == "null"
   })
 }
 
 test "a window's texts, components and times are checked before its notice" {
-  with_engineer(eve => {
+  with_two_products(world => {
     (from, until) = ("03-01T10:00", "03-01T11:00")
     soon = window_form(["web"], from, until)
     for form in [
@@ -40,55 +41,55 @@ test "a window's texts, components and times are checked before its notice" {
       window_form(["web"], from, from),
       window_form(["web"], from: "03-01T11:00", until: "03-01T10:00"),
     ] {
-      expect refusal(eve.post("/maintenance", form)) == "400 bad_request"
+      expect refusal(world.eve.post("/maintenance", form)) == "400 bad_request"
     }
 
-    expect refusal(eve.post("/maintenance", soon.replace("web", "wev"))) == "400 unknown_component"
-    expect refusal(eve.post("/maintenance", soon)) == "400 short_notice"
-    expect eve.get("/maintenance").int_at("items.size") == 0
+    expect refusal(world.eve.post("/maintenance", soon.replace("web", "wev")))
+      == "400 unknown_component"
+    expect refusal(world.eve.post("/maintenance", soon)) == "400 short_notice"
+    expect world.eve.get("/maintenance").int_at("items.size") == 0
 
-    path = "/maintenance/{announce(eve, ["web"])}/cancellation"
-    expect refusal(eve.post(path, `{"message":" "}`)) == "400 bad_request"
+    path = "/maintenance/{announce(world.eve, ["web"])}/cancellation"
+    expect refusal(world.eve.post(path, `{"message":" "}`)) == "400 bad_request"
   })
 }
 
 fn beginning_in(ahead: Duration) -> Text { window_form(["web"], "{Clock.now() + ahead}") }
 
 test "NOTICE_HOURS is 24 by default, and only governs new windows" {
-  with_engineer(eve => {
-    expect refusal(eve.post("/maintenance", beginning_in(23h))) == "400 short_notice"
-    expect eve.get("/maintenance").int_at("items.size") == 0
-    expect eve.get("/customers/acme/feed").int_at("entries.size") == 0
-    expect eve.post("/maintenance", beginning_in(24h + 1s)).status() == 201
+  with_two_products(world => {
+    expect refusal(world.eve.post("/maintenance", beginning_in(23h))) == "400 short_notice"
+    expect world.eve.get("/maintenance").int_at("items.size") == 0
+    expect world.eve.get("/customers/acme/feed").int_at("entries.size") == 0
+    expect world.eve.post("/maintenance", beginning_in(24h + 1s)).status() == 201
 
     scenarios.start(["NOTICE_HOURS=0"])
-    soon = eve.post("/maintenance", beginning_in(23h))
+    soon = world.eve.post("/maintenance", beginning_in(23h))
     expect soon.status() == 201
-    expect refusal(eve.post("/maintenance", beginning_in(-1m))) == "400 short_notice"
+    expect refusal(world.eve.post("/maintenance", beginning_in(-1m))) == "400 short_notice"
 
     scenarios.start(["NOTICE_HOURS={Int.max_value()}"])
-    expect refusal(eve.post("/maintenance", window_form(["web"]))) == "400 short_notice"
-    expect call_off(eve, soon.text_at("id")).status() == 200
+    expect refusal(world.eve.post("/maintenance", window_form(["web"]))) == "400 short_notice"
+    expect call_off(world.eve, soon.text_at("id")).status() == 200
   })
 }
 
 test "a customer's user can't post, prolong, cancel or list windows" {
-  with_engineer(eve => {
-    ann = log_in("ann")
-    expect ann.post("/maintenance", window_form(["web"])).status() == 403
-    expect prolong(ann, announce(eve, ["web"]), "05:00").status() == 403
-    expect call_off(ann, announce(eve, ["web"])).status() == 403
-    expect ann.get("/maintenance").status() == 403
+  with_two_products(world => {
+    expect world.ann.post("/maintenance", window_form(["web"])).status() == 403
+    expect prolong(world.ann, announce(world.eve, ["web"]), "05:00").status() == 403
+    expect call_off(world.ann, announce(world.eve, ["web"])).status() == 403
+    expect world.ann.get("/maintenance").status() == 403
   })
 }
 
 test "a window leaves the quota when it's cancelled, or at its `until`" {
-  with_engineer(eve => {
-    ids = List.filled_by(50, _ => announce(eve, ["web"]))
+  with_two_products(world => {
+    ids = List.filled_by(50, _ => announce(world.eve, ["web"]))
     later = window_form(["web"], "04-20T02:00", "04-20T04:00")
-    expect eve.post("/maintenance", later).status() == 409
-    expect call_off(eve, ids[0]).status() == 200
-    expect eve.post("/maintenance", later).status() == 201
+    expect world.eve.post("/maintenance", later).status() == 409
+    expect call_off(world.eve, ids[0]).status() == 200
+    expect world.eve.post("/maintenance", later).status() == 201
     expect user_at("eve", "03:58").post("/maintenance", later).status() == 409
 
     at_the_end = user_at("eve", "04:00")
@@ -98,8 +99,8 @@ test "a window leaves the quota when it's cancelled, or at its `until`" {
 }
 
 test "when two engineers cancel a window at once, only one succeeds" {
-  with_engineer(eve => {
-    (engineers, id) = ([eve, log_in("root")], announce(eve, ["web"]))
+  with_two_products(world => {
+    (engineers, id) = ([world.eve, world.root], announce(world.eve, ["web"]))
     statuses =
       simulate(only: [], () => tasks.map_index(2, i => call_off(engineers[i], id).status()))
     expect statuses.sorted() == [200, 409]
@@ -107,8 +108,8 @@ test "when two engineers cancel a window at once, only one succeeds" {
 }
 
 test "an extension needs no notice, and changes only the window's `until`" {
-  with_engineer(in_march => {
-    posted = in_march.post("/maintenance", window_form(["web"]))
+  with_two_products(world => {
+    posted = world.eve.post("/maintenance", window_form(["web"]))
     eve = user_at("eve", "03:30")
     extended = prolong(eve, posted.text_at("id"), "05:00")
     expect extended.status() == 200
@@ -118,11 +119,11 @@ test "an extension needs no notice, and changes only the window's `until`" {
 }
 
 test "a refused extension gets the first reason that applies, and saves nothing" {
-  with_engineer(in_march => {
-    (id, cancelled) = (announce(in_march, ["web"]), announce(in_march, ["web"]))
-    _ = call_off(in_march, cancelled)
+  with_two_products(world => {
+    (id, cancelled) = (announce(world.eve, ["web"]), announce(world.eve, ["web"]))
+    _ = call_off(world.eve, cancelled)
     paths: List<Text> = ["/maintenance", "/customers/acme/feed", "/customers/bolt/feed"]
-    before = paths.map(path => copy in_march.get(path).body)
+    before = paths.map(path => copy world.eve.get(path).body)
 
     eve = user_at("eve", "03:00")
     for form in [
@@ -151,8 +152,8 @@ test "a refused extension gets the first reason that applies, and saves nothing"
 }
 
 test "a window that has ended can't come back into a full quota" {
-  with_engineer(in_march => {
-    id = announce(in_march, ["web"])
+  with_two_products(world => {
+    id = announce(world.eve, ["web"])
     earlier = user_at("eve", "04:05")
     others = List.filled_by(50, _ => announce(earlier, ["web"], "04-17T02:00", "04-17T04:00"))
 

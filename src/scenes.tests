@@ -1,7 +1,12 @@
-// Helpers for the tests that run the real server on a simulated network, disk and clock.
+// The one kit for tests that run the real server, on a simulated network, disk and clock. A helper
+// goes here once two files need it. One that sends a request takes the client who sends it first,
+// and its times as `at` reads them.
 import json
+import time
 import server/scenarios { Reply, TestClient, anonymous, as_user }
 import ./main
+
+// The server and its clock. It starts with no data, just after 09:00 on 1 March 2027.
 
 pub fn with_server(scene: fn()) {
   scenarios.run(main.main, settings: ["ADMIN_NAME=root", "ADMIN_PASSWORD=root password"], scene)
@@ -13,13 +18,35 @@ pub fn restart(settings: [Text] = []) {
   scenarios.start(settings)
 }
 
+// Reads "02:00" as on 10 April, "05-01T01:00" as in 2027, and anything longer as RFC 3339.
+pub fn at(text: Str) -> Moment {
+  whole: Text = match text.size {
+    5 => "2027-04-10T{text}:00Z"
+    11 => "2027-{text}:00Z"
+    else => text
+  }
+
+  time.parse(whole) else panic("that isn't a time")
+}
+
+// Users.
+
 pub fn log_in(name: Str) -> TestClient {
   as_user(name)
     .with_login(anonymous().post("/login", "name={name}&password={name}+password", :form))
 }
 
-// Returns a refusal's status and code, as in "409 cycle".
-pub fn refusal(reply: Reply) -> Text { "{reply.status()} {reply.text_at("error")}" }
+// Moves the clock to that time, and returns a user who has just logged in. Their next request may
+// arrive a millisecond later.
+pub fn user_at(name: Str, when: Str) -> TestClient {
+  scenarios.move_clock(at(when) - 1m - Clock.now())
+  user = log_in(name)
+
+  // The clock only moves by whole milliseconds.
+  scenarios.move_clock(at(when) - Clock.now().round_down(1ms))
+  expect Clock.now().round_down(1ms) == at(when)
+  user
+}
 
 pub fn user_form(name: Str, role: Str, customer: Str? = none) -> Text {
   form = json.object().put("name", name).put("password", "{name} password").put("role", role)
@@ -32,35 +59,25 @@ pub fn add_user(admin: TestClient, name: Str, role: Str, customer: Str? = none) 
   log_in(name)
 }
 
-// Mail in the EU needs "auth", and one of "db-a" and "db-b". In the US it needs "auth" and "db-us".
-// Ann works for acme, which uses the first, and Bo for bolt, which uses the second. Eve is an
-// engineer.
+// Links and customers.
+
+pub const mail = `{"product":"mail","region":"eu"}`
+pub const chat = `{"product":"chat","region":"eu"}`
+pub const either_db = `{"needs":[{"one_of":["db-a","db-b"]}]}`
+
+pub fn put(root: TestClient, path: Str, body: Str) { expect root.put(path, body).status() == 200 }
+
+pub fn put_customer(root: TestClient, name: Str, uses: Str, since: Str? = none) {
+  rest: Text = if since is some(text) { ",\"since\":\"{at(text)}\"" } else { "" }
+  put(root, "/customers/{name}", "\{\"uses\":[{uses}]{rest}}")
+}
+
+// The two worlds that most scenes start from.
+
+// Root is the owner, and Eve is an engineer. Ann works for acme, and Bo for bolt.
 pub data World { root: TestClient, eve: TestClient, ann: TestClient, bo: TestClient }
 
-// Scenes begin just after 09:00 on this day.
-pub fn today(time: Str) -> Text { "2027-03-01T{time}:00.000Z" }
-
-pub fn with_world(scene: fn(World)) { with_server(() => scene(set_up_world())) }
-
-pub fn set_up_world(acme_since: Str = "2027-01-01T00:00:00Z") -> World {
-  root = log_in("root")
-  for (path, body) in [
-    ("/components/auth", `{"needs":[]}`),
-    ("/components/db-a", `{"needs":[]}`),
-    ("/components/db-b", `{"needs":[]}`),
-    ("/components/db-us", `{"needs":[]}`),
-    ("/components/storage", `{"needs":[{"one_of":["db-a","db-b"]}]}`),
-    ("/products/mail/regions/eu", `{"needs":[{"all_of":["auth","storage"]}]}`),
-    ("/products/mail/regions/us", `{"needs":[{"all_of":["auth","db-us"]}]}`),
-    ("/customers/acme", `{"uses":[{"product":"mail","region":"eu"}],"since":"SINCE"}`),
-    (
-      "/customers/bolt",
-      `{"uses":[{"product":"mail","region":"us"}],"since":"2027-01-01T00:00:00Z"}`,
-    ),
-  ] {
-    expect root.put(path, body.replace("SINCE", acme_since)).status() == 200
-  }
-
+fn add_people(root: TestClient) -> World {
   World {
     root,
     eve: add_user(root, "eve", "engineer"),
@@ -68,6 +85,40 @@ pub fn set_up_world(acme_since: Str = "2027-01-01T00:00:00Z") -> World {
     bo: add_user(root, "bo", "customer", "bolt"),
   }
 }
+
+pub fn with_two_regions(scene: fn(World)) { with_server(() => scene(set_up_two_regions())) }
+
+// Mail in the EU needs "auth" and "storage", which needs one of "db-a" and "db-b". In the US it
+// needs "auth" and "db-us". Acme uses the first, and bolt the second.
+pub fn set_up_two_regions(acme_since: Str = "01-01T00:00") -> World {
+  root = log_in("root")
+  for name in ["auth", "db-a", "db-b", "db-us"] { put(root, "/components/{name}", `{"needs":[]}`) }
+  put(root, "/components/storage", either_db)
+  put(root, "/products/mail/regions/eu", `{"needs":[{"all_of":["auth","storage"]}]}`)
+  put(root, "/products/mail/regions/us", `{"needs":[{"all_of":["auth","db-us"]}]}`)
+  put_customer(root, "acme", mail, acme_since)
+  put_customer(root, "bolt", `{"product":"mail","region":"us"}`, "01-01T00:00")
+  add_people(root)
+}
+
+// Mail needs one of "db-a" and "db-b", and chat needs "web". Acme uses both, and bolt only mail.
+// The scene begins on 1 March, so it can announce a window for 10 April.
+pub fn with_two_products(scene: fn(World)) {
+  with_server(() => {
+    root = log_in("root")
+    for name in ["db-a", "db-b", "web"] { put(root, "/components/{name}", `{"needs":[]}`) }
+    put(root, "/products/mail/regions/eu", either_db)
+    put(root, "/products/chat/regions/eu", `{"needs":[{"all_of":["web"]}]}`)
+    put_customer(root, "acme", "{mail},{chat}", "2026-01-01T00:00:00Z")
+    put_customer(root, "bolt", mail, "2026-01-01T00:00:00Z")
+    scene(add_people(root))
+  })
+}
+
+// Incidents.
+
+// Scenes begin just after 09:00 on this day.
+pub fn today(time: Str) -> Text { "2027-03-01T{time}:00.000Z" }
 
 // Opens an incident, and returns its id.
 pub fn World.open(self, component: Str, level: Str, started: Str) -> Text {
@@ -88,6 +139,45 @@ pub fn World.correct(self, id: Str, started: Str) {
   form = json.object().put("message", "Corrected").put("started_at", today(started))
   expect @eve.post("/incidents/{id}/corrections", form.finish()).status() == 200
 }
+
+// Maintenance windows.
+
+pub fn window_form(components: [Str], from: Str = "02:00", until: Str = "04:00") -> Text {
+  json.object()
+    .put("title", "Upgrade")
+    .put("message", "Planned work")
+    .put("components", components.map(name => Text(name)))
+    .put("from", at(from))
+    .put("until", at(until))
+    .finish()
+}
+
+// Announces a window, and returns its id.
+pub fn announce(
+  eve: TestClient,
+  components: [Str],
+  from: Str = "02:00",
+  until: Str = "04:00",
+) -> Text {
+  eve.post("/maintenance", window_form(components, from, until)).text_at("id")
+}
+
+pub fn extension_form(until: Str) -> Text {
+  json.object().put("message", "Running long").put("until", at(until)).finish()
+}
+
+pub fn prolong(eve: TestClient, id: Str, until: Str) -> Reply {
+  eve.post("/maintenance/{id}/extension", extension_form(until))
+}
+
+pub fn call_off(eve: TestClient, id: Str) -> Reply {
+  eve.post("/maintenance/{id}/cancellation", `{"message":"Called off"}`)
+}
+
+// Replies.
+
+// Returns a refusal's status and code, as in "409 cycle".
+pub fn refusal(reply: Reply) -> Text { "{reply.status()} {reply.text_at("error")}" }
 
 // What a summary gives of each entry, after its kind.
 pub type Detail =

@@ -1,8 +1,7 @@
 // What a customer sees when an incident is updated between corrections of its start.
 import json
 import server/scenarios
-import ./april { with_engineer }
-import ./scenes { log_in, restart }
+import ./scenes { log_in, restart, with_two_products }
 import ./timeline { Timeline }
 
 with scenarios
@@ -15,13 +14,13 @@ fn june_1(time: Str) -> Text { "2026-06-01T{time}:00Z" }
 // Then it expects acme's phases, each as in "down 10:00", its minutes, and chat's uptime in June.
 fn expect_course(level: Str, steps: [Step], phases: [Text], minutes: Int, uptime: Str) {
   restart_before = each(0..=steps.size + 1)  // The last is never reached.
-  with_engineer(eve => {
+  with_two_products(world => {
     opening = json.object()
       .put("title", "Trouble")
       .put("message", "Looking")
       .put("started_at", june_1("10:00"))
       .object("components", json.object().put("web", level))
-    id = eve.post("/incidents", opening.finish()).text_at("id")
+    id = world.eve.post("/incidents", opening.finish()).text_at("id")
 
     var posts = steps.map(step => match step {
       :update(new_level, since) => (
@@ -38,15 +37,14 @@ fn expect_course(level: Str, steps: [Step], phases: [Text], minutes: Int, uptime
       if i == restart_before { restart() }
 
       body = form.put("message", "News").finish()
-      expect eve.post("/incidents/{id}/{action}", body).status() == 200
+      expect world.eve.post("/incidents/{id}/{action}", body).status() == 200
     }
 
-    ann = log_in("ann")
-    course = json.try_decode<Timeline>(ann.get("/customers/acme/incidents/{id}").body)
+    course = json.try_decode<Timeline>(world.ann.get("/customers/acme/incidents/{id}").body)
       else panic("that isn't a timeline")
     expect course.affected.map(phase => "{phase.status.name} " + "{phase.from}"[11..16]) == phases
-    expect ann.get("/customers/acme/downtime").int_at("minutes") == minutes
-    june = ann.get("/customers/acme/statements/2026-06")
+    expect world.ann.get("/customers/acme/downtime").int_at("minutes") == minutes
+    june = world.ann.get("/customers/acme/statements/2026-06")
     expect ["product", "uptime"].map(field => june.text_at("products.0.{field}"))
       == ["chat", uptime]
   })

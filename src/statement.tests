@@ -1,11 +1,10 @@
 import server/scenarios { TestClient }
-import ./april { announce, at, prolong, user_at, with_engineer }
 import ./catalog { Name, Need }
 import ./health { Health }
 import ./incident { Incident }
 import ./maintenance
 import ./posts
-import ./scenes { refusal, restart }
+import ./scenes { announce, at, prolong, refusal, restart, user_at, with_two_products }
 import ./state { empty_state }
 import ./window { Window }
 
@@ -37,7 +36,7 @@ fn report(eve: TestClient, title: Str, components: Str, from: Str, until: Str) -
 }
 
 test "overlapping incidents make one outage, and slow time makes none" {
-  with_engineer(_ => {
+  with_two_products(_ => {
     eve = user_at("eve", "05-02T00:00")
     a = report(eve, "A", `{"db-a":"down"}`, "10:00", "12:00")
     b = report(eve, "B", `{"db-b":"down"}`, "11:30", "12:30")
@@ -57,8 +56,8 @@ test "overlapping incidents make one outage, and slow time makes none" {
 }
 
 test "work that overruns its window is planned only inside it, and follows a correction" {
-  with_engineer(in_march => {
-    _ = announce(in_march, ["web"])
+  with_two_products(world => {
+    _ = announce(world.eve, ["web"])
     expect user_at("ann", "02:15").get("/customers/acme/status").text_at("status") == "operational"
 
     eve = user_at("eve", "05-02T00:00")
@@ -86,8 +85,8 @@ test "work that overruns its window is planned only inside it, and follows a cor
 }
 
 test "the time that an extension adds is planned" {
-  with_engineer(in_march => {
-    id = announce(in_march, ["web"])
+  with_two_products(world => {
+    id = announce(world.eve, ["web"])
     _ = prolong(user_at("eve", "03:30"), id, "05:00")
     eve = user_at("eve", "05-02T00:00")
     _ = report(eve, "Work", `{"web":"down"}`, "02:00", "04:45")
@@ -101,8 +100,8 @@ test "the time that an extension adds is planned" {
 }
 
 test "work that overruns two extensions is planned up to the second one's end" {
-  with_engineer(in_march => {
-    id = announce(in_march, ["web"])
+  with_two_products(world => {
+    id = announce(world.eve, ["web"])
     _ = prolong(user_at("eve", "03:30"), id, "05:00")
     _ = prolong(user_at("eve", "04:50"), id, "05:30")
     eve = user_at("eve", "05-02T00:00")
@@ -115,9 +114,9 @@ test "work that overruns two extensions is planned up to the second one's end" {
 }
 
 test "after a late extension, downtime is planned for old and new customers" {
-  with_engineer(in_march => {
-    id = announce(in_march, ["web"])
-    april.put_customer(user_at("root", "04:10"), "cove", april.chat)
+  with_two_products(world => {
+    id = announce(world.eve, ["web"])
+    scenes.put_customer(user_at("root", "04:10"), "cove", scenes.chat)
     _ = prolong(user_at("eve", "04:20"), id, "06:00")
     eve = user_at("eve", "05-02T00:00")
     _ = report(eve, "Work", `{"web":"down"}`, "04:30", "05:30")
@@ -130,8 +129,8 @@ test "after a late extension, downtime is planned for old and new customers" {
 }
 
 test "a late extension leaves a finished month alone" {
-  with_engineer(in_march => {
-    id = announce(in_march, ["web"], "04-30T22:00", "04-30T23:30")
+  with_two_products(world => {
+    id = announce(world.eve, ["web"], "04-30T22:00", "04-30T23:30")
     eve = user_at("eve", "05-01T00:10")
     _ = report(eve, "Work", `{"web":"down"}`, "04-30T22:00", "05-01T00:10")
     settled = acme_in_april(eve)
@@ -142,8 +141,8 @@ test "a late extension leaves a finished month alone" {
 }
 
 test "two windows that each take one replica leave the outage unplanned" {
-  with_engineer(in_march => {
-    for replica in ["db-a", "db-b"] { _ = announce(in_march, [replica]) }
+  with_two_products(world => {
+    for replica in ["db-a", "db-b"] { _ = announce(world.eve, [replica]) }
     eve = user_at("eve", "05-02T00:00")
     _ = report(eve, "Work", `{"db-a":"down","db-b":"down"}`, "02:00", "03:00")
     expect totals(acme_in_april(eve).products[1]) == "mail 2592000 0 3600 99.861"
@@ -151,8 +150,8 @@ test "two windows that each take one replica leave the outage unplanned" {
 }
 
 test "links, uses and a cancellation leave a finished month alone, though its window goes on" {
-  with_engineer(in_march => {
-    id = announce(in_march, ["web", "db-a"], "04-30T23:00", "05-03T00:00")
+  with_two_products(world => {
+    id = announce(world.eve, ["web", "db-a"], "04-30T23:00", "05-03T00:00")
     root = user_at("root", "05-01T00:00")
     _ = report(
       root,
@@ -165,16 +164,16 @@ test "links, uses and a cancellation leave a finished month alone, though its wi
     expect settled.products.map(totals)
       == ["chat 2592000 3600 3600 99.861", "mail 2592000 0 7200 99.722"]
 
-    april.put(root, "/products/mail/regions/eu", `{"needs":[{"all_of":["db-a"]}]}`)
-    april.put(root, "/products/chat/regions/eu", `{"needs":[]}`)
-    april.put_customer(root, "acme", april.mail)
-    expect april.call_off(root, id).status() == 200
+    scenes.put(root, "/products/mail/regions/eu", `{"needs":[{"all_of":["db-a"]}]}`)
+    scenes.put(root, "/products/chat/regions/eu", `{"needs":[]}`)
+    scenes.put_customer(root, "acme", scenes.mail)
+    expect scenes.call_off(root, id).status() == 200
     expect acme_in_april(root) == settled
   })
 }
 
 test "a month has to be well formed and to have begun, and the account has to be the caller's" {
-  with_engineer(_ => {
+  with_two_products(_ => {
     ann = user_at("ann", "05-01T01:00")
     for month in ["2025-12", "0000-01"] {
       expect ann.get("/customers/acme/statements/{month}").json_at("products") == "[]"

@@ -1,10 +1,10 @@
 import server/scenarios
-import ./scenes { with_world }
+import ./scenes { with_two_regions }
 
 with scenarios
 
 test "a customer is down only once no alternative works" {
-  with_world(world => {
+  with_two_regions(world => {
     first = world.open("db-a", "down", "08:00")
     expect world.ann.get("/customers/acme/status").json_at("products")
       == `[{"product":"mail","region":"eu","status":"operational","incidents":[]}]`
@@ -27,7 +27,7 @@ test "a customer is down only once no alternative works" {
 }
 
 test "staff can see an account, and another customer can't tell that it exists" {
-  with_world(world => {
+  with_two_regions(world => {
     expect world.eve.get("/customers/acme/status").status() == 200
     refused = world.bo.get("/customers/acme/status")
     expect refused.status() == 404
@@ -36,7 +36,7 @@ test "staff can see an account, and another customer can't tell that it exists" 
 }
 
 test "setting the clock back doesn't reopen an incident, or take back its downtime" {
-  with_world(world => {
+  with_two_regions(world => {
     id = world.open("auth", "down", "08:00")
     world.resolve(id, "08:50")
     scenarios.move_clock(-30m)

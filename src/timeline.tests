@@ -1,10 +1,10 @@
 import server/scenarios
-import ./scenes { today, with_world }
+import ./scenes { today, with_two_regions }
 
 with scenarios
 
 test "a timeline has the customer's own phases, and follows a correction" {
-  with_world(world => {
+  with_two_regions(world => {
     id = world.open("auth", "slow", "08:00")
     worse = `{"message":"Worse","components":{"auth":"down"},"since":"2027-03-01T08:10:00Z"}`
     _ = world.eve.post("/incidents/{id}/updates", worse)
@@ -20,7 +20,7 @@ test "a timeline has the customer's own phases, and follows a correction" {
 }
 
 test "a customer can't look up an incident that they weren't shown" {
-  with_world(world => {
+  with_two_regions(world => {
     id = world.open("db-us", "down", "08:00")
     expect world.ann.get("/customers/acme/incidents/{id}").status() == 404
   })

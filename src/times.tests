@@ -2,8 +2,7 @@
 import json
 import time
 import server/scenarios { Reply }
-import ./april
-import ./scenes { World, with_world }
+import ./scenes { World, with_two_regions }
 
 with scenarios
 
@@ -49,7 +48,7 @@ fn send(world: World, field: Field, subject: Str, text: Str) -> Reply {
 
 test "a time is taken as soon as it has come, and not before" {
   field = each(Field.all)
-  with_world(world => {
+  with_two_regions(world => {
     // Only some of these arrive in the millisecond that they're sent.
     for _ in 0..10 {
       subject = subject_for(world, field, "db-a")
@@ -83,7 +82,7 @@ fn expect_readable(reply: Reply) {
 
 test "whatever time is stated, only RFC 3339 is sent" {
   text = each(extremes)
-  with_world(world => {
+  with_two_regions(world => {
     for field in Field.all {
       expect_readable(send(world, field, subject_for(world, field, "auth"), text))
     }
@@ -96,19 +95,19 @@ test "whatever time is stated, only RFC 3339 is sent" {
 }
 
 test "whatever time a window is given, only RFC 3339 is sent" {
-  with_world(world => {
-    form = april.window_form(["auth"])
+  with_two_regions(world => {
+    form = scenes.window_form(["auth"])
     for text in extremes {
-      with_end = form.replace("{april.at("04:00")}", text)
+      with_end = form.replace("{scenes.at("04:00")}", text)
       reply = world.eve.post("/maintenance", with_end)
       expect reply.status() == if text == "9999-12-31T23:59:59+23:59" { 201 } else { 400 }
       expect_readable(reply)
 
-      with_both = with_end.replace("{april.at("02:00")}", text.replace("59:59", "59:58"))
+      with_both = with_end.replace("{scenes.at("02:00")}", text.replace("59:59", "59:58"))
       expect_readable(world.eve.post("/maintenance", with_both))
 
-      extension = april.extension_form("04:00").replace("{april.at("04:00")}", text)
-      path = "/maintenance/{april.announce(world.eve, ["auth"])}/extension"
+      extension = scenes.extension_form("04:00").replace("{scenes.at("04:00")}", text)
+      path = "/maintenance/{scenes.announce(world.eve, ["auth"])}/extension"
       extended = world.eve.post(path, extension)
       expect extended.status() == if text == "9999-12-31T23:59:59+23:59" { 200 } else { 400 }
       expect_readable(extended)
@@ -120,7 +119,7 @@ test "whatever time a window is given, only RFC 3339 is sent" {
 }
 
 test "the first time that RFC 3339 can write is taken" {
-  with_world(world => {
+  with_two_regions(world => {
     subject = world.open("auth", "down", "08:00")
     for field in [
       Field.opening,
