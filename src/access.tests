@@ -2,7 +2,7 @@
 // stranger have to be sent the same bytes in both, by every route.
 import server/scenarios { anonymous }
 import server/two_worlds
-import ./scenes { World, today, with_server }
+import ./scenes { World, correct, open, report, timestamp, with_server }
 
 with scenarios
 
@@ -11,8 +11,8 @@ type Secret = existence | products | since | change_during_outage | user
 const in_eu = `{"product":"mail","region":"eu"}`
 const in_asia = `{"product":"mail","region":"asia"}`
 
-fn account(uses: Str, since: Str = "06:00") -> Text {
-  "\{\"uses\":[{uses}],\"since\":\"{today(since)}\"}"
+fn account(uses: Str, since: Str = "03-01T06:00") -> Text {
+  "\{\"uses\":[{uses}],\"since\":\"{timestamp(since)}\"}"
 }
 
 // Mail in Asia needs "auth", and one of "db-c" and "db-d". Cy works for cove, which uses it.
@@ -32,9 +32,12 @@ fn add_cove(root: scenarios.TestClient) -> scenarios.TestClient {
 // One correction uncovers an old incident in the EU, and then one in Asia. The first of those gets
 // a bulletin only if zeta used mail in the EU at that time, since acme didn't.
 fn uncover_both_regions(world: World) {
-  for replica in ["db-a", "db-c"] { world.resolve(world.open(replica, "down", "07:00"), "07:10") }
+  for replica in ["db-a", "db-c"] {
+    _ = report(world.eve, [replica], "down", "03-01T07:00", "03-01T07:10")
+  }
+
   others = `{"title":"Trouble","message":"Looking","components":{"db-b":"down","db-d":"down"}}`
-  world.correct(world.eve.post("/incidents", others).text_at("id"), "07:05")
+  correct(world.eve, world.eve.post("/incidents", others).text_at("id"), "03-01T07:05")
 }
 
 // Zeta may be told of either window, and a link then widens the one that cove hadn't heard of.
@@ -67,11 +70,11 @@ test "a customer's replies don't depend on another customer's account" {
   // Each write takes two more runs, so those that only staff may make are tried with one secret.
   untried = if secret is :existence { [] } else { copy staff_writes }
   two_worlds.run(with_server, except: untried, scene: worlds => {
-    world = scenes.set_up_two_regions(acme_since: today("08:00"))
+    world = scenes.set_up_two_regions(acme_since: "03-01T08:00")
     (root, cy) = (world.root, add_cove(world.root))
     outsiders = [cy, anonymous()]
     if secret is :change_during_outage | :user { _ = root.put("/customers/zeta", account(in_eu)) }
-    _ = world.open("auth", "slow", "08:00")
+    _ = open(world.eve, ["auth"], "slow", "03-01T08:00")
     window = scenes.announce(world.eve, ["auth"])
 
     _ = match secret {
@@ -87,7 +90,7 @@ test "a customer's replies don't depend on another customer's account" {
         root,
         outsiders,
         () => root.put("/customers/zeta", account(in_eu)),
-        () => root.put("/customers/zeta", account(in_eu, "08:30")),
+        () => root.put("/customers/zeta", account(in_eu, "03-01T08:30")),
       )
       :change_during_outage =>
         worlds.secretly(root, outsiders, () => root.put("/customers/zeta", account(in_asia)))

@@ -3,7 +3,10 @@ import json
 import tasks
 import server/scenarios { Reply }
 import ./feed { Entry, Feed }
-import ./scenes { World, refusal, restart, summary, today, with_two_regions }
+import ./scenes {
+  World, correct, open, refusal, report, resolve, restart, summary, timestamp, try_to_correct,
+  with_two_regions,
+}
 
 with scenarios
 
@@ -15,22 +18,8 @@ fn in_the_evening(scene: fn(World)) {
   })
 }
 
-// Opens one incident that has both of acme's databases down, and returns its id.
-fn open_outage(world: World, started: Str) -> Text {
-  form = json.object()
-    .put("title", "Outage")
-    .put("message", "Looking")
-    .put("started_at", today(started))
-    .object("components", json.object().put("db-a", "down").put("db-b", "down"))
-  world.eve.post("/incidents", form.finish()).text_at("id")
-}
-
-fn send(world: World, id: Str, start: Str? = none, end: Str? = none) -> Reply {
-  var form = json.object().put("message", "Corrected")
-  if start is some(time) { form = form.put("started_at", today(time)) }
-  if end is some(time) { form = form.put("resolved_at", today(time)) }
-  world.eve.post("/incidents/{id}/corrections", form.finish())
-}
+// With both of these down, so is acme.
+const databases: List<Str> = ["db-a", "db-b"]
 
 fn minutes(world: World) -> Int { world.ann.get("/customers/acme/downtime").int_at("minutes") }
 
@@ -41,10 +30,9 @@ fn entries(world: World, after: Int = 0) -> List<Entry> {
 
 test "a wrong end is corrected for good, and earlier entries stay as they were sent" {
   in_the_evening(world => {
-    id = open_outage(world, "10:00")
-    world.resolve(id, "18:00")
+    id = report(world.eve, databases, "down", "10:00", "18:00")
     expect minutes(world) == 480
-    expect send(world, id, end: "11:00").status() == 200
+    correct(world.eve, id, end: "11:00")
 
     for is_restarted in [false, true] {
       if is_restarted { restart() }
@@ -53,7 +41,7 @@ test "a wrong end is corrected for good, and earlier entries stay as they were s
       timeline = world.ann.get("/customers/acme/incidents/{id}")
       expect timeline.int_at("affected.size") == 1
       expect ["resolved_at", "affected.0.until"].all(
-        path => timeline.text_at(path) == today("11:00")
+        path => timeline.text_at(path) == timestamp("11:00")
       )
       expect summary(world.ann, "acme", :times)
         == ["opened 10:00-", "resolved 10:00-18:00", "corrected 10:00-11:00"]
@@ -68,18 +56,16 @@ test "a wrong end is corrected for good, and earlier entries stay as they were s
 
 test "a later end shows both incidents that now overlap, and its undoing is sent too" {
   in_the_evening(world => {
-    first = world.open("db-a", "down", "10:00")
-    world.resolve(first, "11:00")
-    second = world.open("db-b", "down", "11:30")
-    world.resolve(second, "12:30")
+    first = report(world.eve, ["db-a"], "down", "10:00", "11:00")
+    second = report(world.eve, ["db-b"], "down", "11:30", "12:30")
     expect minutes(world) == 0 and entries(world).is_empty()
 
-    _ = send(world, first, end: "12:00")
+    correct(world.eve, first, end: "12:00")
     expect minutes(world) == 30
     expect summary(world.ann, "acme", :times)
       == ["corrected 10:00-12:00", "impact_changed 11:30-12:30"]
 
-    _ = send(world, first, end: "11:00")
+    correct(world.eve, first, end: "11:00")
     expect minutes(world) == 0
     expect summary(world.ann, "acme", :times, after: entries(world)[1].id)
       == ["corrected 10:00-11:00"]
@@ -89,14 +75,14 @@ test "a later end shows both incidents that now overlap, and its undoing is sent
 
 test "a later end brings back what the updates said" {
   in_the_evening(world => {
-    id = open_outage(world, "10:00")
-    eased = `{"message":"One is back","components":{"db-a":"down"},"since":"2027-03-01T10:40:00Z"}`
+    id = open(world.eve, databases, "down", "10:00")
+    eased = `{"message":"One is back","components":{"db-a":"down"},"since":"2027-04-10T10:40:00Z"}`
     _ = world.eve.post("/incidents/{id}/updates", eased)
-    world.resolve(id, "11:00")
+    resolve(world.eve, id, "11:00")
     expect minutes(world) == 40
 
     for (end, total) in [("10:20", 20), ("10:00", 0), ("12:00", 40)] {
-      expect send(world, id, end: end).status() == 200
+      correct(world.eve, id, end: end)
       expect minutes(world) == total
     }
   })
@@ -104,12 +90,11 @@ test "a later end brings back what the updates said" {
 
 test "one correction moves an incident wholly past its old end" {
   in_the_evening(world => {
-    id = open_outage(world, "10:00")
-    world.resolve(id, "11:00")
-    world.resolve(open_outage(world, "14:15"), "15:00")
+    id = report(world.eve, databases, "down", "10:00", "11:00")
+    _ = report(world.eve, databases, "down", "14:15", "15:00")
     expect minutes(world) == 105
 
-    expect send(world, id, "14:00", "14:30").status() == 200
+    correct(world.eve, id, "14:00", "14:30")
     expect summary(world.ann, "acme", :times)[4..] == ["corrected 14:00-14:30"]
     expect minutes(world) == 60
   })
@@ -117,35 +102,34 @@ test "one correction moves an incident wholly past its old end" {
 
 test "a bad correction gets the first refusal that applies, and saves nothing" {
   in_the_evening(world => {
-    id = open_outage(world, "10:00")
-    world.resolve(id, "11:00")
+    id = report(world.eve, databases, "down", "10:00", "11:00")
     path = "/incidents/{id}/corrections"
-    expect send(world, id).status() == 400
+    expect try_to_correct(world.eve, id).status() == 400
     expect world.eve.post(path, `{"message":"Reopen","resolved_at":null}`).status() == 400
     far_ahead = `{"message":"Later","resolved_at":"2999-01-01T00:00:00Z"}`
     expect refusal(world.eve.post(path, far_ahead)) == "400 in_future"
-    expect refusal(send(world, id, "23:00", "10:30")) == "400 in_future"
-    expect refusal(send(world, id, start: "23:00")) == "400 in_future"
-    expect refusal(send(world, id, end: "09:59")) == "409 before_start"
-    expect refusal(send(world, id, "10:30", "10:15")) == "409 before_start"
-    expect refusal(send(world, id, "11:01", "11:00")) == "409 before_start"
-    expect refusal(send(world, id, start: "11:01")) == "409 after_resolution"
+    expect refusal(try_to_correct(world.eve, id, "23:00", "10:30")) == "400 in_future"
+    expect refusal(try_to_correct(world.eve, id, start: "23:00")) == "400 in_future"
+    expect refusal(try_to_correct(world.eve, id, end: "09:59")) == "409 before_start"
+    expect refusal(try_to_correct(world.eve, id, "10:30", "10:15")) == "409 before_start"
+    expect refusal(try_to_correct(world.eve, id, "11:01", "11:00")) == "409 before_start"
+    expect refusal(try_to_correct(world.eve, id, start: "11:01")) == "409 after_resolution"
     expect minutes(world) == 60 and entries(world).size == 2
 
-    ongoing = open_outage(world, "12:00")
-    expect refusal(send(world, ongoing, end: "23:00")) == "400 in_future"
-    expect refusal(send(world, ongoing, "23:00", "12:30")) == "400 in_future"
-    expect refusal(send(world, ongoing, "11:30", "12:30")) == "409 not_resolved"
-    expect refusal(send(world, ongoing, end: "11:00")) == "409 not_resolved"
+    ongoing = open(world.eve, databases, "down", "12:00")
+    expect refusal(try_to_correct(world.eve, ongoing, end: "23:00")) == "400 in_future"
+    expect refusal(try_to_correct(world.eve, ongoing, "23:00", "12:30")) == "400 in_future"
+    expect refusal(try_to_correct(world.eve, ongoing, "11:30", "12:30")) == "409 not_resolved"
+    expect refusal(try_to_correct(world.eve, ongoing, end: "11:00")) == "409 not_resolved"
     timeline = world.ann.get("/customers/acme/incidents/{ongoing}")
-    expect timeline.text_at("started_at") == today("12:00") and entries(world).size == 3
+    expect timeline.text_at("started_at") == timestamp("12:00") and entries(world).size == 3
   })
 }
 
 test "an end that was saved while the clock was far ahead can be corrected" {
   with_two_regions(world => {
     scenarios.move_clock(2h)
-    id = open_outage(world, "10:00")
+    id = open(world.eve, databases, "down", "10:00")
     jump = 24h * 20
     scenarios.move_clock(jump)
     expect world.eve.post("/incidents/{id}/resolution", `{"message":"Fixed"}`).status() == 200
@@ -153,13 +137,13 @@ test "an end that was saved while the clock was far ahead can be corrected" {
 
     scenarios.move_clock(-jump)
     resolved = entries(world)[1].id
-    expect send(world, id, end: "11:00").status() == 200
+    correct(world.eve, id, end: "11:00")
     expect minutes(world) == 60
     expect summary(world.ann, "acme", :times, after: resolved) == ["corrected 10:00-11:00"]
 
     // The rest of README.md's remedy is to give each post its time.
     scenarios.move_clock(1h)
-    world.resolve(open_outage(world, "11:30"), "11:45")
+    _ = report(world.eve, databases, "down", "11:30", "11:45")
     expect minutes(world) == 75
   })
 }
@@ -167,15 +151,19 @@ test "an end that was saved while the clock was far ahead can be corrected" {
 // Corrects the start and the end in two requests at the same time, and returns their statuses.
 fn race(world: World, id: Str, start: Str, end: Str) -> List<Int> {
   simulate(only: [], () => tasks.map_index(2, i => {
-    reply = if i == 0 { send(world, id, start: start) } else { send(world, id, end: end) }
+    reply = if i == 0 {
+      try_to_correct(world.eve, id, start: start)
+    } else {
+      try_to_correct(world.eve, id, end: end)
+    }
+
     reply.status()
   }))
 }
 
 test "when the start and the end are corrected at once, neither is lost" {
   with_two_regions(world => {
-    id = open_outage(world, "07:00")
-    world.resolve(id, "08:00")
+    id = report(world.eve, databases, "down", "07:00", "08:00")
     expect race(world, id, "07:10", "07:30") == [200, 200]
     expect minutes(world) == 20
       and summary(world.ann, "acme", :times)[3..] == ["corrected 07:10-07:30"]
@@ -184,8 +172,7 @@ test "when the start and the end are corrected at once, neither is lost" {
 
 test "two corrections at once can't put the end before the start" {
   with_two_regions(world => {
-    id = open_outage(world, "07:00")
-    world.resolve(id, "08:00")
+    id = report(world.eve, databases, "down", "07:00", "08:00")
     expect race(world, id, "07:40", "07:20").sorted() == [200, 409]
     expect minutes(world) == 20 and entries(world).size == 3
   })

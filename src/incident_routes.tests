@@ -1,4 +1,3 @@
-import json
 import tasks
 import server/scenarios
 import ./scenes { add_user, log_in, refusal, with_server }
@@ -64,12 +63,8 @@ test "an incident can start at the time on the engineer's clock, to the microsec
 
     // Only some of these arrive in the millisecond that they're sent.
     for _ in 0..10 {
-      form = json.object()
-        .put("title", "Outage")
-        .put("message", "Looking")
-        .put("started_at", Clock.now())
-        .object("components", json.object().put("db", "down"))
-      expect eve.post("/incidents", form.finish()).status() == 201
+      form = scenes.incident_form(["db"], "down", "{Clock.now()}")
+      expect eve.post("/incidents", form).status() == 201
     }
   })
 }

@@ -4,7 +4,7 @@ import tasks
 import server/access_test
 import server/request_search
 import server/scenarios { Reply }
-import ./scenes { World, add_user, log_in, today, with_server, with_two_regions }
+import ./scenes { World, add_user, log_in, open, timestamp, with_server, with_two_regions }
 
 with scenarios
 
@@ -13,7 +13,7 @@ test "two engineers who each report one replica at once leave the customer told 
     replicas = ["db-a", "db-b"]
     ids = simulate(
       only: [],
-      () => tasks.map_index(2, i => world.open(replicas[i], "down", "08:00")),
+      () => tasks.map_index(2, i => open(world.eve, [replicas[i]], "down", "08:00")),
     )
     feed = world.ann.get("/customers/acme/feed")
     expect feed.int_at("entries.size") == 2 and ids.all(id => feed.contains(id))
@@ -26,12 +26,12 @@ fn send_once(world: World, id: Str, step: Int) -> Reply {
   if step == 0 {
     eve.post(
       "/incidents/{id}/resolution",
-      `{"message":"Fixed","resolved_at":"2027-03-01T08:30:00Z"}`,
+      `{"message":"Fixed","resolved_at":"2027-04-10T08:30:00Z"}`,
     )
   } else {
     eve.post(
       "/incidents/{id}/corrections",
-      `{"message":"Earlier","started_at":"2027-03-01T07:45:00Z"}`,
+      `{"message":"Earlier","started_at":"2027-04-10T07:45:00Z"}`,
     )
   }
 }
@@ -39,7 +39,7 @@ fn send_once(world: World, id: Str, step: Int) -> Reply {
 test "whatever fails, an acknowledged post is in the feed, and a retry doesn't repeat it" {
   set_time_limit(5m)
   with_two_regions(world => {
-    id = world.open("auth", "down", "08:00")
+    id = open(world.eve, ["auth"], "down", "08:00")
     replies = simulate(() => tasks.map_index(2, step => send_once(world, id, step)))
     saved = world.ann.get("/customers/acme/feed")
     for step, message in ["Fixed", "Earlier"] {
@@ -78,7 +78,7 @@ fn set_up_customer(name: Str) -> access_test.Customer {
   outage = json.object()
     .put("title", name)
     .put("message", name)
-    .put("started_at", today("08:30"))
+    .put("started_at", scenes.at("03-01T08:30"))
     .object("components", json.object().put("{name}-a", "down").put("{name}-b", "slow"))
     .finish()
   path = "/incidents/{engineer.post("/incidents", outage).text_at("id")}"

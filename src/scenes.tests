@@ -29,6 +29,9 @@ pub fn at(text: Str) -> Moment {
   time.parse(whole) else panic("that isn't a time")
 }
 
+// The same time, as the server writes it.
+pub fn timestamp(text: Str) -> Text { "{at(text)}" }
+
 // Users.
 
 pub fn log_in(name: Str) -> TestClient {
@@ -86,7 +89,13 @@ fn add_people(root: TestClient) -> World {
   }
 }
 
-pub fn with_two_regions(scene: fn(World)) { with_server(() => scene(set_up_two_regions())) }
+// The scene begins just after 09:00 on 10 April, so it can post incidents for that morning.
+pub fn with_two_regions(scene: fn(World)) {
+  with_server(() => {
+    scenarios.move_clock(at("09:00") - at("03-01T09:00"))
+    scene(set_up_two_regions())
+  })
+}
 
 // Mail in the EU needs "auth" and "storage", which needs one of "db-a" and "db-b". In the US it
 // needs "auth" and "db-us". Acme uses the first, and bolt the second.
@@ -117,27 +126,56 @@ pub fn with_two_products(scene: fn(World)) {
 
 // Incidents.
 
-// Scenes begin just after 09:00 on this day.
-pub fn today(time: Str) -> Text { "2027-03-01T{time}:00.000Z" }
-
-// Opens an incident, and returns its id.
-pub fn World.open(self, component: Str, level: Str, started: Str) -> Text {
-  form = json.object()
-    .put("title", "Trouble")
+pub fn incident_form(components: [Str], level: Str, started: Str, title: Str = "Trouble") -> Text {
+  var damage = json.object()
+  for name in components { damage = damage.put(name, level) }
+  json.object()
+    .put("title", title)
     .put("message", "Looking")
-    .put("started_at", today(started))
-    .object("components", json.object().put(component, level))
-  @eve.post("/incidents", form.finish()).text_at("id")
+    .put("started_at", at(started))
+    .object("components", damage)
+    .finish()
 }
 
-pub fn World.resolve(self, id: Str, time: Str) {
-  form = json.object().put("message", "Fixed").put("resolved_at", today(time))
-  expect @eve.post("/incidents/{id}/resolution", form.finish()).status() == 200
+// Opens an incident that has these components at one level, and returns its id.
+pub fn open(
+  eve: TestClient,
+  components: [Str],
+  level: Str,
+  started: Str,
+  title: Str = "Trouble",
+) -> Text {
+  eve.post("/incidents", incident_form(components, level, started, title)).text_at("id")
 }
 
-pub fn World.correct(self, id: Str, started: Str) {
-  form = json.object().put("message", "Corrected").put("started_at", today(started))
-  expect @eve.post("/incidents/{id}/corrections", form.finish()).status() == 200
+pub fn resolve(eve: TestClient, id: Str, end: Str) {
+  form = json.object().put("message", "Fixed").put("resolved_at", at(end))
+  expect eve.post("/incidents/{id}/resolution", form.finish()).status() == 200
+}
+
+// Opens an incident and resolves it, and returns its id.
+pub fn report(
+  eve: TestClient,
+  components: [Str],
+  level: Str,
+  started: Str,
+  end: Str,
+  title: Str = "Trouble",
+) -> Text {
+  id = open(eve, components, level, started, title)
+  resolve(eve, id, end)
+  id
+}
+
+pub fn try_to_correct(eve: TestClient, id: Str, start: Str? = none, end: Str? = none) -> Reply {
+  var form = json.object().put("message", "Corrected")
+  if start is some(text) { form = form.put("started_at", at(text)) }
+  if end is some(text) { form = form.put("resolved_at", at(text)) }
+  eve.post("/incidents/{id}/corrections", form.finish())
+}
+
+pub fn correct(eve: TestClient, id: Str, start: Str? = none, end: Str? = none) {
+  expect try_to_correct(eve, id, start, end).status() == 200
 }
 
 // Maintenance windows.

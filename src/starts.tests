@@ -1,7 +1,7 @@
 // What a customer sees when an incident is updated between corrections of its start.
 import json
 import server/scenarios
-import ./scenes { log_in, restart, with_two_products }
+import ./scenes { log_in, open, restart, with_two_products }
 import ./timeline { Timeline }
 
 with scenarios
@@ -15,12 +15,7 @@ fn june_1(time: Str) -> Text { "2026-06-01T{time}:00Z" }
 fn expect_course(level: Str, steps: [Step], phases: [Text], minutes: Int, uptime: Str) {
   restart_before = each(0..=steps.size + 1)  // The last is never reached.
   with_two_products(world => {
-    opening = json.object()
-      .put("title", "Trouble")
-      .put("message", "Looking")
-      .put("started_at", june_1("10:00"))
-      .object("components", json.object().put("web", level))
-    id = world.eve.post("/incidents", opening.finish()).text_at("id")
+    id = open(world.eve, ["web"], level, june_1("10:00"))
 
     var posts = steps.map(step => match step {
       :update(new_level, since) => (

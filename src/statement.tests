@@ -4,7 +4,7 @@ import ./health { Health }
 import ./incident { Incident }
 import ./maintenance
 import ./posts
-import ./scenes { announce, at, prolong, refusal, restart, user_at, with_two_products }
+import ./scenes { announce, at, prolong, refusal, report, restart, user_at, with_two_products }
 import ./state { empty_state }
 import ./window { Window }
 
@@ -25,23 +25,13 @@ fn acme_in_april(client: TestClient) -> Statement {
   json.try_decode<Statement>(reply.body) else panic("that isn't a statement")
 }
 
-// Posts an incident and its resolution, and returns its id.
-fn report(eve: TestClient, title: Str, components: Str, from: Str, until: Str) -> Text {
-  form = json.object().put("title", title).put("message", "Looking").put("started_at", at(from))
-  body = form.put("components", "ALL").finish().replace(`"ALL"`, components)
-  id = eve.post("/incidents", body).text_at("id")
-  resolution = json.object().put("message", "Fixed").put("resolved_at", at(until))
-  expect eve.post("/incidents/{id}/resolution", resolution.finish()).status() == 200
-  id
-}
-
 test "overlapping incidents make one outage, and slow time makes none" {
   with_two_products(_ => {
     eve = user_at("eve", "05-02T00:00")
-    a = report(eve, "A", `{"db-a":"down"}`, "10:00", "12:00")
-    b = report(eve, "B", `{"db-b":"down"}`, "11:30", "12:30")
-    c = report(eve, "C", `{"db-a":"down","db-b":"down"}`, "12:00", "12:15")
-    _ = report(eve, "D", `{"web":"slow"}`, "00:00", "04-11T00:00")
+    a = report(eve, ["db-a"], "down", "10:00", "12:00", title: "A")
+    b = report(eve, ["db-b"], "down", "11:30", "12:30", title: "B")
+    c = report(eve, ["db-a", "db-b"], "down", "12:00", "12:15", title: "C")
+    _ = report(eve, ["web"], "slow", "00:00", "04-11T00:00", title: "D")
 
     sent = scenes.log_in("ann").get("/customers/acme/statements/2027-04").body
     expect sent.replace(a, "a").replace(b, "b").replace(c, "c")
@@ -61,7 +51,7 @@ test "work that overruns its window is planned only inside it, and follows a cor
     expect user_at("ann", "02:15").get("/customers/acme/status").text_at("status") == "operational"
 
     eve = user_at("eve", "05-02T00:00")
-    id = report(eve, "Work", `{"web":"down"}`, "02:30", "04:30")
+    id = report(eve, ["web"], "down", "02:30", "04:30")
     first = acme_in_april(eve)
     expect totals(first.products[0]) == "chat 2592000 5400 1800 99.930"
     expect_outages(first.products[0], [("02:30", "04:00", true), ("04:00", "04:30", false)])
@@ -89,7 +79,7 @@ test "the time that an extension adds is planned" {
     id = announce(world.eve, ["web"])
     _ = prolong(user_at("eve", "03:30"), id, "05:00")
     eve = user_at("eve", "05-02T00:00")
-    _ = report(eve, "Work", `{"web":"down"}`, "02:00", "04:45")
+    _ = report(eve, ["web"], "down", "02:00", "04:45")
     (sent, feed) = (acme_in_april(eve), eve.get("/customers/acme/feed"))
     expect totals(sent.products[0]) == "chat 2592000 9900 0 100.000"
     expect_outages(sent.products[0], [("02:00", "04:45", true)])
@@ -105,7 +95,7 @@ test "work that overruns two extensions is planned up to the second one's end" {
     _ = prolong(user_at("eve", "03:30"), id, "05:00")
     _ = prolong(user_at("eve", "04:50"), id, "05:30")
     eve = user_at("eve", "05-02T00:00")
-    _ = report(eve, "Work", `{"web":"down"}`, "02:00", "06:00")
+    _ = report(eve, ["web"], "down", "02:00", "06:00")
     sent = acme_in_april(eve)
     expect totals(sent.products[0]) == "chat 2592000 12600 1800 99.930"
     expect_outages(sent.products[0], [("02:00", "05:30", true), ("05:30", "06:00", false)])
@@ -119,7 +109,7 @@ test "after a late extension, downtime is planned for old and new customers" {
     scenes.put_customer(user_at("root", "04:10"), "cove", scenes.chat)
     _ = prolong(user_at("eve", "04:20"), id, "06:00")
     eve = user_at("eve", "05-02T00:00")
-    _ = report(eve, "Work", `{"web":"down"}`, "04:30", "05:30")
+    _ = report(eve, ["web"], "down", "04:30", "05:30")
     for name in ["acme", "cove"] {
       sent = eve.get("/customers/{name}/statements/2027-04")
       expect sent.int_at("products.0.planned_seconds") == 3_600
@@ -132,7 +122,7 @@ test "a late extension leaves a finished month alone" {
   with_two_products(world => {
     id = announce(world.eve, ["web"], "04-30T22:00", "04-30T23:30")
     eve = user_at("eve", "05-01T00:10")
-    _ = report(eve, "Work", `{"web":"down"}`, "04-30T22:00", "05-01T00:10")
+    _ = report(eve, ["web"], "down", "04-30T22:00", "05-01T00:10")
     settled = acme_in_april(eve)
     expect totals(settled.products[0]) == "chat 2592000 5400 1800 99.930"
     expect prolong(eve, id, "05-01T02:00").status() == 200
@@ -144,7 +134,7 @@ test "two windows that each take one replica leave the outage unplanned" {
   with_two_products(world => {
     for replica in ["db-a", "db-b"] { _ = announce(world.eve, [replica]) }
     eve = user_at("eve", "05-02T00:00")
-    _ = report(eve, "Work", `{"db-a":"down","db-b":"down"}`, "02:00", "03:00")
+    _ = report(eve, ["db-a", "db-b"], "down", "02:00", "03:00")
     expect totals(acme_in_april(eve).products[1]) == "mail 2592000 0 3600 99.861"
   })
 }
@@ -153,13 +143,7 @@ test "links, uses and a cancellation leave a finished month alone, though its wi
   with_two_products(world => {
     id = announce(world.eve, ["web", "db-a"], "04-30T23:00", "05-03T00:00")
     root = user_at("root", "05-01T00:00")
-    _ = report(
-      root,
-      "Work",
-      `{"web":"down","db-a":"down","db-b":"down"}`,
-      "04-30T22:00",
-      "05-01T00:00",
-    )
+    _ = report(root, ["web", "db-a", "db-b"], "down", "04-30T22:00", "05-01T00:00")
     settled = acme_in_april(root)
     expect settled.products.map(totals)
       == ["chat 2592000 3600 3600 99.861", "mail 2592000 0 7200 99.722"]

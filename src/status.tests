@@ -1,15 +1,15 @@
 import server/scenarios
-import ./scenes { with_two_regions }
+import ./scenes { open, report, timestamp, with_two_regions }
 
 with scenarios
 
 test "a customer is down only once no alternative works" {
   with_two_regions(world => {
-    first = world.open("db-a", "down", "08:00")
+    first = open(world.eve, ["db-a"], "down", "08:00")
     expect world.ann.get("/customers/acme/status").json_at("products")
       == `[{"product":"mail","region":"eu","status":"operational","incidents":[]}]`
 
-    second = world.open("db-b", "slow", "08:10")
+    second = open(world.eve, ["db-b"], "slow", "08:10")
     expect world.ann.get("/customers/acme/status").text_at("status") == "slow"
 
     _ = world.eve.post(
@@ -37,12 +37,11 @@ test "staff can see an account, and another customer can't tell that it exists" 
 
 test "setting the clock back doesn't reopen an incident, or take back its downtime" {
   with_two_regions(world => {
-    id = world.open("auth", "down", "08:00")
-    world.resolve(id, "08:50")
+    id = report(world.eve, ["auth"], "down", "08:00", "08:50")
     scenarios.move_clock(-30m)
     expect world.ann.get("/customers/acme/status").text_at("status") == "operational"
     expect world.ann.get("/customers/acme/downtime").int_at("minutes") == 50
     timeline = world.ann.get("/customers/acme/incidents/{id}")
-    expect timeline.text_at("affected.0.until") == scenes.today("08:50")
+    expect timeline.text_at("affected.0.until") == timestamp("08:50")
   })
 }

@@ -2,7 +2,7 @@
 import json
 import time
 import server/scenarios { Reply }
-import ./scenes { World, with_two_regions }
+import ./scenes { World, open, resolve, with_two_regions }
 
 with scenarios
 
@@ -21,8 +21,8 @@ const earliest = "0000-01-01T00:00:00Z"
 
 // Returns the id of an incident that can take this field.
 fn subject_for(world: World, field: Field, component: Str) -> Text {
-  id = world.open(component, "down", "08:00")
-  if field is :new_end | :both_times { world.resolve(id, "08:30") }
+  id = open(world.eve, [component], "down", "08:00")
+  if field is :new_end | :both_times { resolve(world.eve, id, "08:30") }
   id
 }
 
@@ -95,7 +95,8 @@ test "whatever time is stated, only RFC 3339 is sent" {
 }
 
 test "whatever time a window is given, only RFC 3339 is sent" {
-  with_two_regions(world => {
+  scenes.with_server(() => {
+    world = scenes.set_up_two_regions()
     form = scenes.window_form(["auth"])
     for text in extremes {
       with_end = form.replace("{scenes.at("04:00")}", text)
@@ -120,7 +121,7 @@ test "whatever time a window is given, only RFC 3339 is sent" {
 
 test "the first time that RFC 3339 can write is taken" {
   with_two_regions(world => {
-    subject = world.open("auth", "down", "08:00")
+    subject = open(world.eve, ["auth"], "down", "08:00")
     for field in [
       Field.opening,
       :correction,
