@@ -1,12 +1,13 @@
-// What a customer sees when an engineer corrects an incident's end.
+// What a customer sees when an engineer corrects an incident's start, its end or both.
 import json
 import tasks
 import server/scenarios { Reply }
 import ./feed { Entry, Feed }
 import ./scenes {
-  World, correct, open, refusal, report, resolve, restart, summary, timestamp, try_to_correct,
-  with_two_regions,
+  World, correct, log_in, open, refusal, report, resolve, restart, summary, timestamp,
+  try_to_correct, with_two_products, with_two_regions,
 }
+import ./timeline { Timeline }
 
 with scenarios
 
@@ -27,6 +28,73 @@ fn entries(world: World, after: Int = 0) -> List<Entry> {
   reply = world.ann.get("/customers/acme/feed?after={after}")
   feed.incident_entries(json.try_decode<Feed>(reply.body)?.entries else panic("that isn't a feed"))
 }
+
+// A corrected start, with updates in between.
+
+type Step = update(level: Text, since: Text) | start(Text)
+
+fn june_1(time: Str) -> Text { "2026-06-01T{time}:00Z" }
+
+// Opens an incident with web at that level from 10:00, takes the steps, and resolves it at 12:00.
+// Then it expects acme's phases, each as in "down 10:00", its minutes, and chat's uptime in June.
+fn expect_course(level: Str, steps: [Step], phases: [Text], minutes: Int, uptime: Str) {
+  restart_before = each(0..=steps.size + 1)  // The last is never reached.
+  with_two_products(world => {
+    id = open(world.eve, ["web"], level, june_1("10:00"))
+
+    var posts = steps.map(step => match step {
+      :update(new_level, since) => (
+        "updates",
+        json.object()
+          .put("since", june_1(since))
+          .object("components", json.object().put("web", new_level)),
+      )
+      :start(time) => ("corrections", json.object().put("started_at", june_1(time)))
+    })
+
+    posts.push(("resolution", json.object().put("resolved_at", june_1("12:00"))))
+    for i, (action, form) in posts {
+      if i == restart_before { restart() }
+
+      body = form.put("message", "News").finish()
+      expect world.eve.post("/incidents/{id}/{action}", body).status() == 200
+    }
+
+    course = json.try_decode<Timeline>(world.ann.get("/customers/acme/incidents/{id}").body)
+      else panic("that isn't a timeline")
+    expect course.affected.map(phase => "{phase.status.name} " + "{phase.from}"[11..16]) == phases
+    expect world.ann.get("/customers/acme/downtime").int_at("minutes") == minutes
+    june = world.ann.get("/customers/acme/statements/2026-06")
+    expect ["product", "uptime"].map(field => june.text_at("products.0.{field}"))
+      == ["chat", uptime]
+  })
+}
+
+test "an update from a later start loses none of the downtime before it" {
+  steps: List<Step> = [
+    :update("slow", "10:30"),
+    :start("11:00"),
+    :update("slow", "11:00"),
+    :start("10:00"),
+  ]
+  expect_course("down", steps, ["down 10:00", "slow 10:30"], 30, "99.930")
+}
+
+test "an update from a later start invents no downtime before it" {
+  steps: List<Step> = [:start("11:00"), :update("down", "11:00"), :start("09:00")]
+  expect_course("slow", steps, ["slow 09:00", "down 11:00"], 60, "99.861")
+}
+
+test "an update from the earliest start replaces the first list of components" {
+  expect_course("slow", [:update("down", "10:00"), :start("09:00")], ["down 09:00"], 180, "99.583")
+}
+
+test "an update from the first start leaves the time of an earlier one alone" {
+  steps: List<Step> = [:start("09:00"), :start("10:00"), :update("down", "10:00"), :start("09:00")]
+  expect_course("slow", steps, ["slow 09:00", "down 10:00"], 120, "99.722")
+}
+
+// A corrected end.
 
 test "a wrong end is corrected for good, and earlier entries stay as they were sent" {
   in_the_evening(world => {
@@ -88,6 +156,30 @@ test "a later end brings back what the updates said" {
   })
 }
 
+test "an end that was saved while the clock was far ahead can be corrected" {
+  with_two_regions(world => {
+    scenarios.move_clock(2h)
+    id = open(world.eve, databases, "down", "10:00")
+    jump = 24h * 20
+    scenarios.move_clock(jump)
+    expect world.eve.post("/incidents/{id}/resolution", `{"message":"Fixed"}`).status() == 200
+    expect minutes(world) == 28_860
+
+    scenarios.move_clock(-jump)
+    resolved = entries(world)[1].id
+    correct(world.eve, id, end: "11:00")
+    expect minutes(world) == 60
+    expect summary(world.ann, "acme", :times, after: resolved) == ["corrected 10:00-11:00"]
+
+    // The rest of README.md's remedy is to give each post its time.
+    scenarios.move_clock(1h)
+    _ = report(world.eve, databases, "down", "11:30", "11:45")
+    expect minutes(world) == 75
+  })
+}
+
+// Both times, in one correction or in two at once.
+
 test "one correction moves an incident wholly past its old end" {
   in_the_evening(world => {
     id = report(world.eve, databases, "down", "10:00", "11:00")
@@ -123,28 +215,6 @@ test "a bad correction gets the first refusal that applies, and saves nothing" {
     expect refusal(try_to_correct(world.eve, ongoing, end: "11:00")) == "409 not_resolved"
     timeline = world.ann.get("/customers/acme/incidents/{ongoing}")
     expect timeline.text_at("started_at") == timestamp("12:00") and entries(world).size == 3
-  })
-}
-
-test "an end that was saved while the clock was far ahead can be corrected" {
-  with_two_regions(world => {
-    scenarios.move_clock(2h)
-    id = open(world.eve, databases, "down", "10:00")
-    jump = 24h * 20
-    scenarios.move_clock(jump)
-    expect world.eve.post("/incidents/{id}/resolution", `{"message":"Fixed"}`).status() == 200
-    expect minutes(world) == 28_860
-
-    scenarios.move_clock(-jump)
-    resolved = entries(world)[1].id
-    correct(world.eve, id, end: "11:00")
-    expect minutes(world) == 60
-    expect summary(world.ann, "acme", :times, after: resolved) == ["corrected 10:00-11:00"]
-
-    // The rest of README.md's remedy is to give each post its time.
-    scenarios.move_clock(1h)
-    _ = report(world.eve, databases, "down", "11:30", "11:45")
-    expect minutes(world) == 75
   })
 }
 
