@@ -1,5 +1,5 @@
 import server/scenarios
-import ./scenes { refusal, restart, user_form, with_server }
+import ./scenes { refusal, restart, user_form, with_server, with_two_products }
 
 with scenarios
 
@@ -105,5 +105,31 @@ test "a new password ends the old sessions" {
     changed = eve.post("/password", `{"password":"eve password","new_password":"only eve knows"}`)
     expect eve.get("/components").status() == 401
     expect scenarios.as_user("eve").with_login(changed).get("/components").status() == 200
+  })
+}
+
+test "logging out ends just that session, for good" {
+  with_two_products(world => {
+    second = scenes.log_in("ann")
+    expect world.ann.post("/logout", "").status() == 204
+    for is_restarted in [false, true] {
+      if is_restarted { restart() }
+
+      expect [world.ann, second].map(ann => ann.get("/customers/acme/status").status())
+        == [401, 200]
+    }
+  })
+}
+
+test "a name that's used again for another customer gets none of the old user's access" {
+  with_two_products(world => {
+    listed = world.root.get("/users")
+    expect listed.text_at("items.2.name") == "ann"
+    expect world.root.delete("/users/{listed.text_at("items.2.id")}").status() == 204
+
+    new_ann = scenes.add_user(world.root, "ann", "customer", "bolt")
+    paths: List<Text> = ["/customers/bolt/status", "/customers/acme/status"]
+    expect paths.map(path => new_ann.get(path).status()) == [200, 404]
+    expect paths.map(path => world.ann.get(path).status()) == [401, 401]
   })
 }

@@ -97,6 +97,19 @@ test "a customer uses products that exist, each once" {
   })
 }
 
+test "a customer's uses can have 100 entries, but no more" {
+  with_server(() => {
+    root = log_in("root")
+    _ = root.put("/products/mail/regions/eu", nothing)
+    statuses = [100, 101].map(count => {
+      uses = List.filled(count, Text(in_eu)).join(",")
+      root.put("/customers/acme", "\{\"uses\":[{uses}]}").status()
+    })
+
+    expect statuses == [200, 400]
+  })
+}
+
 test "only a new customer can be dated back" {
   with_server(() => {
     root = log_in("root")

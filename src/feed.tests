@@ -49,6 +49,14 @@ test "a client carries on from the last entry that it saw" {
   })
 }
 
+test "a page's limit is from 1 to 200" {
+  with_two_regions(world => {
+    expect [0, 1, 200, 201].map(
+      limit => world.ann.get("/customers/acme/feed?limit={limit}").status()
+    ) == [400, 200, 200, 400]
+  })
+}
+
 test "a covered failure is shown once its cover fails, and is then followed to its end" {
   with_two_regions(world => {
     first = open(world.eve, ["db-a"], "down", "08:00")

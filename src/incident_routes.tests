@@ -1,6 +1,6 @@
 import tasks
 import server/scenarios
-import ./scenes { add_user, log_in, refusal, with_server }
+import ./scenes { add_user, log_in, refusal, with_server, with_two_products }
 
 with scenarios
 
@@ -28,6 +28,35 @@ test "an engineer opens, updates, resolves and corrects an incident" {
     expect listed.json_at("items.0.components") == `{"db":"slow"}`
     expect listed.text_at("items.0.started_at") == "2027-03-01T08:00:00.000Z"
     expect listed.is_time_near("items.0.resolved_at", 0s)
+  })
+}
+
+test "incidents are listed newest first, with their last components wherever the end is" {
+  with_two_products(world => {
+    ids = List.filled_by(2, _ => scenes.open(world.eve, ["web"], "down", "2026-06-01T10:00:00Z"))
+    eased = `{"message":"Better","components":{"web":"slow"},"since":"2026-06-01T10:30:00Z"}`
+    expect world.eve.post("/incidents/{ids[0]}/updates", eased).status() == 200
+    scenes.resolve(world.eve, ids[0], "2026-06-01T11:00:00Z")
+    scenes.correct(world.eve, ids[0], end: "2026-06-01T10:15:00Z")
+
+    first = world.eve.get("/incidents?limit=1")
+    second = world.eve.get("/incidents?limit=1&cursor={first.text_at("next")}")
+    expect first.text_at("items.0.id") == ids[1] and second.text_at("items.0.id") == ids[0]
+    expect second.json_at("next") == "null"
+    expect second.json_at("items.0.components") == `{"web":"slow"}`
+    expect world.ann.get("/customers/acme/incidents/{ids[0]}").json_at("affected")
+      == `[{"product":"chat","region":"eu","status":"down",`
+        + `"from":"2026-06-01T10:00:00.000Z","until":"2026-06-01T10:15:00.000Z"}]`
+  })
+}
+
+test "a title can have 200 bytes and a message 10,000, but no more" {
+  with_server(() => {
+    eve = engineer_with_a_db()
+    for (short, longest) in [("Outage", "é".repeat(100)), ("Looking", "m".repeat(10_000))] {
+      expect eve.post("/incidents", outage.replace(short, longest)).status() == 201
+      expect eve.post("/incidents", outage.replace(short, "{longest}x")).status() == 400
+    }
   })
 }
 

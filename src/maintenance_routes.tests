@@ -74,6 +74,17 @@ test "NOTICE_HOURS is 24 by default, and only governs new windows" {
   })
 }
 
+test "the server won't start unless NOTICE_HOURS is a whole number from 0" {
+  scenes.with_server(() => {
+    scenarios.kill()
+    for hours in ["-1", "1.5"] {
+      since = scenarios.checkpoint()
+      scenarios.start(["NOTICE_HOURS={hours}"])
+      expect since.exit_codes() == [2] and since.was_logged("NOTICE_HOURS")
+    }
+  })
+}
+
 test "a customer's user can't post, prolong, cancel or list windows" {
   with_two_products(world => {
     expect world.ann.post("/maintenance", window_form(["web"])).status() == 403

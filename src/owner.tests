@@ -58,6 +58,21 @@ test "the server won't start with an OWNER_NAME that isn't an administrator's" {
   })
 }
 
+test "a user who's added in a refused start stays, and OWNER_NAME can name them in capitals" {
+  with_server(() => {
+    root = log_in("root")
+    scenarios.kill()
+    since = scenarios.checkpoint()
+    scenarios.start(["ADMIN_NAME=ada", "ADMIN_PASSWORD=ada password", "OWNER_NAME=nobody"])
+    expect since.exit_codes() == [2]
+
+    scenarios.start(["ADMIN_NAME=", "ADMIN_PASSWORD=", "OWNER_NAME="])
+    expect roles(root) == ["root owner", "ada admin"]
+    restart(["OWNER_NAME=ADA"])
+    expect roles(root) == ["root admin", "ada owner"]
+  })
+}
+
 // An early release did this for each ADMIN_NAME.
 fn add_extra_owner() {
   with saved_state.Store = database.open() {
