@@ -112,6 +112,13 @@ fn Model.phases(self, which: Int, now: Int, customer: Int) -> List<(Moment, Text
   phases.sorted_by(phase => phase.0)
 }
 
+// The incident's title, latest message, start and end.
+fn Model.details(self, which: Int) -> (Text, Text, Moment, Moment?) {
+  incident = @incidents[which]
+  resolved_at = if incident.end < slot_count { some(@times[incident.end]) } else { none }
+  ("Trouble {which}", incident.message, @times[incident.start], resolved_at)
+}
+
 fn Model.leads_to(self, slot: Int, node: Int, goal: Int) -> Bool {
   node == goal
     or @needs[slot][node].any(need => need.components.any(other => @leads_to(slot, other, goal)))
@@ -523,7 +530,9 @@ fn Run.check_downtime(self, period: Span, customer: Int, account: Account) {
     == by_offering
       .map((label, micros) => (copy label, micros / 1_000_000, micros / 60_000_000))
       .sorted()
+}
 
+fn Run.check_statement(self, period: Span, customer: Int, account: Account) {
   nodes = List.filled_by(node_count - component_count, i => component_count + i)
   expect statement.products(@state, account, period)
     == nodes.filter_map(node => @model.uptime(period, customer, node))
@@ -548,29 +557,32 @@ fn Run.check_feed(edit self, slot: Int, customer: Int, account: Account, posted:
   @feeds[customer] = feed.page(@state, account, 0, 200).entries
   expect @feeds[customer] == seen + added
 
-  for which, modeled in @model.incidents {
+  for which in 0..@model.incidents.size {
     affected = @model.affected(which, slot, customer)
     post_kind = if posted is some((about, kind)) and about == which { some(kind) } else { none }
-    phases = @model.phases(which, slot, customer)
     last = feed.incident_entries(seen).last_where(entry => entry.incident == "{which}")
     is_due = if last is some(entry) {
       post_kind is not none or affected_in(entry) != affected
     } else {
-      not phases.is_empty()
+      not @model.phases(which, slot, customer).is_empty()
     }
 
-    resolved_at = if modeled.end < slot_count { some(@model.times[modeled.end]) } else { none }
-    details = ("Trouble {which}", copy modeled.message, @model.times[modeled.start], resolved_at)
     about_it = feed.incident_entries(added).filter(entry => entry.incident == "{which}")
     expect about_it.size == if is_due { 1 } else { 0 }
     for entry in about_it {
       expect entry.kind == (post_kind else :impact_changed) and affected_in(entry) == affected
-      expect (entry.title, entry.message, entry.started_at, entry.resolved_at) == details
+      expect (entry.title, entry.message, entry.started_at, entry.resolved_at)
+        == @model.details(which)
       expect entry.posted_at == @model.times[slot]
     }
+  }
+}
 
-    now = @model.times[slot]
-    if last is none and not is_due {
+// `check_feed` has just checked which incidents the customer has been shown.
+fn Run.check_timelines(self, slot: Int, customer: Int, account: Account) {
+  (now, entries) = (@model.times[slot], feed.incident_entries(@feeds[customer]))
+  for which in 0..@model.incidents.size {
+    if not entries.any(entry => entry.incident == "{which}") {
       expect timeline.of(@state, account, "{which}", now) fails error.Error { status: 404, .. }
       continue
     }
@@ -581,8 +593,9 @@ fn Run.check_feed(edit self, slot: Int, customer: Int, account: Account, posted:
       each => (each.from, "{each.product}/{each.region}", Int(each.status), each.until)
     )
     expect sent.map(each => each.0).is_sorted()
-    expect sent.sorted_by(each => (each.0, each.1[..])) == phases
-    expect (course.title, course.message, course.started_at, course.resolved_at) == details
+    expect sent.sorted_by(each => (each.0, each.1[..])) == @model.phases(which, slot, customer)
+    expect (course.title, course.message, course.started_at, course.resolved_at)
+      == @model.details(which)
   }
 }
 
@@ -619,50 +632,94 @@ fn Run.add_cut(edit self) {
   }
 }
 
+type Step =
+  | put_customer
+  | put_component
+  | put_offering
+  | post
+  | schedule
+  | schedule_short
+  | cancel
+  | extend
+
 // Each mix has the steps of those before it, and more.
-table Mix    | step_count: Int {
-  incidents  | 10
-  windows    | 16
-  extensions | 25
+type Mix = incidents | windows | extensions
+
+// A step is drawn by its place in this list. So a new one goes in a new mix, at the end, or the
+// fixed histories would change.
+fn Mix.steps(self) -> List<Step> {
+  shares: List<(Mix, Step, Size)> = [
+    (:incidents, :put_customer, 2),
+    (:incidents, :put_component, 1),
+    (:incidents, :put_offering, 1),
+    (:incidents, :post, 6),
+    (:windows, :put_customer, 1),
+    (:windows, :put_offering, 1),
+    (:windows, :schedule, 3),
+    (:windows, :cancel, 1),
+    (:extensions, :schedule_short, 3),
+    (:extensions, :extend, 6),
+  ]
+
+  shares
+    .filter(((mix, _, _)) => Int(mix) <= Int(self))
+    .flat_map(((_, step, count)) => List.filled(count, step))
+}
+
+// Takes a step in both the real state and the model. If it's a post, this returns what `post` does.
+fn Run.take_step(edit self, slot: Int, mix: Mix) -> (Int, Kind)? {
+  steps = mix.steps()
+  var posted: (Int, Kind)? = none
+  match if slot == first_slot { Step.put_customer } else { steps[@rng.below(steps.size)] } {
+    :put_customer => @put_customer(slot)
+    :put_component => @put_component(slot, min(@rng.below(component_count), @model.components))
+    :put_offering => @put_offering(slot, @rng.below(node_count - component_count))
+    :post => posted = @post(slot)
+    :schedule => @schedule(slot)
+    :schedule_short => @schedule(slot, longest: 2)
+    :cancel => @cancel(slot)
+    :extend => @extend(slot)
+  }
+
+  @model.send_lists(slot)
+  posted
+}
+
+// Records the first links, and cuts the time into parts at that many places.
+fn Run.set_up(edit self, cuts: Int) {
+  for _ in 0..cuts { @add_cut() }
+
+  // The last component and the last offering are left for later, when incidents have a past.
+  for node in 0..component_count - 1 { @put_component(0, node) }
+  for index in 0..node_count - component_count - 1 { @put_offering(0, index) }
+}
+
+// This draws pages and periods from the run's own numbers, so another draw here would change the
+// fixed histories.
+fn Run.check_customer(edit self, slot: Int, customer: Int, posted: (Int, Kind)?) {
+  stored = @state.customers.get("c{customer}") else panic("it was added")
+  account = access.fake_account("c{customer}", stored)
+  @check_status(slot, customer, account)
+  @check_feed(slot, customer, account, posted)
+  @check_notices(customer)
+  @check_timelines(slot, customer, account)
+
+  (one, other) = (@draw_time(slot), @draw_time(slot))
+  for period in [
+    Span { from: min(one, other), until: max(one, other) },
+    Span { from: @model.times[0], until: @model.times[slot] },
+  ] {
+    @check_downtime(period, customer, account)
+    @check_statement(period, customer, account)
+  }
 }
 
 fn compare_one_history(seed: u64, cuts: Int = 0, mix: Mix = :incidents) {
   var run = Run(seed)
-  for _ in 0..cuts { run.add_cut() }
-
-  // The last component and the last offering are left for later, when incidents have a past.
-  for node in 0..component_count - 1 { run.put_component(0, node) }
-  for index in 0..node_count - component_count - 1 { run.put_offering(0, index) }
-
+  run.set_up(cuts)
   for slot in first_slot..slot_count {
-    var posted: (Int, Kind)? = none
-    match if slot == first_slot { 0 } else { run.rng.below(mix.step_count) } {
-      0 | 1 | 10 => run.put_customer(slot)
-      2 => run.put_component(slot, min(run.rng.below(component_count), run.model.components))
-      3 | 11 => run.put_offering(slot, run.rng.below(node_count - component_count))
-      12..=14 => run.schedule(slot)
-      15 => run.cancel(slot)
-      16..=18 => run.schedule(slot, longest: 2)
-      19..=24 => run.extend(slot)
-      else => posted = run.post(slot)
-    }
-
-    run.model.send_lists(slot)
-    for customer in 0..run.model.customers {
-      stored = run.state.customers.get("c{customer}") else panic("it was added")
-      account = access.fake_account("c{customer}", stored)
-      run.check_status(slot, customer, account)
-      run.check_feed(slot, customer, account, posted)
-      run.check_notices(customer)
-
-      (one, other) = (run.draw_time(slot), run.draw_time(slot))
-      run.check_downtime(Span { from: min(one, other), until: max(one, other) }, customer, account)
-      run.check_downtime(
-        Span { from: run.model.times[0], until: run.model.times[slot] },
-        customer,
-        account,
-      )
-    }
+    posted = run.take_step(slot, mix)
+    for customer in 0..run.model.customers { run.check_customer(slot, customer, posted) }
   }
 }
 
