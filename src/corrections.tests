@@ -2,7 +2,8 @@
 import json
 import tasks
 import server/scenarios { Reply }
-import ./feed { Entry, Feed }
+import ./bulletin { Entry }
+import ./feed { Feed }
 import ./scenes {
   World, correct, log_in, open, refusal, report, resolve, restart, summary, timestamp,
   try_to_correct, with_two_products, with_two_regions,

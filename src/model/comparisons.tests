@@ -1,9 +1,9 @@
 // Compares all that customers see with the model, after each step of a random history.
 import error
 import /src/access { Account }
-import /src/bulletin { Kind }
+import /src/bulletin { Entry, Kind }
 import /src/downtime
-import /src/feed { Entry, Item }
+import /src/feed { Item }
 import /src/notice
 import /src/paging { PageSize }
 import /src/spans { Span }
