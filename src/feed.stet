@@ -55,8 +55,8 @@ pub fn page(state: State, account: Account, after: Int, limit: PageSize) -> Feed
   }
 
   var entries = List<Item>(), firsts = Firsts()
-  var bulletin_at = next_bulletin(state, account, after)
-  var notice_at = next_notice(state, account, after, edit firsts)
+  var bulletin_at = Source.bulletins.next(state, account, after, edit firsts)
+  var notice_at = Source.notices.next(state, account, after, edit firsts)
   loop {
     invariant if bulletin_at is some(next) {
       next > after
@@ -88,13 +88,15 @@ pub fn page(state: State, account: Account, after: Int, limit: PageSize) -> Feed
     if bulletin_at == number {
       saved = state.bulletins.get(number) else panic("it was just found")
       entries.push(:incident(saved.entry_for(account, number)))
-      bulletin_at = next_bulletin(state, account, number)
+      bulletin_at = Source.bulletins.next(state, account, number, edit firsts)
     } else {
       saved = state.notices.get(number) else panic("it was just found")
       entries.push(:maintenance(saved.entry_for(state, account, number, edit firsts)))
     }
 
-    if notice_at == number { notice_at = next_notice(state, account, number, edit firsts) }
+    if notice_at == number {
+      notice_at = Source.notices.next(state, account, number, edit firsts)
+    }
   }
 }
 
@@ -102,78 +104,43 @@ fn earlier(a: Int?, b: Int?) -> Int? {
   if (a, b) is (some(one), some(other)) { min(one, other) } else { a else b }
 }
 
-// This and `next_notice` never look at what's addressed to another customer, since there can be an
-// entry for each pair of a customer and an incident or a window.
-fn next_bulletin(state: State, account: Account, after: Int) -> Int? {
-  claim if result is some(next) { next > after and bulletin.is_in_feed(state, account, next) }
-  claim every number: Int {
-    if number > after and bulletin.is_in_feed(state, account, number) {
-      result is some(next) and next <= number
-    }
-  }
+// The two tables that a feed is made from.
+type Source = bulletins | notices
 
-  own = next_bulletin_to(account.name, state, account, after, none)
-  next_bulletin_to(anyone, state, account, after, own) else own
+// Whether the row with this number is in the customer's feed.
+spec fn Source.has(self, state: State, account: Account, number: Int) -> Bool {
+  match self {
+    :bulletins => bulletin.is_in_feed(state, account, number)
+    :notices => notice.is_in_feed(state, account, number)
+  }
 }
 
-// The first of the customer's bulletins between those numbers that has this addressee.
-fn next_bulletin_to(
-  addressee: Text,
-  state: State,
-  account: Account,
-  after: Int,
-  before: Int?,
-) -> Int? {
-  claim if result is some(next) {
-    is_between(after, next, before) and bulletin.is_in_feed(state, account, next)
+// The same, if it also has this addressee.
+spec fn Source.has_to(self, addressee: Text, state: State, account: Account, number: Int) -> Bool {
+  @has(state, account, number) and match self {
+    :bulletins => state.bulletins.row(number)?.addressee() == addressee
+    :notices => state.notices.row(number)?.addressee() == addressee
   }
-
-  claim every number: Int {
-    if is_between(after, number, before)
-        and bulletin.is_in_feed(state, account, number)
-        and state.bulletins.row(number)?.addressee() == addressee {
-      result is some(next) and next <= number
-    }
-  }
-
-  for row in state.bulletins
-      .all_with_key(it => it.addressee, addressee)
-      .after(after)
-      .before(before) {
-    invariant every number: Int {
-      if is_between(after, number, before)
-          and bulletin.is_in_feed(state, account, number)
-          and state.bulletins.row(number)?.addressee() == addressee {
-        _rest.rows_left().has(number)
-      }
-    }
-
-    // Most of those for anyone may not concern this customer, so this doesn't copy them.
-    if row.read(saved => saved.is_for(state, account, row.key())) { return row.key() }
-  }
-
-  none
 }
 
-spec fn is_between(after: Int, number: Int, before: Int?) -> Bool {
-  after < number and (if before is some(end) { number < end } else { true })
-}
-
-fn next_notice(state: State, account: Account, after: Int, edit firsts: Firsts) -> Int? {
+// The first of the customer's rows after that number. This never looks at what's addressed to
+// another customer, since there can be a row for each pair of a customer and an incident or a
+// window.
+fn Source.next(self, state: State, account: Account, after: Int, edit firsts: Firsts) -> Int? {
   proved require notice.are_right(firsts, state, account)
   claim notice.are_right(firsts, state, account)
-  claim if result is some(next) { next > after and notice.is_in_feed(state, account, next) }
+  claim if result is some(next) { next > after and @has(state, account, next) }
   claim every number: Int {
-    if number > after and notice.is_in_feed(state, account, number) {
-      result is some(next) and next <= number
-    }
+    if number > after and @has(state, account, number) { result is some(next) and next <= number }
   }
 
-  own = next_notice_to(account.name, state, account, after, none, edit firsts)
-  next_notice_to(anyone, state, account, after, own, edit firsts) else own
+  own = @next_to(account.name, state, account, after, none, edit firsts)
+  @next_to(anyone, state, account, after, own, edit firsts) else own
 }
 
-fn next_notice_to(
+// The first of the customer's rows between those numbers that has this addressee.
+fn Source.next_to(
+  self,
   addressee: Text,
   state: State,
   account: Account,
@@ -184,30 +151,51 @@ fn next_notice_to(
   proved require notice.are_right(firsts, state, account)
   claim notice.are_right(firsts, state, account)
   claim if result is some(next) {
-    is_between(after, next, before) and notice.is_in_feed(state, account, next)
+    is_between(after, next, before) and @has(state, account, next)
   }
 
   claim every number: Int {
-    if is_between(after, number, before)
-        and notice.is_in_feed(state, account, number)
-        and state.notices.row(number)?.addressee() == addressee {
+    if is_between(after, number, before) and @has_to(addressee, state, account, number) {
       result is some(next) and next <= number
     }
   }
 
-  for row in state.notices.all_with_key(it => it.addressee, addressee).after(after).before(before) {
-    invariant every number: Int {
-      if is_between(after, number, before)
-          and notice.is_in_feed(state, account, number)
-          and state.notices.row(number)?.addressee() == addressee {
-        _rest.rows_left().has(number)
+  // Each table's rows have their own type, so each needs a loop. Most of those for anyone may not
+  // concern this customer, so neither copies them.
+  match self {
+    :bulletins => {
+      rows = state.bulletins.all_with_key(it => it.addressee, addressee)
+      for row in rows.after(after).before(before) {
+        invariant every number: Int {
+          if is_between(after, number, before) and @has_to(addressee, state, account, number) {
+            _rest.rows_left().has(number)
+          }
+        }
+
+        if row.read(saved => saved.is_for(state, account, row.key())) { return row.key() }
       }
     }
+    :notices => {
+      rows = state.notices.all_with_key(it => it.addressee, addressee)
+      for row in rows.after(after).before(before) {
+        invariant every number: Int {
+          if is_between(after, number, before) and @has_to(addressee, state, account, number) {
+            _rest.rows_left().has(number)
+          }
+        }
 
-    if row.read(saved => saved.is_for(state, account, row.key(), edit firsts)) { return row.key() }
+        if row.read(saved => saved.is_for(state, account, row.key(), edit firsts)) {
+          return row.key()
+        }
+      }
+    }
   }
 
   none
+}
+
+spec fn is_between(after: Int, number: Int, before: Int?) -> Bool {
+  after < number and (if before is some(end) { number < end } else { true })
 }
 
 spec fn is_in_feed(state: State, account: Account, number: Int) -> Bool {

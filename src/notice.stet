@@ -220,8 +220,8 @@ pub fn candidates(state: State, account: Account, id: Text) -> List<Int> {
     }
   }
 
-  state.notices.all_with_key(it => it.audience, (id, anyone)).keys()
-    + state.notices.all_with_key(it => it.audience, (id, account.name)).keys()
+  state.notices.all_with_key(it => it.window_and_addressee, (id, anyone)).keys()
+    + state.notices.all_with_key(it => it.window_and_addressee, (id, account.name)).keys()
 }
 
 // The products that the notice lists for a customer who gets it.

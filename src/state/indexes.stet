@@ -36,12 +36,14 @@ pub WindowIndexes is store.Indexes<Text, Window> {
   fn add_keys(edit self, _id: Text, window: Window) { @ends.add(window.span().until) }
 }
 
-// `audience` is by a notice's window, and then its addressee.
-pub data NoticeIndexes { addressee: store.Index<Text>, audience: store.Index<(Text, Text)> }
+pub data NoticeIndexes {
+  addressee: store.Index<Text>,
+  window_and_addressee: store.Index<(Text, Text)>,
+}
 
 pub NoticeIndexes is store.Indexes<Int, Notice> {
   fn add_keys(edit self, _number: Int, notice: Notice) {
     @addressee.add(notice.addressee())
-    @audience.add((notice.window, notice.addressee()))
+    @window_and_addressee.add((notice.window, notice.addressee()))
   }
 }
