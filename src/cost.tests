@@ -168,20 +168,20 @@ fn Backdating.prepare(self, edit state: State, now: Moment, component: Name) {
 }
 
 // Each request that can reach back in time.
-type Reach = post(Backdating) | new_customer | total | course | statement
+type Lookback = post(Backdating) | new_customer | total | course | statement
 
 const old_count = 2_000
 
-fn reach_back(edit state: State, reach: Reach, now: Moment) {
-  match reach {
+fn look_back(edit state: State, lookback: Lookback, now: Moment) {
+  match lookback {
     :post(backdating) => backdating.post(edit state, now, "spare")
     :new_customer => {
       _ = customers.put(edit state, now, "late", List.filled_by(100, product), began)
       expect state.shown.count_under("late") == old_count + 1
     }
     :total => {
-      window = Span { from: began, until: now }
-      total = downtime.of(state.records(), account(state, "acme").customer, window)
+      period = Span { from: began, until: now }
+      total = downtime.of(state.records(), account(state, "acme").customer, period)
       expect total.seconds == 30 * old_count
     }
     :course => {
@@ -200,12 +200,13 @@ fn reach_back(edit state: State, reach: Reach, now: Moment) {
 // All that the old incidents did to the products would take several times this limit.
 test "no request holds all of a long history's impact at once" {
   set_time_limit(120s)
-  reach =
-    each(Backdating.all.map(one => Reach.post(one)) + [:new_customer, :total, :course, :statement])
+  lookback = each(
+    Backdating.all.map(one => Lookback.post(one)) + [:new_customer, :total, :course, :statement]
+  )
   var before = set_up(100)
   add_old_incidents(edit before, old_count, "main")
   now = began + 1m * old_count
-  match reach {
+  match lookback {
     :post(backdating) => backdating.prepare(edit before, now, "spare")
     :new_customer | :total => open(edit before, now, "long", "spare", began)
     // The old incidents only make the products slow, or the reply itself would list them all.
@@ -221,7 +222,7 @@ test "no request holds all of a long history's impact at once" {
 
   tasks.isolated(limits: tasks.Limits { memory: 24 << 20 }, () => {
     var state = copy before
-    reach_back(edit state, reach, now + 1s)
+    look_back(edit state, lookback, now + 1s)
   })
 }
 

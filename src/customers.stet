@@ -49,15 +49,15 @@ pub spec fn is_in_use(usage: Usage, offering: Offering, time: Moment) -> Bool {
   usage.get(offering) is some(used) and any span in used { span.covers(time) }
 }
 
-pub fn Customer.usage(self, window: Span) -> Usage {
+pub fn Customer.usage(self, period: Span) -> Usage {
   claim every offering: Offering {
     every time: Moment {
-      is_in_use(result, offering, time) == (window.covers(time) and @uses.at(time).has(offering))
+      is_in_use(result, offering, time) == (period.covers(time) and @uses.at(time).has(offering))
     }
   }
 
   var usage = Usage()
-  parts = @uses.steady_spans(window)
+  parts = @uses.steady_spans(period)
   for done, span in parts {
     invariant every offering: Offering {
       every time: Moment {

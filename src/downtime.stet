@@ -57,71 +57,71 @@ spec fn counts(records: Records, customer: Customer, only: Offering?, micro: Int
   }
 }
 
-spec fn seconds_down(records: Records, customer: Customer, only: Offering?, window: Span) -> Int {
-  micros_down(records, customer, only, window.from.micros(), window.until.micros()) / 1_000_000
+spec fn seconds_down(records: Records, customer: Customer, only: Offering?, period: Span) -> Int {
+  micros_down(records, customer, only, period.from.micros(), period.until.micros()) / 1_000_000
 }
 
 spec fn is_total(
   total: ProductDowntime,
   records: Records,
   customer: Customer,
-  window: Span,
+  period: Span,
 ) -> Bool {
   any offering: Offering {
     total.product == offering.product
       and total.region == offering.region
-      and total.seconds == seconds_down(records, customer, offering, window)
+      and total.seconds == seconds_down(records, customer, offering, period)
       and total.minutes == total.seconds / 60
   }
 }
 
-// `window` mustn't go past now, or an open incident would count time that hasn't come.
-pub fn of(records: Records, customer: Customer, window: Span) -> Downtime {
-  require window.from <= window.until
+// `period` mustn't go past now, or an open incident would count time that hasn't come.
+pub fn of(records: Records, customer: Customer, period: Span) -> Downtime {
+  require period.from <= period.until
 
   // Each moment when something of the customer's was down counts once, and no other moment does.
-  claim result.seconds == seconds_down(records, customer, none, window)
+  claim result.seconds == seconds_down(records, customer, none, period)
   claim result.minutes == result.seconds / 60
-  claim result.from == window.from and result.until == window.until
+  claim result.from == period.from and result.until == period.until
 
   // So it is for each product, and none that they used is left out.
-  claim every total in result.products { is_total(total, records, customer, window) }
+  claim every total in result.products { is_total(total, records, customer, period) }
   claim every offering: Offering {
-    if any time: Moment { window.covers(time) and customer.is_using(offering, time) } {
+    if any time: Moment { period.covers(time) and customer.is_using(offering, time) } {
       any total in result.products {
         total.product == offering.product and total.region == offering.region
       }
     }
   }
 
-  offerings = customer.usage(window).keys().sorted()
+  offerings = customer.usage(period).keys().sorted()
   prove every offering: Offering {
     every time: Moment {
-      if window.covers(time) and customer.is_using(offering, time) { offerings.has(offering) }
+      if period.covers(time) and customer.is_using(offering, time) { offerings.has(offering) }
     }
   }
 
   var total = Tally { overall: 0, by_offering: List.filled(offerings.size, 0) }
-  spec var reached = window.from
-  parts = sweep.parts(records, window)
+  spec var reached = period.from
+  parts = sweep.parts(records, period)
   for done, part in parts {
-    invariant reached == if done == 0 { window.from } else { parts[done - 1].until }
+    invariant reached == if done == 0 { period.from } else { parts[done - 1].until }
     invariant is_tally(total, records, customer, offerings, Span {
-      from: window.from,
+      from: period.from,
       until: reached,
     })
 
     more = tally_of(records, customer, offerings, part)
     prove every only: Offering? {
-      micros_down(records, customer, only, window.from.micros(), part.until.micros())
-        == micros_down(records, customer, only, window.from.micros(), part.from.micros())
+      micros_down(records, customer, only, period.from.micros(), part.until.micros())
+        == micros_down(records, customer, only, period.from.micros(), part.from.micros())
           + micros_down(records, customer, only, part.from.micros(), part.until.micros())
     } by {
       parts_add_up(
         records,
         customer,
         only,
-        window.from.micros(),
+        period.from.micros(),
         part.from.micros(),
         part.until.micros(),
       )
@@ -143,7 +143,7 @@ pub fn of(records: Records, customer: Customer, window: Span) -> Downtime {
   }
 
   seconds = total.overall / 1_000_000
-  Downtime { from: window.from, until: window.until, minutes: seconds / 60, seconds, products }
+  Downtime { from: period.from, until: period.until, minutes: seconds / 60, seconds, products }
 }
 
 // Microseconds of downtime, in all and for each of some offerings.

@@ -38,14 +38,14 @@ pub fn Gains.newcomers(self, state: State) -> Map<Text, List<Text>> {
 
   // Which incidents get a key mustn't depend on any customer, since each uses up a number.
   var newcomers = Map.of(gains, gain => (copy gain.incident, List<Text>()))
-  window = Span {
+  period = Span {
     from: gains.map(gain => gain.span.from).min() else return newcomers,
     until: gains.map(gain => gain.span.until).max() else return newcomers,
   }
 
   for row in state.customers.all() {
     name = row.key()
-    for id in row.read(customer => @incidents_of(customer, gains, window)) {
+    for id in row.read(customer => @incidents_of(customer, gains, period)) {
       if not state.shown.has((name, id)) { newcomers.get_or_insert(id, []).push(name) }
     }
   }
@@ -54,9 +54,9 @@ pub fn Gains.newcomers(self, state: State) -> Map<Text, List<Text>> {
 }
 
 // The incidents that have a gain on something while the customer was using it.
-fn Gains.incidents_of(self, customer: Customer, gains: [Gain], window: Span) -> Set<Text> {
+fn Gains.incidents_of(self, customer: Customer, gains: [Gain], period: Span) -> Set<Text> {
   var ids = Set<Text>()
-  for used in customer.uses.steady_spans(window) {
+  for used in customer.uses.steady_spans(period) {
     var numbers = BitSet()
     for offering in customer.uses.at(used.from) {
       numbers.add_all(@by_offering.get(offering) else continue)

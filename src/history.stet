@@ -107,17 +107,17 @@ proof fn filter_twice<T>(changes: [Change<T>], later: Moment, earlier: Moment) {
   )
 }
 
-// Splits `window` at each change.
-pub fn History.steady_spans(self, window: Span) -> List<Span> {
+// Splits `period` at each change.
+pub fn History.steady_spans(self, period: Span) -> List<Span> {
   claim every time: Moment {
-    window.covers(time) == any part in result { part.covers(time) }
+    period.covers(time) == any part in result { part.covers(time) }
   }
 
   claim every part in result { @is_steady(part) }
 
-  var parts = List<Span>(), from = window.from
-  while from < window.until {
-    until = min(@next_change(from), window.until)
+  var parts = List<Span>(), from = period.from
+  while from < period.until {
+    until = min(@next_change(from), period.until)
     parts.push(Span { from, until })
     from = until
   }

@@ -49,36 +49,36 @@ pub spec fn is_exact(impact: Impact, records: Records, offerings: [Offering], sp
   }
 }
 
-// This steps from each time that an incident or a link changes to the next. If the window may be
+// This steps from each time that an incident or a link changes to the next. If the period may be
 // long, call it for each of `sweep.parts`.
-pub fn on_offerings(records: Records, offerings: [Offering], window: Span) -> Impact {
-  claim is_exact(result, records, offerings, window)
+pub fn on_offerings(records: Records, offerings: [Offering], period: Span) -> Impact {
+  claim is_exact(result, records, offerings, period)
 
-  var impact = Impact(), sweep = Sweep(records, window)
-  while sweep.time < window.until {
+  var impact = Impact(), sweep = Sweep(records, period)
+  while sweep.time < period.until {
     // All of the harm before the sweep's time has been added, and none after it.
-    invariant sweep.is_valid(records, window)
+    invariant sweep.is_valid(records, period)
     invariant is_exact(impact, records, offerings, Span {
-      from: window.from,
-      until: min(sweep.time, window.until),
+      from: period.from,
+      until: min(sweep.time, period.until),
     })
 
     // Skip ahead while nothing is going on, since the links of that time don't matter.
     if sweep.active.is_empty() {
       spec quiet_from = sweep.time
-      sweep.skip_ahead(proof_only(records), proof_only(window))
-      proof quiet_time_adds_nothing(impact, records, offerings, window, quiet_from, sweep.time)
-      if sweep.time >= window.until { break }
+      sweep.skip_ahead(proof_only(records), proof_only(period))
+      proof quiet_time_adds_nothing(impact, records, offerings, period, quiet_from, sweep.time)
+      if sweep.time >= period.until { break }
     }
 
     wiring = Wiring(records, offerings, sweep.time)
-    wired_until = min(wiring.until, window.until)
+    wired_until = min(wiring.until, period.until)
     while sweep.time < wired_until {
-      invariant sweep.is_valid(records, window) and wiring.from <= sweep.time
+      invariant sweep.is_valid(records, period) and wiring.from <= sweep.time
 
-      span = sweep.steady_span(wired_until, proof_only(records), proof_only(window))
+      span = sweep.steady_span(wired_until, proof_only(records), proof_only(period))
       add_effects(edit impact, proof_only(records), wiring, offerings, sweep.active, span)
-      sweep.move_to(span.until, proof_only(records), proof_only(window))
+      sweep.move_to(span.until, proof_only(records), proof_only(period))
     }
   }
 
@@ -86,23 +86,23 @@ pub fn on_offerings(records: Records, offerings: [Offering], window: Span) -> Im
 }
 
 // The same for one customer, counting each offering only while they used it.
-pub fn on_customer(records: Records, customer: Customer, window: Span) -> Impact {
+pub fn on_customer(records: Records, customer: Customer, period: Span) -> Impact {
   claim every harm: Harm {
     has(result, harm)
-      == (window.covers(harm.time)
+      == (period.covers(harm.time)
         and customer.is_using(harm.offering, harm.time)
         and is_real(records, harm))
   }
 
-  usage = customer.usage(window)
-  as_customer = window.overlap(Span { from: customer.since, until: spans.latest })
+  usage = customer.usage(period)
+  as_customer = period.overlap(Span { from: customer.since, until: spans.latest })
   while_used(on_offerings(records, usage.keys(), as_customer), usage)
 }
 
-// One incident's footprint on a customer, in a window of any length.
-pub fn of_incident(records: Records, customer: Customer, id: Str, window: Span) -> Footprint {
+// One incident's footprint on a customer, in a period of any length.
+pub fn of_incident(records: Records, customer: Customer, id: Str, period: Span) -> Footprint {
   var footprint = Footprint()
-  for part in sweep.parts(records, window) {
+  for part in sweep.parts(records, period) {
     for offering, stretches in on_customer(records, customer, part).get(id) else continue {
       for stretch in stretches { extend(edit footprint.get_or_insert(offering, []), stretch) }
     }

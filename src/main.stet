@@ -43,7 +43,7 @@ pub fn main() {
   system.private_file_modes()  // so that this machine's other users can't read what it saves
   host = settings.host("HOST") else "127.0.0.1"
   port = settings.port("PORT") else 8080
-  policy = Policy { notice_hours: settings.int("NOTICE_HOURS", 0) else 24 }
+  policy = Policy { lead_hours: settings.int("NOTICE_HOURS", 0) else 24 }
   owner_name = settings.text("OWNER_NAME")
 
   http_config = http.Config {

@@ -8,10 +8,10 @@ import ./state { State }
 import ./window { Window }
 import ./wiring { Wiring }
 
-pub fn schedule(edit state: State, now: Moment, id: Str, window: Window, notice_hours: Int) {
+pub fn schedule(edit state: State, now: Moment, id: Str, window: Window, lead_hours: Int) {
   for name in window.components { catalog.check_component(state, name) }
   error.check(window.from < window.until, "`until` has to be after `from`")
-  window.check_notice(now, notice_hours)
+  window.check_lead_time(now, lead_hours)
   state.windows.insert(id, window)
   judge(edit state, now, [id])
 }

@@ -12,8 +12,8 @@ import ./spans { Scheduled }
 import ./state { database }
 import ./window { Window }
 
-// main.stet gives this, from the server's settings.
-pub data Policy { notice_hours: Int }
+// main.stet gives this. `lead_hours` is the setting NOTICE_HOURS.
+pub data Policy { lead_hours: Int }
 
 pub fn add_routes(edit router: http.Router<Text>) {
   router.read("GET /maintenance", list)
@@ -55,12 +55,12 @@ data Announcement is Json {
 }
 
 fn schedule(engineer: Engineer, request: Request, form: Announcement) -> Response {
-  notice_hours = settings.Given<Policy>.get().notice_hours
+  lead_hours = settings.Given<Policy>.get().lead_hours
   Announcement { title, message, components, from, until } = form
   window = Window { title, message, components, from, until }
   database.write(request, engineer.caller, (state, tx) => {
     (id, now) = (tx.new_id(), state.tick(tx.now))
-    maintenance.schedule(edit state, now, id, window, notice_hours)
+    maintenance.schedule(edit state, now, id, window, lead_hours)
     http.json_of(201, view(id, window))
   })
 }

@@ -1,4 +1,4 @@
-// Stretches of time.
+// Spans of time.
 
 // The last time that there is, which stands for "no end yet".
 pub const latest = Moment.checked_from_micros(1 << 59) else panic("that's a Moment's limit")
@@ -56,16 +56,16 @@ pub spec fn count_covered(spans: [Span], from: Int, until: Int) -> Int {
   count_covered(spans, from, until - 1) + if is_covered(spans, until - 1) { 1 } else { 0 }
 }
 
-// Returns how many microseconds of `window` the spans cover. They may overlap, and be in any order.
-pub fn covered_micros(spans: [Span], window: Span) -> Int {
-  require window.from <= window.until
-  claim result == count_covered(spans, window.from.micros(), window.until.micros())
+// Returns how many microseconds of `period` the spans cover. They may overlap, and be in any order.
+pub fn covered_micros(spans: [Span], period: Span) -> Int {
+  require period.from <= period.until
+  claim result == count_covered(spans, period.from.micros(), period.until.micros())
 
   // However many spans there are, nobody is down for longer than the time that has passed.
-  claim 0 <= result <= window.until.micros() - window.from.micros()
+  claim 0 <= result <= period.until.micros() - period.from.micros()
 
   in_order = spans.sorted_by(span => span.from.micros())
-  (start, end) = (window.from.micros(), window.until.micros())
+  (start, end) = (period.from.micros(), period.until.micros())
   var total = 0, reached = start
   for done, span in in_order {
     // All that comes before `reached` is counted, so a span only adds its part after that.

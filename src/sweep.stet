@@ -1,11 +1,11 @@
-// Steps through a window of time, keeping track of which incidents are under way. The `records` and
-// `window` that its methods take are the ones that it was made from.
+// Steps through a period of time, keeping track of which incidents are under way. The `records` and
+// `period` that its methods take are the ones that it was made from.
 import ./incident { Incident }
 import ./meaning
 import ./spans { Span }
 import ./state { Records, usual_length }
 
-// The incidents of some window that aren't over by `time`. The next to start is the last in
+// The incidents of some period that aren't over by `time`. The next to start is the last in
 // `waiting`.
 pub type Sweep {
   pub readonly time: Moment,
@@ -13,8 +13,8 @@ pub type Sweep {
   waiting: List<(Text, Incident)>,
 }
 
-pub spec fn Sweep.is_valid(self, records: Records, window: Span) -> Bool {
-  window.from <= @time
+pub spec fn Sweep.is_valid(self, records: Records, period: Span) -> Bool {
+  period.from <= @time
     and (every (id, incident) in @active {
       identical(records.incidents.row(id), some(incident)) and incident.span().covers(@time)
     })
@@ -27,73 +27,73 @@ pub spec fn Sweep.is_valid(self, records: Records, window: Span) -> Bool {
     })
     and every id: Text {
       if records.incidents.row(id) is some(incident)
-          and not incident.span().overlap(Span { from: @time, until: window.until }).is_empty() {
+          and not incident.span().overlap(Span { from: @time, until: period.until }).is_empty() {
         (any each in @active { each.0 == id }) or any each in @waiting { each.0 == id }
       }
     }
 }
 
-pub fn Sweep.new(records: Records, window: Span) -> Sweep {
-  claim result.time == window.from and result.is_valid(records, window)
+pub fn Sweep.new(records: Records, period: Span) -> Sweep {
+  claim result.time == period.from and result.is_valid(records, period)
 
-  var waiting = incidents_in(records, window)
+  var waiting = incidents_in(records, period)
   waiting.sort_by(((_, incident)) => -incident.started_at.micros())
-  Sweep { time: window.from, waiting }
+  Sweep { time: period.from, waiting }
 }
 
-fn incidents_in(records: Records, window: Span) -> List<(Text, Incident)> {
+fn incidents_in(records: Records, period: Span) -> List<(Text, Incident)> {
   claim every (id, incident) in result {
     identical(records.incidents.row(id), some(incident))
-      and not incident.span().overlap(window).is_empty()
+      and not incident.span().overlap(period).is_empty()
   }
 
   claim every id: Text {
     if records.incidents.row(id) is some(incident)
-        and not incident.span().overlap(window).is_empty() {
+        and not incident.span().overlap(period).is_empty() {
       any each in result { each.0 == id }
     }
   }
 
-  // Only a long incident can start in the window and end after `reach`.
-  reach = window.until + usual_length
-  var found = records.incidents.all_by(it => it.ends).after(window.from).through(reach).to_list()
-  later = records.incidents.all_by(it => it.long_ends).after(reach).to_list()
+  // Only a long incident can start in the period and end after `horizon`.
+  horizon = period.until + usual_length
+  var found = records.incidents.all_by(it => it.ends).after(period.from).through(horizon).to_list()
+  later = records.incidents.all_by(it => it.long_ends).after(horizon).to_list()
   prove every id: Text {
     if records.incidents.row(id) is some(incident)
-        and window.from < incident.span().until <= reach {
+        and period.from < incident.span().until <= horizon {
       any each in found { each.0 == id }
     }
   }
 
   prove every id: Text {
     if records.incidents.row(id) is some(incident)
-        and incident.started_at < window.until
-        and reach < incident.span().until {
+        and incident.started_at < period.until
+        and horizon < incident.span().until {
       any each in later { each.0 == id }
     }
   }
 
   found.append(later)
-  found.retain(((_, incident)) => not incident.span().overlap(window).is_empty())
+  found.retain(((_, incident)) => not incident.span().overlap(period).is_empty())
   found
 }
 
 pub const ends_per_part = 100
 
-// Cuts a window into parts that each have few incidents. An impact has an entry for every pair of
+// Cuts a period into parts that each have few incidents. An impact has an entry for every pair of
 // an incident and an offering, so that of a long history has to be worked out a part at a time.
-pub fn parts(records: Records, window: Span) -> List<Span> {
+pub fn parts(records: Records, period: Span) -> List<Span> {
   claim every i, part in result {
-    part.from == (if i == 0 { window.from } else { result[i - 1].until })
-      and window.from <= part.from < part.until <= window.until
+    part.from == (if i == 0 { period.from } else { result[i - 1].until })
+      and period.from <= part.from < part.until <= period.until
   }
 
-  claim (result.last()?.until else window.from) == max(window.from, window.until)
+  claim (result.last()?.until else period.from) == max(period.from, period.until)
 
-  var found = List<Span>(), from = window.from, ends = 0
-  for row in records.incidents.all_by(it => it.ends).after(window.from) {
+  var found = List<Span>(), from = period.from, ends = 0
+  for row in records.incidents.all_by(it => it.ends).after(period.from) {
     until = row.walk_key()
-    if until >= window.until { break }
+    if until >= period.until { break }
 
     ends += 1
     if ends >= ends_per_part and until > from {
@@ -102,7 +102,7 @@ pub fn parts(records: Records, window: Span) -> List<Span> {
     }
   }
 
-  if from < window.until { found.push(Span { from, until: window.until }) }
+  if from < period.until { found.push(Span { from, until: period.until }) }
   found
 }
 
@@ -110,10 +110,10 @@ pub fn Sweep.next_start(self) -> Moment {
   if @waiting.last() is some((_, next)) { next.started_at } else { spans.latest }
 }
 
-pub fn Sweep.skip_ahead(edit self, records: ProofOnly<Records>, window: ProofOnly<Span>) {
-  proved require @is_valid(records, window) and @active.is_empty()
-  claim @is_valid(records, window) and @time >= old @time
-  claim meaning.are_steady(records, [], Span { from: old @time, until: min(@time, window.until) })
+pub fn Sweep.skip_ahead(edit self, records: ProofOnly<Records>, period: ProofOnly<Span>) {
+  proved require @is_valid(records, period) and @active.is_empty()
+  claim @is_valid(records, period) and @time >= old @time
+  claim meaning.are_steady(records, [], Span { from: old @time, until: min(@time, period.until) })
 
   @time = max(@time, @next_start())
 }
@@ -123,10 +123,10 @@ pub fn Sweep.steady_span(
   edit self,
   limit: Moment,
   records: ProofOnly<Records>,
-  window: ProofOnly<Span>,
+  period: ProofOnly<Span>,
 ) -> Span {
-  proved require @is_valid(records, window) and @time < limit <= window.until
-  claim @is_valid(records, window) and @time == old @time
+  proved require @is_valid(records, period) and @time < limit <= period.until
+  claim @is_valid(records, period) and @time == old @time
   claim result.from == @time and @time < result.until <= min(limit, @next_start())
   claim meaning.are_steady(records, @active, result)
 
@@ -146,10 +146,10 @@ pub fn Sweep.move_to(
   edit self,
   time: Moment,
   records: ProofOnly<Records>,
-  window: ProofOnly<Span>,
+  period: ProofOnly<Span>,
 ) {
-  proved require @is_valid(records, window) and @time <= time <= @next_start()
-  claim @is_valid(records, window) and @time == time
+  proved require @is_valid(records, period) and @time <= time <= @next_start()
+  claim @is_valid(records, period) and @time == time
 
   @time = time
   @active.retain(((_, incident)) => incident.span().covers(time))

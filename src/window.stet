@@ -24,12 +24,8 @@ pub fn Window.span(self) -> Span {
   Span { from: @from, until: min(@present_until(), @cancelled_at else spans.latest) }
 }
 
-pub fn Window.check_notice(self, now: Moment, notice_hours: Int) {
-  error.check(
-    @from - now >= 1h * notice_hours,
-    "`from` isn't far enough ahead",
-    code: "short_notice",
-  )
+pub fn Window.check_lead_time(self, now: Moment, lead_hours: Int) {
+  error.check(@from - now >= 1h * lead_hours, "`from` isn't far enough ahead", code: "short_notice")
 }
 
 pub fn Window.cancel(edit self, now: Moment) {

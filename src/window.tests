@@ -4,10 +4,10 @@ fn hour_from_noon() -> Window {
   Window { title: "Upgrade", message: "Work", components: ["web"], from: noon, until: noon + 1h }
 }
 
-test "exactly the notice is enough" {
+test "exactly the lead time is enough" {
   hours = each(0, 1, 24)
-  hour_from_noon().check_notice(noon - 1h * hours, hours)
-  expect hour_from_noon().check_notice(noon - 1h * hours + 1us, hours) fails error.Error {
+  hour_from_noon().check_lead_time(noon - 1h * hours, hours)
+  expect hour_from_noon().check_lead_time(noon - 1h * hours + 1us, hours) fails error.Error {
     status: 400,
     ..,
   }

@@ -52,7 +52,7 @@ pub fn Run.set_up(edit self, cuts: Int) {
   for index in 0..node_count - component_count - 1 { @put_offering(0, index) }
 }
 
-// Saves enough withdrawn incidents at one time that a window is cut into parts there.
+// Saves enough withdrawn incidents at one time that a period is cut into parts there.
 fn Run.add_cut(edit self) {
   time = @draw_time(slot_count)
   for _ in 0..sweep.ends_per_part {

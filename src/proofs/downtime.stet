@@ -10,29 +10,29 @@ proof fn outages_add_up(
   records: Records,
   customer: Customer,
   only: Offering?,
-  window: Span,
+  period: Span,
   until: Int,
 ) {
-  require until <= window.until.micros()
+  require until <= period.until.micros()
   require every time: Moment {
     covers(outages, time)
-      == (window.covers(time) and any offering: Offering {
+      == (period.covers(time) and any offering: Offering {
         (only is none or only == some(offering)) and is_down(records, customer, offering, time)
       })
   }
 
-  claim spans.count_covered(outages, window.from.micros(), until)
-    == micros_down(records, customer, only, window.from.micros(), until)
-  decreases until - window.from.micros()
+  claim spans.count_covered(outages, period.from.micros(), until)
+    == micros_down(records, customer, only, period.from.micros(), until)
+  decreases until - period.from.micros()
 
-  if window.from.micros() < until {
-    outages_add_up(outages, records, customer, only, window, until - 1)
+  if period.from.micros() < until {
+    outages_add_up(outages, records, customer, only, period, until - 1)
     time = Moment.checked_from_micros(until - 1) else return
     prove spans.is_covered(outages, until - 1) == covers(outages, time)
   }
 }
 
-// Cutting a window in two loses no downtime, and counts none twice.
+// Cutting a period in two loses no downtime, and counts none twice.
 proof fn parts_add_up(
   records: Records,
   customer: Customer,

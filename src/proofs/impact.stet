@@ -1,4 +1,4 @@
-// Why the steps through time add up to the whole window.
+// Why the steps through time add up to the whole period.
 part of impact
 
 spec fn adds_exactly(
@@ -19,20 +19,20 @@ proof fn quiet_time_adds_nothing(
   impact: Impact,
   records: Records,
   offerings: [Offering],
-  window: Span,
+  period: Span,
   from: Moment,
   until: Moment,
 ) {
-  require window.from <= from <= until, from < window.until
-  require is_exact(impact, records, offerings, Span { from: window.from, until: from })
-  require meaning.are_steady(records, [], Span { from, until: min(until, window.until) })
+  require period.from <= from <= until, from < period.until
+  require is_exact(impact, records, offerings, Span { from: period.from, until: from })
+  require meaning.are_steady(records, [], Span { from, until: min(until, period.until) })
   claim is_exact(impact, records, offerings, Span {
-    from: window.from,
-    until: min(until, window.until),
+    from: period.from,
+    until: min(until, period.until),
   })
 
   prove every harm: Harm {
-    if from <= harm.time < min(until, window.until) { not is_real(records, harm) }
+    if from <= harm.time < min(until, period.until) { not is_real(records, harm) }
   } by {
     meaning.only_under_way(records, harm.time, harm.id, harm.offering, harm.level)
   }
