@@ -12,14 +12,14 @@ pub type Effects = Map<Offering, Health>
 pub type Kind = opened | updated | resolved | corrected | impact_changed
 pub Kind is Json
 
-pub type Cause =
+pub type BulletinCause =
   | post(Kind)
   // Another incident or a changed link altered this incident's effect on these offerings.
   | knock_on(Set<Offering>)
   // This customer began or stopped using something that the incident affects.
   | new_uses(Text)
 
-pub fn Cause.kind(self) -> Kind {
+pub fn BulletinCause.kind(self) -> Kind {
   match self {
     :post(kind) => kind
     :knock_on(_) | :new_uses(_) => :impact_changed
@@ -29,7 +29,7 @@ pub fn Cause.kind(self) -> Kind {
 // The incident's details and effects are as they were at `posted_at`.
 pub data Bulletin {
   incident: Text,
-  cause: Cause,
+  cause: BulletinCause,
   posted_at: Moment,
   title: Text,
   message: Text,

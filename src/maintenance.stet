@@ -3,7 +3,7 @@ import error
 import ./catalog { Offering }
 import ./history { History }
 import ./incident { Message }
-import ./notice { Cause, Notice }
+import ./notice { NoticeCause, Notice }
 import ./state { State }
 import ./window { Window }
 import ./wiring { Wiring }
@@ -99,7 +99,7 @@ fn set_reach(edit state: State, now: Moment, id: Str, offering: Offering, affect
   true
 }
 
-fn add_notice(edit state: State, now: Moment, id: Str, cause: Cause) {
+fn add_notice(edit state: State, now: Moment, id: Str, cause: NoticeCause) {
   claim state.extends_feeds(old state)
 
   window = state.windows.get(id) else panic("windows are never removed")

@@ -6,7 +6,7 @@ import ./catalog { Offering }
 import ./state { State, anyone }
 import ./window { Window }
 
-pub type Cause =
+pub type NoticeCause =
   // The window began or stopped affecting these offerings, as it was posted or a link changed.
   | new_reach(Set<Offering>)
   // This customer began or stopped using something that the window affects.
@@ -17,7 +17,7 @@ pub type Cause =
 // There can be one for each window and customer, so this has no copy of the window or its reach.
 pub data Notice {
   window: Text,
-  cause: Cause,
+  cause: NoticeCause,
   posted_at: Moment,
   extended_until: Moment? = none,  // The window's, as it was at `posted_at`.
 }

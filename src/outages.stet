@@ -1,30 +1,31 @@
-// Dividing a product's downtime into the stretches that were planned and those that weren't.
+// Dividing a product's downtime into the segments that were planned and those that weren't.
 import ./spans { Span }
 
-pub data Stretch { span: Span, is_planned: Bool }
+// Some downtime that's all planned or all unplanned.
+pub data Segment { span: Span, is_planned: Bool }
 
 pub spec fn covers(given: [Span], time: Moment) -> Bool {
   any span in given { span.covers(time) }
 }
 
-pub spec fn includes(stretches: [Stretch], time: Moment) -> Bool {
-  any stretch in stretches { stretch.span.covers(time) }
+pub spec fn includes(segments: [Segment], time: Moment) -> Bool {
+  any segment in segments { segment.span.covers(time) }
 }
 
-// Whether the stretch has a moment, and is right about whether each was planned.
-pub spec fn is_true(stretch: Stretch, planned: [Span]) -> Bool {
-  stretch.span.from < stretch.span.until and every time: Moment {
-    if stretch.span.covers(time) { stretch.is_planned == covers(planned, time) }
+// Whether the segment has a moment, and is right about whether each was planned.
+pub spec fn is_true(segment: Segment, planned: [Span]) -> Bool {
+  segment.span.from < segment.span.until and every time: Moment {
+    if segment.span.covers(time) { segment.is_planned == covers(planned, time) }
   }
 }
 
 // Whether none overlaps another, and no two could be joined.
-pub spec fn are_in_order(stretches: [Stretch]) -> Bool {
-  every j in 0..stretches.size {
+pub spec fn are_in_order(segments: [Segment]) -> Bool {
+  every j in 0..segments.size {
     every i in 0..j {
-      stretches[i].span.until < stretches[j].span.from
-        or (stretches[i].span.until == stretches[j].span.from
-          and stretches[i].is_planned != stretches[j].is_planned)
+      segments[i].span.until < segments[j].span.from
+        or (segments[i].span.until == segments[j].span.from
+          and segments[i].is_planned != segments[j].is_planned)
     }
   }
 }
@@ -35,54 +36,54 @@ spec fn are_apart(given: [Span]) -> Bool {
   }
 }
 
-// Returns the longest stretches that are all planned or all unplanned, oldest first. The spans that
+// Returns the longest segments that are all planned or all unplanned, oldest first. The spans that
 // it's given may be empty, overlap, and be in any order.
-pub fn divide(down: [Span], planned: [Span]) -> List<Stretch> {
-  claim are_in_order(result) and every stretch in result { is_true(stretch, planned) }
+pub fn divide(down: [Span], planned: [Span]) -> List<Segment> {
+  claim are_in_order(result) and every segment in result { is_true(segment, planned) }
   claim every time: Moment { includes(result, time) == covers(down, time) }
 
   (plans, outages) = (merged(planned), merged(down))
-  var stretches = List<Stretch>()
+  var segments = List<Segment>()
   for done, outage in outages {
-    invariant every time: Moment { includes(stretches, time) == covers(outages[..done], time) }
+    invariant every time: Moment { includes(segments, time) == covers(outages[..done], time) }
 
-    add_outage(edit stretches, outage, plans)
+    add_outage(edit segments, outage, plans)
   }
 
-  stretches
+  segments
 }
 
-fn add_outage(edit stretches: List<Stretch>, outage: Span, plans: [Span]) {
-  proved require are_apart(plans) and outage.from < outage.until and are_in_order(stretches)
-  proved require every stretch in stretches {
-    is_true(stretch, plans) and stretch.span.until < outage.from
+fn add_outage(edit segments: List<Segment>, outage: Span, plans: [Span]) {
+  proved require are_apart(plans) and outage.from < outage.until and are_in_order(segments)
+  proved require every segment in segments {
+    is_true(segment, plans) and segment.span.until < outage.from
   }
 
-  claim are_in_order(stretches)
-  claim every stretch in stretches {
-    is_true(stretch, plans) and stretch.span.until <= outage.until
+  claim are_in_order(segments)
+  claim every segment in segments {
+    is_true(segment, plans) and segment.span.until <= outage.until
   }
 
   claim every time: Moment {
-    includes(stretches, time) == (includes(old stretches, time) or outage.covers(time))
+    includes(segments, time) == (includes(old segments, time) or outage.covers(time))
   }
 
   var from = outage.from
   while from < outage.until {
-    invariant every stretch in stretches { is_true(stretch, plans) and stretch.span.until <= from }
-    invariant every stretch in stretches {
-      if stretch.span.until == from and from < outage.until {
-        stretch.is_planned != covers(plans, from)
+    invariant every segment in segments { is_true(segment, plans) and segment.span.until <= from }
+    invariant every segment in segments {
+      if segment.span.until == from and from < outage.until {
+        segment.is_planned != covers(plans, from)
       }
     }
 
-    next = first_stretch(Span { from, until: outage.until }, plans)
-    stretches.push(next)
+    next = first_segment(Span { from, until: outage.until }, plans)
+    segments.push(next)
     from = next.span.until
   }
 }
 
-fn first_stretch(outage: Span, plans: [Span]) -> Stretch {
+fn first_segment(outage: Span, plans: [Span]) -> Segment {
   proved require are_apart(plans) and outage.from < outage.until
   claim result.span.from == outage.from
     and result.span.until <= outage.until
@@ -90,10 +91,10 @@ fn first_stretch(outage: Span, plans: [Span]) -> Stretch {
   claim result.span.until == outage.until or result.is_planned != covers(plans, result.span.until)
 
   over = plans.partition_point(plan => plan.until <= outage.from)
-  plan = plans.get(over) else return Stretch { span: outage, is_planned: false }
+  plan = plans.get(over) else return Segment { span: outage, is_planned: false }
   is_planned = plan.from <= outage.from
   until = min(outage.until, if is_planned { plan.until } else { plan.from })
-  Stretch { span: Span { from: outage.from, until }, is_planned }
+  Segment { span: Span { from: outage.from, until }, is_planned }
 }
 
 // Returns spans that cover the same time, in order and with a gap after each.

@@ -1,6 +1,6 @@
 // Saving bulletins, and deciding which customers are shown each incident. This happens in the same
 // change as its cause, so a crash can't leave a post without its bulletin.
-import ./bulletin { Bulletin, Cause, Effects, Kind }
+import ./bulletin { Bulletin, BulletinCause, Effects, Kind }
 import ./catalog { Offering }
 import ./gains { Gains }
 import ./impact { Impact }
@@ -104,7 +104,7 @@ fn add_bulletin(
   edit state: State,
   now: Moment,
   id: Str,
-  cause: Cause,
+  cause: BulletinCause,
   effects: Effects,
   newcomers: [Text],
 ) {

@@ -8,14 +8,20 @@ import ./customers { Customer }
 import ./downtime
 import ./impact { Footprint, Harm, Impact }
 import ./meaning
-import ./outages { Stretch }
+import ./outages { Segment }
 import ./spans { Span }
 import ./state { Records, State }
 import ./sweep
 import ./warnings { Warning }
 
-pub data Cause { id: Text, title: Text }
-pub data Outage { from: Moment, until: Moment, planned: Bool, incidents: List<Frozen<Cause>> }
+pub data NamedIncident { id: Text, title: Text }
+
+pub data Outage {
+  from: Moment,
+  until: Moment,
+  planned: Bool,
+  incidents: List<Frozen<NamedIncident>>,
+}
 
 pub data ProductUptime {
   product: Text,
@@ -132,7 +138,7 @@ pub fn products(state: State, account: Account, period: Span) -> List<ProductUpt
 
 // A time when one incident had an offering down. There can be one for each pair of an incident and
 // an offering, so they share its title.
-data Failure { cause: Frozen<Cause>, span: Span }
+data Failure { incident: Frozen<NamedIncident>, span: Span }
 
 type Failures = Map<Offering, List<Failure>>
 
@@ -190,13 +196,14 @@ fn add_impact(edit failures: Failures, records: Records, suffered: Impact) {
       }
     }
 
-    title = records.incidents.read(id, incident => copy incident.title)
-    cause = Frozen.of(Cause { id, title: title else panic("incidents are never removed") })
-    add_footprint(edit failures, cause, footprint)
+    title = records.incidents.read(id, saved => copy saved.title)
+    incident =
+      Frozen.of(NamedIncident { id, title: title else panic("incidents are never removed") })
+    add_footprint(edit failures, incident, footprint)
   }
 }
 
-fn add_footprint(edit failures: Failures, cause: Frozen<Cause>, footprint: Footprint) {
+fn add_footprint(edit failures: Failures, incident: Frozen<NamedIncident>, footprint: Footprint) {
   claim every offering: Offering {
     every moment: Moment {
       is_failing(failures, offering, moment)
@@ -216,11 +223,16 @@ fn add_footprint(edit failures: Failures, cause: Frozen<Cause>, footprint: Footp
       }
     }
 
-    add_spans(edit failures, cause, reached, downtime.spans_down(stretches))
+    add_spans(edit failures, incident, reached, downtime.spans_down(stretches))
   }
 }
 
-fn add_spans(edit failures: Failures, cause: Frozen<Cause>, reached: Offering, down: [Span]) {
+fn add_spans(
+  edit failures: Failures,
+  incident: Frozen<NamedIncident>,
+  reached: Offering,
+  down: [Span],
+) {
   claim every offering: Offering {
     every moment: Moment {
       is_failing(failures, offering, moment)
@@ -229,7 +241,7 @@ fn add_spans(edit failures: Failures, cause: Frozen<Cause>, reached: Offering, d
     }
   }
 
-  failures.get_or_insert(reached, []).append(down.map(span => Failure { cause, span }))
+  failures.get_or_insert(reached, []).append(down.map(span => Failure { incident, span }))
 }
 
 fn outages_of(offering: Offering, failures: Failures, warned: [Warning]) -> List<Outage> {
@@ -248,39 +260,39 @@ fn outages_of(offering: Offering, failures: Failures, warned: [Warning]) -> List
   }
 
   own = failures.get(offering) else return []
-  stretches = outages.divide(own.map(failure => failure.span), warnings.spans_for(warned, offering))
-  var causes = causes_of(stretches, own), listed = List<Outage>()
-  for done, stretch in stretches {
+  segments = outages.divide(own.map(failure => failure.span), warnings.spans_for(warned, offering))
+  var incidents = incidents_of(segments, own), listed = List<Outage>()
+  for done, segment in segments {
     invariant listed.size == done
     invariant every i in 0..done {
-      listed[i].from == stretches[i].span.from
-        and listed[i].until == stretches[i].span.until
-        and listed[i].planned == stretches[i].is_planned
+      listed[i].from == segments[i].span.from
+        and listed[i].until == segments[i].span.until
+        and listed[i].planned == segments[i].is_planned
     }
 
     listed.push(Outage {
-      from: stretch.span.from,
-      until: stretch.span.until,
-      planned: stretch.is_planned,
-      incidents: replace(edit causes[done], []),
+      from: segment.span.from,
+      until: segment.span.until,
+      planned: segment.is_planned,
+      incidents: replace(edit incidents[done], []),
     })
   }
 
   listed
 }
 
-// For each of the stretches, the incidents that had a part in it, in the order of their ids.
-fn causes_of(stretches: [Stretch], failures: [Failure]) -> List<List<Frozen<Cause>>> {
-  var causes = List.filled(stretches.size, List<Frozen<Cause>>())
-  for failure in failures.sorted_by(failure => failure.cause.id[..]) {
-    first = stretches.partition_point(stretch => stretch.span.until <= failure.span.from)
-    end = stretches.partition_point(stretch => stretch.span.from < failure.span.until)
+// For each of the segments, the incidents that had a part in it, in the order of their ids.
+fn incidents_of(segments: [Segment], failures: [Failure]) -> List<List<Frozen<NamedIncident>>> {
+  var incidents = List.filled(segments.size, List<Frozen<NamedIncident>>())
+  for failure in failures.sorted_by(failure => failure.incident.id[..]) {
+    first = segments.partition_point(segment => segment.span.until <= failure.span.from)
+    end = segments.partition_point(segment => segment.span.from < failure.span.until)
     for i in first..end {
-      if causes[i].last()?.id != failure.cause.id { causes[i].push(failure.cause) }
+      if incidents[i].last()?.id != failure.incident.id { incidents[i].push(failure.incident) }
     }
   }
 
-  causes
+  incidents
 }
 
 fn product_uptime(

@@ -173,14 +173,14 @@ pub fn Model.uptime(self, period: Span, customer: Int, node: Int) -> ProductUpti
     outage.until = until
     for which in 0..@incidents.size {
       if @effect(which, slot, customer, node) == down {
-        _ = outage.incidents.push_unique(Frozen.of(statement.Cause {
+        _ = outage.incidents.push_unique(Frozen.of(statement.NamedIncident {
           id: "{which}",
           title: "Trouble {which}",
         }))
       }
     }
 
-    outage.incidents.sort_by(cause => cause.id[..])
+    outage.incidents.sort_by(incident => incident.id[..])
   }
 
   if used == 0 { return none }
