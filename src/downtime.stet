@@ -6,7 +6,7 @@ import ./catalog { Offering }
 import ./customers { Customer }
 import ./impact { Harm, Impact, Stretch }
 import ./meaning
-import ./spans { Span }
+import ./spans { Span, covers }
 import ./state { Records }
 import ./sweep
 

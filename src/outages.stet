@@ -1,12 +1,8 @@
 // Dividing a product's downtime into the segments that were planned and those that weren't.
-import ./spans { Span }
+import ./spans { Span, covers }
 
 // Some downtime that's all planned or all unplanned.
 pub data Segment { span: Span, is_planned: Bool }
-
-pub spec fn covers(given: [Span], time: Moment) -> Bool {
-  any span in given { span.covers(time) }
-}
 
 pub spec fn includes(segments: [Segment], time: Moment) -> Bool {
   any segment in segments { segment.span.covers(time) }

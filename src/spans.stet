@@ -43,6 +43,11 @@ pub fn Span.without(self, other: Span) -> List<Span> {
 // The shortest span that covers `time`.
 pub fn instant(time: Moment) -> Span { Span { from: time, until: time + 1us } }
 
+pub spec fn covers(spans: [Span], time: Moment) -> Bool {
+  any span in spans { span.covers(time) }
+}
+
+// The same for a count of microseconds, which `count_covered` can step through.
 pub spec fn is_covered(spans: [Span], micro: Int) -> Bool {
   any span in spans { span.from.micros() <= micro < span.until.micros() }
 }

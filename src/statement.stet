@@ -237,7 +237,7 @@ fn add_spans(
     every moment: Moment {
       is_failing(failures, offering, moment)
         == (is_failing(old failures, offering, moment)
-          or (offering == reached and outages.covers(down, moment)))
+          or (offering == reached and spans.covers(down, moment)))
     }
   }
 

@@ -1,10 +1,6 @@
 // Why adding up the outages counts the moments that the customer was down.
 part of downtime
 
-spec fn covers(outages: [Span], time: Moment) -> Bool {
-  any outage in outages { outage.covers(time) }
-}
-
 proof fn outages_add_up(
   outages: [Span],
   records: Records,
