@@ -11,37 +11,67 @@ import ./sweep
 // `revised` is the past time in which the post may have added damage.
 pub data Post { incident: Text, kind: Kind, revised: List<Span> }
 
+// The impact at the instant of a change, without it and with it.
+data Shift { previous: Impact, present: Impact }
+
 // Call this after saving a post or changing a link. Either can alter what any incident does, as
 // when the last replica fails and an earlier failure is no longer covered.
 pub fn after_change(before: Records, edit state: State, now: Moment, post: Post? = none) {
   claim state.extends_feeds(old state)
 
-  (records, offerings, instant) =
-    (state.records(), state.offerings.all().keys(), spans.instant(now))
-  previous = impact.on_offerings(before, before.offerings.all().keys(), instant)
-  present = impact.on_offerings(records, offerings, instant)
+  (after, offerings) = (state.records(), state.offerings.all().keys())
+  shift = shift_at(before, after, offerings, now)
+  newcomers = gains_from(before, after, offerings, shift, post).newcomers(state)
+  announce(edit state, now, shift, newcomers, post)
+}
 
+fn shift_at(before: Records, after: Records, offerings: [Offering], now: Moment) -> Shift {
+  Shift {
+    previous: impact.on_offerings(before, before.offerings.all().keys(), spans.instant(now)),
+    present: impact.on_offerings(after, offerings, spans.instant(now)),
+  }
+}
+
+// Where the change has spread incidents, both now and in the time that a post revised.
+fn gains_from(
+  before: Records,
+  after: Records,
+  offerings: [Offering],
+  shift: Shift,
+  post: Post?,
+) -> Gains {
   var gains = Gains()
-  gains.add(previous, present, _ => true)
+  gains.add(shift.previous, shift.present, _ => true)
+
+  posted = post else return gains
+  for part in posted.revised.flat_map(span => sweep.parts(after, span)) {
+    past = impact.on_offerings(after, offerings, part)
+
+    // The post can only have uncovered an incident on an offering that it reaches itself.
+    own = past.get(posted.incident) else continue
+    gains.add(impact.on_offerings(before, own.keys(), part), past, offering => own.has(offering))
+  }
+
+  gains
+}
+
+// Saves a bulletin for the post, and one for each other incident that has new effects or newcomers.
+fn announce(
+  edit state: State,
+  now: Moment,
+  shift: Shift,
+  newcomers: Map<Text, List<Text>>,
+  post: Post?,
+) {
+  claim state.extends_feeds(old state)
 
   // The post comes first, since it explains the rest.
   var ids = Set<Text>()
-  if post is some(posted) {
-    _ = ids.add(posted.incident)
-    for part in posted.revised.flat_map(span => sweep.parts(records, span)) {
-      past = impact.on_offerings(records, offerings, part)
-
-      // The post can only have uncovered an incident on an offering that it reaches itself.
-      own = past.get(posted.incident) else continue
-      gains.add(impact.on_offerings(before, own.keys(), part), past, offering => own.has(offering))
-    }
-  }
-
-  newcomers = gains.newcomers(state)
-  ids.extend((previous.keys() + present.keys() + newcomers.keys()).sorted())
+  if post is some(posted) { _ = ids.add(posted.incident) }
+  ids.extend((shift.previous.keys() + shift.present.keys() + newcomers.keys()).sorted())
   for id in ids {
-    effects = effects_of(present, id)
-    changed = differences(effects_of(previous, id), effects)
+    effects = effects_of(shift.present, id)
+    changed = differences(effects_of(shift.previous, id), effects)
     first_told = newcomers.get(id) else []
     if post is some(posted) and posted.incident == id {
       add_bulletin(edit state, now, id, :post(posted.kind), effects, first_told)
