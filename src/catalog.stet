@@ -42,13 +42,11 @@ pub fn put_component(edit state: State, now: Moment, name: Name, needs: Needs) {
     fail error.conflict("a component can't need itself, even through others", code: "cycle")
   }
 
-  before = state.records()
-  if not state.components.update(name, links => links.set(now, needs)) {
-    state.components.insert(name, History { first: needs })
-  }
-
-  publish.after_change(before, edit state, now)
-  maintenance.after_new_links(edit state, now)
+  change_links(edit state, now, changed => {
+    if not changed.components.update(name, links => links.set(now, needs)) {
+      changed.components.insert(name, History { first: needs })
+    }
+  })
 }
 
 pub fn check_component(state: State, name: Str) {
@@ -70,13 +68,11 @@ pub Offering is Ordered, Json
 pub fn put_offering(edit state: State, now: Moment, offering: Offering, needs: Needs) {
   for name in names_in(needs) { check_component(state, name) }
 
-  before = state.records()
-  if not state.offerings.update(offering, links => links.set(now, needs)) {
-    state.offerings.insert(offering, History { first: needs })
-  }
-
-  publish.after_change(before, edit state, now)
-  maintenance.after_new_links(edit state, now)
+  change_links(edit state, now, changed => {
+    if not changed.offerings.update(offering, links => links.set(now, needs)) {
+      changed.offerings.insert(offering, History { first: needs })
+    }
+  })
 }
 
 pub fn check_offering(state: State, offering: Offering) {
@@ -84,4 +80,12 @@ pub fn check_offering(state: State, offering: Offering) {
     unknown = error.bad_request("isn't a product in that region", code: "unknown_product")
     fail error.with_field(unknown, "{offering.product}/{offering.region}")
   }
+}
+
+// Every change of links goes through this, since it can alter what incidents and windows do.
+fn change_links(edit state: State, now: Moment, save: fn(edit State)) {
+  before = state.records()
+  save(edit state)
+  publish.after_change(before, edit state, now)
+  maintenance.after_new_links(edit state, now)
 }
