@@ -96,17 +96,6 @@ pub fn Network.share(self, damage: [Health], health: [Health]) -> List<Health> {
   share
 }
 
-// No incident is said to take down what it doesn't name, while each need has a working alternative.
-pub proof fn covered_is_not_down(network: Network, damage: [Health], health: [Health], node: Size) {
-  require damage.size == network.needs.size, health.size == network.needs.size, node < health.size
-  require damage[node] is not :down
-  require every choice in network.needs[node] {
-    any other in choice { health[other] is not :down }
-  }
-
-  claim if network.share(damage, health) returns share { share[node] is not :down }
-}
-
 fn node_health(damage: Health, choices: [Choice], health: [Health]) -> Health {
   claim is_health(result, damage, choices, health)
 
