@@ -6,7 +6,8 @@ pub data Change<T> { since: Moment, value: T }
 // `first` holds for all time before the first change.
 pub data History<T> { first: T, changes: List<Change<T>> = [] }
 
-// `State.rules` sees that every saved history is.
+// `State.rules` keeps the histories of links, uses and damage in order. It doesn't check those in
+// `State.reach`, which rely on `History.set`.
 pub fn History.is_in_order(self) -> Bool {
   every i in 1..@changes.size { @changes[i - 1].since < @changes[i].since }
 }
