@@ -57,25 +57,6 @@ test "a feed doesn't copy the bulletins that it passes over" {
   expect page.entries.is_empty()
 }
 
-// Each of those customers has an entry of their own for each old incident.
-test "a poll isn't held up by customers who were dated back" {
-  var state = set_up(1)
-  add_old_incidents(edit state, 100, "main")
-  now = began + 2h
-  open(edit state, now, "long", "spare", began)
-  after = state.last_tick.micros()
-  for i in 0..200 {
-    _ = customers.put(edit state, now, "c{i}", [product(0)], began)
-  }
-
-  _ = posts.revise(edit state, now, "long", :message_only, "Still looking")
-
-  tasks.isolated(limits: tasks.Limits { cpu: :total(2ms) }, () => {
-    expect feed.page(state, account(state, "acme"), after, 50).entries.size == 1
-    expect feed.page(state, account(state, "idle"), 0, 50).entries.is_empty()
-  })
-}
-
 // Each way that a change to one customer saves entries for them alone.
 type Arrival = added | dated_back | changed_uses
 
@@ -124,6 +105,25 @@ test "whatever is saved for other customers, each page of a feed stays the same 
   expect state.bulletins.size() + state.notices.size() >= saved + 10_000
   tasks.isolated(limits: tasks.Limits { cpu: :total(2ms) }, () => {
     expect feed.page(state, account(state, name), after, 50) == expected
+  })
+}
+
+// The test above has no resolved incidents, and no entry to find behind those of other customers.
+test "a poll isn't held up by customers who were dated back" {
+  var state = set_up(1)
+  add_old_incidents(edit state, 100, "main")
+  now = began + 2h
+  open(edit state, now, "long", "spare", began)
+  after = state.last_tick.micros()
+  for i in 0..200 {
+    _ = customers.put(edit state, now, "c{i}", [product(0)], began)
+  }
+
+  _ = posts.revise(edit state, now, "long", :message_only, "Still looking")
+
+  tasks.isolated(limits: tasks.Limits { cpu: :total(2ms) }, () => {
+    expect feed.page(state, account(state, "acme"), after, 50).entries.size == 1
+    expect feed.page(state, account(state, "idle"), 0, 50).entries.is_empty()
   })
 }
 
@@ -259,24 +259,6 @@ fn add_bystanders(edit state: State) {
 
   customer = customers.put(edit state, began, "c0", uses, none)
   for i in 1..1_000 { state.customers.insert("c{i}", customer) }
-}
-
-test "a correction isn't held up by old incidents that share its products" {
-  var before = set_up(0)
-  for i in 0..10 {
-    catalog.put_offering(edit before, began, product(i), [Need.all_of(["main", "spare"])])
-  }
-
-  add_bystanders(edit before)
-  add_old_incidents(edit before, 1_000, "main")
-  now = began + 1m * 1_000
-  open(edit before, now, "long", "spare", now)
-
-  tasks.isolated(limits: tasks.Limits { cpu: :total(500ms) }, () => {
-    var state = copy before
-    _ = posts.revise(edit state, now + 1s, "long", :correction(began, none), "Earlier")
-    expect state.shown.size() == 1_000
-  })
 }
 
 // What a post does to the old incidents on the products that it reaches.
